@@ -1,0 +1,75 @@
+// A multiplication table, some of whose cells may be empty.
+
+pub const max_order = 8
+
+// The number of elements. They're named 0 to order - 1.
+pub type Order = Int where 1 <= it <= max_order
+pub type Element = Int where 0 <= it < max_order
+
+// The place of the product row·column.
+pub data Cell { row: Element, column: Element }
+
+pub fn Cell.text(self) -> Text { "{@row}·{@column}" }
+
+pub type Grid { pub readonly order: Order, products: [[Element?; max_order]; max_order] }
+
+pub fn Grid.new(order: Order) -> Grid { Grid { order, products: [[none; max_order]; max_order] } }
+
+pub fn Grid.at(self, cell: Cell) -> Element? { @products[cell.row][cell.column] }
+
+pub fn Grid.has(self, cell: Cell) -> Bool { cell.row < @order and cell.column < @order }
+
+pub fn Grid.set(edit self, cell: Cell, value: Element) {
+  require @has(cell) and value < @order
+
+  @products[cell.row][cell.column] = value
+}
+
+pub fn Grid.erase(edit self, cell: Cell) { @products[cell.row][cell.column] = none }
+
+// Lists the cells row by row.
+pub fn Grid.cells(self) -> List<Cell> {
+  var cells = List<Cell>()
+  for row in 0..@order {
+    for column in 0..@order { cells.push(Cell { row, column }) }
+  }
+
+  cells
+}
+
+// Keeps the entries that mention only elements of the new table.
+pub fn Grid.resized(self, order: Order) -> Grid {
+  var resized = Grid.new(order)
+  for cell in resized.cells() {
+    if @at(cell) is some(value) and value < order { resized.set(cell, value) }
+  }
+
+  resized
+}
+
+// Writes each row as its digits, with a dot for an empty cell.
+pub fn Grid.rows(self) -> List<Text> {
+  List.filled_by(@order, row => {
+    var text = ""
+    for column in 0..@order {
+      text.add(if @at(Cell { row, column }) is some(value) { "{value}" } else { "." })
+    }
+
+    text
+  })
+}
+
+// Reads what `rows` writes. Returns none unless it's a square table of its own elements.
+pub fn Grid.from_rows(rows: [Text]) -> Grid? {
+  var grid = Grid.new(try Order.of(rows.size))
+  if rows.any(row => row.size != grid.order) { return none }
+  for cell in grid.cells() {
+    symbol = rows[cell.row][cell.column]
+    if symbol == '.' { continue }
+    value = try symbol.to_digit(10)
+    if value >= grid.order { return none }
+    grid.set(cell, value)
+  }
+
+  grid
+}
