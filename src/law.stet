@@ -1,0 +1,40 @@
+// Laws, which are equations between products of variables and elements.
+import ./grid { Element, Order }
+
+// A variable is a position in its law's `variables`.
+pub type Term = variable(Size) | element(Element) | product(Term, Term)
+
+// `variables` has each letter that the law uses, in alphabetical order.
+pub data Law { left: Term, right: Term, variables: List<Char> }
+
+// The number of levels of products.
+pub fn Term.depth(self) -> Int {
+  :product(left, right) = self else return 0
+  1 + max(left.depth(), right.depth())
+}
+
+// The smallest table that has every element which the term names.
+fn Term.least_order(self) -> Order {
+  match self {
+    :variable(_) => 1
+    :element(element) => element + 1
+    :product(left, right) => max(left.least_order(), right.least_order())
+  }
+}
+
+pub fn Law.least_order(self) -> Order { max(@left.least_order(), @right.least_order()) }
+
+// Every inner product gets brackets, since the operation may not be associative.
+pub fn Term.text(self, variables: [Char] = []) -> Text {
+  match self {
+    :variable(index) => "{variables[index]}"
+    :element(element) => "{element}"
+    :product(left, right) => "{left.factor_text(variables)}·{right.factor_text(variables)}"
+  }
+}
+
+fn Term.factor_text(self, variables: [Char]) -> Text {
+  if self is :product(_, _) { "({@text(variables)})" } else { @text(variables) }
+}
+
+pub fn Law.text(self) -> Text { "{@left.text(@variables)} = {@right.text(@variables)}" }
