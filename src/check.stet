@@ -1,0 +1,79 @@
+// Checks a table against a law, one substitution at a time, so that the editor can stop to read
+// keys however many there are.
+import ./grid { Element, Grid }
+import ./law { Law }
+import ./meaning { fails_at, holds_at, is_substitution, obeys }
+import ./substitution { Substitution, comes_before, evaluate }
+
+// Later failures are counted, but not kept.
+pub const max_kept_failures = 100
+
+// A law is undecided if nothing breaks it, but some substitution needs an empty cell.
+pub type Verdict = checking | obeyed | broken | undecided
+
+pub type Check {
+  pub readonly law: Law,
+  pub readonly grid: Grid,
+  pub readonly failures: List<Substitution> = [],
+  pub readonly held_count: Size = 0,
+  pub readonly failed_count: Size = 0,
+  pub readonly undecided_count: Size = 0,
+  pub readonly is_finished: Bool = false,
+  next: Substitution,
+}
+  // Each failure names elements that really break the law.
+  claim every values in @failures { fails_at(@law, @grid, values) }
+  claim @failures.is_empty() == (@failed_count == 0)
+  claim is_substitution(@next, @law.variables.size, @grid.order)
+  // Nothing that has been passed was overlooked.
+  claim every values: List<Element> {
+    if is_substitution(values, @law.variables.size, @grid.order)
+        and (@is_finished or comes_before(values, @next)) {
+      holds_at(@law, @grid, values)
+        or if fails_at(@law, @grid, values) { @failed_count > 0 } else { @undecided_count > 0 }
+    }
+  }
+
+pub fn Check.new(law: Law, grid: Grid) -> Check {
+  claim result.law == law and result.grid == grid
+
+  next = substitution.first(law)
+  prove every values: List<Element> { not comes_before(values, next) } by {
+    substitution.nothing_is_before_zeros(values, next)
+  }
+
+  Check { law, grid, next }
+}
+
+// Checks one more substitution.
+pub fn Check.step(edit self) {
+  require not @is_finished
+  claim @law == old @law and @grid == old @grid
+
+  match (evaluate(@law.left, @grid, @next), evaluate(@law.right, @grid, @next)) {
+    (some(left), some(right)) if left == right => @held_count += 1
+    (some(_), some(_)) => {
+      @failed_count += 1
+      if @failures.size < max_kept_failures { @failures.push(@next) }
+    }
+    else => @undecided_count += 1
+  }
+
+  @is_finished = not substitution.advance(edit @next, @grid.order)
+}
+
+pub fn Check.verdict(self) -> Verdict {
+  claim if result is :obeyed { obeys(@grid, @law) }
+  claim if result is :broken { fails_at(@law, @grid, @failures[0]) }
+  claim if result is :undecided {
+    every values: List<Element> { not fails_at(@law, @grid, values) }
+  }
+
+  claim if @is_finished { result is not :checking }
+
+  if @failed_count > 0 { return :broken }
+  if not @is_finished { return :checking }
+  if @undecided_count > 0 { :undecided } else { :obeyed }
+}
+
+pub fn Check.checked_count(self) -> Int { @held_count + @failed_count + @undecided_count }

@@ -1,0 +1,61 @@
+import ./samples { RandomLaw, associative, commutative, grid_of, law_of }
+
+fn checked(law: Law, grid: Grid) -> Check {
+  var check = Check.new(law, grid)
+  while not check.is_finished { check.step() }
+  check
+}
+
+const rock_paper_scissors = "010 112 022"
+
+test "rock, paper, scissors is commutative and not associative" {
+  obeyed = checked(law_of(commutative), grid_of(rock_paper_scissors))
+  expect obeyed.verdict() is :obeyed and obeyed.held_count == 9
+
+  broken = checked(law_of(associative), grid_of(rock_paper_scissors))
+  expect broken.verdict() is :broken
+  expect broken.failures == [[0, 1, 2], [0, 2, 1], [1, 0, 2], [1, 2, 0], [2, 0, 1], [2, 1, 0]]
+}
+
+test "a law isn't obeyed until the last substitution has been checked" {
+  var check = Check.new(law_of("xx = x"), grid_of("000 010 000"))
+  check.step()
+  check.step()
+  expect check.verdict() is :checking
+  check.step()
+  expect check.verdict() is :broken and check.failures == [[2]]
+}
+
+test "an empty cell leaves a law undecided, unless it's broken elsewhere" {
+  expect checked(law_of(commutative), grid_of("01 1.")).verdict() is :undecided
+  expect checked(law_of(commutative), grid_of("01 0.")).verdict() is :broken
+}
+
+test "a law with no variables has one substitution" {
+  check = checked(law_of("0*1 = 1"), grid_of(".1 .."))
+  expect check.verdict() is :obeyed and check.checked_count() == 1
+}
+
+test "failures past those that are kept are still counted" {
+  check = checked(law_of("x(yz) = x"), grid_of("00000000 ".repeat(8)))
+  expect check.failures.size == max_kept_failures and check.failed_count == 448
+}
+
+type SmallOrder = Int where 1 <= it <= 4
+
+test "it agrees with the model" (random: RandomLaw, order: SmallOrder, numbers: [u8; 16]) {
+  law = law_of(random.text())
+  grid = samples.random_grid(order, numbers)
+  check = checked(law, grid)
+  failures = samples.model_failures(law, grid)
+  all = samples.all_substitutions(law.variables.size, order)
+  undecided = all.count(values => {
+    samples.model_value(law.left, grid, values) is none
+      or samples.model_value(law.right, grid, values) is none
+  })
+
+  expect check.failures == failures.first_items(max_kept_failures)
+  expect check.failed_count == failures.size and check.undecided_count == undecided
+  expect check.checked_count() == all.size
+  expect (check.verdict() is :obeyed) == (failures.is_empty() and undecided == 0)
+}

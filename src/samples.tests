@@ -1,0 +1,93 @@
+// Tables and laws for tests, and a slow model of laws that shares no code with the program's.
+import ./equation
+import ./grid { Cell, Element, Grid, Order }
+import ./law { Law, Term }
+
+pub const associative = "(xy)z = x(yz)"
+pub const commutative = "xy = yx"
+
+pub fn law_of(text: Str) -> Law {
+  equation.parse(text) catch e { panic("{e.message}") }
+}
+
+// Reads rows that are separated by spaces, such as "01 1.".
+pub fn grid_of(rows: Str) -> Grid {
+  Grid.from_rows(rows.words().map(row => copy row)) else panic("that isn't a table")
+}
+
+// Makes a table from generated numbers, each of which is an element, or else an empty cell.
+pub fn random_grid(order: Order, numbers: [u8]) -> Grid {
+  var grid = Grid.new(order)
+  for index, cell in grid.cells() {
+    if numbers.get(index) is some(number) and number % 5 < order { grid.set(cell, number % 5) }
+  }
+
+  grid
+}
+
+pub type Shape = x | y | z | zero | times(Shape, Shape)
+
+fn Shape.text(self) -> Text {
+  match self {
+    :x => "x"
+    :y => "y"
+    :z => "z"
+    :zero => "0"
+    :times(left, right) => "({left.text()}*{right.text()})"
+  }
+}
+
+// Random equations are mostly impossible to obey, so half of the laws are well-known ones.
+pub type RandomLaw = known(u8) | shaped(Shape, Shape)
+
+const known_laws: List<Text> = [
+  associative,
+  commutative,
+  "xx = x",
+  "0x = x",
+  "x*0 = x",
+  "x(xy) = y",
+  "(yx)x = y",
+  "(xy)x = y",
+  "x(yz) = (xy)(xz)",
+  "(xy)(yz) = y",
+  "xx = yy",
+  "(xy)x = x(yx)",
+  "(xy)(zw) = (xz)(yw)",
+]
+
+pub fn RandomLaw.text(self) -> Text {
+  match self {
+    :known(index) => known_laws[index % known_laws.size]
+    :shaped(left, right) => "{left.text()} = {right.text()}"
+  }
+}
+
+pub fn all_substitutions(count: Int, order: Order) -> List<List<Element>> {
+  if count == 0 { return [[]] }
+  var all = List<List<Element>>()
+  for start in all_substitutions(count - 1, order) {
+    for value in 0..order { all.push(start + [value]) }
+  }
+
+  all
+}
+
+pub fn model_value(term: Term, grid: Grid, values: [Element]) -> Element? {
+  match term {
+    :variable(index) => values[index]
+    :element(element) => element
+    :product(left, right) => grid.at(Cell {
+      row: try model_value(left, grid, values),
+      column: try model_value(right, grid, values),
+    })
+  }
+}
+
+pub fn model_failures(law: Law, grid: Grid) -> List<List<Element>> {
+  all_substitutions(law.variables.size, grid.order).filter(values => {
+    model_value(law.left, grid, values) is some(left)
+      and model_value(law.right, grid, values) is some(right)
+      and left != right
+  })
+}
