@@ -39,3 +39,21 @@ pub spec fn obeys(grid: Grid, law: Law) -> Bool {
     if is_substitution(values, law.variables.size, grid.order) { holds_at(law, grid, values) }
   }
 }
+
+// `larger` has every entry that `grid` has.
+pub spec fn extends(larger: Grid, grid: Grid) -> Bool {
+  larger.order == grid.order and every cell: Cell {
+    if grid.at(cell) is some(value) { larger.at(cell) == value }
+  }
+}
+
+pub spec fn is_full(grid: Grid) -> Bool {
+  every cell: Cell {
+    if grid.has(cell) { grid.at(cell) is some(value) and value < grid.order }
+  }
+}
+
+// `full` is one way to finish the table so that it obeys the laws.
+pub spec fn is_solution(full: Grid, entries: Grid, laws: [Law]) -> Bool {
+  is_full(full) and extends(full, entries) and every law in laws { obeys(full, law) }
+}

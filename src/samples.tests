@@ -1,4 +1,5 @@
 // Tables and laws for tests, and a slow model of laws that shares no code with the program's.
+import ./deduce { Deduction }
 import ./equation
 import ./grid { Cell, Element, Grid, Order }
 import ./law { Law, Term }
@@ -90,4 +91,24 @@ pub fn model_failures(law: Law, grid: Grid) -> List<List<Element>> {
       and model_value(law.right, grid, values) is some(right)
       and left != right
   })
+}
+
+// Every way to fill the empty cells that obeys the laws.
+pub fn model_solutions(entries: Grid, laws: [Law]) -> List<Grid> {
+  if laws.any(law => not model_failures(law, entries).is_empty()) { return [] }
+  cell = entries.cells().first_where(each => entries.at(each) is none) else return [entries]
+  var solutions = List<Grid>()
+  for value in 0..entries.order {
+    var filled = entries
+    filled.set(cell, value)
+    solutions += model_solutions(filled, laws)
+  }
+
+  solutions
+}
+
+pub fn deduced(entries: Grid, laws: List<Law>) -> Deduction {
+  var deduction = Deduction.new(entries, laws)
+  while not deduction.is_finished() { deduction.step() }
+  deduction
 }

@@ -1,0 +1,151 @@
+// Fills in the entries that laws force, and keeps the reasons.
+//
+// It goes through every substitution of every law, ruling out values. A cell with one value left is
+// filled, and that calls for another lap. A cell with none left stays empty, as a dead end.
+import ./grid { Cell, Element, Grid, max_order }
+import ./law { Law }
+import ./meaning { extends, is_solution, is_substitution }
+import ./substitution { Substitution }
+import ./trial { breaking_values, deciding_cell, progress }
+
+// A law, by its position in `Deduction.laws`, with elements for its variables.
+pub data Instance { law: Size, values: Substitution }
+
+// For each value of a cell, the instance that it would break.
+pub type Objections = [Instance?; max_order]
+
+// Nothing can change `entries` or `laws`. An edit starts a new Deduction, so no conclusion outlives
+// what it was drawn from.
+pub type Deduction {
+  pub readonly entries: Grid,
+  pub readonly laws: List<Law>,
+  // The entries, and what they force.
+  pub readonly grid: Grid,
+  // In the order that they were filled, so each one's reasons use only those before it.
+  pub readonly forced: List<Cell> = [],
+  objections: [[Objections; max_order]; max_order],
+  // This is none once a whole lap has filled nothing.
+  next: Instance?,
+  needs_another_lap: Bool = false,
+}
+  claim extends(@grid, @entries)
+  // Every way to finish these entries under these laws has all that has been filled in, and no
+  // value that has been ruled out.
+  claim every full: Grid {
+    if is_solution(full, @entries, @laws) { extends(full, @grid) and avoids(full, @objections) }
+  }
+  claim if @next is some(next) {
+    next.law < @laws.size
+      and is_substitution(next.values, @laws[next.law].variables.size, @grid.order)
+  }
+
+spec fn avoids(full: Grid, objections: [[Objections; max_order]; max_order]) -> Bool {
+  every cell: Cell {
+    if full.at(cell) is some(value) { objections[cell.row][cell.column][value] is none }
+  }
+}
+
+pub fn Deduction.new(entries: Grid, laws: List<Law>) -> Deduction {
+  claim result.entries == entries and result.laws == laws
+
+  var deduction = Deduction {
+    entries,
+    laws,
+    grid: entries,
+    objections: [[[none; max_order]; max_order]; max_order],
+    next: first_instance(laws, 0),
+  }
+
+  // A table of one element has no choice, whatever its laws.
+  deduction.fill_if_forced(Cell { row: 0, column: 0 })
+  deduction
+}
+
+fn first_instance(laws: [Law], index: Size) -> Instance? {
+  Instance { law: index, values: substitution.first(try laws.get(index)) }
+}
+
+pub fn Deduction.is_finished(self) -> Bool { @next is none }
+
+pub fn Deduction.objections_to(self, cell: Cell) -> Objections {
+  @objections[cell.row][cell.column]
+}
+
+// The values that haven't been ruled out.
+pub fn Deduction.candidates(self, cell: Cell) -> List<Element> {
+  claim every value in 0..@grid.order {
+    if @objections[cell.row][cell.column][value] is none { result.has(value) }
+  }
+
+  var candidates = List<Element>()
+  for value in 0..@grid.order {
+    if @objections[cell.row][cell.column][value] is none { candidates.push(value) }
+  }
+
+  candidates
+}
+
+pub fn Deduction.is_dead_end(self, cell: Cell) -> Bool {
+  claim if result {
+    every full: Grid { not is_solution(full, @entries, @laws) }
+  }
+
+  @grid.has(cell) and @candidates(cell).is_empty()
+}
+
+// Learns what it can from one more instance.
+pub fn Deduction.step(edit self) {
+  claim @entries == old @entries and @laws == old @laws
+
+  instance = @next else panic("the deduction has finished")
+  law = @laws[instance.law]
+  left = progress(law.left, @grid, instance.values)
+  right = progress(law.right, @grid, instance.values)
+  if deciding_cell(left, right) is some(cell) {
+    breaks = breaking_values(law, instance.values, @grid, cell)
+
+    // An instance that settles the cell by itself is the easiest reason to read.
+    is_enough = breaks.count(is_broken => is_broken) == @grid.order - 1
+    object(edit @objections[cell.row][cell.column], instance, breaks, replaces: is_enough)
+    @fill_if_forced(cell)
+  }
+
+  @move_on()
+}
+
+fn object(
+  edit objections: Objections,
+  instance: Instance,
+  breaks: [Bool; max_order],
+  replaces: Bool,
+) {
+  claim every value in 0..max_order {
+    breaks[value] or objections[value] == (old objections)[value]
+  }
+
+  for value in 0..max_order {
+    if breaks[value] and (replaces or objections[value] is none) { objections[value] = instance }
+  }
+}
+
+fn Deduction.fill_if_forced(edit self, cell: Cell) {
+  claim @entries == old @entries and @laws == old @laws
+
+  if @grid.at(cell) is none and @candidates(cell) is [value] {
+    @grid.set(cell, value)
+    @forced.push(cell)
+    @needs_another_lap = true
+  }
+}
+
+fn Deduction.move_on(edit self) {
+  claim @entries == old @entries and @laws == old @laws
+
+  edit next = @next else return
+  if substitution.advance(edit next.values, @grid.order) { return }
+  @next = first_instance(@laws, next.law + 1)
+  if @next is none and @needs_another_lap {
+    @next = first_instance(@laws, 0)
+    @needs_another_lap = false
+  }
+}

@@ -1,0 +1,73 @@
+import ./samples { RandomLaw, associative, commutative, deduced, grid_of, law_of }
+
+fn filled(rows: Str, laws: [Str]) -> Text {
+  deduced(grid_of(rows), laws.map(law => law_of(law))).grid.rows().join(" ")
+}
+
+test "an entry is mirrored by commutativity" {
+  expect filled(".2. ... ...", [commutative]) == ".2. 2.. ..."
+  expect filled(".2. ... ...", []) == ".2. ... ..."
+}
+
+test "laws can force entries in an empty table" {
+  expect filled("... ... ...", ["xx = x", "0x = x"]) == "012 .1. ..2"
+  expect filled(".", []) == "0"
+}
+
+test "the powers of one element force the whole cyclic group" {
+  expect filled(".1.. .2.. .3.. .0..", [associative]) == "0123 1230 2301 3012"
+}
+
+test "a cell is filled when every other value is ruled out" {
+  // 0·2 is an inner product here, so no instance has it as one side.
+  expect filled("10. ... ...", ["x(xy) = y"]) == "102 ... ..."
+}
+
+test "a cell with no value left is a dead end" {
+  deduction = deduced(grid_of("... 000 000"), [law_of("1(0*0) = 1"), law_of("1*0 = 0")])
+  expect deduction.is_dead_end(Cell { row: 0, column: 0 })
+  expect not deduction.is_dead_end(Cell { row: 0, column: 1 })
+  expect deduction.forced.is_empty()
+}
+
+type SmallOrder = Int where 1 <= it <= 3
+
+// The model's rule: the values that can go in an empty cell without breaking anything new.
+fn harmless_values(grid: Grid, laws: [Law], cell: Cell) -> List<Element> {
+  var harmless = List<Element>()
+  for value in 0..grid.order {
+    var trial = grid
+    trial.set(cell, value)
+    if laws.all(law => samples.model_failures(law, trial) == samples.model_failures(law, grid)) {
+      harmless.push(value)
+    }
+  }
+
+  harmless
+}
+
+test "it stops only when no empty cell has just one harmless value" (
+  random: [RandomLaw; 2],
+  order: SmallOrder,
+  numbers: [u8; 9],
+) {
+  laws = random.map(law => law_of(law.text()))
+  deduction = deduced(samples.random_grid(order, numbers), laws)
+  for cell in deduction.grid.cells().filter(each => deduction.grid.at(each) is none) {
+    harmless = harmless_values(deduction.grid, laws, cell)
+    expect deduction.candidates(cell) == harmless and harmless.size != 1
+  }
+}
+
+test "every way to finish the table has the forced entries" (
+  random: [RandomLaw; 2],
+  order: SmallOrder,
+  numbers: [u8; 9],
+) {
+  laws = random.map(law => law_of(law.text()))
+  entries = samples.random_grid(order, numbers)
+  deduction = deduced(entries, laws)
+  for solution in samples.model_solutions(entries, laws) {
+    expect deduction.forced.all(cell => solution.at(cell) == deduction.grid.at(cell))
+  }
+}

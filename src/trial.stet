@@ -1,0 +1,95 @@
+// The one rule of deduction: a cell can't hold a value that would break a law.
+import ./grid { Cell, Element, Grid, max_order }
+import ./law { Law, Term }
+import ./meaning { extends, fails_at, holds_at, is_substitution, obeys, value_of }
+import ./substitution { evaluate }
+
+// A term's value, or the first empty cell that it needs.
+pub type Progress = known(Element) | needs(Cell)
+
+pub fn progress(term: Term, grid: Grid, values: [Element]) -> Progress {
+  match term {
+    :variable(index) => :known(values[index])
+    :element(element) => :known(element)
+    :product(left, right) => {
+      row = match progress(left, grid, values) {
+        :known(value) => value
+        :needs(cell) => return :needs(cell)
+      }
+
+      column = match progress(right, grid, values) {
+        :known(value) => value
+        :needs(cell) => return :needs(cell)
+      }
+
+      cell = Cell { row, column }
+      if grid.at(cell) is some(value) { :known(value) } else { :needs(cell) }
+    }
+  }
+}
+
+// The only empty cell that might decide an equation by itself.
+pub fn deciding_cell(left: Progress, right: Progress) -> Cell? {
+  match (left, right) {
+    (:known(_), :known(_)) => none
+    (:needs(cell), :known(_)) | (:known(_), :needs(cell)) => cell
+    (:needs(cell), :needs(other)) => if cell == other { cell } else { none }
+  }
+}
+
+// Says, for each element, whether writing it in the cell would break the law at these values.
+pub fn breaking_values(law: Law, values: [Element], grid: Grid, cell: Cell) -> [Bool; max_order] {
+  proved require is_substitution(values, law.variables.size, grid.order)
+  claim every full: Grid {
+    if extends(full, grid) and obeys(full, law) and full.at(cell) is some(value) {
+      not result[value]
+    }
+  }
+
+  var breaks = [false; max_order], trial = grid
+  for value in 0..grid.order {
+    invariant trial.order == grid.order
+    invariant every other: Cell { other == cell or trial.at(other) == grid.at(other) }
+    invariant every full: Grid {
+      if extends(full, grid) and obeys(full, law) and full.at(cell) is some(held) {
+        not breaks[held]
+      }
+    }
+
+    trial.set(cell, value)
+    breaks[value] = evaluate(law.left, trial, values) is some(left)
+      and evaluate(law.right, trial, values) is some(right)
+      and left != right
+    prove every full: Grid {
+      if breaks[value] and extends(full, grid) and full.at(cell) == value { not obeys(full, law) }
+    } by {
+      failure_lasts(law, values, trial, full)
+    }
+  }
+
+  breaks
+}
+
+// Filling in more cells never mends a failure.
+pub proof fn failure_lasts(law: Law, values: List<Element>, grid: Grid, larger: Grid) {
+  require extends(larger, grid) and fails_at(law, grid, values)
+  claim not obeys(larger, law)
+
+  value_lasts(law.left, values, grid, larger)
+  value_lasts(law.right, values, grid, larger)
+  prove not holds_at(law, larger, values)
+}
+
+proof fn value_lasts(term: Term, values: [Element], grid: Grid, larger: Grid) {
+  require extends(larger, grid)
+  claim if value_of(term, grid, values) is some(value) { value_of(term, larger, values) == value }
+
+  if term is :product(left, right) {
+    value_lasts(left, values, grid, larger)
+    value_lasts(right, values, grid, larger)
+    if value_of(left, grid, values) is some(row) and value_of(right, grid, values) is some(column) {
+      cell = Cell { row, column }
+      prove grid.at(cell) is none or larger.at(cell) == grid.at(cell)
+    }
+  }
+}
