@@ -45,8 +45,17 @@ pub fn Check.new(law: Law, grid: Grid) -> Check {
   Check { law, grid, next }
 }
 
-// Checks one more substitution.
-pub fn Check.step(edit self) {
+// Checks up to this many more substitutions.
+pub fn Check.run(edit self, count: Int) {
+  claim @law == old @law and @grid == old @grid
+
+  for _ in 0..count {
+    if @is_finished { return }
+    @step()
+  }
+}
+
+fn Check.step(edit self) {
   require not @is_finished
   claim @law == old @law and @grid == old @grid
 

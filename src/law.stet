@@ -13,6 +13,14 @@ pub fn Term.depth(self) -> Int {
   1 + max(left.depth(), right.depth())
 }
 
+// The number of variables, elements and products.
+fn Term.size(self) -> Int {
+  :product(left, right) = self else return 1
+  1 + left.size() + right.size()
+}
+
+pub fn Law.size(self) -> Int { @left.size() + @right.size() }
+
 // The smallest table that has every element which the term names.
 fn Term.least_order(self) -> Order {
   match self {

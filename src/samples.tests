@@ -3,6 +3,7 @@ import ./deduce { Deduction }
 import ./equation
 import ./grid { Cell, Element, Grid, Order }
 import ./law { Law, Term }
+import ./sheet { ChosenLaw, Goal, Sheet }
 
 pub const associative = "(xy)z = x(yz)"
 pub const commutative = "xy = yx"
@@ -111,4 +112,15 @@ pub fn deduced(entries: Grid, laws: List<Law>) -> Deduction {
   var deduction = Deduction.new(entries, laws)
   while not deduction.is_finished() { deduction.step() }
   deduction
+}
+
+pub fn sheet_of(entries: Grid, laws: [(Goal, Str)]) -> Sheet {
+  var sheet = Sheet.new(entries)
+  for index, (goal, text) in laws {
+    sheet.put_law(index, ChosenLaw { law: law_of(text), goal }) catch _ {
+      panic("{text} doesn't fit")
+    }
+  }
+
+  sheet
 }

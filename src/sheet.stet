@@ -1,0 +1,52 @@
+// All that the user has chosen: the entries, the laws, and what she wants of each law.
+import ./grid { Cell, Element, Grid, Order }
+import ./law { Law }
+
+// Only a law that's to be obeyed forces entries. One that's watched is just checked.
+pub table Goal | title: Str {
+  to_obey      | "obey"
+  to_break     | "break"
+  to_watch     | "watch"
+}
+
+pub data ChosenLaw { law: Law, goal: Goal }
+
+// A law names an element that the table wouldn't have.
+pub data MissingElement { element: Element }
+
+pub type Sheet { pub readonly entries: Grid, pub readonly laws: List<ChosenLaw> = [] }
+
+pub fn Sheet.new(entries: Grid) -> Sheet { Sheet { entries } }
+
+pub fn Sheet.laws_to(self, goal: Goal) -> List<Law> {
+  @laws.filter(chosen => chosen.goal == goal).map(chosen => chosen.law)
+}
+
+pub fn Sheet.enter(edit self, cell: Cell, value: Element) { @entries.set(cell, value) }
+
+pub fn Sheet.erase(edit self, cell: Cell) {
+  claim @entries.at(cell) is none
+
+  @entries.erase(cell)
+}
+
+pub fn Sheet.resize(edit self, order: Order) {
+  for chosen in @laws { check_fit(chosen.law, order) }
+  @entries = @entries.resized(order)
+}
+
+// Replaces the law at this position, or adds one if the position is just past the end.
+pub fn Sheet.put_law(edit self, index: Size, chosen: ChosenLaw) {
+  require index <= @laws.size
+
+  check_fit(chosen.law, @entries.order)
+  if index == @laws.size { @laws.push(chosen) } else { @laws[index] = chosen }
+}
+
+pub fn Sheet.set_goal(edit self, index: Size, goal: Goal) { @laws[index].goal = goal }
+
+pub fn Sheet.remove_law(edit self, index: Size) { _ = @laws.remove(index) }
+
+fn check_fit(law: Law, order: Order) {
+  if law.least_order() > order { fail MissingElement { element: law.least_order() - 1 } }
+}
