@@ -107,8 +107,7 @@ pub fn Analysis.outlook(self) -> Outlook {
   }
 
   if not @is_finished() { return :working }
-  grid = @grid()
-  empty = grid.cells().filter(cell => grid.at(cell) is none)
+  empty = @grid().empty_cells()
   if empty.first_where(cell => @deduction.is_dead_end(cell)) is some(cell) {
     return :dead_end(cell)
   }

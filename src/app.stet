@@ -1,18 +1,39 @@
 // The state of the editor, and what the user can do to it. Nothing here knows about the screen.
-import ./grid { Cell, Grid, Order, max_order }
+import ./analysis { Analysis }
+import ./equation
+import ./grid { Cell, Order, max_order }
+import ./sheet { ChosenLaw, Goal, Sheet }
+
+// A law that's being typed. `index` is where it will go in the list.
+pub data Draft { index: Size, goal: Goal, text: Text = "", problem: Text = "" }
 
 pub data App {
-  entries: Grid,
+  analysis: Analysis,
   cursor: Cell = Cell { row: 0, column: 0 },
+  selected_law: Size = 0,
+  draft: Draft? = none,
   // The answer to the last command, if it needs one.
   notice: Text = "",
 }
 
-pub fn App.new(order: Order) -> App { App { entries: Grid.new(order) } }
+pub fn App.new(sheet: Sheet) -> App { App { analysis: Analysis.new(sheet) } }
+
+pub fn App.sheet(self) -> read Sheet { @analysis.sheet }
+
+pub fn App.order(self) -> Order { @sheet().entries.order }
+
+// Every edit ends here, and everything is deduced and checked afresh.
+fn App.change_to(edit self, take sheet: Sheet) {
+  claim @analysis.sheet == sheet
+
+  @analysis = Analysis.new(sheet)
+  @move_cursor(0, 0)
+  @selected_law = min(@selected_law, max(@sheet().laws.size - 1, 0))
+}
 
 // The cursor stops at the edges.
 pub fn App.move_cursor(edit self, down: Int, right: Int) {
-  last = @entries.order - 1
+  last = @order() - 1
   @cursor = Cell {
     row: (@cursor.row + down).clamp(0, last),
     column: (@cursor.column + right).clamp(0, last),
@@ -20,16 +41,68 @@ pub fn App.move_cursor(edit self, down: Int, right: Int) {
 }
 
 pub fn App.enter(edit self, digit: Size) {
-  if digit >= @entries.order { return @notice.add("This table has no element {digit}.") }
-  @entries.set(@cursor, digit)
+  if digit >= @order() { return @notice.add("This table has no element {digit}.") }
+
+  var sheet = @analysis.sheet
+  sheet.enter(@cursor, digit)
+  @change_to(sheet)
 }
 
-pub fn App.erase(edit self) { @entries.erase(@cursor) }
+pub fn App.erase(edit self) {
+  claim @analysis.sheet.entries.at(old @cursor) is none
+
+  if @analysis.deduction.forced.has(@cursor) {
+    @notice.add("{@cursor.text()} is forced. Change an entry or a law that it rests on.")
+  }
+
+  var sheet = @analysis.sheet
+  sheet.erase(@cursor)
+  @change_to(sheet)
+}
 
 pub fn App.resize(edit self, change: Int) {
-  order = Order.of(@entries.order + change)
-    else return @notice.add("A table has 1 to {max_order} elements.")
+  order =
+    Order.of(@order() + change) else return @notice.add("A table has 1 to {max_order} elements.")
 
-  @entries = @entries.resized(order)
-  @move_cursor(0, 0)
+  var sheet = @analysis.sheet
+  sheet.resize(order) catch e { return @notice.add("A law names the element {e.element}.") }
+  @change_to(sheet)
+}
+
+pub fn App.begin_new_law(edit self) { @draft = Draft { index: @sheet().laws.size, goal: :to_obey } }
+
+pub fn App.begin_editing_law(edit self) {
+  chosen = @sheet().laws[@selected_law]
+  @draft = Draft { index: @selected_law, goal: chosen.goal, text: chosen.law.text() }
+}
+
+// A draft that's refused stays open, to be corrected.
+pub fn App.submit_draft(edit self) {
+  edit draft = @draft else return
+  law = equation.parse(draft.text) catch e {
+    draft.problem = e.message
+    return
+  }
+
+  var sheet = @analysis.sheet
+  sheet.put_law(draft.index, ChosenLaw { law, goal: draft.goal }) catch e {
+    draft.problem = "This table has no element {e.element}."
+    return
+  }
+
+  @selected_law = draft.index
+  @draft = none
+  @change_to(sheet)
+}
+
+pub fn App.cycle_goal(edit self) {
+  var sheet = @analysis.sheet
+  sheet.set_goal(@selected_law, sheet.laws[@selected_law].goal.next())
+  @change_to(sheet)
+}
+
+pub fn App.remove_law(edit self) {
+  var sheet = @analysis.sheet
+  sheet.remove_law(@selected_law)
+  @change_to(sheet)
 }

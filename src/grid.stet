@@ -37,6 +37,8 @@ pub fn Grid.cells(self) -> List<Cell> {
   cells
 }
 
+pub fn Grid.empty_cells(self) -> List<Cell> { @cells().filter(cell => @at(cell) is none) }
+
 // Keeps the entries that mention only elements of the new table.
 pub fn Grid.resized(self, order: Order) -> Grid {
   var resized = Grid.new(order)

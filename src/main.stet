@@ -7,6 +7,8 @@ import screen_io { ScreenIo }
 import terminal
 import extra/term_ui as ui
 import ./app { App }
+import ./grid { Grid }
+import ./sheet { Sheet }
 import ./view
 
 // Edits a multiplication table, and fills in what its laws force.
@@ -32,7 +34,7 @@ fn run_on_screen(edit app: App) -> ui.Ending {
 
 fn main() -> u8 {
   _ = cli.read<Options>("finish-table") catch e { return cli.report(e) }
-  var app = App.new(first_order)
+  var app = App.new(Sheet.new(Grid.new(first_order)))
   ending = run_on_screen(edit app) catch e {
     return io.report(1, "finish-table: can't use the terminal: {e}")
   }

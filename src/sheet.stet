@@ -9,6 +9,8 @@ pub table Goal | title: Str {
   to_watch     | "watch"
 }
 
+pub fn Goal.next(self) -> Goal { Goal.all[(Int(self) + 1) % Goal.all.size] }
+
 pub data ChosenLaw { law: Law, goal: Goal }
 
 // A law names an element that the table wouldn't have.

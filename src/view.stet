@@ -2,11 +2,18 @@
 import extra/term_ui as ui
 import extra/tui { Frame, Style }
 import ./app { App }
+import ./check { Verdict }
 import ./grid { Cell, max_order }
+import ./sheet { Goal }
 
 const cell_width = 3
 const margin_width = 4
+
 const muted = Style { dim: true }
+const good = Style { color: :green }
+const bad = Style { color: :red, bold: true }
+const typed_style = Style { bold: true }
+const forced_style = Style { color: :cyan }
 
 // This runs again after every key or timer, so the state changes only inside handlers.
 pub fn show(edit app: App) {
@@ -15,18 +22,29 @@ pub fn show(edit app: App) {
     false
   })
 
-  table_panel(edit app)
+  ui.row(height: :fixed(max(app.order(), 5) + 4), () => {
+    table_panel(edit app)
+    laws_panel(edit app)
+  })
+
   ui.spacer()
-  ui.label(app.notice, style: Style { color: :yellow })
+  status_line(app)
+  if ui.is_pressed(:char('a'), help: "add law") { app.begin_new_law() }
   if ui.is_pressed(:char('q'), help: "quit") { ui.quit() }
   ui.key_help()
+
+  law_dialog(edit app)
+  if not app.analysis.is_finished() and ui.every("analysis", 1ms) { app.analysis.work() }
+}
+
+fn is_erase_pressed(help: Str) -> Bool {
+  ui.is_pressed(:char('x'), help: help) or ui.is_pressed(:delete) or ui.is_pressed(:backspace)
 }
 
 fn table_panel(edit app: App) {
-  width = margin_width + cell_width * max_order
   ui.panel("Table", width: :fit, () => {
     ui.control("table", has_focus => {
-      ui.canvas(width: :fixed(width), height: :fixed(app.entries.order + 2), (edit frame) => {
+      ui.canvas(width: :fixed(margin_width + cell_width * max_order), (edit frame) => {
         draw_table(edit frame, app, has_focus)
       })
     })
@@ -44,27 +62,21 @@ fn table_keys(edit app: App) {
     if ui.is_pressed(:char(Char(key))) { app.enter(digit) }
   }
 
-  if ui.is_pressed(:char('x'), help: "erase")
-      or ui.is_pressed(:delete)
-      or ui.is_pressed(:backspace) {
-    app.erase()
-  }
-
+  if is_erase_pressed("erase") { app.erase() }
   if ui.is_pressed(:char('+'), help: "grow") { app.resize(1) }
   if ui.is_pressed(:char('-'), help: "shrink") { app.resize(-1) }
 }
 
 fn draw_table(edit frame: Frame, app: App, has_focus: Bool) {
-  order = app.entries.order
   frame.put(0, 0, " · │", muted)
-  frame.put(0, 1, "───┼" + "─".repeat(cell_width * order), muted)
-  for element in 0..order {
+  frame.put(0, 1, "───┼" + "─".repeat(cell_width * app.order()), muted)
+  for element in 0..app.order() {
     frame.put(margin_width + cell_width * element, 0, " {element}", Style {})
     frame.put(0, 2 + element, " {element}", Style {})
     frame.put(margin_width - 1, 2 + element, "│", muted)
   }
 
-  for cell in app.entries.cells() {
+  for cell in app.sheet().entries.cells() {
     (symbol, style) = cell_look(app, cell)
     frame.put(margin_width + cell_width * cell.column, 2 + cell.row, " {symbol} ", Style {
       ..style,
@@ -74,6 +86,80 @@ fn draw_table(edit frame: Frame, app: App, has_focus: Bool) {
 }
 
 fn cell_look(app: App, cell: Cell) -> (Text, Style) {
-  value = app.entries.at(cell) else return (".", muted)
-  ("{value}", Style { bold: true })
+  deduction = app.analysis.deduction
+  if deduction.entries.at(cell) is some(value) { return ("{value}", typed_style) }
+  if deduction.grid.at(cell) is some(value) { return ("{value}", forced_style) }
+  if deduction.is_dead_end(cell) { ("!", bad) } else { (".", muted) }
+}
+
+fn laws_panel(edit app: App) {
+  ui.panel("Laws", width: :fill, () => {
+    count = app.sheet().laws.size
+    if count == 0 {
+      return ui.text("Press a to add a law, such as x*y = y*x.", style: muted)
+    }
+
+    app.selected_law = ui.list("laws", count, app.selected_law, index => law_row(app, index))
+    if ui.is_pressed(:char('g'), help: "goal") { app.cycle_goal() }
+    if ui.is_pressed(:char('e'), help: "edit") or ui.is_pressed(:enter) { app.begin_editing_law() }
+    if is_erase_pressed("remove") { app.remove_law() }
+  })
+}
+
+fn law_row(app: App, index: Size) {
+  chosen = app.sheet().laws[index]
+  verdict = app.analysis.verdict(index)
+  ui.row(gap: 1, () => {
+    ui.label(chosen.goal.title, style: muted, width: :fixed(5))
+    ui.label(chosen.law.text(), width: :fill)
+    ui.label(verdict_title(verdict), style: verdict_style(chosen.goal, verdict))
+  })
+}
+
+table verdict_title(verdict: Verdict) -> Str {
+  :checking  => "checking…"
+  :obeyed    => "holds"
+  :broken    => "fails"
+  :undecided => "undecided"
+}
+
+table verdict_style(goal: Goal, verdict: Verdict) -> Style {
+  _         | :checking or :undecided => muted
+  :to_watch | _                       => Style {}
+  :to_obey  | :obeyed                 => good
+  :to_break | :broken                 => good
+  _         | _                       => bad
+}
+
+fn law_dialog(edit app: App) {
+  edit draft = app.draft else return
+  var is_submitted = false, is_canceled = false
+  ui.dialog("law", "Law to {draft.goal.title}", width: :fixed(70), () => {
+    is_submitted = ui.text_input("equation", edit draft.text, placeholder: "(x*y)*z = x*(y*z)")
+    ui.text("Letters stand for every element, and digits for one. xy is x*y.", style: muted)
+    ui.text(draft.problem, style: bad)
+    if ui.is_pressed(:tab, help: "obey, break or watch") { draft.goal = draft.goal.next() }
+    is_canceled = ui.is_pressed(:escape, help: "cancel")
+    ui.key_help()
+  })
+
+  if is_submitted { app.submit_draft() }
+  if is_canceled { app.draft = none }
+}
+
+fn status_line(app: App) {
+  if not app.notice.is_empty() { return ui.label(app.notice, style: Style { color: :yellow }) }
+
+  laws = app.sheet().laws
+  match app.analysis.outlook() {
+    :working => ui.label("Going through the substitutions…", style: muted)
+    :unfinished => {
+      forced = app.analysis.deduction.forced.size
+      ui.label("{forced} forced, {app.analysis.grid().empty_cells().size} to go.")
+    }
+    :finished => ui.label("Finished. The table is full, and meets every goal.", style: good)
+    :fails_law(index) => ui.label("Stuck: the table fails {laws[index].law.text()}.", style: bad)
+    :dead_end(cell) => ui.label("Stuck: no value is left for {cell.text()}.", style: bad)
+    :cannot_break(index) => ui.label("Stuck: nothing breaks {laws[index].law.text()}.", style: bad)
+  }
 }

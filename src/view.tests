@@ -1,14 +1,17 @@
 // A Session runs the view with no terminal.
+import ./grid { Grid }
+import ./sheet { Sheet }
 
 const up = "\x1b[A"
 const down = "\x1b[B"
 const right = "\x1b[C"
 const left = "\x1b[D"
+const escape = "\x1b"
 
 type Editor { app: App, session: ui.Session }
 
 fn Editor.new() -> Editor {
-  Editor { app: App.new(3), session: ui.Session.new((80, 24)) }
+  Editor { app: App.new(Sheet.new(Grid.new(3))), session: ui.Session.new((80, 24)) }
 }
 
 fn Editor.screen(edit self) -> Text {
@@ -45,4 +48,77 @@ test "a table has one to eight elements, and the cursor stays inside it" {
   expect editor.press("+").contains("A table has 1 to 8 elements.")
   expect editor.press("-------0").contains(" 0 │ 0  ")
   expect editor.press("-").contains("A table has 1 to 8 elements.")
+}
+
+fn Editor.rows(self) -> Text { @app.analysis.grid().rows().join(" ") }
+
+// The row of the list that shows this law, without its padding.
+fn Editor.law_row(edit self, law: Str) -> Text {
+  screen = @screen()
+  line = screen.lines().first_where(each => each.contains(law)) else return ""
+  (line.cut_text("││").1 else "").trim_suffix("│").words().list().join(" ")
+}
+
+test "an entry forces others, and erasing it takes them away" {
+  var editor = Editor.new()
+  expect editor.press("ax times y equals y times x\r{right}2").contains("1 forced, 7 to go.")
+  expect editor.rows() == ".2. 2.. ..."
+  _ = editor.press("x")
+  expect editor.rows() == "... ... ..."
+}
+
+test "a deduction stays if something else still supports it" {
+  var editor = Editor.new()
+  _ = editor.press("axy=yx\r{right}2{down}{left}2x")
+  expect editor.rows() == ".2. 2.. ..."
+  expect editor.press("x").contains("1·0 is forced.")
+  expect editor.rows() == ".2. 2.. ..."
+}
+
+test "typing over a forced entry breaks the law" {
+  var editor = Editor.new()
+  expect editor.press("axy=yx\r{right}2{down}{left}1").contains("Stuck: the table fails x·y = y·x.")
+  expect editor.law_row("x·y") == "obey x·y = y·x fails"
+}
+
+test "a law's deductions go when it's edited, given another goal or removed" {
+  var editor = Editor.new()
+  _ = editor.press("axx=x\r")
+  expect editor.rows() == "0.. .1. ..2" and editor.law_row("x·x") == "obey x·x = x holds"
+  _ = editor.press("\te\x7f0\r")
+  expect editor.rows() == "0.. .0. ..0"
+  _ = editor.press(each("g", "x"))
+  expect editor.rows() == "... ... ..."
+}
+
+test "Tab chooses the goal of a new law" {
+  var editor = Editor.new()
+  _ = editor.press("axy=yx\t\r")
+  expect editor.law_row("x·y") == "break x·y = y·x undecided"
+}
+
+test "a law that's refused stays open until it's mended or canceled" {
+  var editor = Editor.new()
+  expect editor.press("ax*y\r").contains("Expected = at the end.")
+  expect editor.press("=5\r").contains("This table has no element 5.")
+  expect not editor.press(escape).contains("Law to obey")
+  expect editor.app.sheet().laws.is_empty()
+}
+
+test "the table can't lose an element that a law names" {
+  var editor = Editor.new()
+  expect editor.press("a2x=x\r-").contains("A law names the element 2.")
+  expect editor.app.order() == 3
+}
+
+test "a long check goes on between keys" {
+  var editor = Editor.new()
+  _ = editor.press("+++++axy=0\ra(ab)(cd)=fg\t\t\r")
+  expect editor.law_row("a·b") == "watch (a·b)·(c·d) = f·g checking…"
+  for _ in 0..5 {
+    editor.session.advance(1ms)
+    _ = editor.screen()
+  }
+
+  expect editor.law_row("a·b") == "watch (a·b)·(c·d) = f·g holds"
 }
