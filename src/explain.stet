@@ -1,0 +1,114 @@
+// Puts into words why a cell has its value, or a law its verdict.
+import ./analysis { Analysis }
+import ./calculation { derivation, failure, with_values }
+import ./deduce { Deduction }
+import ./grid { Cell }
+
+// The conclusion comes first, and the lines below go back from it to the entries. `cells` are those
+// that the conclusion reads directly.
+pub data Explanation { lines: List<Text>, cells: List<Cell> = [] }
+
+pub fn cell(analysis: Analysis, subject: Cell) -> Explanation {
+  deduction = analysis.deduction
+  if deduction.entries.at(subject) is some(value) {
+    return Explanation { lines: ["{subject.text()} = {value} is your entry."] }
+  }
+
+  with_chain(analysis, reason(deduction, subject))
+}
+
+// `failure_index` chooses among the failures, if there are any.
+pub fn law(analysis: Analysis, index: Size, failure_index: Size) -> Explanation {
+  subject = analysis.sheet.laws[index].law
+  check = analysis.checks.get(index) else return Explanation {
+    lines: ["{subject.text()} will be checked once the forced entries are in."],
+  }
+
+  all = check.checked_count().with_noun("substitution")
+  summary = match check.verdict() {
+    :checking => "isn't broken by the first {all}. The rest are being checked."
+    :obeyed => "holds. Every substitution was checked: {check.held_count.with_commas()} in all."
+    :undecided =>
+      "is undecided. Empty cells hold up {check.undecided_count.with_commas()} of {all}."
+    :broken => return with_chain(analysis, law_failure(analysis, index, failure_index))
+  }
+
+  Explanation { lines: ["{subject.text()} {summary}"] }
+}
+
+fn law_failure(analysis: Analysis, index: Size, failure_index: Size) -> Explanation {
+  check = analysis.checks[index]
+  values = check.failures[failure_index]
+  working = failure(check.law, check.grid, values)
+  total = check.failed_count.with_commas() + if check.is_finished { "" } else { " so far" }
+  Explanation {
+    lines: [
+      "{check.law.text()} fails{with_values(check.law, values)} (failure {failure_index + 1} of {total}):",
+      "  {working.text}",
+    ],
+    cells: working.cells,
+  }
+}
+
+// The last step of the argument about a cell that's forced or empty.
+fn reason(deduction: Deduction, subject: Cell) -> Explanation {
+  if direct_reason(deduction, subject) is some(direct) { return direct }
+
+  var explanation = Explanation { lines: [conclusion(deduction, subject)] }
+  for value, objection in deduction.objections_to(subject) {
+    instance = objection else continue
+    broken = deduction.laws[instance.law]
+    var trial = deduction.grid
+    trial.set(subject, value)
+    working = failure(broken, trial, instance.values)
+    explanation.lines.push(
+      "  not {value}, or {broken.text()} fails{with_values(broken, instance.values)}: {working.text}"
+    )
+    explanation.cells += working.cells.filter(each => each != subject)
+  }
+
+  explanation
+}
+
+// Most cells are forced by one instance, which equates them with something known.
+fn direct_reason(deduction: Deduction, subject: Cell) -> Explanation? {
+  if deduction.grid.at(subject) is none { return none }
+  instances = deduction.objections_to(subject).filter_map(objection => objection)
+  instance = try instances.first()
+  if instances.any(other => other != instance) { return none }
+
+  used = deduction.laws[instance.law]
+  working = try derivation(used, deduction.grid, instance.values, subject)
+  Explanation {
+    lines: ["{working.text}, by {used.text()}{with_values(used, instance.values)}."],
+    cells: working.cells,
+  }
+}
+
+fn conclusion(deduction: Deduction, subject: Cell) -> Text {
+  match deduction.candidates(subject) {
+    [] => "No value is left for {subject.text()}."
+    [value] => "{subject.text()} = {value} is the only value left."
+    candidates =>
+      "{subject.text()} is open. Not ruled out: {candidates.map(each => "{each}").join(", ")}."
+  }
+}
+
+// Adds the reason for each forced cell that the explanation rests on, and then lists the entries.
+fn with_chain(analysis: Analysis, take explanation: Explanation) -> Explanation {
+  deduction = analysis.deduction
+  var needed = Set.of(explanation.cells)
+  for _, forced in reverse deduction.forced {
+    if not needed.has(forced) { continue }
+    step = reason(deduction, forced)
+    explanation.lines += step.lines
+    needed.extend(step.cells)
+  }
+
+  entries = deduction.entries.cells()
+    .filter(each => needed.has(each))
+    .filter_map(each => { "{each.text()} = {try deduction.entries.at(each)}" })
+
+  if not entries.is_empty() { explanation.lines.push("You entered {entries.join(", ")}.") }
+  explanation
+}
