@@ -1,6 +1,7 @@
 // The state of the editor, and what the user can do to it. Nothing here knows about the screen.
 import ./analysis { Analysis }
 import ./equation
+import ./explain { Explanation }
 import ./grid { Cell, Order, max_order }
 import ./sheet { ChosenLaw, Goal, Sheet }
 
@@ -11,6 +12,8 @@ pub data App {
   analysis: Analysis,
   cursor: Cell = Cell { row: 0, column: 0 },
   selected_law: Size = 0,
+  // Which of the selected law's failures is explained.
+  selected_failure: Size = 0,
   draft: Draft? = none,
   // The answer to the last command, if it needs one.
   notice: Text = "",
@@ -29,6 +32,32 @@ fn App.change_to(edit self, take sheet: Sheet) {
   @analysis = Analysis.new(sheet)
   @move_cursor(0, 0)
   @selected_law = min(@selected_law, max(@sheet().laws.size - 1, 0))
+  @selected_failure = 0
+}
+
+pub fn App.explain_law(self) -> Explanation {
+  explain.law(@analysis, @selected_law, @selected_failure)
+}
+
+// Her own entry needs no reason, so that's the place to show a law that she has just broken.
+pub fn App.explain_cell(self) -> Explanation {
+  if @sheet().entries.at(@cursor) is not none and @analysis.outlook() is :fails_law(index) {
+    return explain.law(@analysis, index, 0)
+  }
+
+  explain.cell(@analysis, @cursor)
+}
+
+pub fn App.select_law(edit self, index: Size) {
+  if index != @selected_law { @selected_failure = 0 }
+  @selected_law = index
+}
+
+// Goes round the selected law's failures.
+pub fn App.move_failure(edit self, change: Int) {
+  if @analysis.verdict(@selected_law) is not :broken { return }
+  @selected_failure =
+    (@selected_failure + change).floor_mod(@analysis.checks[@selected_law].failures.size)
 }
 
 // The cursor stops at the edges.

@@ -1,6 +1,5 @@
 import ./grid { Grid }
 import ./samples { RandomLaw, associative, commutative, grid_of, sheet_of }
-import ./sheet { Goal }
 
 fn obeying(rows: Str, text: Str) -> Analysis {
   Analysis.new(sheet_of(grid_of(rows), [(:to_obey, text)]))

@@ -3,11 +3,13 @@ import extra/term_ui as ui
 import extra/tui { Frame, Style }
 import ./app { App }
 import ./check { Verdict }
+import ./explain { Explanation }
 import ./grid { Cell, max_order }
 import ./sheet { Goal }
 
 const cell_width = 3
 const margin_width = 4
+const page_rows = 5
 
 const muted = Style { dim: true }
 const good = Style { color: :green }
@@ -17,17 +19,16 @@ const forced_style = Style { color: :cyan }
 
 // This runs again after every key or timer, so the state changes only inside handlers.
 pub fn show(edit app: App) {
-  ui.intercept_keys(_ => {
-    app.notice.clear()
-    false
-  })
+  ui.intercept_keys(event => before_widgets(edit app, event))
 
+  is_in_laws = ui.has_focus("laws") and not app.sheet().laws.is_empty()
+  explanation = if is_in_laws { app.explain_law() } else { app.explain_cell() }
   ui.row(height: :fixed(max(app.order(), 5) + 4), () => {
-    table_panel(edit app)
+    table_panel(edit app, explanation.cells)
     laws_panel(edit app)
   })
 
-  ui.spacer()
+  why_panel(explanation)
   status_line(app)
   if ui.is_pressed(:char('a'), help: "add law") { app.begin_new_law() }
   if ui.is_pressed(:char('q'), help: "quit") { ui.quit() }
@@ -37,15 +38,36 @@ pub fn show(edit app: App) {
   if not app.analysis.is_finished() and ui.every("analysis", 1ms) { app.analysis.work() }
 }
 
+// The page keys always scroll the reasons, though the list of laws would take them.
+fn before_widgets(edit app: App, event: tui.Event) -> Bool {
+  app.notice.clear()
+  match event {
+    :key(:page_down, _) => ui.scroll_by("reasons", page_rows)
+    :key(:page_up, _) => ui.scroll_by("reasons", -page_rows)
+    else => return false
+  }
+
+  true
+}
+
+fn why_panel(explanation: Explanation) {
+  ui.panel("Why (Page Up and Page Down scroll)", height: :fill, () => {
+    if ui.has_changed("conclusion", explanation.lines[0]) { ui.scroll_to("reasons", 0) }
+    ui.scroll_list("reasons", explanation.lines.size, takes_focus: false, index => {
+      ui.text(explanation.lines[index], style: Style { bold: index == 0 })
+    })
+  })
+}
+
 fn is_erase_pressed(help: Str) -> Bool {
   ui.is_pressed(:char('x'), help: help) or ui.is_pressed(:delete) or ui.is_pressed(:backspace)
 }
 
-fn table_panel(edit app: App) {
+fn table_panel(edit app: App, marked: [Cell]) {
   ui.panel("Table", width: :fit, () => {
     ui.control("table", has_focus => {
       ui.canvas(width: :fixed(margin_width + cell_width * max_order), (edit frame) => {
-        draw_table(edit frame, app, has_focus)
+        draw_table(edit frame, app, marked, has_focus)
       })
     })
 
@@ -67,7 +89,7 @@ fn table_keys(edit app: App) {
   if ui.is_pressed(:char('-'), help: "shrink") { app.resize(-1) }
 }
 
-fn draw_table(edit frame: Frame, app: App, has_focus: Bool) {
+fn draw_table(edit frame: Frame, app: App, marked: [Cell], has_focus: Bool) {
   frame.put(0, 0, " · │", muted)
   frame.put(0, 1, "───┼" + "─".repeat(cell_width * app.order()), muted)
   for element in 0..app.order() {
@@ -78,10 +100,12 @@ fn draw_table(edit frame: Frame, app: App, has_focus: Bool) {
 
   for cell in app.sheet().entries.cells() {
     (symbol, style) = cell_look(app, cell)
-    frame.put(margin_width + cell_width * cell.column, 2 + cell.row, " {symbol} ", Style {
-      ..style,
-      reverse: has_focus and cell == app.cursor,
-    })
+    frame.put(
+      margin_width + cell_width * cell.column,
+      2 + cell.row,
+      if marked.has(cell) { "[{symbol}]" } else { " {symbol} " },
+      Style { ..style, reverse: has_focus and cell == app.cursor },
+    )
   }
 }
 
@@ -99,7 +123,9 @@ fn laws_panel(edit app: App) {
       return ui.text("Press a to add a law, such as x*y = y*x.", style: muted)
     }
 
-    app.selected_law = ui.list("laws", count, app.selected_law, index => law_row(app, index))
+    app.select_law(ui.list("laws", count, app.selected_law, index => law_row(app, index)))
+    if ui.is_pressed(:right, help: "next failure") { app.move_failure(1) }
+    if ui.is_pressed(:left) { app.move_failure(-1) }
     if ui.is_pressed(:char('g'), help: "goal") { app.cycle_goal() }
     if ui.is_pressed(:char('e'), help: "edit") or ui.is_pressed(:enter) { app.begin_editing_law() }
     if is_erase_pressed("remove") { app.remove_law() }
@@ -140,7 +166,6 @@ fn law_dialog(edit app: App) {
     ui.text(draft.problem, style: bad)
     if ui.is_pressed(:tab, help: "obey, break or watch") { draft.goal = draft.goal.next() }
     is_canceled = ui.is_pressed(:escape, help: "cancel")
-    ui.key_help()
   })
 
   if is_submitted { app.submit_draft() }

@@ -122,3 +122,34 @@ test "a long check goes on between keys" {
 
   expect editor.law_row("a·b") == "watch (a·b)·(c·d) = f·g holds"
 }
+
+test "a forced entry shows its reason, and brackets the cells that it came from" {
+  var editor = Editor.new()
+  screen = editor.press("axy=yx\r{right}2{down}{left}")
+  expect screen.contains("1·0 = 0·1 = 2, by x·y = y·x with x=0, y=1.")
+  expect screen.contains(" 0 │ . [2] . ")
+}
+
+test "an entry that breaks a law shows where at once" {
+  var editor = Editor.new()
+  screen = editor.press("axy=yx\r{right}2{down}{left}1")
+  expect screen.contains("x·y = y·x fails with x=0, y=1") and screen.contains("0·1 = 2 ≠ 1 = 1·0")
+  expect screen.contains(" 0 │ . [2] . ") and screen.contains(" 1 │[1] .  . ")
+}
+
+test "the arrows go round a law's failures" {
+  var editor = Editor.new()
+  expect editor.press("axy=0\raxx=x\t\r\t").contains("fails with x=1 (failure 1 of 2)")
+  expect editor.press(right).contains("fails with x=2 (failure 2 of 2)")
+  expect editor.press(right).contains("fails with x=1 (failure 1 of 2)")
+  expect editor.press("{left}{up}").contains("x·y = 0 holds.")
+}
+
+test "a long chain scrolls, and the next one starts at its top" {
+  var editor = Editor.new()
+  column = "12345670".chars.map(digit => "{digit}{down}").join("")
+  _ = editor.press("+++++a(xy)z=x(yz)\r{column}")
+  expect not editor.press(right.repeat(7)).contains("You entered")
+  expect editor.press("\x1b[6~".repeat(9)).contains("You entered")
+  expect editor.press(left).contains("7·6 = ")
+}
