@@ -14,6 +14,10 @@ pub data Instance { law: Size, values: Substitution }
 // For each value of a cell, the instance that it would break.
 pub type Objections = [Instance?; max_order]
 
+// An instance is direct if it equates an empty cell with something known. That reason takes one
+// line to read, so the others are only tried once a whole lap has found no such instance.
+type Lap = direct_and_idle | direct_and_fruitful | thorough
+
 // Nothing can change `entries` or `laws`. An edit starts a new Deduction, so no conclusion outlives
 // what it was drawn from.
 pub type Deduction {
@@ -24,9 +28,9 @@ pub type Deduction {
   // In the order that they were filled, so each one's reasons use only those before it.
   pub readonly forced: List<Cell> = [],
   objections: [[Objections; max_order]; max_order],
-  // This is none once a whole lap has filled nothing.
+  // This is none once a thorough lap has filled nothing.
   next: Instance?,
-  needs_another_lap: Bool = false,
+  lap: Lap = :direct_and_idle,
 }
   claim extends(@grid, @entries)
   // Every way to finish these entries under these laws has all that has been filled in, and no
@@ -102,12 +106,13 @@ pub fn Deduction.step(edit self) {
   left = progress(law.left, @grid, instance.values)
   right = progress(law.right, @grid, instance.values)
   if deciding_cell(left, right) is some(cell) {
-    breaks = breaking_values(law, instance.values, @grid, cell)
-
-    // An instance that settles the cell by itself is the easiest reason to read.
-    is_enough = breaks.count(is_broken => is_broken) == @grid.order - 1
-    object(edit @objections[cell.row][cell.column], instance, breaks, replaces: is_enough)
-    @fill_if_forced(cell)
+    is_direct = (left is :needs(_, true) and right is :known(_))
+      or (left is :known(_) and right is :needs(_, true))
+    if is_direct or @lap is :thorough {
+      breaks = breaking_values(law, instance.values, @grid, cell)
+      object(edit @objections[cell.row][cell.column], instance, breaks, replaces: is_direct)
+      @fill_if_forced(cell)
+    }
   }
 
   @move_on()
@@ -134,7 +139,7 @@ fn Deduction.fill_if_forced(edit self, cell: Cell) {
   if @grid.at(cell) is none and @candidates(cell) is [value] {
     @grid.set(cell, value)
     @forced.push(cell)
-    @needs_another_lap = true
+    @lap = :direct_and_fruitful
   }
 }
 
@@ -144,8 +149,8 @@ fn Deduction.move_on(edit self) {
   edit next = @next else return
   if substitution.advance(edit next.values, @grid.order) { return }
   @next = first_instance(@laws, next.law + 1)
-  if @next is none and @needs_another_lap {
+  if @next is none and @lap is not :thorough {
     @next = first_instance(@laws, 0)
-    @needs_another_lap = false
+    @lap = if @lap is :direct_and_idle { :thorough } else { :direct_and_idle }
   }
 }

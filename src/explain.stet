@@ -62,8 +62,9 @@ fn reason(deduction: Deduction, subject: Cell) -> Explanation {
     trial.set(subject, value)
     working = failure(broken, trial, instance.values)
     explanation.lines.push(
-      "  not {value}, or {broken.text()} fails{with_values(broken, instance.values)}: {working.text}"
+      "  not {value}, or {broken.text()} fails{with_values(broken, instance.values)}:"
     )
+    explanation.lines.push("    {working.text}")
     explanation.cells += working.cells.filter(each => each != subject)
   }
 

@@ -17,16 +17,25 @@ test "a chain of reasons goes back to the entries that were used, and no others"
 test "a cell that's forced by elimination lists each value that's ruled out" {
   expect cell(obeying("10. ... ...", "x(xy) = y"), Cell { row: 0, column: 2 }).lines == [
     "0·2 = 2 is the only value left.",
-    "  not 0, or x·(x·y) = y fails with x=0, y=2: 0·(0·2) = 0·0 = 1 ≠ 2",
-    "  not 1, or x·(x·y) = y fails with x=0, y=2: 0·(0·2) = 0·1 = 0 ≠ 2",
+    "  not 0, or x·(x·y) = y fails with x=0, y=2:",
+    "    0·(0·2) = 0·0 = 1 ≠ 2",
+    "  not 1, or x·(x·y) = y fails with x=0, y=2:",
+    "    0·(0·2) = 0·1 = 0 ≠ 2",
     "You entered 0·0 = 1, 0·1 = 0.",
   ]
+}
+
+test "a reason of one line is preferred to an elimination" {
+  analysis = obeying("12345670".chars.map(digit => "{digit}.......").join(" "), associative)
+  expect analysis.deduction.forced.size == 56
+  expect analysis.deduction.forced.all(forced => reason(analysis.deduction, forced).lines.size == 1)
 }
 
 test "an empty cell says what it could still be" {
   expect cell(obeying("0.. ... ...", "x(xy) = y"), Cell { row: 0, column: 1 }).lines == [
     "0·1 is open. Not ruled out: 1, 2.",
-    "  not 0, or x·(x·y) = y fails with x=0, y=1: 0·(0·1) = 0·0 = 0 ≠ 1",
+    "  not 0, or x·(x·y) = y fails with x=0, y=1:",
+    "    0·(0·1) = 0·0 = 0 ≠ 1",
     "You entered 0·0 = 0.",
   ]
   expect cell(obeying(".. 00", "1(0*0) = 1"), Cell { row: 0, column: 0 }).lines[0]

@@ -4,8 +4,8 @@ import ./law { Law, Term }
 import ./meaning { extends, fails_at, holds_at, is_substitution, obeys, value_of }
 import ./substitution { evaluate }
 
-// A term's value, or the first empty cell that it needs.
-pub type Progress = known(Element) | needs(Cell)
+// A term's value, or the first empty cell that it needs, which may be its outermost product.
+pub type Progress = known(Element) | needs(Cell, is_outermost: Bool)
 
 pub fn progress(term: Term, grid: Grid, values: [Element]) -> Progress {
   match term {
@@ -14,16 +14,16 @@ pub fn progress(term: Term, grid: Grid, values: [Element]) -> Progress {
     :product(left, right) => {
       row = match progress(left, grid, values) {
         :known(value) => value
-        :needs(cell) => return :needs(cell)
+        :needs(cell, _) => return :needs(cell, false)
       }
 
       column = match progress(right, grid, values) {
         :known(value) => value
-        :needs(cell) => return :needs(cell)
+        :needs(cell, _) => return :needs(cell, false)
       }
 
       cell = Cell { row, column }
-      if grid.at(cell) is some(value) { :known(value) } else { :needs(cell) }
+      if grid.at(cell) is some(value) { :known(value) } else { :needs(cell, true) }
     }
   }
 }
@@ -32,8 +32,8 @@ pub fn progress(term: Term, grid: Grid, values: [Element]) -> Progress {
 pub fn deciding_cell(left: Progress, right: Progress) -> Cell? {
   match (left, right) {
     (:known(_), :known(_)) => none
-    (:needs(cell), :known(_)) | (:known(_), :needs(cell)) => cell
-    (:needs(cell), :needs(other)) => if cell == other { cell } else { none }
+    (:needs(cell, _), :known(_)) | (:known(_), :needs(cell, _)) => cell
+    (:needs(cell, _), :needs(other, _)) => if cell == other { cell } else { none }
   }
 }
 
