@@ -21,16 +21,19 @@ fn Term.size(self) -> Int {
 
 pub fn Law.size(self) -> Int { @left.size() + @right.size() }
 
-// The smallest table that has every element which the term names.
-fn Term.least_order(self) -> Order {
+fn Term.elements(self) -> List<Element> {
   match self {
-    :variable(_) => 1
-    :element(element) => element + 1
-    :product(left, right) => max(left.least_order(), right.least_order())
+    :variable(_) => []
+    :element(element) => [element]
+    :product(left, right) => left.elements() + right.elements()
   }
 }
 
-pub fn Law.least_order(self) -> Order { max(@left.least_order(), @right.least_order()) }
+// The elements that the law names outright.
+pub fn Law.elements(self) -> List<Element> { @left.elements() + @right.elements() }
+
+// The smallest table that has those elements.
+pub fn Law.least_order(self) -> Order { (@elements().max() else 0) + 1 }
 
 // Every inner product gets brackets, since the operation may not be associative.
 pub fn Term.text(self, variables: [Char] = []) -> Text {

@@ -42,7 +42,7 @@ fn Shape.text(self) -> Text {
 // Random equations are mostly impossible to obey, so half of the laws are well-known ones.
 pub type RandomLaw = known(u8) | shaped(Shape, Shape)
 
-const known_laws: List<Text> = [
+pub const known_laws: List<Text> = [
   associative,
   commutative,
   "xx = x",

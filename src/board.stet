@@ -1,0 +1,150 @@
+// The table that a search works on. It draws the same conclusions as a Deduction, but keeps no
+// reasons, can go back to an earlier position, and looks only at the equations that a new entry
+// affects: each side of each one waits at the first empty cell that it needs.
+import arrays
+import ./grid { Cell, Element, Grid, max_order }
+import ./law { Law }
+import ./trial { Progress, breaking_values, deciding_cell, progress }
+import ./substitution { Substitution }
+
+const cell_count = max_order * max_order
+
+// A law with elements for its variables, whose sides have to be equal, or else have to differ.
+pub data Constraint { law: Size, values: Substitution, must_differ: Bool = false }
+
+type Watch { constraint: Size, is_left: Bool }
+
+// Constraints and watches are only ever added, so their counts are enough to go back by.
+pub type Position {
+  grid: Grid,
+  ruled_out: [[Bool; max_order]; cell_count],
+  constraint_count: Size,
+  watch_counts: [Size; cell_count],
+}
+
+// The board has no solution, and has to be put back to an earlier position.
+pub data Conflict {}
+
+pub type Board {
+  pub readonly grid: Grid,
+  // How many variables, elements and products have been looked at, as a measure of time.
+  pub readonly work: Int = 0,
+  laws: List<Law>,
+  law_sizes: List<Int>,
+  ruled_out: [[Bool; max_order]; cell_count] = [[false; max_order]; cell_count],
+  constraints: List<Constraint> = [],
+  watches: List<List<Watch>>,
+  // Cells that have been filled, whose watches haven't been looked at yet.
+  fresh: List<Cell> = [],
+}
+
+fn slot(cell: Cell) -> Size { cell.row * max_order + cell.column }
+
+pub fn Board.new(grid: Grid, laws: List<Law>) -> Board {
+  Board { grid, laws, law_sizes: laws.map(law => law.size()), watches: List.filled(cell_count, []) }
+}
+
+pub fn Board.position(self) -> Position {
+  Position {
+    grid: @grid,
+    ruled_out: @ruled_out,
+    constraint_count: @constraints.size,
+    watch_counts: arrays.filled_by(index => @watches[index].size),
+  }
+}
+
+pub fn Board.go_back(edit self, position: Position) {
+  @grid = position.grid
+  @ruled_out = position.ruled_out
+  @constraints.truncate(position.constraint_count)
+  for index, count in position.watch_counts { @watches[index].truncate(count) }
+  @fresh.clear()
+}
+
+pub fn Board.allows(self, cell: Cell, value: Element) -> Bool { not @ruled_out[slot(cell)][value] }
+
+pub fn Board.allowed_count(self, cell: Cell) -> Int {
+  @ruled_out[slot(cell)][..@grid.order].count(is_out => not is_out)
+}
+
+pub fn Board.constrain(edit self, take constraint: Constraint) {
+  @constraints.push(constraint)
+  index = @constraints.size - 1
+  (left, right) = @sides(index)
+  @wait(Watch { constraint: index, is_left: true }, left)
+  @wait(Watch { constraint: index, is_left: false }, right)
+  @narrow(index, left, right)
+  @follow_up()
+}
+
+pub fn Board.fill(edit self, cell: Cell, value: Element) {
+  @place(cell, value)
+  @follow_up()
+}
+
+// The first empty cell that holds up a constraint whose sides have to differ.
+pub fn Board.contested_cell(self) -> Cell? {
+  for _, constraint in reverse @constraints {
+    if not constraint.must_differ { return none }
+    law = @laws[constraint.law]
+    if progress(law.left, @grid, constraint.values) is :needs(cell, _) { return cell }
+    if progress(law.right, @grid, constraint.values) is :needs(cell, _) { return cell }
+  }
+
+  none
+}
+
+fn Board.place(edit self, cell: Cell, value: Element) {
+  @grid.set(cell, value)
+  @fresh.push(cell)
+}
+
+fn Board.follow_up(edit self) {
+  while @fresh.pop() is some(cell) {
+    // Nothing new waits at a cell that's filled, so this list doesn't change.
+    for index in 0..@watches[slot(cell)].size {
+      watch = @watches[slot(cell)][index]
+      (left, right) = @sides(watch.constraint)
+      @wait(watch, if watch.is_left { left } else { right })
+      @narrow(watch.constraint, left, right)
+    }
+  }
+}
+
+fn Board.sides(edit self, index: Size) -> (Progress, Progress) {
+  @work += @law_sizes[@constraints[index].law]
+  constraint = @constraints[index]
+  law = @laws[constraint.law]
+  (progress(law.left, @grid, constraint.values), progress(law.right, @grid, constraint.values))
+}
+
+fn Board.wait(edit self, watch: Watch, side: Progress) {
+  if side is :needs(cell, _) { @watches[slot(cell)].push(watch) }
+}
+
+fn Board.narrow(edit self, index: Size, left: Progress, right: Progress) {
+  must_differ = @constraints[index].must_differ
+  match (left, right) {
+    (:known(a), :known(b)) => if (a != b) != must_differ { fail Conflict {} }
+    (:needs(cell, true), :known(value)) | (:known(value), :needs(cell, true)) => {
+      @rule_out(cell, arrays.filled_by(other => (other != value) != must_differ))
+    }
+    else => if not must_differ and deciding_cell(left, right) is some(cell) {
+      @work += @law_sizes[@constraints[index].law] * @grid.order
+      constraint = @constraints[index]
+      breaks = breaking_values(@laws[constraint.law], constraint.values, @grid, cell)
+      @rule_out(cell, breaks)
+    }
+  }
+}
+
+fn Board.rule_out(edit self, cell: Cell, values: [Bool; max_order]) {
+  edit ruled_out = @ruled_out[slot(cell)]
+  for value in 0..@grid.order {
+    if values[value] { ruled_out[value] = true }
+  }
+
+  left = ruled_out[..@grid.order]
+  only = left.find(false) else fail Conflict {}
+  if not left[only + 1..].has(false) { @place(cell, only) }
+}

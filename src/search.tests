@@ -1,0 +1,111 @@
+import ./grid { Order }
+import ./samples { RandomLaw, associative, commutative, known_laws, model_failures, sheet_of }
+import ./sheet { Goal }
+
+fn searched(sheet: Sheet, seed: u64 = 0, budget: Int = usual_budget) -> Outcome {
+  var search = Search.new(sheet, seed, budget)
+  loop {
+    if search.outcome is some(outcome) { return outcome }
+    search.work()
+  }
+}
+
+fn is_example(sheet: Sheet, grid: Grid) -> Bool {
+  grid.empty_cells().is_empty()
+    and grid.cells()
+      .all(cell => sheet.entries.at(cell) is none or sheet.entries.at(cell) == grid.at(cell))
+    and sheet.laws_to(:to_obey).all(law => model_failures(law, grid).is_empty())
+    and sheet.laws_to(:to_break).all(law => not model_failures(law, grid).is_empty())
+}
+
+fn has_example(sheet: Sheet, seed: u64 = 0) -> Bool {
+  match searched(sheet, seed) {
+    :found(grid) => {
+      expect is_example(sheet, grid)
+      true
+    }
+    :impossible => false
+    :out_of_steps | :too_many_substitutions => panic("the search gave up")
+  }
+}
+
+fn orders_with_examples(laws: [(Goal, Str)]) -> List<Int> {
+  [1, 2, 3, 4, 5, 6, 7, 8].filter(order => has_example(sheet_of(Grid.new(Order(order)), laws)))
+}
+
+// These answers come from the literature.
+test "Steiner triple systems have 1, 3 or 7 points" {
+  expect orders_with_examples([
+    (:to_obey, commutative),
+    (:to_obey, "xx = x"),
+    (:to_obey, "x(xy) = y"),
+  ]) == [1, 3, 7]
+}
+
+test "Mendelsohn triple systems have 0 or 1 points modulo 3, but not 6" {
+  expect orders_with_examples([(:to_obey, "xx = x"), (:to_obey, "(xy)x = y")]) == [1, 3, 4, 7]
+}
+
+test "central groupoids have a square number of elements" {
+  expect orders_with_examples([(:to_obey, "(xy)(yz) = y")]) == [1, 4]
+}
+
+test "the first group of exponent 4 that isn't commutative has 8 elements" {
+  expect orders_with_examples([
+    (:to_obey, associative),
+    (:to_obey, "0x = x"),
+    (:to_obey, "(xx)(xx) = 0"),
+    (:to_break, commutative),
+  ]) == [8]
+}
+
+test "a law that follows from the others can't be broken" {
+  expect orders_with_examples([(:to_obey, associative), (:to_break, "(xy)(zw) = x(y(zw))")])
+    .is_empty()
+}
+
+test "a search that's cut short doesn't say that there's no table" {
+  sheet = sheet_of(Grid.new(8), [(:to_obey, "(xy)(yz) = y")])
+  expect searched(sheet, budget: 2_000_000) is :out_of_steps
+  expect searched(sheet_of(Grid.new(8), [(:to_obey, "(ab)(cd) = (fg)(hi)")]))
+    is :too_many_substitutions
+}
+
+test "a law to break may have any number of variables" {
+  sheet = sheet_of(Grid.new(8), [(:to_break, "((ab)(cd))((fg)(hi)) = j(k(lm))")])
+  expect searched(sheet) is :found(_)
+}
+
+fn model_has_example(sheet: Sheet) -> Bool {
+  samples.model_solutions(sheet.entries, sheet.laws_to(:to_obey))
+    .any(grid => is_example(sheet, grid))
+}
+
+test "it agrees with the model on each pair of well-known laws" {
+  set_time_limit(120s)
+  for obeyed in known_laws {
+    solutions = samples.model_solutions(Grid.new(3), [samples.law_of(obeyed)])
+    for broken in known_laws {
+      sheet = sheet_of(Grid.new(3), [(:to_obey, obeyed), (:to_break, broken)])
+      expect has_example(sheet) == solutions.any(grid => is_example(sheet, grid))
+    }
+  }
+}
+
+type SmallOrder = Int where 1 <= it <= 3
+
+test "it finds a table exactly when the model does" (
+  obeyed: RandomLaw,
+  others: [(Goal, RandomLaw); 2],
+  order: SmallOrder,
+  numbers: List<u8>,
+  seed: u64,
+) {
+  set_time_limit(120s)
+  sheet = sheet_of(samples.random_grid(order, numbers), [
+    (:to_obey, obeyed.text()),
+    (others[0].0, others[0].1.text()),
+    (others[1].0, others[1].1.text()),
+  ])
+  expect has_example(sheet, seed) == model_has_example(sheet)
+}
