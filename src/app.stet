@@ -10,6 +10,8 @@ pub data Draft { index: Size, goal: Goal, text: Text = "", problem: Text = "" }
 
 pub data App {
   analysis: Analysis,
+  past: List<Frozen<Sheet>> = [],
+  future: List<Frozen<Sheet>> = [],
   cursor: Cell = Cell { row: 0, column: 0 },
   selected_law: Size = 0,
   // Which of the selected law's failures is explained.
@@ -25,8 +27,29 @@ pub fn App.sheet(self) -> read Sheet { @analysis.sheet }
 
 pub fn App.order(self) -> Order { @sheet().entries.order }
 
-// Every edit ends here, and everything is deduced and checked afresh.
 fn App.change_to(edit self, take sheet: Sheet) {
+  claim @analysis.sheet == sheet
+
+  if sheet == @analysis.sheet { return }
+  @past.push(Frozen.of(@analysis.sheet))
+  @future.clear()
+  @show(sheet)
+}
+
+pub fn App.undo(edit self) {
+  sheet = @past.pop() else return @notice.add("There's nothing to undo.")
+  @future.push(Frozen.of(@analysis.sheet))
+  @show(sheet)
+}
+
+pub fn App.redo(edit self) {
+  sheet = @future.pop() else return @notice.add("There's nothing to redo.")
+  @past.push(Frozen.of(@analysis.sheet))
+  @show(sheet)
+}
+
+// Every edit ends here, and everything is deduced and checked afresh.
+fn App.show(edit self, take sheet: Sheet) {
   claim @analysis.sheet == sheet
 
   @analysis = Analysis.new(sheet)

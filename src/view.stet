@@ -31,6 +31,8 @@ pub fn show(edit app: App) {
   why_panel(explanation)
   status_line(app)
   if ui.is_pressed(:char('a'), help: "add law") { app.begin_new_law() }
+  if ui.is_pressed(:char('u'), help: "undo") { app.undo() }
+  if ui.is_pressed(:char('r'), help: "redo") { app.redo() }
   if ui.is_pressed(:char('q'), help: "quit") { ui.quit() }
   ui.key_help()
 

@@ -153,3 +153,20 @@ test "a long chain scrolls, and the next one starts at its top" {
   expect editor.press("\x1b[6~".repeat(9)).contains("You entered")
   expect editor.press(left).contains("7·6 = ")
 }
+
+test "undo brings back what shrinking dropped, and redo drops it again" {
+  var editor = Editor.new()
+  _ = editor.press("axy=yx\r{right}2-")
+  expect editor.rows() == ".. .."
+  _ = editor.press("u")
+  expect editor.rows() == ".2. 2.. ..."
+  _ = editor.press("r")
+  expect editor.rows() == ".. .."
+}
+
+test "a key that changes nothing isn't a step to undo, and an edit ends redo" {
+  var editor = Editor.new()
+  expect editor.press("x11uu").contains("nothing to undo")
+  expect editor.press("2r").contains("nothing to redo")
+  expect editor.rows() == "2.. ... ..."
+}
