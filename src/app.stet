@@ -2,7 +2,8 @@
 import ./analysis { Analysis }
 import ./equation
 import ./explain { Explanation }
-import ./grid { Cell, Order, max_order }
+import ./grid { Cell, Grid, Order, max_order }
+import ./search { Search }
 import ./sheet { ChosenLaw, Goal, Sheet }
 
 // A law that's being typed. `index` is where it will go in the list.
@@ -17,6 +18,9 @@ pub data App {
   // Which of the selected law's failures is explained.
   selected_failure: Size = 0,
   draft: Draft? = none,
+  search: Search? = none,
+  // Each search gets a new seed, so that asking again can give another table.
+  search_count: u64 = 0,
   // The answer to the last command, if it needs one.
   notice: Text = "",
 }
@@ -53,6 +57,7 @@ fn App.show(edit self, take sheet: Sheet) {
   claim @analysis.sheet == sheet
 
   @analysis = Analysis.new(sheet)
+  @search = none
   @move_cursor(0, 0)
   @selected_law = min(@selected_law, max(@sheet().laws.size - 1, 0))
   @selected_failure = 0
@@ -156,5 +161,44 @@ pub fn App.cycle_goal(edit self) {
 pub fn App.remove_law(edit self) {
   var sheet = @analysis.sheet
   sheet.remove_law(@selected_law)
+  @change_to(sheet)
+}
+
+fn App.sheet_without_picks(self) -> Sheet {
+  var sheet = @analysis.sheet
+  sheet.drop_picks()
+  sheet
+}
+
+pub fn App.begin_search(edit self) {
+  @search = Search.new(@sheet_without_picks(), @search_count)
+  @search_count += 1
+  @continue_search()
+}
+
+pub fn App.continue_search(edit self) {
+  edit running = @search else return
+  running.work()
+  outcome = running.outcome else return
+  @search = none
+  match outcome {
+    :found(full) => @take_picks(full)
+    :impossible =>
+      @notice = "No table of {@order().with_noun("element")} has your entries and meets every goal."
+    :out_of_steps =>
+      @notice = "The search ran out of steps. A table may still exist: add an entry, or try again."
+    :too_many_substitutions =>
+      @notice = "These laws have too many substitutions to search. A table may still exist."
+  }
+}
+
+// What her own entries force is left to be deduced, so it keeps its reasons. The search isn't
+// trusted: its table is checked like any other.
+fn App.take_picks(edit self, full: Grid) {
+  var sheet = @sheet_without_picks()
+  for cell in Analysis.new(sheet).grid().empty_cells() {
+    sheet.pick(cell, full.at(cell) else panic("the search fills every cell"))
+  }
+
   @change_to(sheet)
 }

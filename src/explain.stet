@@ -11,7 +11,13 @@ pub data Explanation { lines: List<Text>, cells: List<Cell> = [] }
 pub fn cell(analysis: Analysis, subject: Cell) -> Explanation {
   deduction = analysis.deduction
   if deduction.entries.at(subject) is some(value) {
-    return Explanation { lines: ["{subject.text()} = {value} is your entry."] }
+    origin = if analysis.sheet.picks.has(subject) {
+      "was chosen by the search"
+    } else {
+      "is your entry"
+    }
+
+    return Explanation { lines: ["{subject.text()} = {value} {origin}."] }
   }
 
   with_chain(analysis, reason(deduction, subject))
@@ -106,10 +112,24 @@ fn with_chain(analysis: Analysis, take explanation: Explanation) -> Explanation 
     needed.extend(step.cells)
   }
 
-  entries = deduction.entries.cells()
-    .filter(each => needed.has(each))
-    .filter_map(each => { "{each.text()} = {try deduction.entries.at(each)}" })
+  entries =
+    deduction.entries.cells().filter(each => needed.has(each) and not deduction.forced.has(each))
+  picks = analysis.sheet.picks
+  typed = entries.filter(each => not picks.has(each))
+  picked = entries.filter(each => picks.has(each))
+  if not typed.is_empty() {
+    explanation.lines.push("You entered {listed(deduction, typed)}.")
+  }
 
-  if not entries.is_empty() { explanation.lines.push("You entered {entries.join(", ")}.") }
+  if not picked.is_empty() {
+    explanation.lines.push("The search chose {listed(deduction, picked)}.")
+  }
+
   explanation
+}
+
+fn listed(deduction: Deduction, entries: [Cell]) -> Text {
+  entries
+    .map(each => "{each.text()} = {deduction.entries.at(each) else panic("it's an entry")}")
+    .join(", ")
 }

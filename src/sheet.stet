@@ -16,7 +16,12 @@ pub data ChosenLaw { law: Law, goal: Goal }
 // A law names an element that the table wouldn't have.
 pub data MissingElement { element: Element }
 
-pub type Sheet { pub readonly entries: Grid, pub readonly laws: List<ChosenLaw> = [] }
+pub type Sheet {
+  pub readonly entries: Grid,
+  // The entries that a search chose. She typed the rest.
+  pub readonly picks: List<Cell> = [],
+  pub readonly laws: List<ChosenLaw> = [],
+}
 
 pub fn Sheet.new(entries: Grid) -> Sheet { Sheet { entries } }
 
@@ -24,16 +29,34 @@ pub fn Sheet.laws_to(self, goal: Goal) -> List<Law> {
   @laws.filter(chosen => chosen.goal == goal).map(chosen => chosen.law)
 }
 
-pub fn Sheet.enter(edit self, cell: Cell, value: Element) { @entries.set(cell, value) }
+pub fn Sheet.enter(edit self, cell: Cell, value: Element) {
+  @entries.set(cell, value)
+  @picks.retain(pick => pick != cell)
+}
 
+pub fn Sheet.pick(edit self, cell: Cell, value: Element) {
+  require @entries.at(cell) is none
+
+  @entries.set(cell, value)
+  @picks.push(cell)
+}
+
+pub fn Sheet.drop_picks(edit self) {
+  for cell in replace(edit @picks, []) { @entries.erase(cell) }
+}
+
+// The picks go too. They were chosen to suit the entry, and would often force it straight back.
 pub fn Sheet.erase(edit self, cell: Cell) {
   claim @entries.at(cell) is none
 
+  if @entries.at(cell) is none { return }
+  @drop_picks()
   @entries.erase(cell)
 }
 
 pub fn Sheet.resize(edit self, order: Order) {
   for chosen in @laws { check_fit(chosen.law, order) }
+  @drop_picks()
   @entries = @entries.resized(order)
 }
 

@@ -37,31 +37,36 @@ pub fn deciding_cell(left: Progress, right: Progress) -> Cell? {
   }
 }
 
-// Says, for each element, whether writing it in the cell would break the law at these values.
-pub fn breaking_values(law: Law, values: [Element], grid: Grid, cell: Cell) -> [Bool; max_order] {
-  proved require is_substitution(values, law.variables.size, grid.order)
-  claim every full: Grid {
+// No table that extends the grid and obeys the law has one of the marked values in the cell.
+pub spec fn are_impossible(marked: [Bool; max_order], law: Law, grid: Grid, cell: Cell) -> Bool {
+  every full: Grid {
     if extends(full, grid) and obeys(full, law) and full.at(cell) is some(value) {
-      not result[value]
+      not marked[value]
     }
   }
+}
 
+// Says, for each element, whether writing it in the cell would break the law at these values.
+pub fn breaking_values(law: Law, values: [Element], grid: Grid, cell: Cell) -> [Bool; max_order] {
+  claim if is_substitution(values, law.variables.size, grid.order) {
+    are_impossible(result, law, grid, cell)
+  }
+
+  spec is_valid = is_substitution(values, law.variables.size, grid.order)
   var breaks = [false; max_order], trial = grid
   for value in 0..grid.order {
     invariant trial.order == grid.order
     invariant every other: Cell { other == cell or trial.at(other) == grid.at(other) }
-    invariant every full: Grid {
-      if extends(full, grid) and obeys(full, law) and full.at(cell) is some(held) {
-        not breaks[held]
-      }
-    }
+    invariant if is_valid { are_impossible(breaks, law, grid, cell) }
 
     trial.set(cell, value)
     breaks[value] = evaluate(law.left, trial, values) is some(left)
       and evaluate(law.right, trial, values) is some(right)
       and left != right
     prove every full: Grid {
-      if breaks[value] and extends(full, grid) and full.at(cell) == value { not obeys(full, law) }
+      if is_valid and breaks[value] and extends(full, grid) and full.at(cell) == value {
+        not obeys(full, law)
+      }
     } by {
       failure_lasts(law, values, trial, full)
     }

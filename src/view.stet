@@ -15,6 +15,7 @@ const muted = Style { dim: true }
 const good = Style { color: :green }
 const bad = Style { color: :red, bold: true }
 const typed_style = Style { bold: true }
+const picked_style = Style { color: :magenta, italic: true }
 const forced_style = Style { color: :cyan }
 
 // This runs again after every key or timer, so the state changes only inside handlers.
@@ -31,6 +32,8 @@ pub fn show(edit app: App) {
   why_panel(explanation)
   status_line(app)
   if ui.is_pressed(:char('a'), help: "add law") { app.begin_new_law() }
+  if ui.is_pressed(:char('f'), help: "finish") { app.begin_search() }
+  if app.search is not none and ui.is_pressed(:escape) { app.search = none }
   if ui.is_pressed(:char('u'), help: "undo") { app.undo() }
   if ui.is_pressed(:char('r'), help: "redo") { app.redo() }
   if ui.is_pressed(:char('q'), help: "quit") { ui.quit() }
@@ -38,6 +41,7 @@ pub fn show(edit app: App) {
 
   law_dialog(edit app)
   if not app.analysis.is_finished() and ui.every("analysis", 1ms) { app.analysis.work() }
+  if app.search is not none and ui.every("search", 1ms) { app.continue_search() }
 }
 
 // The page keys always scroll the reasons, though the list of laws would take them.
@@ -113,7 +117,10 @@ fn draw_table(edit frame: Frame, app: App, marked: [Cell], has_focus: Bool) {
 
 fn cell_look(app: App, cell: Cell) -> (Text, Style) {
   deduction = app.analysis.deduction
-  if deduction.entries.at(cell) is some(value) { return ("{value}", typed_style) }
+  if deduction.entries.at(cell) is some(value) {
+    return ("{value}", if app.sheet().picks.has(cell) { picked_style } else { typed_style })
+  }
+
   if deduction.grid.at(cell) is some(value) { return ("{value}", forced_style) }
   if deduction.is_dead_end(cell) { ("!", bad) } else { (".", muted) }
 }
@@ -176,6 +183,10 @@ fn law_dialog(edit app: App) {
 
 fn status_line(app: App) {
   if not app.notice.is_empty() { return ui.label(app.notice, style: Style { color: :yellow }) }
+
+  if app.search is some(search) {
+    return ui.label("Searching, with {search.percent_used()}% of its steps used. Escape stops it.")
+  }
 
   laws = app.sheet().laws
   match app.analysis.outlook() {

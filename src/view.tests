@@ -1,5 +1,6 @@
 // A Session runs the view with no terminal.
 import ./grid { Grid }
+import ./search { Search }
 import ./sheet { Sheet }
 
 const up = "\x1b[A"
@@ -169,4 +170,60 @@ test "a key that changes nothing isn't a step to undo, and an edit ends redo" {
   expect editor.press("x11uu").contains("nothing to undo")
   expect editor.press("2r").contains("nothing to redo")
   expect editor.rows() == "2.. ... ..."
+}
+
+const commutative_but_not_associative = "axy=yx\ra(xy)z=x(yz)\t\r"
+
+// Central groupoids of eight elements don't exist, which takes the search several slices to show.
+const slow_search = "+++++a(xy)(yz)=y\rf"
+
+// Lets the search and the analysis run to their ends.
+fn Editor.wait(edit self) -> Text {
+  while @app.search is not none or not @app.analysis.is_finished() {
+    @session.advance(1ms)
+    _ = @screen()
+  }
+
+  @screen()
+}
+
+test "the search finishes the table around her entries" {
+  var editor = Editor.new()
+  expect editor.press("{commutative_but_not_associative}{right}2f").contains("Finished.")
+  expect editor.law_row("(x·y)·z") == "break (x·y)·z = x·(y·z) fails"
+  expect editor.screen().contains("0·1 = 2 is your entry.")
+  expect editor.press(down).contains("was chosen by the search.")
+  expect editor.press(left).contains("1·0 = 0·1 = 2, by")
+}
+
+test "erasing her entry or a pick drops what the search chose" {
+  var editor = Editor.new()
+  _ = editor.press("{commutative_but_not_associative}{right}2fx")
+  expect editor.rows() == "... ... ..."
+  _ = editor.press("u{down}x")
+  expect editor.rows() == ".2. 2.. ..."
+}
+
+test "a pick that she types over is hers, and a new search replaces only the others" {
+  var editor = Editor.new()
+  expect editor.press("f2axy=2\rf").contains("Finished.")
+  expect editor.rows() == "222 222 222"
+    and editor.app.sheet().entries.rows() == ["2..", "...", "..."]
+}
+
+test "a search that finds nothing says why, and changes nothing" {
+  var editor = Editor.new()
+  expect editor.press(slow_search).contains("Searching")
+  expect editor.wait().contains("No table of 8 elements has your entries and meets every goal.")
+  expect editor.app.sheet().entries == Grid.new(8)
+
+  editor.app.search = Search.new(editor.app.sheet(), 0, budget: 1)
+  expect editor.wait().contains("ran out of steps. A table may still exist")
+}
+
+test "Escape or an edit stops a search" {
+  var editor = Editor.new()
+  _ = editor.press(slow_search)
+  expect not editor.press(each(escape, "1", "u")).contains("Searching")
+  expect not editor.wait().contains("No table")
 }
