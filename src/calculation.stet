@@ -69,8 +69,12 @@ pub fn derivation(law: Law, grid: Grid, values: [Element], cell: Cell) -> Workin
   Working { text: "{unknown.backward()} = {known.forward()}", cells: unknown.cells + known.cells }
 }
 
-// Such as " with x=0, y=1", or nothing if the law has no variables.
-pub fn with_values(law: Law, values: [Element]) -> Text {
+// Such as " with x=0, y=1", or nothing if the law has no variables. `delimiter` goes around each
+// one.
+pub fn with_values(law: Law, values: [Element], delimiter: Str = "") -> Text {
   if values.is_empty() { return "" }
-  " with " + List.filled_by(values.size, at => "{law.variables[at]}={values[at]}").join(", ")
+  " with "
+    + List
+      .filled_by(values.size, at => "{delimiter}{law.variables[at]}={values[at]}{delimiter}")
+      .join(", ")
 }
