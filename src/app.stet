@@ -9,8 +9,15 @@ import ./sheet { ChosenLaw, Goal, Sheet }
 // A law that's being typed. `index` is where it will go in the list.
 pub data Draft { index: Size, goal: Goal, text: Text = "", problem: Text = "" }
 
+pub type Question = save_before_quitting | overwrite
+pub type SaveRequest = plain | then_quit | overwrite
+
 pub data App {
   analysis: Analysis,
+  // The sheet as it was last opened or saved.
+  saved: Sheet,
+  question: Question? = none,
+  save_request: SaveRequest? = none,
   past: List<Frozen<Sheet>> = [],
   future: List<Frozen<Sheet>> = [],
   cursor: Cell = Cell { row: 0, column: 0 },
@@ -25,7 +32,7 @@ pub data App {
   notice: Text = "",
 }
 
-pub fn App.new(sheet: Sheet) -> App { App { analysis: Analysis.new(sheet) } }
+pub fn App.new(sheet: Sheet) -> App { App { analysis: Analysis.new(sheet), saved: sheet } }
 
 pub fn App.sheet(self) -> read Sheet { @analysis.sheet }
 
@@ -201,4 +208,15 @@ fn App.take_picks(edit self, full: Grid) {
   }
 
   @change_to(sheet)
+}
+
+pub fn App.has_unsaved_changes(self) -> Bool { @analysis.sheet != @saved }
+
+pub fn App.note_saved(edit self) {
+  @saved = @analysis.sheet
+  @notice = if @analysis.is_finished() {
+    "Saved."
+  } else {
+    "Saved, but the checks hadn't finished. Save again when they have."
+  }
 }

@@ -1,4 +1,3 @@
-import ./grid { Cell }
 import ./samples { RandomLaw, associative, commutative, grid_of, sheet_of }
 
 fn written(rows: Str, laws: [(Goal, Str)]) -> Text {

@@ -1,29 +1,59 @@
-// finish-table
+// finish-table FILE
 //
-// An editor for small multiplication tables.
+// An editor for small multiplication tables. It opens FILE if that exists, and saves there.
 import cli
 import io
 import screen_io { ScreenIo }
+import system
 import terminal
 import extra/term_ui as ui
 import ./app { App }
+import ./document { Damaged }
 import ./grid { Grid }
 import ./sheet { Sheet }
+import ./storage { ChangedOnDisk }
 import ./view
 
-// Edits a multiplication table, and fills in what its laws force.
-data Options is cli.Cli {}
+// Edits a multiplication table, fills in what its laws force, and saves it in FILE as LaTeX.
+data Options { file: cli.File }
+
+Options is cli.Cli { file as "FILE" }
 
 const first_order = 3
 
 // How long the program has to finish after a signal such as SIGTERM.
 const time_to_stop = 5s
 
+type State { app: App, file: storage.File }
+
+fn load(path: Path) -> State {
+  file = storage.open(path)
+  State { app: App.new(file.sheet() else Sheet.new(Grid.new(first_order))), file }
+}
+
+// The view only asks for a save, so that it needs no access to files.
+fn save_if_asked(edit state: State) {
+  request = state.app.save_request.take() else return
+  state.file.save(state.app.analysis, overwrites: request is :overwrite) catch e {
+    match e {
+      ChangedOnDisk(_) => state.app.question = :overwrite
+      io.Error(problem) => state.app.notice = "Not saved: {problem}"
+    }
+
+    return
+  }
+
+  state.app.note_saved()
+  if request is :then_quit { ui.quit() }
+}
+
 // Takes over the terminal, runs the view until it ends, and then puts the terminal back.
-fn run_on_screen(edit app: App) -> ui.Ending {
+fn run_on_screen(edit state: State) -> ui.Ending {
+  options = ui.Options { uses_mouse: false }
   (ending, received) = terminal.full_screen(time_to_stop, screen => with ScreenIo = screen.io() {
-    ui.run(edit app, (edit draft, edit provider) => with ui.View = edit provider {
-      view.show(edit draft)
+    ui.run(edit state, options, (edit draft, edit provider) => with ui.View = edit provider {
+      view.show(edit draft.app)
+      save_if_asked(edit draft)
     })
   })
 
@@ -33,15 +63,22 @@ fn run_on_screen(edit app: App) -> ui.Ending {
 }
 
 fn main() -> u8 {
-  _ = cli.read<Options>("finish-table") catch e { return cli.report(e) }
-  var app = App.new(Sheet.new(Grid.new(first_order)))
-  ending = run_on_screen(edit app) catch e {
+  options = cli.read<Options>("finish-table") catch e { return cli.report(e) }
+  var state = load(options.file.path()) catch e {
+    return match e {
+      io.Error(problem) => io.report(1, "finish-table: {problem}")
+      Damaged(damage) =>
+        io.report(1, "finish-table: can't open that file: {system.unquoted_line(damage.reason)}")
+    }
+  }
+
+  ending = run_on_screen(edit state) catch e {
     return io.report(1, "finish-table: can't use the terminal: {e}")
   }
 
-  // Save the user's work however it ended, but act on what they chose only after a quit.
-  match ending {
-    :quit => 0
-    :interrupted => 130  // as a shell reports Ctrl-C
-  }
+  if ending is :quit { return 0 }
+
+  // She hasn't said whether to save, so the file is left alone, and her work is printed.
+  if state.app.has_unsaved_changes() { Console.print(document.write(state.app.analysis)) }
+  130  // as a shell reports Ctrl-C
 }

@@ -1,7 +1,7 @@
 // What the screen shows, and what each key does.
 import extra/term_ui as ui
 import extra/tui { Frame, Style }
-import ./app { App }
+import ./app { App, Question }
 import ./check { Verdict }
 import ./explain { Explanation }
 import ./grid { Cell, max_order }
@@ -36,10 +36,15 @@ pub fn show(edit app: App) {
   if app.search is not none and ui.is_pressed(:escape) { app.search = none }
   if ui.is_pressed(:char('u'), help: "undo") { app.undo() }
   if ui.is_pressed(:char('r'), help: "redo") { app.redo() }
-  if ui.is_pressed(:char('q'), help: "quit") { ui.quit() }
+  if ui.is_pressed(:char('s'), help: "save") { app.save_request = :plain }
+  if ui.is_pressed(:char('q'), help: "quit") {
+    if app.has_unsaved_changes() { app.question = :save_before_quitting } else { ui.quit() }
+  }
+
   ui.key_help()
 
   law_dialog(edit app)
+  if app.question is some(question) { question_dialog(edit app, question) }
   if not app.analysis.is_finished() and ui.every("analysis", 1ms) { app.analysis.work() }
   if app.search is not none and ui.every("search", 1ms) { app.continue_search() }
 }
@@ -179,6 +184,31 @@ fn law_dialog(edit app: App) {
 
   if is_submitted { app.submit_draft() }
   if is_canceled { app.draft = none }
+}
+
+fn question_dialog(edit app: App, question: Question) {
+  ui.dialog("question", "Save", width: :fixed(70), () => {
+    match question {
+      :save_before_quitting => {
+        ui.text("Save your changes before quitting? (y or n)")
+        if ui.is_pressed(:char('y'), help: "save") {
+          (app.question, app.save_request) = (none, :then_quit)
+        }
+
+        if ui.is_pressed(:char('n'), help: "discard") { ui.quit() }
+      }
+      :overwrite => {
+        ui.text("Something else has changed the file. Overwrite it? (y or n)")
+        if ui.is_pressed(:char('y'), help: "overwrite") {
+          (app.question, app.save_request) = (none, :overwrite)
+        }
+
+        if ui.is_pressed(:char('n'), help: "leave it") { app.question = none }
+      }
+    }
+
+    if ui.is_pressed(:escape, help: "cancel") { app.question = none }
+  })
 }
 
 fn status_line(app: App) {

@@ -1,0 +1,33 @@
+// The file that's being edited.
+import io
+import ./analysis { Analysis }
+import ./document
+import ./sheet { Sheet }
+
+// `contents` is what the file held when this program last read or wrote it.
+pub type File { path: Path, contents: List<u8>? }
+
+// Saving would lose what someone else has written.
+pub data ChangedOnDisk {}
+
+pub fn open(path: Path) -> File {
+  contents = io.read(path) catch io.Error { reason: :missing, .. } {
+    return File { path, contents: none }
+  }
+
+  File { path, contents }
+}
+
+// Returns none if there's no file yet.
+pub fn File.sheet(self) -> Sheet? { document.read(try @contents) }
+
+pub fn File.save(edit self, analysis: Analysis, overwrites: Bool) {
+  new_contents = document.write(analysis).into_bytes()
+  io.update(@path, wait: 2s, found => {
+    is_foreign = found is some(bytes) and @contents != bytes and bytes != new_contents
+    if is_foreign and not overwrites { fail ChangedOnDisk {} }
+    new_contents
+  })
+
+  @contents = new_contents
+}

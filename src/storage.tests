@@ -1,0 +1,106 @@
+// These scenes run the real main on a simulated machine.
+import extra/tui
+import server/scenarios {
+  HostProcess, becomes_true, power_loss, read_file, set_disk_fault, start_command, write_file,
+}
+import ./main
+
+fn scene(steps: fn()) { scenarios.run(main.main, autostart: false, steps) }
+
+fn screen(editor: HostProcess) -> Text {
+  var pane = tui.Pane.new(80, 24, 0)
+  _ = pane.push(editor.terminal_output().bytes)
+  pane.frame(0).text()
+}
+
+// Types the keys, and waits for the screen to show the text.
+fn press(editor: HostProcess, keys: Str, expected: Str) {
+  editor.type_text(keys)
+  expect becomes_true(5s, () => screen(editor).contains(expected))
+}
+
+fn open_editor() -> HostProcess {
+  editor = start_command("table.tex", has_terminal: true)
+  press(editor, "", "Table")
+  editor
+}
+
+fn file_has(text: Str) -> Bool {
+  read_file("table.tex") is some(contents) and contents.contains(text)
+}
+
+test "what was saved outlasts a power cut, and its deductions still go with their support"
+    with scenarios {
+  scene(() => {
+    press(open_editor(), "a(xx)x=x\r1s", "Saved.")
+    power_loss()
+    expect file_has(`1 & 0 &   &   \\`)
+
+    editor = open_editor()
+    press(editor, "", " 1 │ 0  .  . ")
+    press(editor, "x", " 1 │ .  .  . ")
+  })
+}
+
+test "quitting asks about unsaved changes" with scenarios {
+  scene(() => {
+    editor = open_editor()
+    press(editor, "2q", "Save your changes")
+    editor.type_text("y")
+    expect editor.wait_for_exit(1s) == 0 and file_has(`"2.."`)
+
+    again = open_editor()
+    again.type_text("1uq")
+    expect again.wait_for_exit(1s) == 0
+  })
+}
+
+test "a save that fails is reported, and the editor stays open" with scenarios {
+  scene(() => {
+    editor = open_editor()
+    press(editor, "1s", "Saved.")
+    set_disk_fault(:full)
+    press(editor, "2qy", "Not saved")
+    expect file_has(`"1.."`) and editor.exit_code() is none
+
+    set_disk_fault(:ok)
+    press(editor, "s", "Saved.")
+    expect file_has(`"2.."`)
+  })
+}
+
+test "of two editors that save at once, one has to ask" with scenarios {
+  scene(() => {
+    editors = [open_editor(), open_editor()]
+    editors[0].type_text("0s")
+    editors[1].type_text("1s")
+    expect becomes_true(5s, () => editors.any(editor => screen(editor).contains("Overwrite it?")))
+
+    late = if file_has(`"0.."`) { 1 } else { 0 }
+    press(editors[1 - late], "", "Saved.")
+    press(editors[late], "n", "to go.")
+    press(editors[late], "s", "Overwrite it?")
+    expect file_has("\"{1 - late}..\"")
+    press(editors[late], "y", "Saved.")
+    expect file_has("\"{late}..\"")
+  })
+}
+
+test "an interruption prints unsaved work, and leaves the file alone" with scenarios {
+  scene(() => {
+    editor = open_editor()
+    press(editor, "2", "your entry")
+    editor.type_text("\x03")
+    expect editor.wait_for_exit(1s) == 130 and read_file("table.tex") is none
+    expect editor.terminal_output().contains(`"typed":["2..","...","..."]`)
+  })
+}
+
+test "someone's paper isn't opened, so it can't be overwritten" with scenarios {
+  scene(() => {
+    write_file("table.tex", "My paper")
+    editor = start_command("table.tex", has_terminal: true)
+    expect editor.wait_for_exit(1s) == 1 and read_file("table.tex") == "My paper"
+    expect (editor.stderr() + editor.terminal_output()).contains("it wasn't saved by this program")
+  })
+}
