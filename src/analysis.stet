@@ -82,7 +82,9 @@ pub fn Analysis.work(edit self) {
 pub fn Analysis.verdict(self, index: Size) -> Verdict {
   claim if result is :obeyed { obeys(@grid(), @sheet.laws[index].law) }
   claim if result is :broken {
-    every values in @checks[index].failures { fails_at(@sheet.laws[index].law, @grid(), values) }
+    not @checks[index].failures.is_empty() and every values in @checks[index].failures {
+      fails_at(@sheet.laws[index].law, @grid(), values)
+    }
   }
 
   if @checks.is_empty() { :checking } else { @checks[index].verdict() }

@@ -26,6 +26,11 @@ pub type Sheet {
 pub fn Sheet.new(entries: Grid) -> Sheet { Sheet { entries } }
 
 pub fn Sheet.laws_to(self, goal: Goal) -> List<Law> {
+  claim every law in result { @laws.has(ChosenLaw { law, goal }) }
+  claim every chosen in @laws {
+    if chosen.goal == goal { result.has(chosen.law) }
+  }
+
   @laws.filter(chosen => chosen.goal == goal).map(chosen => chosen.law)
 }
 

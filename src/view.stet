@@ -75,7 +75,7 @@ fn is_erase_pressed(help: Str) -> Bool {
 }
 
 fn table_panel(edit app: App, marked: [Cell]) {
-  ui.panel("Table", width: :fit, () => {
+  ui.panel("Table (arrows, digits)", width: :fit, () => {
     ui.control("table", has_focus => {
       ui.canvas(width: :fixed(margin_width + cell_width * max_order), (edit frame) => {
         draw_table(edit frame, app, marked, has_focus)
@@ -131,14 +131,14 @@ fn cell_look(app: App, cell: Cell) -> (Text, Style) {
 }
 
 fn laws_panel(edit app: App) {
-  ui.panel("Laws", width: :fill, () => {
+  ui.panel("Laws (Tab, then ← → for other failures)", width: :fill, () => {
     count = app.sheet().laws.size
     if count == 0 {
       return ui.text("Press a to add a law, such as x*y = y*x.", style: muted)
     }
 
     app.select_law(ui.list("laws", count, app.selected_law, index => law_row(app, index)))
-    if ui.is_pressed(:right, help: "next failure") { app.move_failure(1) }
+    if ui.is_pressed(:right) { app.move_failure(1) }
     if ui.is_pressed(:left) { app.move_failure(-1) }
     if ui.is_pressed(:char('g'), help: "goal") { app.cycle_goal() }
     if ui.is_pressed(:char('e'), help: "edit") or ui.is_pressed(:enter) { app.begin_editing_law() }

@@ -1,5 +1,6 @@
 // A Session runs the view with no terminal.
 import ./grid { Grid }
+import ./samples
 import ./search { Search }
 import ./sheet { Sheet }
 
@@ -226,4 +227,49 @@ test "Escape or an edit stops a search" {
   _ = editor.press(slow_search)
   expect not editor.press(each(escape, "1", "u")).contains("Searching")
   expect not editor.wait().contains("No table")
+}
+
+test "the help fits on one row of an ordinary terminal" {
+  var editor = Editor.new()
+  screen = editor.press(each("", "axy=yx\r\t"))
+  help = screen.lines().last() else ""
+  expect (help.starts_with("x erase") or help.starts_with("g goal")) and help.contains("q quit")
+}
+
+type Action = key(u8) | add_law(samples.RandomLaw)
+
+// Growing is left to the other tests, since the model can only finish small tables.
+test "whatever keys are pressed, the table on the screen is forced by the entries that are left" (
+  actions: List<Action>,
+) {
+  set_time_limit(120s)
+  var editor = Editor.new()
+  _ = editor.screen()
+  for action in actions {
+    match action {
+      :key(choice) => {
+        events = editor.session.active_events().filter(event => event is not :key(:char('+'), _))
+        editor.session.send_event(events[choice % events.size])
+      }
+      :add_law(law) => editor.session.send_keys("a{law.text()}\r")
+    }
+
+    _ = editor.wait()
+    if editor.session.has_quit() { break }
+  }
+
+  sheet = editor.app.sheet()
+  shown = editor.app.analysis.grid()
+  forced = shown.cells().filter(cell => shown.at(cell) != sheet.entries.at(cell))
+  if forced.is_empty() { return }
+  for solution in samples.model_solutions(sheet.entries, sheet.laws_to(:to_obey)) {
+    expect forced.all(cell => solution.at(cell) == shown.at(cell))
+  }
+}
+
+test "a screen of any size can be drawn" (columns: u8, rows: u8) {
+  var editor = Editor.new()
+  editor.session.resize((Int(columns), Int(rows)))
+  _ = editor.press("+++++{commutative_but_not_associative}f\t")
+  _ = editor.press("e")
 }

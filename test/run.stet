@@ -1,7 +1,6 @@
 // Types into the built program, PROGRAM, on a terminal of its own, and checks what it draws.
-//
-// Keep this to starting, a key or two and quitting. Test whole screens with a ui.Session.
 import exec
+import io
 import net
 import settings
 import tasks
@@ -29,11 +28,29 @@ fn main() {
   terminal = Exec.stream(child, :input) else panic("it has no terminal")
   var screen = tui.Pane.new(80, 24, 0)
   wait_for(terminal, edit screen, "0 │ .  .  .")
-  terminal.add("2".bytes)
-  wait_for(terminal, edit screen, "0 │ 2  .  .")
-  terminal.add("qn".bytes)
+
+  // The largest table: a group of eight elements that isn't commutative.
+  terminal.add("+++++a(xy)z=x(yz)\ra0x=x\ra(xx)(xx)=0\raxy=yx\t\rf".bytes)
+  wait_for(terminal, edit screen, "Finished.")
+
+  // This has 262,144 substitutions.
+  terminal.add("a((ab)c)((df)g) = a(b(c(d(fg))))\r".bytes)
+  wait_for(terminal, edit screen, "(d·f)·g)")
+  wait_for(terminal, edit screen, "Finished.")
+
+  // This uses every letter, so its check will never end, but keys still have to work.
+  long = "((ab)(cd))((fg)(hi)) * ((jk)(lm))((no)(pq))"
+  longer = "({long})(((rs)(tu))((vw)(xy)) * z)"
+  terminal.add("a{longer} = {longer}\t\t\r".bytes)
+  wait_for(terminal, edit screen, "checking…")
+  terminal.add("u".bytes)
+  wait_for(terminal, edit screen, "Finished.")
+  terminal.add("qy".bytes)
 
   // Read to the end, since it can't end while the terminal's buffer is full.
   while tasks.limit_waits(10s, () => terminal.next()) is not none {}
   if not exec.wait_for_end(child) is :exited(0) { panic("it didn't end cleanly") }
+  if not io.read_text("table.tex").contains(`$x \cdot y = y \cdot x$ fails`) {
+    panic("it wasn't saved")
+  }
 }
