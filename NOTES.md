@@ -12,3 +12,15 @@
 4. When I erase an entry, every deduction that no longer has support goes with it.
 5. The search keeps my entries, and says that no table exists only if none does. Running out of steps is never reported as that.
 6. The saved file has the table and the verdicts that I saw, and opens again as I left it.
+
+## Other rules
+- A new table has three elements. Shrinking it drops the entries that mention the lost element, and is refused if a law names that element.
+- The letter e is refused in a law, since it looks like an identity and would stand for every element. So is a digit straight after a factor, as in x2. Products nest at most 100 deep.
+- A law may have any number of variables. Until its substitutions have been gone through it shows "checking…", and keys still work. No law gets a verdict until the laws to obey have been gone through for forced entries.
+- An entry that breaks a law is accepted, even over a forced one, and the failure is shown. Deduction goes on from such entries, so a failure's reasons may pass through other forced cells.
+- In a table with empty cells, a law holds if no substitution needs one of them, fails if any substitution fails, and is otherwise undecided.
+- All of a law's failures are counted, and the first 100 can be shown. The file names the first.
+- Erasing any entry, or resizing, also drops all that the search chose. Typing over one of its choices makes that cell her entry. A new search starts from her entries alone, in a new order.
+- The search has a fixed number of steps, which take some seconds. It declines laws to obey that have too many substitutions to keep in memory, such as one with seven variables in a table of eight. An edit stops it.
+- Saving rewrites the whole file, and asks first if something else has changed it since it was opened. A file that this program didn't save isn't opened. A save during a long check says that the law hasn't been fully checked.
+- Ctrl-C or a signal leaves the file alone, and prints what a save would have written, if there are unsaved changes.
