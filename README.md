@@ -43,6 +43,6 @@ src/meaning.stet has the definitions that the claims use.
 - A table is called finished only if it obeys each law to obey, and doesn't obey any law to break. That goes for a table from the search too.
 
 ## What's only tested
-- That the deductions don't stop early, and that each reason's cells are enough to force its entry. Both are compared with a slow model.
+- That a law which holds does get that verdict, that the deductions don't stop early, and that each reason's cells are enough to force its entry. These are compared with a slow model.
 - The search, including its answer that no table exists. It's compared with trying every table of up to three elements, and with known results for up to eight.
 - Reading equations, the words and working of the reasons, the counts of substitutions, the screen and its keys, and saving and opening. The LaTeX is compared with expected text, and hasn't been run through TeX.

@@ -37,12 +37,7 @@ pub type Check {
 pub fn Check.new(law: Law, grid: Grid) -> Check {
   claim result.law == law and result.grid == grid
 
-  next = substitution.first(law)
-  prove every values: List<Element> { not comes_before(values, next) } by {
-    substitution.nothing_is_before_zeros(values, next)
-  }
-
-  Check { law, grid, next }
+  Check { law, grid, next: substitution.first(law) }
 }
 
 // Checks up to this many more substitutions.

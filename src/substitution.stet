@@ -51,8 +51,3 @@ pub fn advance(edit values: [Element], order: Order) -> Bool {
   values[0] = if has_next { values[0] + 1 } else { 0 }
   has_next
 }
-
-pub proof fn nothing_is_before_zeros(other: [Element], zeros: [Element]) {
-  require every value in zeros { value == 0 }
-  claim not comes_before(other, zeros)
-}

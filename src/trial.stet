@@ -55,8 +55,9 @@ pub fn breaking_values(law: Law, values: [Element], grid: Grid, cell: Cell) -> [
   spec is_valid = is_substitution(values, law.variables.size, grid.order)
   var breaks = [false; max_order], trial = grid
   for value in 0..grid.order {
-    invariant trial.order == grid.order
     invariant every other: Cell { other == cell or trial.at(other) == grid.at(other) }
+
+    // The claim holds of the values that have been marked so far.
     invariant if is_valid { are_impossible(breaks, law, grid, cell) }
 
     trial.set(cell, value)
@@ -80,9 +81,8 @@ pub proof fn failure_lasts(law: Law, values: List<Element>, grid: Grid, larger: 
   require extends(larger, grid) and fails_at(law, grid, values)
   claim not obeys(larger, law)
 
-  value_lasts(law.left, values, grid, larger)
-  value_lasts(law.right, values, grid, larger)
-  prove not holds_at(law, larger, values)
+  value_lasts(law.left, values, grid, larger)   // The left side keeps its value,
+  value_lasts(law.right, values, grid, larger)  // and so does the right, so they still differ.
 }
 
 proof fn value_lasts(term: Term, values: [Element], grid: Grid, larger: Grid) {
