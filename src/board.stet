@@ -1,7 +1,6 @@
 // The table that a search works on. It draws the same conclusions as a Deduction, but keeps no
 // reasons, can go back to an earlier position, and looks only at the equations that a new entry
 // affects: each side of each one waits at the first empty cell that it needs.
-import arrays
 import ./grid { Cell, Element, Grid, max_order }
 import ./law { Law }
 import ./trial { Progress, breaking_values, deciding_cell, progress }
@@ -19,7 +18,7 @@ pub type Position {
   grid: Grid,
   ruled_out: [[Bool; max_order]; cell_count],
   constraint_count: Size,
-  watch_counts: [Size; cell_count],
+  watch_counts: List<Size>,
 }
 
 // The board has no solution, and has to be put back to an earlier position.
@@ -49,7 +48,7 @@ pub fn Board.position(self) -> Position {
     grid: @grid,
     ruled_out: @ruled_out,
     constraint_count: @constraints.size,
-    watch_counts: arrays.filled_by(index => @watches[index].size),
+    watch_counts: @watches.map(waiting => waiting.size),
   }
 }
 
@@ -127,7 +126,9 @@ fn Board.narrow(edit self, index: Size, left: Progress, right: Progress) {
   match (left, right) {
     (:known(a), :known(b)) => if (a != b) != must_differ { fail Conflict {} }
     (:needs(cell, true), :known(value)) | (:known(value), :needs(cell, true)) => {
-      @rule_out(cell, arrays.filled_by(other => (other != value) != must_differ))
+      var wrong = [not must_differ; max_order]
+      wrong[value] = must_differ
+      @rule_out(cell, wrong)
     }
     else => if not must_differ and deciding_cell(left, right) is some(cell) {
       @work += @law_sizes[@constraints[index].law] * @grid.order
