@@ -44,7 +44,7 @@ test "failures past those that are kept are still counted" {
 type SmallOrder = Int where 1 <= it <= 4
 
 test "it agrees with the model" (random: RandomLaw, order: SmallOrder, numbers: [u8; 16]) {
-  law = law_of(random.text())
+  law = law_of(random.text(order))
   grid = samples.random_grid(order, numbers)
   check = checked(law, grid)
   failures = samples.model_failures(law, grid)

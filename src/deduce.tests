@@ -51,7 +51,7 @@ test "it stops only when no empty cell has just one harmless value" (
   order: SmallOrder,
   numbers: [u8; 9],
 ) {
-  laws = random.map(law => law_of(law.text()))
+  laws = random.map(law => law_of(law.text(order)))
   deduction = deduced(samples.random_grid(order, numbers), laws)
   for cell in deduction.grid.cells().filter(each => deduction.grid.at(each) is none) {
     harmless = harmless_values(deduction.grid, laws, cell)
@@ -64,7 +64,7 @@ test "every way to finish the table has the forced entries" (
   order: SmallOrder,
   numbers: [u8; 9],
 ) {
-  laws = random.map(law => law_of(law.text()))
+  laws = random.map(law => law_of(law.text(order)))
   entries = samples.random_grid(order, numbers)
   deduction = deduced(entries, laws)
   for solution in samples.model_solutions(entries, laws) {

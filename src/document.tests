@@ -53,7 +53,7 @@ test "a sheet reads back as it was written" (
   }
 
   for index, (goal, random) in laws {
-    sheet.put_law(index, ChosenLaw { law: samples.law_of(random.text()), goal })
+    sheet.put_law(index, ChosenLaw { law: samples.law_of(random.text(order)), goal })
   }
 
   expect read(write(Analysis.new(sheet))) == sheet

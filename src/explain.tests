@@ -68,7 +68,7 @@ test "the cells that a reason reads come before it, and are enough to force it" 
 ) {
   deduction = samples.deduced(
     samples.random_grid(order, numbers),
-    random.map(each => samples.law_of(each.text())),
+    random.map(each => samples.law_of(each.text(order))),
   )
 
   for position, forced in deduction.forced {

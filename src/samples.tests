@@ -27,20 +27,21 @@ pub fn random_grid(order: Order, numbers: [u8]) -> Grid {
   grid
 }
 
-pub type Shape = x | y | z | zero | times(Shape, Shape)
+pub type Shape = x | y | z | element(Element) | times(Shape, Shape)
 
-fn Shape.text(self) -> Text {
+fn Shape.text(self, order: Order) -> Text {
   match self {
     :x => "x"
     :y => "y"
     :z => "z"
-    :zero => "0"
-    :times(left, right) => "({left.text()}*{right.text()})"
+    :element(element) => "{element % order}"
+    :times(left, right) => "({left.text(order)}*{right.text(order)})"
   }
 }
 
-// Random equations are mostly impossible to obey, so half of the laws are well-known ones.
-pub type RandomLaw = known(u8) | shaped(Shape, Shape)
+// Random equations are mostly impossible to obey, so half of the laws are well-known ones, with
+// any element in place of 0.
+pub type RandomLaw = known(u8, Element) | shaped(Shape, Shape)
 
 pub const known_laws: List<Text> = [
   associative,
@@ -58,10 +59,11 @@ pub const known_laws: List<Text> = [
   "(xy)(zw) = (xz)(yw)",
 ]
 
-pub fn RandomLaw.text(self) -> Text {
+// The law may name any element of a table of this order.
+pub fn RandomLaw.text(self, order: Order) -> Text {
   match self {
-    :known(index) => known_laws[index % known_laws.size]
-    :shaped(left, right) => "{left.text()} = {right.text()}"
+    :known(index, element) => known_laws[index % known_laws.size].replace("0", "{element % order}")
+    :shaped(left, right) => "{left.text(order)} = {right.text(order)}"
   }
 }
 

@@ -1,6 +1,6 @@
 import ./grid { Order }
 import ./samples { RandomLaw, associative, commutative, known_laws, model_failures, sheet_of }
-import ./sheet { Goal }
+import ./sheet { ChosenLaw, Goal }
 
 fn searched(sheet: Sheet, seed: u64 = 0, budget: Int = usual_budget) -> Outcome {
   var search = Search.new(sheet, seed, budget)
@@ -103,9 +103,117 @@ test "it finds a table exactly when the model does" (
 ) {
   set_time_limit(120s)
   sheet = sheet_of(samples.random_grid(order, numbers), [
-    (:to_obey, obeyed.text()),
-    (others[0].0, others[0].1.text()),
-    (others[1].0, others[1].1.text()),
+    (:to_obey, obeyed.text(order)),
+    (others[0].0, others[0].1.text(order)),
+    (others[1].0, others[1].1.text(order)),
   ])
+  expect has_example(sheet, seed) == model_has_example(sheet)
+}
+
+// Every way to choose two different elements.
+fn pairs(order: Order) -> List<List<Element>> {
+  samples.all_substitutions(2, order).filter(pair => pair[0] != pair[1])
+}
+
+test "an element that a law names isn't taken to be like the others" {
+  order = Order(each(3..=max_order))
+  for pair in pairs(order) {
+    expect has_example(sheet_of(Grid.new(order), [
+      (:to_obey, "{pair[0]}*x = x"),
+      (:to_obey, "{pair[1]}*x = x"),
+      (:to_break, "x*y = y"),
+    ]))
+  }
+}
+
+test "nor is the row, the column or the value of an entry" {
+  order = Order(each(3..=max_order))
+  for pair in pairs(order) {
+    (a, b) = (pair[0], pair[1])
+
+    // The entry is the only mention of b, and the law to break can only fail away from b.
+    for (row, column, value, obeyed, broken) in [
+      (a, a, b, "({a}*{a})*x = x", "x*x = {a}*{a}"),
+      (a, b, a, "x*x = x", "{a}*x = {a}"),
+      (b, a, a, "x*x = x", "x*{a} = {a}"),
+    ] {
+      var entries = Grid.new(order)
+      entries.set(Cell { row, column }, value)
+      expect has_example(sheet_of(entries, [(:to_obey, obeyed), (:to_break, broken)]))
+    }
+  }
+}
+
+// A table of this order, which obeys some well-known laws and breaks others.
+type Family = sum | difference | maximum | left_identities | semidirect | midpoint
+
+fn Family.product(self, order: Order, x: Element, y: Element) -> Element {
+  match self {
+    :sum => (x + y) % order
+    :difference => (2 * order - x - y) % order
+    :maximum => max(x, y)
+    :left_identities => if x < order - 1 { y } else { x }
+    :semidirect => (if x % 2 == 0 { x + y } else { order + x - y }) % order
+    :midpoint => (order + 2 * x - y) % order
+  }
+}
+
+// The elements are renamed at random, so that none has a special place.
+fn Family.shuffled(self, order: Order, edit rng: random.Rng) -> Grid {
+  var names = List.filled_by(order, element => Element(element)), grid = Grid.new(order)
+  rng.shuffle(edit names)
+  for cell in grid.cells() {
+    product = @product(order, cell.row, cell.column)
+    grid.set(Cell { row: names[cell.row], column: names[cell.column] }, names[product])
+  }
+
+  grid
+}
+
+type LargeOrder = Int where 4 <= it <= max_order
+type FewCells = Int where 0 <= it <= 6
+
+test "it never denies a large table that her entries and laws were taken from" (
+  family: Family,
+  order: LargeOrder,
+  laws: [RandomLaw; 4],
+  entry_count: FewCells,
+  seed: u64,
+) {
+  set_time_limit(120s)
+  var rng = random.new(seed), entries = Grid.new(order)
+  planted = family.shuffled(order, edit rng)
+  for cell in rng.sample(planted.cells(), entry_count) {
+    entries.set(cell, planted.at(cell) else panic("it's full"))
+  }
+
+  var sheet = Sheet.new(entries)
+  for index, random_law in laws {
+    law = samples.law_of(random_law.text(order))
+    goal: Goal = if model_failures(law, planted).is_empty() { :to_obey } else { :to_break }
+    sheet.put_law(index, ChosenLaw { law, goal })
+  }
+
+  expect is_example(sheet, planted)
+
+  // A bounded search may rightly give up, and a small budget keeps that quick.
+  match searched(sheet, seed, budget: 3_000_000) {
+    :found(grid) => expect is_example(sheet, grid)
+    outcome => expect outcome is :out_of_steps
+  }
+}
+
+test "it agrees with the model on a large table with three empty cells" (
+  family: Family,
+  order: LargeOrder,
+  laws: [(Goal, RandomLaw); 2],
+  seed: u64,
+) {
+  set_time_limit(120s)
+  var rng = random.new(seed)
+  var entries = family.shuffled(order, edit rng)
+  for cell in rng.sample(entries.cells(), 3) { entries.erase(cell) }
+  sheet =
+    sheet_of(entries, [(laws[0].0, laws[0].1.text(order)), (laws[1].0, laws[1].1.text(order))])
   expect has_example(sheet, seed) == model_has_example(sheet)
 }

@@ -251,7 +251,7 @@ test "whatever keys are pressed, the table on the screen is forced by the entrie
         events = editor.session.active_events().filter(event => event is not :key(:char('+'), _))
         editor.session.send_event(events[choice % events.size])
       }
-      :add_law(law) => editor.session.send_keys("a{law.text()}\r")
+      :add_law(law) => editor.session.send_keys("a{law.text(editor.app.order())}\r")
     }
 
     _ = editor.wait()
