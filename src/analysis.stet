@@ -3,8 +3,9 @@
 import ./check { Check, Verdict }
 import ./deduce { Deduction }
 import ./grid { Cell, Grid }
-import ./meaning { extends, fails_at, is_solution, obeys }
+import ./meaning { breaks, extends, fails_at, has_no_example, is_example, is_solution, obeys }
 import ./sheet { Sheet }
+import ./trial
 
 // A slice evaluates about this many variables, elements and products. That's enough to finish with
 // everyday laws, and takes a few hundredths of a second.
@@ -92,20 +93,39 @@ pub fn Analysis.verdict(self, index: Size) -> Verdict {
 
 pub fn Analysis.outlook(self) -> Outlook {
   // A table that's called finished is the example that she asked for.
-  claim if result is :finished {
-    every chosen in @sheet.laws {
-      match chosen.goal {
-        :to_obey => obeys(@grid(), chosen.law)
-        :to_break => not obeys(@grid(), chosen.law)
-        :to_watch => true
-      }
-    }
+  claim if result is :finished { is_example(@grid(), @sheet) }
+
+  // She's told that she's stuck only if she is, and what's blamed is at fault.
+  claim if result is :fails_law(_) | :dead_end(_) | :cannot_break(_) { has_no_example(@sheet) }
+  claim if result is :fails_law(index) {
+    @sheet.laws[index].goal is :to_obey and breaks(@grid(), @sheet.laws[index].law)
+  }
+
+  claim if result is :cannot_break(index) {
+    @sheet.laws[index].goal is :to_break and obeys(@grid(), @sheet.laws[index].law)
   }
 
   for index, chosen in @sheet.laws {
     verdict = @verdict(index)
-    if chosen.goal is :to_obey and verdict is :broken { return :fails_law(index) }
-    if chosen.goal is :to_break and verdict is :obeyed { return :cannot_break(index) }
+    if chosen.goal is :to_obey and verdict is :broken {
+      prove every full: Grid {
+        if extends(full, @grid()) { not obeys(full, chosen.law) }
+      } by {
+        trial.failure_lasts(chosen.law, @checks[index].failures[0], @grid(), full)
+      }
+
+      return :fails_law(index)
+    }
+
+    if chosen.goal is :to_break and verdict is :obeyed {
+      prove every full: Grid {
+        if extends(full, @grid()) { not breaks(full, chosen.law) }
+      } by {
+        trial.obedience_lasts(chosen.law, @grid(), full)
+      }
+
+      return :cannot_break(index)
+    }
   }
 
   if not @is_finished() { return :working }

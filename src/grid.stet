@@ -12,6 +12,12 @@ pub data Cell { row: Element, column: Element }
 pub fn Cell.text(self) -> Text { "{@row}·{@column}" }
 
 pub type Grid { pub readonly order: Order, products: [[Element?; max_order]; max_order] }
+  // A table mentions only its own elements.
+  claim every cell: Cell {
+    if @products[cell.row][cell.column] is some(value) {
+      cell.row < @order and cell.column < @order and value < @order
+    }
+  }
 
 pub fn Grid.new(order: Order) -> Grid { Grid { order, products: [[none; max_order]; max_order] } }
 
@@ -29,15 +35,30 @@ pub fn Grid.erase(edit self, cell: Cell) { @products[cell.row][cell.column] = no
 
 // Lists the cells row by row.
 pub fn Grid.cells(self) -> List<Cell> {
+  claim every cell: Cell { result.has(cell) == @has(cell) }
+
   var cells = List<Cell>()
   for row in 0..@order {
-    for column in 0..@order { cells.push(Cell { row, column }) }
+    invariant every cell: Cell { cells.has(cell) == (@has(cell) and cell.row < row) }
+
+    for column in 0..@order {
+      invariant every cell: Cell {
+        cells.has(cell)
+          == (@has(cell) and (cell.row < row or (cell.row == row and cell.column < column)))
+      }
+
+      cells.push(Cell { row, column })
+    }
   }
 
   cells
 }
 
-pub fn Grid.empty_cells(self) -> List<Cell> { @cells().filter(cell => @at(cell) is none) }
+pub fn Grid.empty_cells(self) -> List<Cell> {
+  claim every cell: Cell { result.has(cell) == (@has(cell) and @at(cell) is none) }
+
+  @cells().filter(cell => @at(cell) is none)
+}
 
 // Keeps the entries that mention only elements of the new table.
 pub fn Grid.resized(self, order: Order) -> Grid {

@@ -2,6 +2,7 @@
 // the part to read if you want to know what's proved.
 import ./grid { Cell, Element, Grid }
 import ./law { Law, Term }
+import ./sheet { Sheet }
 
 // The element that a term comes to, or none if that takes a cell that's empty.
 pub spec fn value_of(term: Term, grid: Grid, values: [Element]) -> Element? {
@@ -40,6 +41,10 @@ pub spec fn obeys(grid: Grid, law: Law) -> Bool {
   }
 }
 
+pub spec fn breaks(grid: Grid, law: Law) -> Bool {
+  any values: List<Element> { fails_at(law, grid, values) }
+}
+
 // `larger` has every entry that `grid` has.
 pub spec fn extends(larger: Grid, grid: Grid) -> Bool {
   larger.order == grid.order and every cell: Cell {
@@ -56,4 +61,19 @@ pub spec fn is_full(grid: Grid) -> Bool {
 // `full` is one way to finish the table so that it obeys the laws.
 pub spec fn is_solution(full: Grid, entries: Grid, laws: [Law]) -> Bool {
   is_full(full) and extends(full, entries) and every law in laws { obeys(full, law) }
+}
+
+// `full` is the example that the sheet asks for.
+pub spec fn is_example(full: Grid, sheet: Sheet) -> Bool {
+  is_full(full) and extends(full, sheet.entries) and every chosen in sheet.laws {
+    match chosen.goal {
+      :to_obey => obeys(full, chosen.law)
+      :to_break => breaks(full, chosen.law)
+      :to_watch => true
+    }
+  }
+}
+
+pub spec fn has_no_example(sheet: Sheet) -> Bool {
+  every full: Grid { not is_example(full, sheet) }
 }

@@ -85,6 +85,17 @@ pub proof fn failure_lasts(law: Law, values: List<Element>, grid: Grid, larger: 
   value_lasts(law.right, values, grid, larger)  // and so does the right, so they still differ.
 }
 
+// Nor does it break a law that holds.
+pub proof fn obedience_lasts(law: Law, grid: Grid, larger: Grid) {
+  require extends(larger, grid) and obeys(grid, law)
+  claim not meaning.breaks(larger, law)
+
+  prove every values: List<Element> { not fails_at(law, larger, values) } by {
+    value_lasts(law.left, values, grid, larger)
+    value_lasts(law.right, values, grid, larger)
+  }
+}
+
 proof fn value_lasts(term: Term, values: [Element], grid: Grid, larger: Grid) {
   require extends(larger, grid)
   claim if value_of(term, grid, values) is some(value) { value_of(term, larger, values) == value }
