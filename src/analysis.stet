@@ -3,7 +3,9 @@
 import ./check { Check, Verdict }
 import ./deduce { Deduction }
 import ./grid { Cell, Grid }
-import ./meaning { breaks, extends, fails_at, has_no_example, is_example, is_solution, obeys }
+import ./meaning {
+  breaks, extends, fails_at, has_no_example, is_example, is_solution, is_supported, obeys,
+}
 import ./sheet { Sheet }
 import ./trial
 
@@ -50,6 +52,9 @@ pub fn Analysis.grid(self) -> Grid {
   claim every full: Grid {
     if is_solution(full, @sheet.entries, @sheet.laws_to(:to_obey)) { extends(full, result) }
   }
+
+  // Even if they can't be finished, each entry that was filled in rests on them.
+  claim is_supported(result, @sheet.entries, @deduction.forced, @sheet.laws_to(:to_obey))
 
   @deduction.grid
 }

@@ -2,9 +2,14 @@
 //
 // It goes through every substitution of every law, ruling out values. A cell with one value left is
 // filled, and that calls for another lap. A cell with none left stays empty, as a dead end.
+part proofs/deduce
+
 import ./grid { Cell, Element, Grid, max_order }
 import ./law { Law }
-import ./meaning { extends, is_solution, is_substitution }
+import ./meaning {
+  extends, fails_at, has_no_other_value, is_objection, is_solution, is_substitution, is_supported,
+  law_reads, may_use,
+}
 import ./substitution { Substitution }
 import ./trial { breaking_values, deciding_cell, progress }
 
@@ -38,6 +43,11 @@ pub type Deduction {
   claim every full: Grid {
     if is_solution(full, @entries, @laws) { extends(full, @grid) and avoids(full, @objections) }
   }
+  // That says nothing if there's no way to finish them, but these two hold even then.
+  claim are_forced(@forced, @grid, @entries, @objections)
+  claim every cell: Cell {
+    are_sound(@objections[cell.row][cell.column], cell, @grid, @entries, @forced, @laws)
+  }
   claim if @next is some(next) {
     next.law < @laws.size
       and is_substitution(next.values, @laws[next.law].variables.size, @grid.order)
@@ -46,6 +56,50 @@ pub type Deduction {
 spec fn avoids(full: Grid, objections: [[Objections; max_order]; max_order]) -> Bool {
   every cell: Cell {
     if full.at(cell) is some(value) { objections[cell.row][cell.column][value] is none }
+  }
+}
+
+// These cells, and no others, were added to the entries, and their other values have objections.
+spec fn are_forced(
+  forced: [Cell],
+  grid: Grid,
+  entries: Grid,
+  objections: [[Objections; max_order]; max_order],
+) -> Bool {
+  every cell: Cell {
+    if forced.has(cell) {
+      entries.at(cell) is none and grid.at(cell) is some(kept) and every value in 0..grid.order {
+        (objections[cell.row][cell.column][value] is none) == (value == kept)
+      }
+    } else {
+      grid.at(cell) == entries.at(cell)
+    }
+  }
+}
+
+// Each instance really is an objection to its value.
+pub spec fn are_sound(
+  objections: Objections,
+  cell: Cell,
+  grid: Grid,
+  entries: Grid,
+  forced: [Cell],
+  laws: [Law],
+) -> Bool {
+  every value in 0..max_order {
+    if objections[value] is some(instance) {
+      grid.has(cell)
+        and value < grid.order
+        and instance.law < laws.size
+        and is_objection(
+          laws[instance.law],
+          instance.values,
+          grid.with_entry(cell, value),
+          cell,
+          entries,
+          forced,
+        )
+    }
   }
 }
 
@@ -72,13 +126,15 @@ fn first_instance(laws: [Law], index: Size) -> Instance? {
 pub fn Deduction.is_finished(self) -> Bool { @next is none }
 
 pub fn Deduction.objections_to(self, cell: Cell) -> Objections {
+  claim are_sound(result, cell, @grid, @entries, @forced, @laws)
+
   @objections[cell.row][cell.column]
 }
 
 // The values that haven't been ruled out.
 pub fn Deduction.candidates(self, cell: Cell) -> List<Element> {
-  claim every value in 0..@grid.order {
-    if @objections[cell.row][cell.column][value] is none { result.has(value) }
+  claim every value: Element {
+    result.has(value) == (value < @grid.order and @objections_to(cell)[value] is none)
   }
 
   var candidates = List<Element>()
@@ -93,6 +149,8 @@ pub fn Deduction.is_dead_end(self, cell: Cell) -> Bool {
   claim if result {
     every full: Grid { not is_solution(full, @entries, @laws) }
   }
+
+  claim if result { has_no_other_value(cell, @grid, @entries, @forced, @laws) }
 
   @grid.has(cell) and @candidates(cell).is_empty()
 }
@@ -110,6 +168,14 @@ pub fn Deduction.step(edit self) {
       or (left is :known(_) and right is :needs(_, true))
     if is_direct or @lap is :thorough {
       breaks = breaking_values(law, instance.values, @grid, cell)
+      prove every value in 0..@grid.order {
+        if breaks[value] {
+          is_objection(law, instance.values, @grid.with_entry(cell, value), cell, @entries, @forced)
+        }
+      } by {
+        failure_is_objection(law, instance.values, @grid, cell, value, @entries, @forced)
+      }
+
       object(edit @objections[cell.row][cell.column], instance, breaks, replaces: is_direct)
       @fill_if_forced(cell)
     }
@@ -125,7 +191,8 @@ fn object(
   replaces: Bool,
 ) {
   claim every value in 0..max_order {
-    breaks[value] or objections[value] == (old objections)[value]
+    objections[value] == (old objections)[value]
+      or (breaks[value] and objections[value] == instance)
   }
 
   for value in 0..max_order {
@@ -137,8 +204,15 @@ fn Deduction.fill_if_forced(edit self, cell: Cell) {
   claim @entries == old @entries and @laws == old @laws
 
   if @grid.at(cell) is none and @candidates(cell) is [value] {
+    spec before = self
     @grid.set(cell, value)
     @forced.push(cell)
+    prove every each: Cell {
+      are_sound(@objections[each.row][each.column], each, @grid, @entries, @forced, @laws)
+    } by {
+      objections_last(before, each, @grid, cell)
+    }
+
     @lap = :direct_and_fruitful
   }
 }

@@ -23,6 +23,11 @@ test "a cell is filled when every other value is ruled out" {
   expect filled("10. ... ...", ["x(xy) = y"]) == "102 ... ..."
 }
 
+test "entries that break a law don't force just anything" {
+  expect filled(".1. 2.. ...", [commutative]) == ".1. 2.. ..."
+  expect filled(".12 2.. ...", [commutative]) == ".12 2.. 2.."
+}
+
 test "a cell with no value left is a dead end" {
   deduction = deduced(grid_of("... 000 000"), [law_of("1(0*0) = 1"), law_of("1*0 = 0")])
   expect deduction.is_dead_end(Cell { row: 0, column: 0 })
@@ -36,11 +41,7 @@ type SmallOrder = Int where 1 <= it <= 3
 fn harmless_values(grid: Grid, laws: [Law], cell: Cell) -> List<Element> {
   var harmless = List<Element>()
   for value in 0..grid.order {
-    var trial = grid
-    trial.set(cell, value)
-    if laws.all(law => samples.model_failures(law, trial) == samples.model_failures(law, grid)) {
-      harmless.push(value)
-    }
+    if not samples.model_rules_out(grid, laws, cell, value) { harmless.push(value) }
   }
 
   harmless

@@ -79,9 +79,8 @@ test "the cells that a reason reads come before it, and are enough to force it" 
     }
 
     for value in 0..order {
-      support.set(forced, value)
       expect value == deduction.grid.at(forced)
-        or deduction.laws.any(each => not samples.model_failures(each, support).is_empty())
+        or samples.model_rules_out(support, deduction.laws, forced, value)
     }
   }
 }

@@ -33,6 +33,22 @@ pub fn Grid.set(edit self, cell: Cell, value: Element) {
 
 pub fn Grid.erase(edit self, cell: Cell) { @products[cell.row][cell.column] = none }
 
+// The table as it would be after `set`.
+pub spec fn Grid.with_entry(self, cell: Cell, value: Element) -> Grid {
+  claim result.order == @order and every other: Cell {
+    if other == cell and @has(cell) and value < @order {
+      result.at(other) == value
+    } else {
+      result.at(other) == @at(other)
+    }
+  }
+
+  if not @has(cell) or value >= @order { return self }
+  var products = @products
+  products[cell.row][cell.column] = value
+  Grid { order: @order, products }
+}
+
 // Lists the cells row by row.
 pub fn Grid.cells(self) -> List<Cell> {
   claim every cell: Cell { result.has(cell) == @has(cell) }

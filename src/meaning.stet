@@ -77,3 +77,66 @@ pub spec fn is_example(full: Grid, sheet: Sheet) -> Bool {
 pub spec fn has_no_example(sheet: Sheet) -> Bool {
   every full: Grid { not is_example(full, sheet) }
 }
+
+// Working out the term looks up this cell.
+pub spec fn reads(term: Term, grid: Grid, values: [Element], cell: Cell) -> Bool {
+  :product(left, right) = term else return false
+  reads(left, grid, values, cell)
+    or reads(right, grid, values, cell)
+    or (value_of(left, grid, values) == cell.row and value_of(right, grid, values) == cell.column)
+}
+
+pub spec fn law_reads(law: Law, grid: Grid, values: [Element], cell: Cell) -> Bool {
+  reads(law.left, grid, values, cell) or reads(law.right, grid, values, cell)
+}
+
+// The definitions from here on don't mention solutions, so they say just as much when there are
+// none. `forced` lists the cells that were filled in for her, in order.
+
+// An argument about `subject` may use her entries, and what was forced before `subject` was.
+pub spec fn may_use(subject: Cell, used: Cell, entries: Grid, forced: [Cell]) -> Bool {
+  entries.at(used) is not none
+    or (forced.find(used) is some(position) and position < (forced.find(subject) else forced.size))
+}
+
+// The law fails at these values in `trial`. That reads `subject`, so it's no failure that was there
+// anyway, and otherwise only what may be used.
+pub spec fn is_objection(
+  law: Law,
+  values: [Element],
+  trial: Grid,
+  subject: Cell,
+  entries: Grid,
+  forced: [Cell],
+) -> Bool {
+  fails_at(law, trial, values) and law_reads(law, trial, values, subject) and every used: Cell {
+    if law_reads(law, trial, values, used) {
+      used == subject or may_use(subject, used, entries, forced)
+    }
+  }
+}
+
+// Each element that the cell doesn't hold has an objection, from one of the laws.
+pub spec fn has_no_other_value(
+  cell: Cell,
+  grid: Grid,
+  entries: Grid,
+  forced: [Cell],
+  laws: [Law],
+) -> Bool {
+  every value in 0..grid.order {
+    grid.at(cell) == value or any law in laws {
+      any values: List<Element> {
+        is_objection(law, values, grid.with_entry(cell, value), cell, entries, forced)
+      }
+    }
+  }
+}
+
+// All that's been added to the entries follows from them and the laws, a cell at a time.
+pub spec fn is_supported(grid: Grid, entries: Grid, forced: [Cell], laws: [Law]) -> Bool {
+  extends(grid, entries) and every cell: Cell {
+    grid.at(cell) == entries.at(cell)
+      or (forced.has(cell) and has_no_other_value(cell, grid, entries, forced, laws))
+  }
+}

@@ -110,6 +110,28 @@ pub fn model_solutions(entries: Grid, laws: [Law]) -> List<Grid> {
   solutions
 }
 
+// Writing the value in the empty cell would break something that isn't broken already.
+pub fn model_rules_out(grid: Grid, laws: [Law], cell: Cell, value: Element) -> Bool {
+  var trial = grid
+  trial.set(cell, value)
+  laws.any(law => model_failures(law, trial) != model_failures(law, grid))
+}
+
+// The entries can be made into `shown`, by filling cells whose other values are ruled out.
+pub fn model_supports(entries: Grid, laws: [Law], shown: Grid) -> Bool {
+  for cell in entries.empty_cells() {
+    kept = shown.at(cell) else continue
+    others = all_substitutions(1, entries.order).map(one => one[0]).filter(value => value != kept)
+    if others.all(value => model_rules_out(entries, laws, cell, value)) {
+      var filled = entries
+      filled.set(cell, kept)
+      return model_supports(filled, laws, shown)
+    }
+  }
+
+  entries == shown
+}
+
 pub fn deduced(entries: Grid, laws: List<Law>) -> Deduction {
   var deduction = Deduction.new(entries, laws)
   while not deduction.is_finished() { deduction.step() }

@@ -1,13 +1,18 @@
 // The one rule of deduction: a cell can't hold a value that would break a law.
 import ./grid { Cell, Element, Grid, max_order }
 import ./law { Law, Term }
-import ./meaning { extends, fails_at, holds_at, is_substitution, obeys, value_of }
+import ./meaning { extends, fails_at, holds_at, is_substitution, obeys, reads, value_of }
 import ./substitution { evaluate }
 
 // A term's value, or the first empty cell that it needs, which may be its outermost product.
 pub type Progress = known(Element) | needs(Cell, is_outermost: Bool)
 
 pub fn progress(term: Term, grid: Grid, values: [Element]) -> Progress {
+  claim match result {
+    :known(value) => value_of(term, grid, values) == value
+    :needs(cell, _) => grid.at(cell) is none and reads(term, grid, values, cell)
+  }
+
   match term {
     :variable(index) => :known(values[index])
     :element(element) => :known(element)
@@ -49,8 +54,12 @@ pub spec fn are_impossible(marked: [Bool; max_order], law: Law, grid: Grid, cell
 // Says, for each element, whether writing it in the cell would break the law at these values.
 pub fn breaking_values(law: Law, values: [Element], grid: Grid, cell: Cell) -> [Bool; max_order] {
   claim if is_substitution(values, law.variables.size, grid.order) {
-    are_impossible(result, law, grid, cell)
+    are_impossible(result, law, grid, cell) and every value in 0..max_order {
+      result[value] == (value < grid.order and fails_at(law, grid.with_entry(cell, value), values))
+    }
   }
+
+  claim grid.has(cell)
 
   spec is_valid = is_substitution(values, law.variables.size, grid.order)
   var breaks = [false; max_order], trial = grid
@@ -60,7 +69,20 @@ pub fn breaking_values(law: Law, values: [Element], grid: Grid, cell: Cell) -> [
     // The claim holds of the values that have been marked so far.
     invariant if is_valid { are_impossible(breaks, law, grid, cell) }
 
+    invariant if is_valid {
+      every done in 0..max_order {
+        breaks[done] == (done < value and fails_at(law, grid.with_entry(cell, done), values))
+      }
+    }
+
     trial.set(cell, value)
+    proof {
+      value_lasts(law.left, values, trial, grid.with_entry(cell, value))
+      value_lasts(law.right, values, trial, grid.with_entry(cell, value))
+      value_lasts(law.left, values, grid.with_entry(cell, value), trial)
+      value_lasts(law.right, values, grid.with_entry(cell, value), trial)
+    }
+
     breaks[value] = evaluate(law.left, trial, values) is some(left)
       and evaluate(law.right, trial, values) is some(right)
       and left != right
@@ -96,7 +118,7 @@ pub proof fn obedience_lasts(law: Law, grid: Grid, larger: Grid) {
   }
 }
 
-proof fn value_lasts(term: Term, values: [Element], grid: Grid, larger: Grid) {
+pub proof fn value_lasts(term: Term, values: [Element], grid: Grid, larger: Grid) {
   require extends(larger, grid)
   claim if value_of(term, grid, values) is some(value) { value_of(term, larger, values) == value }
 
@@ -107,5 +129,21 @@ proof fn value_lasts(term: Term, values: [Element], grid: Grid, larger: Grid) {
       cell = Cell { row, column }
       prove grid.at(cell) is none or larger.at(cell) == grid.at(cell)
     }
+  }
+}
+
+// A term goes on reading what it read. Once it has a value, it reads no more, and no empty cell.
+pub proof fn reading_lasts(term: Term, values: [Element], grid: Grid, larger: Grid, cell: Cell) {
+  require extends(larger, grid)
+  claim if reads(term, grid, values, cell) { reads(term, larger, values, cell) }
+  claim if value_of(term, grid, values) is not none and reads(term, larger, values, cell) {
+    reads(term, grid, values, cell) and grid.at(cell) is not none
+  }
+
+  if term is :product(left, right) {
+    value_lasts(left, values, grid, larger)
+    value_lasts(right, values, grid, larger)
+    reading_lasts(left, values, grid, larger, cell)
+    reading_lasts(right, values, grid, larger, cell)
   }
 }

@@ -83,6 +83,16 @@ test "typing over a forced entry breaks the law" {
   expect editor.law_row("x·y") == "obey x·y = y·x fails"
 }
 
+test "erasing takes deductions away while the table is stuck too" {
+  var editor = Editor.new()
+  expect editor.press("axy=yx\r{right}2{right}1{down}0{down}{left}1").contains("Stuck")
+  expect editor.rows() == ".21 2.0 11."
+  expect editor.press("{up}{up}x").contains("Stuck")
+  expect editor.rows() == "..1 ..0 11."
+  expect editor.press("{right}{down}x").contains("2 forced")
+  expect editor.rows() == "..1 ..1 11."
+}
+
 test "a law's deductions go when it's edited, given another goal or removed" {
   var editor = Editor.new()
   _ = editor.press("axx=x\r")
@@ -256,6 +266,14 @@ test "whatever keys are pressed, the table on the screen is forced by the entrie
 
     _ = editor.wait()
     if editor.session.has_quit() { break }
+
+    // The check below is empty if there's no solution, but this one isn't.
+    present = editor.app.sheet()
+    expect samples.model_supports(
+      present.entries,
+      present.laws_to(:to_obey),
+      editor.app.analysis.grid(),
+    )
   }
 
   sheet = editor.app.sheet()
