@@ -1,14 +1,45 @@
 // Works out the sides of a law step by step, as one would on paper.
 import ./grid { Cell, Element, Grid }
 import ./law { Law, Term }
+import ./meaning { extends, fails_at, is_written_with, law_reads, reads, value_of, works_out }
 
 // Each step multiplies out the innermost products of the one before. `cells` are those it read.
-pub data Calculation { steps: List<Term>, cells: List<Cell> }
+data Calculation { steps: List<Term>, cells: List<Cell> }
+
+// However the table is filled in, `step` equals the term, and reads the same cells but for
+// `passed`.
+spec fn stands_for(step: Term, passed: [Cell], term: Term, grid: Grid, values: [Element]) -> Bool {
+  is_equal_to(step, term, grid, values) and every larger: Grid {
+    if extends(larger, grid) {
+      every cell: Cell {
+        (passed.has(cell) or reads(step, larger, [], cell)) == reads(term, larger, values, cell)
+      }
+    }
+  }
+}
+
+spec fn is_equal_to(step: Term, term: Term, grid: Grid, values: [Element]) -> Bool {
+  every larger: Grid {
+    if extends(larger, grid) { value_of(step, larger, []) == value_of(term, larger, values) }
+  }
+}
 
 // Goes as far as the table allows.
-pub fn calculate(term: Term, grid: Grid, values: [Element]) -> Calculation {
+fn calculate(term: Term, grid: Grid, values: [Element]) -> Calculation {
+  claim result.steps.size > 0 and is_written_with(result.steps[0], term, values)
+  claim every step in result.steps { is_equal_to(step, term, grid, values) }
+  claim if value_of(term, grid, values) is some(value) { result.outcome() == :element(value) }
+  claim stands_for(result.outcome(), result.cells, term, grid, values)
+  claim every cell in result.cells { grid.at(cell) is not none }
+
   var steps = List<Term>(), cells = List<Cell>(), step = substituted(term, values)
   while steps.last() != step {
+    invariant is_written_with(steps.first() else step, term, values)
+    invariant stands_for(step, cells, term, grid, values)
+    invariant every done in steps { is_equal_to(done, term, grid, values) }
+    invariant if steps.last() == step { step is :element(_) or value_of(step, grid, []) is none }
+    invariant every cell in cells { grid.at(cell) is not none }
+
     steps.push(step)
     step = reduced(step, grid, edit cells)
   }
@@ -17,6 +48,13 @@ pub fn calculate(term: Term, grid: Grid, values: [Element]) -> Calculation {
 }
 
 fn substituted(term: Term, values: [Element]) -> Term {
+  claim is_written_with(result, term, values)
+  claim every grid: Grid {
+    value_of(result, grid, []) == value_of(term, grid, values) and every cell: Cell {
+      reads(result, grid, [], cell) == reads(term, grid, values, cell)
+    }
+  }
+
   match term {
     :variable(index) => :element(values[index])
     :element(element) => :element(element)
@@ -25,6 +63,18 @@ fn substituted(term: Term, values: [Element]) -> Term {
 }
 
 fn reduced(term: Term, grid: Grid, edit cells: List<Cell>) -> Term {
+  claim is_equal_to(result, term, grid, [])
+  claim if result == term { term is :element(_) or value_of(term, grid, []) is none }
+  claim every cell in cells { (old cells).has(cell) or grid.at(cell) is not none }
+  claim every larger: Grid {
+    if extends(larger, grid) {
+      every cell: Cell {
+        (cells.has(cell) or reads(result, larger, [], cell))
+          == ((old cells).has(cell) or reads(term, larger, [], cell))
+      }
+    }
+  }
+
   match term {
     :product(:element(row), :element(column)) => {
       value = grid.at(Cell { row, column }) else return term
@@ -37,36 +87,80 @@ fn reduced(term: Term, grid: Grid, edit cells: List<Cell>) -> Term {
   }
 }
 
-pub fn Calculation.outcome(self) -> Term { @steps[@steps.size - 1] }
+fn Calculation.outcome(self) -> Term { @steps[@steps.size - 1] }
 
-// Such as "(0·1)·2 = 1·2 = 2".
-pub fn Calculation.forward(self) -> Text { @steps.map(step => step.text()).join(" = ") }
+pub table Relation | sign: Str {
+  equal            | "="
+  unequal          | "≠"
+}
 
-// Such as "2 = 1·2 = (0·1)·2".
-pub fn Calculation.backward(self) -> Text { @steps.reversed().map(step => step.text()).join(" = ") }
+// A line of working, as two runs of equal terms, and the cells that it read.
+pub data Working { left: List<Term>, relation: Relation, right: List<Term>, cells: List<Cell> }
 
-// A line of working, and the cells that it read.
-pub data Working { text: Text, cells: List<Cell> }
+pub fn Working.text(self) -> Text { "{equated(@left)} {@relation.sign} {equated(@right)}" }
+
+fn equated(steps: [Term]) -> Text { steps.map(step => step.text()).join(" = ") }
 
 // Shows that the sides differ, as in "(0·1)·2 = 1·2 = 2 ≠ 0 = 0·2 = 0·(1·2)".
 pub fn failure(law: Law, grid: Grid, values: [Element]) -> Working {
+  // Nothing can show a failure that isn't one.
+  proved require fails_at(law, grid, values)
+  claim works_out(result.left, law.left, grid, values)
+  claim works_out(result.right.reversed(), law.right, grid, values)
+  claim result.relation is :unequal and result.left.last() != result.right.first()
+  claim every cell: Cell { result.cells.has(cell) == law_reads(law, grid, values, cell) }
+
   left = calculate(law.left, grid, values)
   right = calculate(law.right, grid, values)
-  Working { text: "{left.forward()} ≠ {right.backward()}", cells: left.cells + right.cells }
+  Working {
+    left: left.steps,
+    relation: :unequal,
+    right: right.steps.reversed(),
+    cells: left.cells + right.cells,
+  }
 }
 
 // Shows the value of a cell as a chain of equalities, as in "1·0 = 0·1 = 2". Returns none unless
-// one side comes down to that very cell, and the other can be worked out without it.
+// one side comes down to that very cell, and the other to its value without reading it.
 pub fn derivation(law: Law, grid: Grid, values: [Element], cell: Cell) -> Working? {
+  claim if result is some(working) { derives(working, law, grid, values, cell) }
+
+  value = try grid.at(cell)
   var before = grid
   before.erase(cell)
   left = calculate(law.left, before, values)
   right = calculate(law.right, before, values)
   (unknown, known) = if right.outcome() is :element(_) { (left, right) } else { (right, left) }
-  if unknown.outcome() is not :product(:element(_), :element(_)) { return none }
-  if known.outcome() is not :element(_) { return none }
+  if unknown.outcome() != :product(:element(cell.row), :element(cell.column)) { return none }
+  if known.outcome() != :element(value) { return none }
 
-  Working { text: "{unknown.backward()} = {known.forward()}", cells: unknown.cells + known.cells }
+  Working {
+    left: unknown.steps.reversed(),
+    relation: :equal,
+    right: known.steps,
+    cells: unknown.cells + known.cells,
+  }
+}
+
+// The line goes from the cell to its value. Its two runs are equal by the law, and the steps of
+// each are equal whatever the cell holds, so the argument isn't circular.
+pub spec fn derives(working: Working, law: Law, grid: Grid, values: [Element], cell: Cell) -> Bool {
+  grid.at(cell) is some(value)
+    and working.relation is :equal
+    and working.left.first() == :product(:element(cell.row), :element(cell.column))
+    and working.right.last() == :element(value)
+    and working.left.last() is some(a)
+    and working.right.first() is some(b)
+    and ((is_written_with(a, law.left, values) and is_written_with(b, law.right, values))
+      or (is_written_with(a, law.right, values) and is_written_with(b, law.left, values)))
+    and every other in 0..grid.order {
+      tried = grid.with_entry(cell, other)
+      (every step in working.left { value_of(step, tried, []) == other })
+        and (every step in working.right { value_of(step, tried, []) == value })
+        and every used: Cell {
+          working.cells.has(used) == (used != cell and law_reads(law, tried, values, used))
+        }
+    }
 }
 
 // Such as " with x=0, y=1", or nothing if the law has no variables. `delimiter` goes around each

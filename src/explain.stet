@@ -3,6 +3,7 @@ import ./analysis { Analysis }
 import ./calculation { derivation, failure, with_values }
 import ./deduce { Deduction }
 import ./grid { Cell }
+import ./meaning { may_use }
 
 // The conclusion comes first, and the lines below go back from it to the entries. `cells` are those
 // that the conclusion reads directly.
@@ -50,18 +51,31 @@ fn law_failure(analysis: Analysis, index: Size, failure_index: Size) -> Explanat
   Explanation {
     lines: [
       "{check.law.text()} fails{with_values(check.law, values)} (failure {failure_index + 1} of {total}):",
-      "  {working.text}",
+      "  {working.text()}",
     ],
     cells: working.cells,
   }
 }
 
+// So a chain of reasons can't go round in a circle, and ends at entries that are there now.
+spec fn rests_on_earlier_cells(
+  explanation: Explanation,
+  deduction: Deduction,
+  subject: Cell,
+) -> Bool {
+  every used in explanation.cells { may_use(subject, used, deduction.entries, deduction.forced) }
+}
+
 // The last step of the argument about a cell that's forced or empty.
 fn reason(deduction: Deduction, subject: Cell) -> Explanation {
+  claim rests_on_earlier_cells(result, deduction, subject)
+
   if direct_reason(deduction, subject) is some(direct) { return direct }
 
   var explanation = Explanation { lines: [conclusion(deduction, subject)] }
   for value, objection in deduction.objections_to(subject) {
+    invariant rests_on_earlier_cells(explanation, deduction, subject)
+
     instance = objection else continue
     broken = deduction.laws[instance.law]
     var trial = deduction.grid
@@ -70,7 +84,7 @@ fn reason(deduction: Deduction, subject: Cell) -> Explanation {
     explanation.lines.push(
       "  not {value}, or {broken.text()} fails{with_values(broken, instance.values)}:"
     )
-    explanation.lines.push("    {working.text}")
+    explanation.lines.push("    {working.text()}")
     explanation.cells += working.cells.filter(each => each != subject)
   }
 
@@ -79,6 +93,8 @@ fn reason(deduction: Deduction, subject: Cell) -> Explanation {
 
 // Most cells are forced by one instance, which equates them with something known.
 fn direct_reason(deduction: Deduction, subject: Cell) -> Explanation? {
+  claim if result is some(direct) { rests_on_earlier_cells(direct, deduction, subject) }
+
   if deduction.grid.at(subject) is none { return none }
   instances = deduction.objections_to(subject).filter_map(objection => objection)
   instance = try instances.first()
@@ -87,7 +103,7 @@ fn direct_reason(deduction: Deduction, subject: Cell) -> Explanation? {
   used = deduction.laws[instance.law]
   working = try derivation(used, deduction.grid, instance.values, subject)
   Explanation {
-    lines: ["{working.text}, by {used.text()}{with_values(used, instance.values)}."],
+    lines: ["{working.text()}, by {used.text()}{with_values(used, instance.values)}."],
     cells: working.cells,
   }
 }

@@ -40,7 +40,7 @@ fn verdict(analysis: Analysis, index: Size) -> Text {
       check = analysis.checks[index]
       values = check.failures[0]
       working = failure(check.law, check.grid, values)
-      "fails{with_values(check.law, values, delimiter: "$")}, since {math(working.text)}"
+      "fails{with_values(check.law, values, delimiter: "$")}, since {math(working.text())}"
     }
   }
 }

@@ -90,6 +90,27 @@ pub spec fn law_reads(law: Law, grid: Grid, values: [Element], cell: Cell) -> Bo
   reads(law.left, grid, values, cell) or reads(law.right, grid, values, cell)
 }
 
+// `written` is the term with elements in place of its variables.
+pub spec fn is_written_with(written: Term, term: Term, values: [Element]) -> Bool {
+  match term {
+    :variable(index) => written is :element(element) and values.get(index) == element
+    :element(_) => written == term
+    :product(left, right) => written is :product(written_left, written_right)
+      and is_written_with(written_left, left, values)
+      and is_written_with(written_right, right, values)
+  }
+}
+
+// The steps go from the term, with these values, down to one element. All of them are equal in the
+// table, so it's true to write = between them.
+pub spec fn works_out(steps: [Term], term: Term, grid: Grid, values: [Element]) -> Bool {
+  steps.size > 0
+    and is_written_with(steps[0], term, values)
+    and steps[steps.size - 1] is :element(value)
+    and value_of(term, grid, values) == value
+    and every step in steps { value_of(step, grid, []) == value }
+}
+
 // The definitions from here on don't mention solutions, so they say just as much when there are
 // none. `forced` lists the cells that were filled in for her, in order.
 
