@@ -1,3 +1,6 @@
+import random
+import ./paper
+
 fn read(text: Str) -> Text {
   parse(text).text() catch e { e.message }
 }
@@ -62,3 +65,9 @@ test "whatever is accepted reads back the same" (left: List<Token>, right: List<
 }
 
 test "no text makes it panic" (text: Text) { _ = read(text) }
+
+test "a law is shown as the one that she meant, however she typed it" (seed: u64) {
+  var rng = random.new(seed)
+  meant = paper.random_equation(max_order, edit rng)
+  expect paper.equation(read(meant.typed(edit rng))) == meant
+}

@@ -1,5 +1,9 @@
-import ./grid { Grid }
+import random
+import ./grid { Grid, Order }
+import ./paper { Table }
+import ./referee { Referee, TypedLaw }
 import ./samples { RandomLaw, associative, commutative, grid_of, sheet_of }
+import ./sheet { ChosenLaw, Goal, Sheet }
 
 fn obeying(rows: Str, text: Str) -> Analysis {
   Analysis.new(sheet_of(grid_of(rows), [(:to_obey, text)]))
@@ -82,5 +86,58 @@ test "the cells that a reason reads come before it, and are enough to force it" 
       expect value == deduction.grid.at(forced)
         or samples.model_rules_out(support, deduction.laws, forced, value)
     }
+  }
+}
+
+fn table_of(grid: Grid) -> Table {
+  var copied = Table { order: grid.order }
+  for each in grid.cells() {
+    if grid.at(each) is some(value) { copied.products[(each.row, each.column)] = value }
+  }
+
+  copied
+}
+
+type FewEntries = Int where 0 <= it <= 12
+
+test "a referee accepts the reasons for every cell and law, whether or not there's a solution" (
+  order: Order,
+  entry_count: FewEntries,
+  last_goal: Goal,
+  seed: u64,
+) {
+  set_time_limit(120s)
+  var rng = random.new(seed), sheet = Sheet.new(Grid.new(order))
+  var typed = Table { order }, picked = Table { order }, laws = List<TypedLaw>()
+  for each in rng.sample(sheet.entries.cells(), min(entry_count, order * order)) {
+    value = rng.below(order)
+    if rng.chance(0.8) {
+      sheet.enter(each, value)
+      typed.products[(each.row, each.column)] = value
+    } else {
+      sheet.pick(each, value)
+      picked.products[(each.row, each.column)] = value
+    }
+  }
+
+  for index, goal in [Goal.to_obey, :to_break, last_goal] {
+    meant = paper.random_equation(order, edit rng)
+    sheet.put_law(index, ChosenLaw { law: samples.law_of(meant.typed(edit rng)), goal })
+    laws.push(TypedLaw { goal: goal.title, law: meant })
+  }
+
+  var analysis = Analysis.new(sheet)
+  while not analysis.is_finished() { analysis.work() }
+  judge = Referee { shown: table_of(analysis.grid()), typed, picked, laws }
+  for each in sheet.entries.cells() {
+    lines = cell(analysis, each).lines
+    expect referee.subject_cell(lines) == (each.row, each.column)
+    judge.check_reasons(lines)
+  }
+
+  for index, check in analysis.checks {
+    lines = law(analysis, index, rng.below(max(check.failures.size, 1))).lines
+    expect referee.subject_law(lines) == laws[index].law
+    judge.check_reasons(lines)
   }
 }
