@@ -135,6 +135,15 @@ test "a long check goes on between keys" {
   expect editor.law_row("a·b") == "watch (a·b)·(c·d) = f·g holds"
 }
 
+test "a check that isn't over claims only what it has seen" {
+  var editor = Editor.new()
+  screen = editor.press("+++++axy=0\ra(ab)(cd)=fg\t\t\r\t")
+  expect screen.contains("isn't broken by the first") and not screen.contains("Finished")
+  editor.app.note_saved()
+  expect editor.screen().contains("Saved, but the checks hadn't finished.")
+  expect editor.press("a((ab)(cd))(fg)=h\t\t\r").contains(" so far):")
+}
+
 test "a forced entry shows its reason, and brackets the cells that it came from" {
   var editor = Editor.new()
   screen = editor.press("axy=yx\r{right}2{down}{left}")
@@ -230,6 +239,13 @@ test "a search that finds nothing says why, and changes nothing" {
 
   editor.app.search = Search.new(editor.app.sheet(), 0, budget: 1)
   expect editor.wait().contains("ran out of steps. A table may still exist")
+}
+
+test "a search that's declined doesn't say that there's no table" {
+  var editor = Editor.new()
+  screen = editor.press("+++++a(ab)(cd)=(fg)(hi)\rf")
+  expect screen.contains("too many substitutions to search. A table may still exist.")
+  expect editor.press("\t").contains("will be checked once the forced entries are in.")
 }
 
 test "Escape or an edit stops a search" {
