@@ -1,9 +1,13 @@
 // The table that a search works on. It draws the same conclusions as a Deduction, but keeps no
 // reasons, can go back to an earlier position, and looks only at the equations that a new entry
 // affects: each side of each one waits at the first empty cell that it needs.
+//
+// Its claims say that it never loses a table: one that it admits, and that suits a new constraint
+// or entry, causes no conflict and is still admitted.
 import ./grid { Cell, Element, Grid, max_order }
 import ./law { Law }
-import ./trial { Progress, breaking_values, deciding_cell, progress }
+import ./meaning { extends, fails_at, is_full, is_substitution, obeys }
+import ./trial { Progress, breaking_values, deciding_cell, foretells, progress }
 import ./substitution { Substitution }
 
 const cell_count = max_order * max_order
@@ -19,7 +23,9 @@ pub type Position {
   ruled_out: [[Bool; max_order]; cell_count],
   constraint_count: Size,
   watch_counts: List<Size>,
+  pub readonly constraints: ProofOnly<List<Constraint>>,
 }
+  claim @constraint_count == @constraints.size
 
 // The board has no solution, and has to be put back to an earlier position.
 pub data Conflict {}
@@ -28,10 +34,10 @@ pub type Board {
   pub readonly grid: Grid,
   // How many variables, elements and products have been looked at, as a measure of time.
   pub readonly work: Int = 0,
-  laws: List<Law>,
+  pub readonly laws: List<Law>,
   law_sizes: List<Int>,
   ruled_out: [[Bool; max_order]; cell_count] = [[false; max_order]; cell_count],
-  constraints: List<Constraint> = [],
+  pub readonly constraints: List<Constraint> = [],
   watches: List<List<Watch>>,
   // Cells that have been filled, whose watches haven't been looked at yet.
   fresh: List<Cell> = [],
@@ -39,20 +45,65 @@ pub type Board {
 
 fn slot(cell: Cell) -> Size { cell.row * max_order + cell.column }
 
+pub spec fn meets(full: Grid, constraint: Constraint, laws: [Law]) -> Bool {
+  laws.get(constraint.law) is some(law)
+    and if constraint.must_differ {
+      fails_at(law, full, constraint.values)
+    } else {
+      obeys(full, law) and is_substitution(constraint.values, law.variables.size, full.order)
+    }
+}
+
+spec fn avoids(full: Grid, ruled_out: [[Bool; max_order]; cell_count]) -> Bool {
+  every cell: Cell {
+    if full.at(cell) is some(value) { not ruled_out[slot(cell)][value] }
+  }
+}
+
+// Nothing on the board speaks against this way to finish it.
+pub spec fn Board.admits(self, full: Grid) -> Bool {
+  is_full(full)
+    and extends(full, @grid)
+    and avoids(full, @ruled_out)
+    and every constraint in @constraints { meets(full, constraint, @laws) }
+}
+
+pub spec fn Position.admits(self, full: Grid, laws: [Law]) -> Bool {
+  is_full(full)
+    and extends(full, @grid)
+    and avoids(full, @ruled_out)
+    and every constraint in @constraints { meets(full, constraint, laws) }
+}
+
 pub fn Board.new(grid: Grid, laws: List<Law>) -> Board {
+  claim result.laws == laws
+  claim every full: Grid {
+    if is_full(full) and extends(full, grid) { result.admits(full) }
+  }
+
   Board { grid, laws, law_sizes: laws.map(law => law.size()), watches: List.filled(cell_count, []) }
 }
 
 pub fn Board.position(self) -> Position {
+  claim result.constraints == @constraints
+  claim every full: Grid { result.admits(full, @laws) == @admits(full) }
+
   Position {
     grid: @grid,
     ruled_out: @ruled_out,
     constraint_count: @constraints.size,
     watch_counts: @watches.map(waiting => waiting.size),
+    constraints: proof_only(@constraints),
   }
 }
 
 pub fn Board.go_back(edit self, position: Position) {
+  claim @laws == old @laws
+  claim if position.constraints.is_prefix_of(old @constraints) {
+    @constraints == position.constraints
+      and every full: Grid { @admits(full) == position.admits(full, @laws) }
+  }
+
   @grid = position.grid
   @ruled_out = position.ruled_out
   @constraints.truncate(position.constraint_count)
@@ -60,13 +111,24 @@ pub fn Board.go_back(edit self, position: Position) {
   @fresh.clear()
 }
 
-pub fn Board.allows(self, cell: Cell, value: Element) -> Bool { not @ruled_out[slot(cell)][value] }
+pub fn Board.allows(self, cell: Cell, value: Element) -> Bool {
+  claim every full: Grid {
+    if @admits(full) and full.at(cell) == value { result }
+  }
+
+  not @ruled_out[slot(cell)][value]
+}
 
 pub fn Board.allowed_count(self, cell: Cell) -> Int {
   @ruled_out[slot(cell)][..@grid.order].count(is_out => not is_out)
 }
 
 pub fn Board.constrain(edit self, take constraint: Constraint) {
+  claim @laws == old @laws and @constraints == old @constraints + [constraint]
+  claim every full: Grid {
+    if (old self).admits(full) and meets(full, constraint, @laws) { succeeds and @admits(full) }
+  }
+
   @constraints.push(constraint)
   index = @constraints.size - 1
   (left, right) = @sides(index)
@@ -77,12 +139,23 @@ pub fn Board.constrain(edit self, take constraint: Constraint) {
 }
 
 pub fn Board.fill(edit self, cell: Cell, value: Element) {
+  claim @laws == old @laws and @constraints == old @constraints
+  claim every full: Grid {
+    if (old self).admits(full) and full.at(cell) == value { succeeds and @admits(full) }
+  }
+
   @place(cell, value)
   @follow_up()
 }
 
 // The first empty cell that holds up a constraint whose sides have to differ.
 pub fn Board.contested_cell(self) -> Cell? {
+  claim if result is some(cell) {
+    every full: Grid {
+      if @admits(full) { full.has(cell) }
+    }
+  }
+
   for _, constraint in reverse @constraints {
     if not constraint.must_differ { return none }
     law = @laws[constraint.law]
@@ -99,9 +172,22 @@ fn Board.place(edit self, cell: Cell, value: Element) {
 }
 
 fn Board.follow_up(edit self) {
+  claim @laws == old @laws and @constraints == old @constraints
+  claim every full: Grid {
+    if (old self).admits(full) { succeeds and @admits(full) }
+  }
+
   while @fresh.pop() is some(cell) {
+    invariant every full: Grid {
+      if (old self).admits(full) { @admits(full) }
+    }
+
     // Nothing new waits at a cell that's filled, so this list doesn't change.
     for index in 0..@watches[slot(cell)].size {
+      invariant every full: Grid {
+        if (old self).admits(full) { @admits(full) }
+      }
+
       watch = @watches[slot(cell)][index]
       (left, right) = @sides(watch.constraint)
       @wait(watch, if watch.is_left { left } else { right })
@@ -110,7 +196,16 @@ fn Board.follow_up(edit self) {
   }
 }
 
+spec fn Board.has_sides(self, index: Size, left: Progress, right: Progress) -> Bool {
+  @constraints.get(index) is some(constraint)
+    and @laws.get(constraint.law) is some(law)
+    and foretells(left, law.left, @grid, constraint.values)
+    and foretells(right, law.right, @grid, constraint.values)
+}
+
 fn Board.sides(edit self, index: Size) -> (Progress, Progress) {
+  claim @has_sides(index, result.0, result.1)
+
   @work += @law_sizes[@constraints[index].law]
   constraint = @constraints[index]
   law = @laws[constraint.law]
@@ -122,6 +217,12 @@ fn Board.wait(edit self, watch: Watch, side: Progress) {
 }
 
 fn Board.narrow(edit self, index: Size, left: Progress, right: Progress) {
+  proved require @has_sides(index, left, right)
+  claim @laws == old @laws and @constraints == old @constraints
+  claim every full: Grid {
+    if (old self).admits(full) { succeeds and @admits(full) }
+  }
+
   must_differ = @constraints[index].must_differ
   match (left, right) {
     (:known(a), :known(b)) => if (a != b) != must_differ { fail Conflict {} }
@@ -140,6 +241,13 @@ fn Board.narrow(edit self, index: Size, left: Progress, right: Progress) {
 }
 
 fn Board.rule_out(edit self, cell: Cell, values: [Bool; max_order]) {
+  claim @laws == old @laws and @constraints == old @constraints
+  claim every full: Grid {
+    if (old self).admits(full) and full.at(cell) is some(value) and not values[value] {
+      succeeds and @admits(full)
+    }
+  }
+
   edit ruled_out = @ruled_out[slot(cell)]
   for value in 0..@grid.order {
     if values[value] { ruled_out[value] = true }

@@ -7,7 +7,21 @@ import ./substitution { evaluate }
 // A term's value, or the first empty cell that it needs, which may be its outermost product.
 pub type Progress = known(Element) | needs(Cell, is_outermost: Bool)
 
+// What the progress says about the term, however the table is filled in.
+pub spec fn foretells(side: Progress, term: Term, grid: Grid, values: [Element]) -> Bool {
+  every larger: Grid {
+    if extends(larger, grid) {
+      match side {
+        :known(value) => value_of(term, larger, values) == value
+        :needs(cell, true) => value_of(term, larger, values) == larger.at(cell)
+        :needs(cell, false) => value_of(term, larger, values) is none or larger.at(cell) is not none
+      }
+    }
+  }
+}
+
 pub fn progress(term: Term, grid: Grid, values: [Element]) -> Progress {
+  claim foretells(result, term, grid, values)
   claim match result {
     :known(value) => value_of(term, grid, values) == value
     :needs(cell, _) => grid.at(cell) is none and reads(term, grid, values, cell)
