@@ -21,7 +21,21 @@ fn Term.size(self) -> Int {
 
 pub fn Law.size(self) -> Int { @left.size() + @right.size() }
 
+pub spec fn Term.names(self, wanted: Element) -> Bool {
+  match self {
+    :variable(_) => false
+    :element(element) => element == wanted
+    :product(left, right) => left.names(wanted) or right.names(wanted)
+  }
+}
+
+pub spec fn Law.names(self, element: Element) -> Bool {
+  @left.names(element) or @right.names(element)
+}
+
 fn Term.elements(self) -> List<Element> {
+  claim every element: Element { result.has(element) == @names(element) }
+
   match self {
     :variable(_) => []
     :element(element) => [element]
@@ -30,7 +44,11 @@ fn Term.elements(self) -> List<Element> {
 }
 
 // The elements that the law names outright.
-pub fn Law.elements(self) -> List<Element> { @left.elements() + @right.elements() }
+pub fn Law.elements(self) -> List<Element> {
+  claim every element: Element { result.has(element) == @names(element) }
+
+  @left.elements() + @right.elements()
+}
 
 // The smallest table that has those elements.
 pub fn Law.least_order(self) -> Order { (@elements().max() else 0) + 1 }

@@ -9,6 +9,7 @@ import ./grid { Cell, Element, Grid, max_order }
 import ./law { Law }
 import ./sheet { Sheet }
 import ./substitution { Substitution }
+import ./symmetry { has_entry_with }
 
 // These are amounts of `Board.work`.
 pub const usual_budget = 2_000_000_000
@@ -61,17 +62,44 @@ pub fn Search.new(sheet: Sheet, seed: u64, budget: Int = usual_budget) -> Search
 }
 
 fn named_by(entries: Grid, laws: [Law]) -> Named {
-  var named = [false; max_order]
-  for law in laws {
-    for element in law.elements() { named[element] = true }
+  claim every element: Element {
+    if has_entry_with(entries, element) or any law in laws { law.names(element) } {
+      result[element]
+    }
   }
 
-  for cell in entries.cells() {
+  var named = [false; max_order]
+  for at, law in laws {
+    invariant every element: Element {
+      if any done in laws[..at] { done.names(element) } { named[element] }
+    }
+
+    name_all(edit named, law.elements())
+  }
+
+  cells = entries.cells()
+  for at, cell in cells {
+    invariant every element: Element {
+      if any law in laws { law.names(element) } { named[element] }
+    }
+
+    invariant every done in cells[..at] {
+      if entries.at(done) is some(value) { named[done.row] and named[done.column] and named[value] }
+    }
+
     value = entries.at(cell) else continue
-    for element in [cell.row, cell.column, value] { named[element] = true }
+    name_all(edit named, [cell.row, cell.column, value])
   }
 
   named
+}
+
+fn name_all(edit named: Named, elements: [Element]) {
+  claim every element: Element {
+    named[element] == ((old named)[element] or elements.has(element))
+  }
+
+  for element in elements { named[element] = true }
 }
 
 fn Search.set_up(edit self, laws: [Law]) {
