@@ -186,7 +186,7 @@ pub fn App.begin_search(edit self) {
 pub fn App.continue_search(edit self) {
   edit running = @search else return
   running.work()
-  outcome = running.outcome else return
+  outcome = running.outcome() else return
   @search = none
   match outcome {
     :found(full) => @take_picks(full)

@@ -3,13 +3,16 @@
 //
 // A bad early choice can take for ever to refute, so it starts again now and then, in a different
 // order and with more patience. A round that runs out of choices has shown that there's no table.
+part proofs/search
+
 import random
 import ./board { Board, Conflict, Constraint, Position }
 import ./grid { Cell, Element, Grid, max_order }
 import ./law { Law }
-import ./sheet { Sheet }
+import ./meaning { fails_at, has_no_example, is_example, is_substitution }
+import ./sheet { ChosenLaw, Sheet }
 import ./substitution { Substitution }
-import ./symmetry { has_entry_with }
+import ./symmetry { Swap, has_entry_with, mentions }
 
 // These are amounts of `Board.work`.
 pub const usual_budget = 2_000_000_000
@@ -27,13 +30,25 @@ type Named = [Bool; max_order]
 
 // What has been chosen, apart from the board: the number of laws to break that have their elements,
 // and the elements so far for the next one.
-type Chosen { named: Named, broken_count: Size = 0, values: Substitution = [] }
+type Chosen {
+  named: Named,
+  broken_count: Size = 0,
+  values: Substitution = [],
+  // The choices that have gone onto the board, without what it concluded from them.
+  failures: ProofOnly<List<Constraint>> = proof_only([]),
+  entries: ProofOnly<List<(Cell, Element)>> = proof_only([]),
+}
 
 // A choice for a cell, or else for the next variable of a law to break, with the state before it.
 type Choice { cell: Cell?, untried: List<Element>, position: Position, chosen: Chosen }
 
-pub type Search {
-  pub readonly outcome: Outcome? = none,
+// The claim is on this wrapper, since a Walk's methods call each other partway through a change.
+pub type Search { pub readonly sheet: Sheet, walk: Walk }
+  claim @walk.sheet == @sheet and @walk.is_sound()
+
+type Walk {
+  outcome: Outcome? = none,
+  sheet: ProofOnly<Sheet>,
   board: Board,
   // The board's laws begin with these.
   laws_to_break: List<Law>,
@@ -47,9 +62,12 @@ pub type Search {
 }
 
 pub fn Search.new(sheet: Sheet, seed: u64, budget: Int = usual_budget) -> Search {
+  claim result.sheet == sheet
+
   laws_to_break = sheet.laws_to(:to_break)
   laws = laws_to_break + sheet.laws_to(:to_obey)
-  var search = Search {
+  var walk = Walk {
+    sheet: proof_only(sheet),
     board: Board.new(sheet.entries, laws),
     laws_to_break,
     chosen: Chosen { named: named_by(sheet.entries, laws) },
@@ -57,8 +75,24 @@ pub fn Search.new(sheet: Sheet, seed: u64, budget: Int = usual_budget) -> Search
     rng: random.new(seed),
   }
 
-  search.set_up(laws) catch Conflict(_) { search.outcome = :impossible }
-  search
+  walk.set_up(laws) catch Conflict(_) { walk.outcome = :impossible }
+  Search { sheet, walk }
+}
+
+// This is none while the search is still going.
+pub fn Search.outcome(self) -> Outcome? {
+  claim if result is some(:impossible) { has_no_example(@sheet) }
+
+  @walk.outcome
+}
+
+pub fn Search.percent_used(self) -> Int { @walk.board.work * 100 / @walk.budget }
+
+// Searches for a few hundredths of a second, or until there's an outcome.
+pub fn Search.work(edit self) {
+  claim @sheet == old @sheet
+
+  @walk.work()
 }
 
 fn named_by(entries: Grid, laws: [Law]) -> Named {
@@ -102,10 +136,19 @@ fn name_all(edit named: Named, elements: [Element]) {
   for element in elements { named[element] = true }
 }
 
-fn Search.set_up(edit self, laws: [Law]) {
+fn Walk.set_up(edit self, laws: [Law]) {
+  proved require @is_at_start() and @board.laws == laws
+  claim @sheet == old @sheet
+  claim if succeeds { @is_sound() } else { has_no_example(@sheet) }
+
   for index in @laws_to_break.size..laws.size {
+    invariant @is_at_start() and @board.laws == laws
+
     var values = substitution.first(laws[index])
     loop {
+      invariant @is_at_start() and @board.laws == laws
+      invariant is_substitution(values, laws[index].variables.size, @board.grid.order)
+
       @board.constrain(Constraint { law: index, values })
       if @board.work > max_setup {
         @outcome = :too_many_substitutions
@@ -117,16 +160,24 @@ fn Search.set_up(edit self, laws: [Law]) {
   }
 
   @round_end = @board.work + @patience
+  prove every full: Grid {
+    if is_example(full, @sheet) { @problem().fits(full, @chosen) }
+  } by {
+    can_fail_at_first(@problem(), full, 0)
+  }
+
   @constrain_ready_laws()
   @open_choice()
 }
 
-pub fn Search.percent_used(self) -> Int { @board.work * 100 / @budget }
+fn Walk.work(edit self) {
+  proved require @is_sound()
+  claim @sheet == old @sheet and @is_sound()
 
-// Searches for a few hundredths of a second, or until there's an outcome.
-pub fn Search.work(edit self) {
   slice_end = @board.work + slice_size
   while @outcome is none and @board.work < slice_end {
+    invariant @sheet == old @sheet and @is_sound()
+
     if @board.work >= @budget {
       @outcome = :out_of_steps
     } else if @board.work >= @round_end {
@@ -137,7 +188,10 @@ pub fn Search.work(edit self) {
   }
 }
 
-fn Search.start_again(edit self) {
+fn Walk.start_again(edit self) {
+  proved require @is_sound() and @outcome is none
+  claim @sheet == old @sheet and @is_sound()
+
   @round += 1
   @patience += @patience / 8
   @round_end = @board.work + @patience
@@ -148,7 +202,10 @@ fn Search.start_again(edit self) {
   @open_choice()
 }
 
-fn Search.try_next_value(edit self) {
+fn Walk.try_next_value(edit self) {
+  proved require @is_sound() and @outcome is none
+  claim @sheet == old @sheet and @is_sound()
+
   edit choice = @choices[@choices.size - 1]
   value = choice.untried.pop() else {
     _ = @choices.pop()
@@ -158,28 +215,78 @@ fn Search.try_next_value(edit self) {
 
   @board.go_back(choice.position)
   @chosen = choice.chosen
+  cell = choice.cell
+  @choose(cell, value)
+  @open_choice()
+}
+
+fn Walk.choose(edit self, cell: Cell?, value: Element) {
+  proved require @is_at_chosen() and @problem().can_choose(@chosen, cell)
+  claim @problem() == (old self).problem() and @board.laws == old @board.laws
+  claim (old @board.constraints).is_prefix_of(@board.constraints)
+  claim if succeeds { @is_at_chosen() and @problem().is_settled(@chosen) }
+  claim every full: Grid {
+    if @problem().fits_with(full, old @chosen, cell, value) {
+      succeeds and @problem().fits(full, @chosen)
+    }
+  }
+
   @chosen.named[value] = true
-  if choice.cell is some(cell) {
-    @board.fill(cell, value)
+  if cell is some(place) {
+    @chosen.entries = proof_only(@chosen.entries + [(place, value)])
+    @board.fill(place, value)
   } else {
     @chosen.values.push(value)
     @constrain_ready_laws()
   }
-
-  @open_choice()
 }
 
 // A law to break is ready once each of its variables has an element.
-fn Search.constrain_ready_laws(edit self) {
+fn Walk.constrain_ready_laws(edit self) {
+  proved require @is_at_chosen()
+  claim @problem() == (old self).problem() and @board.laws == old @board.laws
+  claim (old @board.constraints).is_prefix_of(@board.constraints)
+  claim if succeeds { @is_at_chosen() and @problem().is_settled(@chosen) }
+  claim every full: Grid {
+    if @problem().fits(full, old @chosen) { succeeds and @problem().fits(full, @chosen) }
+  }
+
   while @laws_to_break.get(@chosen.broken_count) is some(law)
       and law.variables.size == @chosen.values.size {
+    invariant @is_at_chosen() and @board.laws == old @board.laws
+    invariant (old @board.constraints).is_prefix_of(@board.constraints)
+    invariant every full: Grid {
+      if @problem().fits(full, old @chosen) { @problem().fits(full, @chosen) }
+    }
+
+    spec before = @chosen
     values = replace(edit @chosen.values, [])
-    @board.constrain(Constraint { law: @chosen.broken_count, values, must_differ: true })
+    failure = Constraint { law: @chosen.broken_count, values, must_differ: true }
+    @chosen.failures = proof_only(@chosen.failures + [failure])
     @chosen.broken_count += 1
+    prove every full: Grid {
+      @problem().fits(full, before) == @problem().fits(full, @chosen)
+    } by {
+      readiness_loses_nothing(@problem(), full, before, @chosen, failure)
+    }
+
+    @board.constrain(failure)
   }
 }
 
-fn Search.open_choice(edit self) {
+fn Walk.open_choice(edit self) {
+  proved require @is_at_chosen() and @problem().is_settled(@chosen) and @has_sound_choices()
+  proved require @outcome is none
+  claim @problem() == (old self).problem() and @is_set_up() and @outcome is none | some(:found(_))
+  claim if @outcome is none {
+    @has_sound_choices()
+      and @choices.last() is some(last)
+      and @choices == old @choices + [last]
+      and if @problem().is_reachable(old @chosen) {
+        @problem().is_reachable(last.chosen) and @problem().is_open(last)
+      }
+  }
+
   var cell: Cell? = none
   if @chosen.broken_count == @laws_to_break.size {
     next = @board.contested_cell() else @tightest_cell() else {
@@ -192,20 +299,49 @@ fn Search.open_choice(edit self) {
     cell = next
   }
 
-  var untried = List<Element>()
-  unnamed = @chosen.named.find(false)
-  for value in reverse 0..@board.grid.order {
-    is_allowed = if cell is some(place) { @board.allows(place, value) } else { true }
-    if is_allowed and (@chosen.named[value] or value == unnamed) { untried.push(value) }
-  }
+  var untried = @values_to_try(cell)
 
   // Small values first suits laws such as associativity, and a random order suits others.
   if cell is none or @round % 2 == 1 { @rng.shuffle(edit untried) }
   @choices.push(Choice { cell, untried, position: @board.position(), chosen: @chosen })
 }
 
+// The last is tried first.
+fn Walk.values_to_try(self, cell: Cell?) -> List<Element> {
+  proved require @is_at_chosen() and @problem().can_choose(@chosen, cell)
+  proved require if cell is some(place) {
+    every full: Grid {
+      if @board.admits(full) { full.has(place) }
+    }
+  }
+
+  // If these choices can lead to an example, they still can with one of these values.
+  claim if @problem().is_reachable(@chosen) { @problem().can_go_on(@chosen, cell, result) }
+
+  var untried = List<Element>()
+  unnamed = @chosen.named.find(false)
+  for value in reverse 0..@board.grid.order {
+    invariant every done in value..@board.grid.order {
+      if @is_worth_trying(cell, done) { untried.has(done) }
+    }
+
+    is_allowed = if cell is some(place) { @board.allows(place, value) } else { true }
+    if is_allowed and (@chosen.named[value] or value == unnamed) { untried.push(value) }
+  }
+
+  prove every full: Grid {
+    if @problem().fits(full, @chosen) { @problem().can_go_on(@chosen, cell, untried) }
+  } by {
+    some_value_works(self, cell, untried, full)
+  }
+
+  untried
+}
+
 // The empty cell with the fewest values left, among those that name the fewest new elements.
-fn Search.tightest_cell(self) -> Cell? {
+fn Walk.tightest_cell(self) -> Cell? {
+  claim if result is some(cell) { @board.grid.has(cell) }
+
   empty = @board.grid.empty_cells()
   try empty.min_by(cell => {
     is_new = not @chosen.named[cell.row] or not @chosen.named[cell.column]

@@ -5,12 +5,12 @@ import ./sheet { ChosenLaw, Goal }
 fn searched(sheet: Sheet, seed: u64 = 0, budget: Int = usual_budget) -> Outcome {
   var search = Search.new(sheet, seed, budget)
   loop {
-    if search.outcome is some(outcome) { return outcome }
+    if search.outcome() is some(outcome) { return outcome }
     search.work()
   }
 }
 
-fn is_example(sheet: Sheet, grid: Grid) -> Bool {
+fn model_is_example(sheet: Sheet, grid: Grid) -> Bool {
   grid.empty_cells().is_empty()
     and grid.cells()
       .all(cell => sheet.entries.at(cell) is none or sheet.entries.at(cell) == grid.at(cell))
@@ -21,7 +21,7 @@ fn is_example(sheet: Sheet, grid: Grid) -> Bool {
 fn has_example(sheet: Sheet, seed: u64 = 0) -> Bool {
   match searched(sheet, seed) {
     :found(grid) => {
-      expect is_example(sheet, grid)
+      expect model_is_example(sheet, grid)
       true
     }
     :impossible => false
@@ -78,7 +78,7 @@ test "a law to break may have any number of variables" {
 
 fn model_has_example(sheet: Sheet) -> Bool {
   samples.model_solutions(sheet.entries, sheet.laws_to(:to_obey))
-    .any(grid => is_example(sheet, grid))
+    .any(grid => model_is_example(sheet, grid))
 }
 
 test "it agrees with the model on each pair of well-known laws" {
@@ -87,7 +87,7 @@ test "it agrees with the model on each pair of well-known laws" {
     solutions = samples.model_solutions(Grid.new(3), [samples.law_of(obeyed)])
     for broken in known_laws {
       sheet = sheet_of(Grid.new(3), [(:to_obey, obeyed), (:to_break, broken)])
-      expect has_example(sheet) == solutions.any(grid => is_example(sheet, grid))
+      expect has_example(sheet) == solutions.any(grid => model_is_example(sheet, grid))
     }
   }
 }
@@ -194,11 +194,11 @@ test "it never denies a large table that her entries and laws were taken from" (
     sheet.put_law(index, ChosenLaw { law, goal })
   }
 
-  expect is_example(sheet, planted)
+  expect model_is_example(sheet, planted)
 
   // A bounded search may rightly give up, and a small budget keeps that quick.
   match searched(sheet, seed, budget: 3_000_000) {
-    :found(grid) => expect is_example(sheet, grid)
+    :found(grid) => expect model_is_example(sheet, grid)
     outcome => expect outcome is :out_of_steps
   }
 }
