@@ -3,7 +3,8 @@ import ./analysis { Analysis }
 import ./equation
 import ./explain { Explanation }
 import ./grid { Cell, Grid, Order, max_order }
-import ./search { Search }
+import ./meaning { has_no_example }
+import ./search { Search, usual_budget }
 import ./sheet { ChosenLaw, Goal, Sheet }
 
 // A law that's being typed. `index` is where it will go in the list.
@@ -12,24 +13,31 @@ pub data Draft { index: Size, goal: Goal, text: Text = "", problem: Text = "" }
 pub type Question = save_before_quitting | overwrite
 pub type SaveRequest = plain | then_quit | overwrite
 
-pub data App {
-  analysis: Analysis,
+pub type App {
+  pub readonly analysis: Analysis,
   // The sheet as it was last opened or saved.
   saved: Sheet,
-  question: Question? = none,
-  save_request: SaveRequest? = none,
+  pub question: Question? = none,
+  pub save_request: SaveRequest? = none,
   past: List<Frozen<Sheet>> = [],
   future: List<Frozen<Sheet>> = [],
-  cursor: Cell = Cell { row: 0, column: 0 },
-  selected_law: Size = 0,
+  pub readonly cursor: Cell = Cell { row: 0, column: 0 },
+  pub readonly selected_law: Size = 0,
   // Which of the selected law's failures is explained.
   selected_failure: Size = 0,
-  draft: Draft? = none,
-  search: Search? = none,
+  pub draft: Draft? = none,
+  pub readonly search: Search? = none,
   // Each search gets a new seed, so that asking again can give another table.
   search_count: u64 = 0,
   // The answer to the last command, if it needs one.
-  notice: Text = "",
+  pub notice: Text = "",
+}
+  // A search never outlives an edit, so its answer is about what's on the screen.
+  claim if @search is some(running) { is_hers(running.sheet, @analysis.sheet) }
+
+// `searched` has her laws and entries, and nothing that an earlier search chose.
+spec fn is_hers(searched: Sheet, shown: Sheet) -> Bool {
+  searched.is_typed_like(shown) and searched.picks.is_empty()
 }
 
 pub fn App.new(sheet: Sheet) -> App { App { analysis: Analysis.new(sheet), saved: sheet } }
@@ -69,6 +77,8 @@ fn App.show(edit self, take sheet: Sheet) {
   @selected_law = min(@selected_law, max(@sheet().laws.size - 1, 0))
   @selected_failure = 0
 }
+
+pub fn App.continue_analysis(edit self) { @analysis.work() }
 
 pub fn App.explain_law(self) -> Explanation {
   explain.law(@analysis, @selected_law, @selected_failure)
@@ -172,26 +182,35 @@ pub fn App.remove_law(edit self) {
 }
 
 fn App.sheet_without_picks(self) -> Sheet {
+  claim is_hers(result, @analysis.sheet)
+
   var sheet = @analysis.sheet
   sheet.drop_picks()
   sheet
 }
 
-pub fn App.begin_search(edit self) {
-  @search = Search.new(@sheet_without_picks(), @search_count)
+pub fn App.begin_search(edit self, budget: Int = usual_budget) {
+  claim @analysis.sheet.is_typed_like(old @analysis.sheet)
+
+  @search = Search.new(@sheet_without_picks(), @search_count, budget)
   @search_count += 1
   @continue_search()
 }
 
+pub fn App.stop_search(edit self) { @search = none }
+
 pub fn App.continue_search(edit self) {
+  // Whatever it finds, her entries and laws stay as they are.
+  claim @analysis.sheet.is_typed_like(old @analysis.sheet)
+
   edit running = @search else return
   running.work()
   outcome = running.outcome() else return
+  searched = running.sheet
   @search = none
   match outcome {
     :found(full) => @take_picks(full)
-    :impossible =>
-      @notice = "No table of {@order().with_noun("element")} has your entries and meets every goal."
+    :impossible => @report_no_table(searched)
     :out_of_steps =>
       @notice = "The search ran out of steps. A table may still exist: add an entry, or try again."
     :too_many_substitutions =>
@@ -199,9 +218,18 @@ pub fn App.continue_search(edit self) {
   }
 }
 
+fn App.report_no_table(edit self, searched: Sheet) {
+  proved require is_hers(searched, @analysis.sheet) and has_no_example(searched)
+
+  size = searched.entries.order.with_noun("element")
+  @notice = "No table of {size} has your entries and meets every goal."
+}
+
 // What her own entries force is left to be deduced, so it keeps its reasons. The search isn't
 // trusted: its table is checked like any other.
 fn App.take_picks(edit self, full: Grid) {
+  claim @analysis.sheet.is_typed_like(old @analysis.sheet)
+
   var sheet = @sheet_without_picks()
   for cell in Analysis.new(sheet).grid().empty_cells() {
     sheet.pick(cell, full.at(cell) else panic("the search fills every cell"))

@@ -23,6 +23,17 @@ pub type Sheet {
   pub readonly laws: List<ChosenLaw> = [],
 }
 
+pub spec fn Sheet.typed_at(self, cell: Cell) -> Element? {
+  if @picks.has(cell) { none } else { @entries.at(cell) }
+}
+
+// The two differ at most in what a search chose.
+pub spec fn Sheet.is_typed_like(self, other: Sheet) -> Bool {
+  @laws == other.laws
+    and @entries.order == other.entries.order
+    and every cell: Cell { @typed_at(cell) == other.typed_at(cell) }
+}
+
 pub fn Sheet.new(entries: Grid) -> Sheet { Sheet { entries } }
 
 pub fn Sheet.laws_to(self, goal: Goal) -> List<Law> {
@@ -35,24 +46,36 @@ pub fn Sheet.laws_to(self, goal: Goal) -> List<Law> {
 }
 
 pub fn Sheet.enter(edit self, cell: Cell, value: Element) {
+  claim every other: Cell {
+    @typed_at(other) == if other == cell { value } else { (old self).typed_at(other) }
+  }
+
   @entries.set(cell, value)
   @picks.retain(pick => pick != cell)
 }
 
 pub fn Sheet.pick(edit self, cell: Cell, value: Element) {
   require @entries.at(cell) is none
+  claim @is_typed_like(old self)
 
   @entries.set(cell, value)
   @picks.push(cell)
 }
 
 pub fn Sheet.drop_picks(edit self) {
+  claim @is_typed_like(old self) and @picks.is_empty()
+
   for cell in replace(edit @picks, []) { @entries.erase(cell) }
 }
 
 // The picks go too. They were chosen to suit the entry, and would often force it straight back.
 pub fn Sheet.erase(edit self, cell: Cell) {
   claim @entries.at(cell) is none
+  claim every other: Cell {
+    other == cell or @typed_at(other) == (old self).typed_at(other)
+  }
+
+  claim if (old @entries).at(cell) is not none { @picks.is_empty() }
 
   if @entries.at(cell) is none { return }
   @drop_picks()

@@ -33,7 +33,7 @@ pub fn show(edit app: App) {
   status_line(app)
   if ui.is_pressed(:char('a'), help: "add law") { app.begin_new_law() }
   if ui.is_pressed(:char('f'), help: "finish") { app.begin_search() }
-  if app.search is not none and ui.is_pressed(:escape) { app.search = none }
+  if app.search is not none and ui.is_pressed(:escape) { app.stop_search() }
   if ui.is_pressed(:char('u'), help: "undo") { app.undo() }
   if ui.is_pressed(:char('r'), help: "redo") { app.redo() }
   if ui.is_pressed(:char('s'), help: "save") { app.save_request = :plain }
@@ -45,7 +45,7 @@ pub fn show(edit app: App) {
 
   law_dialog(edit app)
   if app.question is some(question) { question_dialog(edit app, question) }
-  if not app.analysis.is_finished() and ui.every("analysis", 1ms) { app.analysis.work() }
+  if not app.analysis.is_finished() and ui.every("analysis", 1ms) { app.continue_analysis() }
   if app.search is not none and ui.every("search", 1ms) { app.continue_search() }
 }
 

@@ -1,7 +1,6 @@
 // A Session runs the view with no terminal.
 import ./grid { Grid }
 import ./samples
-import ./search { Search }
 import ./sheet { Sheet }
 
 const up = "\x1b[A"
@@ -237,7 +236,7 @@ test "a search that finds nothing says why, and changes nothing" {
   expect editor.wait().contains("No table of 8 elements has your entries and meets every goal.")
   expect editor.app.sheet().entries == Grid.new(8)
 
-  editor.app.search = Search.new(editor.app.sheet(), 0, budget: 1)
+  editor.app.begin_search(budget: 1)
   expect editor.wait().contains("ran out of steps. A table may still exist")
 }
 
