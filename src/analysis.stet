@@ -123,6 +123,7 @@ pub fn Analysis.outlook(self) -> Outlook {
     }
 
     if chosen.goal is :to_break and verdict is :obeyed {
+      // Filling in more cells can't break it.
       prove every full: Grid {
         if extends(full, @grid()) { not breaks(full, chosen.law) }
       } by {

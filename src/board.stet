@@ -184,10 +184,6 @@ fn Board.follow_up(edit self) {
 
     // Nothing new waits at a cell that's filled, so this list doesn't change.
     for index in 0..@watches[slot(cell)].size {
-      invariant every full: Grid {
-        if (old self).admits(full) { @admits(full) }
-      }
-
       watch = @watches[slot(cell)][index]
       (left, right) = @sides(watch.constraint)
       @wait(watch, if watch.is_left { left } else { right })

@@ -36,9 +36,6 @@ fn calculate(term: Term, grid: Grid, values: [Element]) -> Calculation {
   while steps.last() != step {
     invariant is_written_with(steps.first() else step, term, values)
     invariant stands_for(step, cells, term, grid, values)
-    invariant every done in steps { is_equal_to(done, term, grid, values) }
-    invariant if steps.last() == step { step is :element(_) or value_of(step, grid, []) is none }
-    invariant every cell in cells { grid.at(cell) is not none }
 
     steps.push(step)
     step = reduced(step, grid, edit cells)

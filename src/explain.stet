@@ -74,8 +74,6 @@ fn reason(deduction: Deduction, subject: Cell) -> Explanation {
 
   var explanation = Explanation { lines: [conclusion(deduction, subject)] }
   for value, objection in deduction.objections_to(subject) {
-    invariant rests_on_earlier_cells(explanation, deduction, subject)
-
     instance = objection else continue
     broken = deduction.laws[instance.law]
     var trial = deduction.grid

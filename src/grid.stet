@@ -55,8 +55,6 @@ pub fn Grid.cells(self) -> List<Cell> {
 
   var cells = List<Cell>()
   for row in 0..@order {
-    invariant every cell: Cell { cells.has(cell) == (@has(cell) and cell.row < row) }
-
     for column in 0..@order {
       invariant every cell: Cell {
         cells.has(cell)

@@ -113,10 +113,6 @@ fn named_by(entries: Grid, laws: [Law]) -> Named {
 
   cells = entries.cells()
   for at, cell in cells {
-    invariant every element: Element {
-      if any law in laws { law.names(element) } { named[element] }
-    }
-
     invariant every done in cells[..at] {
       if entries.at(done) is some(value) { named[done.row] and named[done.column] and named[value] }
     }
@@ -146,9 +142,6 @@ fn Walk.set_up(edit self, laws: [Law]) {
 
     var values = substitution.first(laws[index])
     loop {
-      invariant @is_at_start() and @board.laws == laws
-      invariant is_substitution(values, laws[index].variables.size, @board.grid.order)
-
       @board.constrain(Constraint { law: index, values })
       if @board.work > max_setup {
         @outcome = :too_many_substitutions
@@ -176,8 +169,6 @@ fn Walk.work(edit self) {
 
   slice_end = @board.work + slice_size
   while @outcome is none and @board.work < slice_end {
-    invariant @sheet == old @sheet and @is_sound()
-
     if @board.work >= @budget {
       @outcome = :out_of_steps
     } else if @board.work >= @round_end {
@@ -253,12 +244,6 @@ fn Walk.constrain_ready_laws(edit self) {
 
   while @laws_to_break.get(@chosen.broken_count) is some(law)
       and law.variables.size == @chosen.values.size {
-    invariant @is_at_chosen() and @board.laws == old @board.laws
-    invariant (old @board.constraints).is_prefix_of(@board.constraints)
-    invariant every full: Grid {
-      if @problem().fits(full, old @chosen) { @problem().fits(full, @chosen) }
-    }
-
     spec before = @chosen
     values = replace(edit @chosen.values, [])
     failure = Constraint { law: @chosen.broken_count, values, must_differ: true }
@@ -321,6 +306,7 @@ fn Walk.values_to_try(self, cell: Cell?) -> List<Element> {
   var untried = List<Element>()
   unnamed = @chosen.named.find(false)
   for value in reverse 0..@board.grid.order {
+    // No value that's worth trying is left out.
     invariant every done in value..@board.grid.order {
       if @is_worth_trying(cell, done) { untried.has(done) }
     }

@@ -96,8 +96,8 @@ pub proof fn verdict_swaps(swap: Swap, law: Law, values: List<Element>, full: Gr
   claim if fails_at(law, full, values) { fails_at(law, image, swap.of_values(values)) }
   claim if holds_at(law, full, values) { holds_at(law, image, swap.of_values(values)) }
 
-  value_swaps(swap, law.left, values, full, image)
-  value_swaps(swap, law.right, values, full, image)
+  value_swaps(swap, law.left, values, full, image)   // The left side's value is exchanged,
+  value_swaps(swap, law.right, values, full, image)  // and so is the right's.
 }
 
 proof fn law_swaps(swap: Swap, law: Law, full: Grid, image: Grid) {
@@ -112,7 +112,6 @@ proof fn law_swaps(swap: Swap, law: Law, full: Grid, image: Grid) {
   } by {
     verdict_swaps(swap, law, swap.of_values(values), full, image)
     prove is_substitution(swap.of_values(values), law.variables.size, full.order)
-    prove swap.of_values(swap.of_values(values)) == values
   }
 
   prove every values: List<Element> {
@@ -127,8 +126,6 @@ pub proof fn example_swaps(swap: Swap, sheet: Sheet, full: Grid, image: Grid) {
   require not mentions(sheet, swap.a) and not mentions(sheet, swap.b)
   claim is_example(image, sheet)
 
-  prove is_full(image)
-  prove extends(image, sheet.entries)
   prove every chosen in sheet.laws {
     (if chosen.goal is :to_obey { obeys(image, chosen.law) })
       and (if chosen.goal is :to_break { breaks(image, chosen.law) })

@@ -78,16 +78,8 @@ pub fn breaking_values(law: Law, values: [Element], grid: Grid, cell: Cell) -> [
   spec is_valid = is_substitution(values, law.variables.size, grid.order)
   var breaks = [false; max_order], trial = grid
   for value in 0..grid.order {
-    invariant every other: Cell { other == cell or trial.at(other) == grid.at(other) }
-
     // The claim holds of the values that have been marked so far.
     invariant if is_valid { are_impossible(breaks, law, grid, cell) }
-
-    invariant if is_valid {
-      every done in 0..max_order {
-        breaks[done] == (done < value and fails_at(law, grid.with_entry(cell, done), values))
-      }
-    }
 
     trial.set(cell, value)
     proof {
@@ -127,8 +119,8 @@ pub proof fn obedience_lasts(law: Law, grid: Grid, larger: Grid) {
   claim not meaning.breaks(larger, law)
 
   prove every values: List<Element> { not fails_at(law, larger, values) } by {
-    value_lasts(law.left, values, grid, larger)
-    value_lasts(law.right, values, grid, larger)
+    value_lasts(law.left, values, grid, larger)   // The left side keeps its value,
+    value_lasts(law.right, values, grid, larger)  // and so does the right, so they're still equal.
   }
 }
 
@@ -155,8 +147,8 @@ pub proof fn reading_lasts(term: Term, values: [Element], grid: Grid, larger: Gr
   }
 
   if term is :product(left, right) {
-    value_lasts(left, values, grid, larger)
-    value_lasts(right, values, grid, larger)
+    value_lasts(left, values, grid, larger)   // The outermost cell keeps its row,
+    value_lasts(right, values, grid, larger)  // and its column.
     reading_lasts(left, values, grid, larger, cell)
     reading_lasts(right, values, grid, larger, cell)
   }

@@ -79,8 +79,8 @@ proof fn objection_lasts(
   require extends(larger, tried) and is_objection(law, values, tried, cell, entries, forced)
   claim is_objection(law, values, larger, cell, entries, forced + [added])
 
-  trial.value_lasts(law.left, values, tried, larger)
-  trial.value_lasts(law.right, values, tried, larger)
+  trial.value_lasts(law.left, values, tried, larger)   // The left side keeps its value,
+  trial.value_lasts(law.right, values, tried, larger)  // and so does the right.
   trial.reading_lasts(law.left, values, tried, larger, cell)
   trial.reading_lasts(law.right, values, tried, larger, cell)
   prove every used: Cell {

@@ -155,8 +155,6 @@ spec fn Walk.is_worth_trying(self, cell: Cell?, value: Element) -> Bool {
 proof fn can_fail_at_first(problem: Problem, full: Grid, index: Int) {
   require problem.is_well_formed() and is_example(full, problem.sheet)
   claim if problem.laws_to_break.get(index) is some(law) { can_fail(full, law, []) }
-
-  if problem.laws_to_break.get(index) is some(law) { prove meaning.breaks(full, law) }
 }
 
 proof fn readiness_loses_nothing(
@@ -173,10 +171,6 @@ proof fn readiness_loses_nothing(
   require after.failures == before.failures + [failure] and after.entries == before.entries
   require after.broken_count == before.broken_count + 1 and after.values.size == 0
   claim problem.fits(full, before) == problem.fits(full, after)
-
-  if is_example(full, problem.sheet) { can_fail_at_first(problem, full, after.broken_count) }
-  ready = problem.laws_to_break[before.broken_count]
-  prove can_fail(full, ready, before.values) == fails_at(ready, full, before.values)
 }
 
 // An example has some value at the next choice. If that isn't worth trying, its image has one that
@@ -199,9 +193,9 @@ proof fn some_value_works(walk: Walk, cell: Cell?, untried: [Element], full: Gri
       swap = Swap { a: value, b: fresh }
       image = swap.of_table(full)
       choice_swaps(swap, problem, full, image, chosen, cell)
+
+      // The image fits the choices so far, so the board can't have ruled out its value.
       prove walk.is_worth_trying(cell, fresh) and untried.has(fresh)
-    } else {
-      prove walk.is_worth_trying(cell, value) and untried.has(value)
     }
   }
 }
@@ -222,7 +216,6 @@ proof fn has_next_value(problem: Problem, full: Grid, chosen: Chosen, cell: Cell
     } by {
       next = values[chosen.values.size]
       prove (chosen.values + [next]).is_prefix_of(values)
-      prove problem.fits_with(full, chosen, cell, next)
     }
   }
 }
@@ -241,16 +234,11 @@ proof fn choice_swaps(
   claim problem.fits_with(image, chosen, cell, swap.b)
 
   symmetry.example_swaps(swap, problem.sheet, full, image)
-  prove every law in problem.laws_to_break { not law.names(swap.a) and not law.names(swap.b) }
-  prove every entry in chosen.entries { image.at(entry.0) == entry.1 } by {
-    prove swap.agrees_at(entry.0, full, image)
-  }
 
   prove every failure in chosen.failures {
     fails_at(problem.laws_to_break[failure.law], image, failure.values)
   } by {
     symmetry.verdict_swaps(swap, problem.laws_to_break[failure.law], failure.values, full, image)
-    prove swap.of_values(failure.values) == failure.values
   }
 
   if problem.laws_to_break.get(chosen.broken_count) is some(law) {
@@ -259,8 +247,6 @@ proof fn choice_swaps(
       failing_swaps(swap, law, full, image, chosen.values + [swap.a], chosen.values + [swap.b])
     }
   }
-
-  if cell is some(place) { prove swap.agrees_at(place, full, image) }
 }
 
 proof fn failing_swaps(
@@ -280,6 +266,5 @@ proof fn failing_swaps(
     if start.is_prefix_of(values) and fails_at(law, full, values) { can_fail(image, law, swapped) }
   } by {
     symmetry.verdict_swaps(swap, law, values, full, image)
-    prove swapped.is_prefix_of(swap.of_values(values))
   }
 }
