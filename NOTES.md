@@ -9,9 +9,11 @@
 1. A table is said to obey a law only after every substitution has been checked.
 2. Each reported failure names elements that really break the law, in the table that I see.
 3. An entry is filled in for me only if my laws and entries leave no other choice, and its reasons lead back to those entries.
-4. When I erase an entry, every deduction that no longer has support goes with it.
+4. When I erase an entry, every deduction that no longer has support goes with it, even while my entries and laws have no solution.
 5. The search keeps my entries, and says that no table exists only if none does. Running out of steps is never reported as that.
 6. The saved file has the table and the verdicts that I saw, and opens again as I left it.
+7. A table is called finished only if it's full and meets every goal, and stuck only if it can't be finished as it stands.
+8. All that I read about a failure or a reason, on the screen or in the file, is true of the table beside it and of the law that I typed.
 
 ## Other rules
 - A new table has three elements. Shrinking it drops the entries that mention the lost element, and is refused if a law names that element.

@@ -34,15 +34,30 @@ Each law has a goal. One to **obey** forces entries, one to **break** has to fai
 Your entries are bold, forced ones are cyan, and those that the search chose are magenta. `!` is a cell with no value left. Brackets mark the cells that the first reason reads.
 
 ## What's proved
-src/meaning.stet has the definitions that the claims use.
+src/meaning.stet has the definitions that the claims use. The claims are about laws as the editor has read them, and they don't rule out a panic.
 
+**Verdicts**
 - A law gets the verdict "holds" only if its sides are equal for every substitution.
 - A law that gets the verdict "fails" comes with at least one choice of elements, and each of those makes its sides differ.
-- A forced entry has that value in every full table that has the present entries and obeys the present laws to obey. So none outlives its support when an entry is erased or a law is changed. What the search chose counts as entries here.
-- A cell is marked `!` only if there's no such table.
-- A table is called finished only if it obeys each law to obey, and doesn't obey any law to break. That goes for a table from the search too.
+- A table is called finished only if it's full, has the entries, obeys each law to obey, and breaks each law to break. That goes for a table from the search too.
+- It's called stuck only if no full table has those entries and meets every goal.
+
+**Forced entries.** What the search chose counts as entries here, and for "finished" and "stuck".
+- A forced entry has that value in every full table that has the present entries and obeys the present laws to obey.
+- Whether or not there is such a table, each other value of a forced cell would break a present law to obey, at a substitution that reads that cell, and otherwise only present entries and cells that were forced earlier. So no deduction outlives its support when an entry is erased or a law is changed.
+- A cell is marked `!` only if each of its values is ruled out in that way, and so there's no such table.
+
+**The search**
+- It answers that there's no table only if no full table of that size has your entries and meets every goal. That covers every size up to eight, and the elements that it skips by symmetry. The answer is about your entries and laws as they stand when it's given.
+- It never changes the entries that you typed, or your laws.
+
+**Lines of working,** as terms, before they're put into characters.
+- A failure's line has the law's two sides, with elements for the letters, and takes each down to one element. Each `=` and the `≠` is true in the table that it's worked in, which for "not 2, or …" has that value in the cell.
+- A line that derives a cell goes from that cell to its value. One step is the law, and the others hold whatever is in the cell.
 
 ## What's only tested
-- That a law which holds does get that verdict, that the deductions don't stop early, and that each reason's cells are enough to force its entry. These are compared with a slow model.
-- The search, including its answer that no table exists. It's compared with trying every table of up to three elements, and with known results for up to eight.
-- Reading equations, the words and working of the reasons, the counts of substitutions, the screen and its keys, and saving and opening. The LaTeX is compared with expected text, and hasn't been run through TeX.
+- **The words on the screen and in the file:** that they name the right law, letters, elements and cells, that the working is done in the table beside it, that a chain leaves out no step, and the counts. A referee that shares no code with the program (src/referee.tests) reads the screen and the LaTeX at every size, and checks each sentence against the printed table and what was typed. It waits for long checks to end, so what's said during one is only tested by examples.
+- **Reading equations.** Random laws are typed in each notation, and have to be shown and judged as they were meant.
+- **That answers come at all:** that a law which holds gets that verdict, that a full table which meets its goals is called finished, and that the deductions don't stop early. These are compared with slow models.
+- **That the search finds a table, or settles the question, within its steps.** It's compared with trying every table of up to three elements, and at larger sizes with known results, with tables that its entries and laws were taken from, and with trying every way to fill three cells.
+- **The keys, undo, saving and opening.** The LaTeX hasn't been run through TeX.
