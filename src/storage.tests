@@ -104,3 +104,25 @@ test "someone's paper isn't opened, so it can't be overwritten" with scenarios {
     expect (editor.stderr() + editor.terminal_output()).contains("it wasn't saved by this program")
   })
 }
+
+test "a table that the search finds after a save isn't called saved" with scenarios {
+  scene(() => {
+    editor = open_editor()
+    press(editor, "++++a((ab)c)((df)g)=a(b(c(d(fg))))\raxy=yx\t\r", "49 to go.")
+    press(editor, "fs", "was chosen by the search")
+    expect file_has("is undecided") and not screen(editor).contains("Saved")
+  })
+}
+
+test "quitting asks about a verdict that came after the save" with scenarios {
+  scene(() => {
+    editor = open_editor()
+    press(editor, "+++++axy=0\ra(ab)(cd)=fg\t\t\rs", "hadn't finished")
+    press(editor, "\t", "Finished.")
+    expect file_has("has not been fully checked")
+
+    press(editor, "q", "Save your changes")
+    editor.type_text("y")
+    expect editor.wait_for_exit(1s) == 0 and not file_has("has not been fully checked")
+  })
+}
