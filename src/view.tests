@@ -1,4 +1,5 @@
 // A Session runs the view with no terminal.
+import ./document
 import ./grid { Grid }
 import ./samples
 import ./sheet { Sheet }
@@ -305,4 +306,49 @@ test "a screen of any size can be drawn" (columns: u8, rows: u8) {
   editor.session.resize((Int(columns), Int(rows)))
   _ = editor.press("+++++{commutative_but_not_associative}f\t")
   _ = editor.press("e")
+}
+
+// With six elements, this law takes several slices to deduce from, to check and to search with.
+const slow_law = "((ab)c)((df)g) = a(b(c(d(fg))))"
+
+// Plays main's part in a save, and compares the file with what a save would write now.
+fn Editor.check_file(edit self, edit file: Text) {
+  present = document.write(@app.analysis)
+  if @app.save_request.take() is not none {
+    file = present
+    @app.note_saved()
+  }
+
+  if @screen().contains("Saved.") { expect file == present }
+  if file == present or @app.analysis.is_finished() {
+    expect @app.has_unsaved_changes() == (file != present)
+  }
+}
+
+// Lets up to this many slices of work go by, and checks the file after each.
+fn Editor.watch_file(edit self, edit file: Text, slices: Int) {
+  @check_file(edit file)
+  for _ in 0..slices {
+    if @app.search is none and @app.analysis.is_finished() { return }
+    @session.advance(1ms)
+    _ = @screen()
+    @check_file(edit file)
+  }
+}
+
+test "whenever she saves, the file is taken to be up to date only while it is" {
+  set_time_limit(120s)
+  var editor = Editor.new(), file = ""
+  _ = editor.press("+++axy=yx\t\ra{slow_law}\r")
+  _ = editor.wait()
+
+  // She saves at once, partway through the work that a key starts, or after it.
+  _ = editor.press(each("f", "1", "\tg"))
+  editor.watch_file(edit file, slices: each(0, 2, 1000))
+  _ = editor.press("s")
+  editor.watch_file(edit file, slices: 1000)
+
+  // Coming back to the same sheet starts its checks again.
+  _ = editor.press("ur")
+  editor.watch_file(edit file, slices: 1000)
 }
