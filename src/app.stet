@@ -17,6 +17,8 @@ pub type App {
   pub readonly analysis: Analysis,
   // The sheet as it was last opened or saved.
   saved: Sheet,
+  // How far its analysis had got, if it was saved before that had finished.
+  saved_early: Frozen<Analysis>? = none,
   pub question: Question? = none,
   pub save_request: SaveRequest? = none,
   past: List<Frozen<Sheet>> = [],
@@ -73,6 +75,7 @@ fn App.show(edit self, take sheet: Sheet) {
 
   @analysis = Analysis.new(sheet)
   @search = none
+  @notice.clear()  // It was about the old sheet, which a search replaces without a key.
   @move_cursor(0, 0)
   @selected_law = min(@selected_law, max(@sheet().laws.size - 1, 0))
   @selected_failure = 0
@@ -238,13 +241,17 @@ fn App.take_picks(edit self, full: Grid) {
   @change_to(sheet)
 }
 
-pub fn App.has_unsaved_changes(self) -> Bool { @analysis.sheet != @saved }
+pub fn App.has_unsaved_changes(self) -> Bool {
+  @analysis.sheet != @saved or (@saved_early is some(early) and @analysis.shows_more_than(early))
+}
 
 pub fn App.note_saved(edit self) {
   @saved = @analysis.sheet
-  @notice = if @analysis.is_finished() {
-    "Saved."
+  if @analysis.is_finished() {
+    @saved_early = none
+    @notice = "Saved."
   } else {
-    "Saved, but the checks hadn't finished. Save again when they have."
+    @saved_early = Frozen.of(@analysis)
+    @notice = "Saved, but the checks hadn't finished. Save again when they have."
   }
 }
