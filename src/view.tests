@@ -9,6 +9,7 @@ const down = "\x1b[B"
 const right = "\x1b[C"
 const left = "\x1b[D"
 const escape = "\x1b"
+const page_down = "\x1b[6~"
 
 type Editor { app: App, session: ui.Session }
 
@@ -166,13 +167,37 @@ test "the arrows go round a law's failures" {
   expect editor.press("{left}{up}").contains("x·y = 0 holds.")
 }
 
-test "a long chain scrolls, and the next one starts at its top" {
+// One column forces the rest of this group, by long chains. The cursor is left at 7·0.
+fn Editor.with_cyclic_group() -> Editor {
   var editor = Editor.new()
   column = "12345670".chars.map(digit => "{digit}{down}").join("")
   _ = editor.press("+++++a(xy)z=x(yz)\r{column}")
+  editor
+}
+
+test "a long chain scrolls, and the next one starts at its top" {
+  var editor = Editor.with_cyclic_group()
   expect not editor.press(right.repeat(7)).contains("You entered")
-  expect editor.press("\x1b[6~".repeat(9)).contains("You entered")
+  expect editor.press(page_down.repeat(9)).contains("You entered")
   expect editor.press(left).contains("7·6 = ")
+}
+
+// That group fails this at once, but its failures take minutes to count.
+const watch_endless_failure = "a((ab)(cd))((fg)(hi))=j(k(l*7))\t\t\r\t"
+
+test "the reasons for a failure can be scrolled while the failures are being counted" {
+  var editor = Editor.with_cyclic_group()
+  expect editor.press(watch_endless_failure).contains(" so far):")
+  expect editor.press(page_down.repeat(9)).contains("You entered")
+  editor.session.advance(1ms)
+  expect editor.screen().contains("You entered")
+}
+
+test "a page is no longer than a short window has room for" {
+  var editor = Editor.with_cyclic_group()
+  editor.session.resize((80, 19))
+  expect not editor.press(right.repeat(7)).contains("2·2 = 2·(1·0)")
+  expect editor.press(page_down).contains("2·2 = 2·(1·0)")
 }
 
 test "undo brings back what shrinking dropped, and redo drops it again" {
