@@ -9,6 +9,7 @@ const down = "\x1b[B"
 const right = "\x1b[C"
 const left = "\x1b[D"
 const escape = "\x1b"
+const page_up = "\x1b[5~"
 const page_down = "\x1b[6~"
 
 type Editor { app: App, session: ui.Session }
@@ -198,6 +199,33 @@ test "a page is no longer than a short window has room for" {
   editor.session.resize((80, 19))
   expect not editor.press(right.repeat(7)).contains("2·2 = 2·(1·0)")
   expect editor.press(page_down).contains("2·2 = 2·(1·0)")
+}
+
+test "paging shows every reason, in any window that has a row for them, while work goes on" {
+  set_time_limit(120s)
+  var editor = Editor.with_cyclic_group()
+  editor.session.resize((200, each(17..=24)))
+  is_about_law = each(false, true)
+  _ = editor.press(if is_about_law { watch_endless_failure } else { right.repeat(7) })
+  lines = if is_about_law {
+    editor.app.explain_law().lines
+  } else {
+    editor.app.explain_cell().lines
+  }
+
+  expect lines.size > 8
+
+  for key in [page_down, page_up] {
+    var seen = editor.screen()
+    for _ in lines {
+      _ = editor.press(key)
+      editor.session.advance(1ms)
+      seen.add(editor.screen())
+    }
+
+    // The first line ends with a count that's still rising.
+    expect lines.all(line => seen.contains(line.cut_text(" of ").0))
+  }
 }
 
 test "undo brings back what shrinking dropped, and redo drops it again" {
