@@ -7,7 +7,15 @@ import ./meaning { may_use }
 
 // The conclusion comes first, and the lines below go back from it to the entries. `cells` are those
 // that the conclusion reads directly.
-pub data Explanation { lines: List<Text>, cells: List<Cell> = [] }
+pub data Explanation {
+  lines: List<Text>,
+  cells: List<Cell> = [],
+  // The conclusion without its count, if it has one that goes on rising.
+  uncounted: Text? = none,
+}
+
+// This changes only when there's something else to explain.
+pub fn Explanation.topic(self) -> Text { @uncounted else @lines[0] }
 
 pub fn cell(analysis: Analysis, subject: Cell) -> Explanation {
   deduction = analysis.deduction
@@ -40,7 +48,7 @@ pub fn law(analysis: Analysis, index: Size, failure_index: Size) -> Explanation 
     :broken => return with_chain(analysis, law_failure(analysis, index, failure_index))
   }
 
-  Explanation { lines: ["{subject.text()} {summary}"] }
+  Explanation { lines: ["{subject.text()} {summary}"], uncounted: subject.text() }
 }
 
 fn law_failure(analysis: Analysis, index: Size, failure_index: Size) -> Explanation {
@@ -48,12 +56,11 @@ fn law_failure(analysis: Analysis, index: Size, failure_index: Size) -> Explanat
   values = check.failures[failure_index]
   working = failure(check.law, check.grid, values)
   total = check.failed_count.with_commas() + if check.is_finished { "" } else { " so far" }
+  fault = "{check.law.text()} fails{with_values(check.law, values)}"
   Explanation {
-    lines: [
-      "{check.law.text()} fails{with_values(check.law, values)} (failure {failure_index + 1} of {total}):",
-      "  {working.text()}",
-    ],
+    lines: ["{fault} (failure {failure_index + 1} of {total}):", "  {working.text()}"],
     cells: working.cells,
+    uncounted: fault,
   }
 }
 

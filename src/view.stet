@@ -9,7 +9,7 @@ import ./sheet { Goal }
 
 const cell_width = 3
 const margin_width = 4
-const page_rows = 5
+const max_page_rows = 5
 
 const muted = Style { dim: true }
 const good = Style { color: :green }
@@ -20,7 +20,10 @@ const forced_style = Style { color: :cyan }
 
 // This runs again after every key or timer, so the state changes only inside handlers.
 pub fn show(edit app: App) {
-  ui.intercept_keys(event => before_widgets(edit app, event))
+  ui.intercept_keys(_ => {
+    app.notice.clear()
+    false
+  })
 
   is_in_laws = ui.has_focus("laws") and not app.sheet().laws.is_empty()
   explanation = if is_in_laws { app.explain_law() } else { app.explain_cell() }
@@ -49,9 +52,18 @@ pub fn show(edit app: App) {
   if app.search is not none and ui.every("search", 1ms) { app.continue_search() }
 }
 
+fn why_panel(explanation: Explanation) {
+  ui.panel("Why (Page Up and Page Down scroll)", height: :fill, () => ui.with_size((_, rows) => {
+    ui.intercept_keys(event => turn_page(event, page_rows: min(rows, max_page_rows)))
+    if ui.has_changed("topic", explanation.topic()) { ui.scroll_to("reasons", 0) }
+    ui.scroll_list("reasons", explanation.lines.size, takes_focus: false, index => {
+      ui.text(explanation.lines[index], style: Style { bold: index == 0 })
+    })
+  }))
+}
+
 // The page keys always scroll the reasons, though the list of laws would take them.
-fn before_widgets(edit app: App, event: tui.Event) -> Bool {
-  app.notice.clear()
+fn turn_page(event: tui.Event, page_rows: Int) -> Bool {
   match event {
     :key(:page_down, _) => ui.scroll_by("reasons", page_rows)
     :key(:page_up, _) => ui.scroll_by("reasons", -page_rows)
@@ -59,15 +71,6 @@ fn before_widgets(edit app: App, event: tui.Event) -> Bool {
   }
 
   true
-}
-
-fn why_panel(explanation: Explanation) {
-  ui.panel("Why (Page Up and Page Down scroll)", height: :fill, () => {
-    if ui.has_changed("conclusion", explanation.lines[0]) { ui.scroll_to("reasons", 0) }
-    ui.scroll_list("reasons", explanation.lines.size, takes_focus: false, index => {
-      ui.text(explanation.lines[index], style: Style { bold: index == 0 })
-    })
-  })
 }
 
 fn is_erase_pressed(help: Str) -> Bool {
