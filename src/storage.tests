@@ -69,6 +69,18 @@ test "a save that fails is reported, and the editor stays open" with scenarios {
   })
 }
 
+test "the reason why a save failed can be read, even after a long name" with scenarios {
+  scene(() => {
+    editor = start_command(
+      "papers/commutative-but-not-associative/examples/smallest.tex",
+      has_terminal: true,
+    )
+    press(editor, "", "Table")
+    press(editor, "1s", "Not saved")
+    expect screen(editor).words().list().join(" ").contains("no such file or folder")
+  })
+}
+
 test "of two editors that save at once, one has to ask" with scenarios {
   scene(() => {
     editors = [open_editor(), open_editor()]

@@ -292,6 +292,7 @@ test "a search that finds nothing says why, and changes nothing" {
 
   editor.app.begin_search(budget: 1)
   expect editor.wait().contains("ran out of steps. A table may still exist")
+  expect editor.screen().contains("again.")
 }
 
 test "a search that's declined doesn't say that there's no table" {
