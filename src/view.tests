@@ -406,3 +406,14 @@ test "whenever she saves, the file is taken to be up to date only while it is" {
   _ = editor.press("ur")
   editor.watch_file(edit file, slices: 1000)
 }
+
+type Columns = Int where 40 <= it <= 120
+type WordCount = Int where 1 <= it <= 40
+
+test "the whole of a notice is shown, however long it is" (columns: Columns, count: WordCount) {
+  var editor = Editor.new()
+  editor.session.resize((columns, 24))
+  notice = List.filled_by(count, index => "word{index}").join(" ")
+  editor.app.notice = notice
+  expect editor.screen().words().list().join(" ").contains(notice)
+}
