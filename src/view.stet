@@ -215,7 +215,7 @@ fn question_dialog(edit app: App, question: Question) {
 }
 
 fn status_line(app: App) {
-  if not app.notice.is_empty() { return ui.label(app.notice, style: Style { color: :yellow }) }
+  if not app.notice.is_empty() { return ui.text(app.notice, style: Style { color: :yellow }) }
 
   if app.search is some(search) {
     return ui.label("Searching, with {search.percent_used()}% of its steps used. Escape stops it.")
