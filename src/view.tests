@@ -250,6 +250,9 @@ const commutative_but_not_associative = "axy=yx\ra(xy)z=x(yz)\t\r"
 // Central groupoids of eight elements don't exist, which takes the search several slices to show.
 const slow_search = "+++++a(xy)(yz)=y\rf"
 
+// From six elements up, this law takes several slices to deduce from, to check and to search with.
+const slow_law = "((ab)c)((df)g) = a(b(c(d(fg))))"
+
 // Lets the search and the analysis run to their ends.
 fn Editor.wait(edit self) -> Text {
   while @app.search is not none or not @app.analysis.is_finished() {
@@ -267,6 +270,22 @@ test "the search finishes the table around her entries" {
   expect editor.screen().contains("0·1 = 2 is your entry.")
   expect editor.press(down).contains("was chosen by the search.")
   expect editor.press(left).contains("1·0 = 0·1 = 2, by")
+}
+
+test "what her laws force isn't put down to the search, even if it takes long to deduce" {
+  var editor = Editor.new()
+  _ = editor.press("++++a{slow_law}\raxx=x\r")
+  expect editor.wait().contains("0·0 = 0, by x·x = x with x=0.")
+  _ = editor.press("f")
+  expect editor.wait().contains("Finished.")
+  expect not editor.screen().contains("0·0 = 0 was chosen by the search.")
+}
+
+test "what her laws force isn't argued from what the search chose" {
+  var editor = Editor.new()
+  expect editor.press("a(xy)z=x(yz)\raxx=0\r").contains("0·0 = 0, by x·x = 0 with x=0.")
+  expect editor.press("f").contains("Finished.")
+  expect editor.screen().contains("0·0 = 0, by x·x = 0 with x=0.")
 }
 
 test "erasing her entry or a pick drops what the search chose" {
@@ -361,9 +380,6 @@ test "a screen of any size can be drawn" (columns: u8, rows: u8) {
   _ = editor.press("+++++{commutative_but_not_associative}f\t")
   _ = editor.press("e")
 }
-
-// With six elements, this law takes several slices to deduce from, to check and to search with.
-const slow_law = "((ab)c)((df)g) = a(b(c(d(fg))))"
 
 // Plays main's part in a save, and compares the file with what a save would write now.
 fn Editor.check_file(edit self, edit file: Text) {
