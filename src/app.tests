@@ -1,0 +1,49 @@
+import random
+import ./samples { RandomLaw, sheet_of }
+
+fn App.settle(edit self) {
+  while @search is not none { @continue_search() }
+  while not @analysis.is_finished() { @continue_analysis() }
+}
+
+// A slice has fewer steps when a law is long, so watching this spreads the work over many of them.
+fn long_law(depth: Int) -> Text {
+  var side = "0"
+  for _ in 0..depth { side = "({side}*{side})" }
+  "{side} = 0"
+}
+
+type Depth = Int where 0 <= it <= 13
+type FewEntries = Int where 0 <= it <= 3
+
+test "a search changes nothing about the cells that her entries force, or their reasons" (
+  order: Order,
+  laws: [RandomLaw; 2],
+  depth: Depth,
+  entry_count: FewEntries,
+  seed: u64,
+) {
+  set_time_limit(120s)
+  var rng = random.new(seed), entries = Grid.new(order)
+  for cell in rng.sample(entries.cells(), min(entry_count, order * order)) {
+    entries.set(cell, rng.below(order))
+  }
+
+  var app = App.new(sheet_of(entries, [
+    (:to_obey, laws[0].text(order)),
+    (:to_obey, laws[1].text(order)),
+    (:to_watch, long_law(depth)),
+  ]))
+
+  app.settle()
+  before = app.analysis
+
+  // The second search starts with the first one's choices in the table.
+  for _ in 0..2 {
+    app.begin_search(budget: 3_000_000)
+    app.settle()
+    for cell in before.deduction.forced {
+      expect explain.cell(app.analysis, cell) == explain.cell(before, cell)
+    }
+  }
+}
