@@ -39,7 +39,7 @@ pub type Outlook =
 pub fn Analysis.new(sheet: Sheet) -> Analysis {
   claim result.sheet == sheet
 
-  deduction = Deduction.new(sheet.entries, sheet.laws_to(:to_obey))
+  deduction = Deduction.new(sheet.entries, sheet.laws_to(:to_obey), held_back: sheet.picks)
   var analysis = Analysis { sheet, deduction }
   analysis.work()
   analysis

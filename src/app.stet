@@ -209,11 +209,11 @@ pub fn App.continue_search(edit self) {
   edit running = @search else return
   running.work()
   outcome = running.outcome() else return
-  searched = running.sheet
+  searched = running.analysis
   @search = none
   match outcome {
-    :found(full) => @take_picks(full)
-    :impossible => @report_no_table(searched)
+    :found(full) => @take_picks(full, searched)
+    :impossible => @report_no_table(searched.sheet)
     :out_of_steps =>
       @notice = "The search ran out of steps. A table may still exist: add an entry, or try again."
     :too_many_substitutions =>
@@ -230,11 +230,12 @@ fn App.report_no_table(edit self, searched: Sheet) {
 
 // What her own entries force is left to be deduced, so it keeps its reasons. The search isn't
 // trusted: its table is checked like any other.
-fn App.take_picks(edit self, full: Grid) {
+fn App.take_picks(edit self, full: Grid, searched: Analysis) {
+  proved require is_hers(searched.sheet, @analysis.sheet) and searched.deduction.is_finished()
   claim @analysis.sheet.is_typed_like(old @analysis.sheet)
 
-  var sheet = @sheet_without_picks()
-  for cell in Analysis.new(sheet).grid().empty_cells() {
+  var sheet = searched.sheet
+  for cell in searched.grid().empty_cells() {
     sheet.pick(cell, full.at(cell) else panic("the search fills every cell"))
   }
 

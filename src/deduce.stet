@@ -2,6 +2,9 @@
 //
 // It goes through every substitution of every law, ruling out values. A cell with one value left is
 // filled, and that calls for another lap. A cell with none left stays empty, as a dead end.
+//
+// What a search chose is held back until nothing more follows from her own entries, so a cell that
+// those force has reasons that lead back to them alone.
 part proofs/deduce
 
 import ./grid { Cell, Element, Grid, max_order }
@@ -33,7 +36,9 @@ pub type Deduction {
   // In the order that they were filled, so each one's reasons use only those before it.
   pub readonly forced: List<Cell> = [],
   objections: [[Objections; max_order]; max_order],
-  // This is none once a thorough lap has filled nothing.
+  // Entries that no objection may read yet.
+  held_back: List<Cell>,
+  // This is none once a thorough lap, with nothing held back, has filled nothing.
   next: Instance?,
   lap: Lap = :direct_and_idle,
 }
@@ -103,7 +108,7 @@ pub spec fn are_sound(
   }
 }
 
-pub fn Deduction.new(entries: Grid, laws: List<Law>) -> Deduction {
+pub fn Deduction.new(entries: Grid, laws: List<Law>, held_back: List<Cell> = []) -> Deduction {
   claim result.entries == entries and result.laws == laws
 
   var deduction = Deduction {
@@ -111,6 +116,7 @@ pub fn Deduction.new(entries: Grid, laws: List<Law>) -> Deduction {
     laws,
     grid: entries,
     objections: [[[none; max_order]; max_order]; max_order],
+    held_back,
     next: first_instance(laws, 0),
   }
 
@@ -167,7 +173,7 @@ pub fn Deduction.step(edit self) {
     is_direct = (left is :needs(_, true) and right is :known(_))
       or (left is :known(_) and right is :needs(_, true))
     if is_direct or @lap is :thorough {
-      breaks = breaking_values(law, instance.values, @grid, cell)
+      var breaks = breaking_values(law, instance.values, @grid, cell)
       prove every value in 0..@grid.order {
         if breaks[value] {
           is_objection(law, instance.values, @grid.with_entry(cell, value), cell, @entries, @forced)
@@ -176,12 +182,26 @@ pub fn Deduction.step(edit self) {
         failure_is_objection(law, instance.values, @grid, cell, value, @entries, @forced)
       }
 
+      @hold_back(edit breaks, instance, cell)
       object(edit @objections[cell.row][cell.column], instance, breaks, replaces: is_direct)
       @fill_if_forced(cell)
     }
   }
 
   @move_on()
+}
+
+// Unmarks each value that breaks the instance only by way of an entry that's held back.
+fn Deduction.hold_back(self, edit breaks: [Bool; max_order], instance: Instance, cell: Cell) {
+  claim every value in 0..max_order { (old breaks)[value] or not breaks[value] }
+
+  if @held_back.is_empty() { return }
+  var usable = @grid
+  for entry in @held_back { usable.erase(entry) }
+  still_breaks = breaking_values(@laws[instance.law], instance.values, usable, cell)
+  for value in 0..max_order {
+    if not still_breaks[value] { breaks[value] = false }
+  }
 }
 
 fn object(
@@ -223,8 +243,12 @@ fn Deduction.move_on(edit self) {
   edit next = @next else return
   if substitution.advance(edit next.values, @grid.order) { return }
   @next = first_instance(@laws, next.law + 1)
-  if @next is none and @lap is not :thorough {
-    @next = first_instance(@laws, 0)
-    @lap = if @lap is :direct_and_idle { :thorough } else { :direct_and_idle }
+  if @next is not none { return }
+  if @lap is :thorough {
+    if @held_back.is_empty() { return }
+    @held_back.clear()
   }
+
+  @next = first_instance(@laws, 0)
+  @lap = if @lap is :direct_and_idle { :thorough } else { :direct_and_idle }
 }

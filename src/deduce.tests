@@ -35,6 +35,12 @@ test "a cell with no value left is a dead end" {
   expect deduction.forced.is_empty()
 }
 
+test "an entry that's held back is used once the others force nothing more" {
+  laws = [law_of(commutative)]
+  deduction = deduced(grid_of(".12 ... ..."), laws, held_back: [Cell { row: 0, column: 1 }])
+  expect deduction.forced == [Cell { row: 2, column: 0 }, Cell { row: 1, column: 0 }]
+}
+
 type SmallOrder = Int where 1 <= it <= 3
 
 // The model's rule: the values that can go in an empty cell without breaking anything new.
@@ -51,9 +57,13 @@ test "it stops only when no empty cell has just one harmless value" (
   random: [RandomLaw; 2],
   order: SmallOrder,
   numbers: [u8; 9],
+  is_picked: [Bool; 9],
 ) {
   laws = random.map(law => law_of(law.text(order)))
-  deduction = deduced(samples.random_grid(order, numbers), laws)
+  entries = samples.random_grid(order, numbers)
+  picks = entries.cells()
+    .filter(cell => entries.at(cell) is not none and is_picked[3 * cell.row + cell.column])
+  deduction = deduced(entries, laws, held_back: picks)
   for cell in deduction.grid.cells().filter(each => deduction.grid.at(each) is none) {
     harmless = harmless_values(deduction.grid, laws, cell)
     expect deduction.candidates(cell) == harmless and harmless.size != 1

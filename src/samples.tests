@@ -132,8 +132,8 @@ pub fn model_supports(entries: Grid, laws: [Law], shown: Grid) -> Bool {
   entries == shown
 }
 
-pub fn deduced(entries: Grid, laws: List<Law>) -> Deduction {
-  var deduction = Deduction.new(entries, laws)
+pub fn deduced(entries: Grid, laws: List<Law>, held_back: List<Cell> = []) -> Deduction {
+  var deduction = Deduction.new(entries, laws, held_back)
   while not deduction.is_finished() { deduction.step() }
   deduction
 }

@@ -6,6 +6,7 @@
 part proofs/search
 
 import random
+import ./analysis { Analysis }
 import ./board { Board, Conflict, Constraint, Position }
 import ./grid { Cell, Element, Grid, max_order }
 import ./law { Law }
@@ -43,8 +44,13 @@ type Chosen {
 type Choice { cell: Cell?, untried: List<Element>, position: Position, chosen: Chosen }
 
 // The claim is on this wrapper, since a Walk's methods call each other partway through a change.
-pub type Search { pub readonly sheet: Sheet, walk: Walk }
-  claim @walk.sheet == @sheet and @walk.is_sound()
+pub type Search {
+  pub readonly sheet: Sheet,
+  walk: Walk,
+  // This tells the cells that the sheet forces from those that the search chose.
+  pub readonly analysis: Analysis,
+}
+  claim @walk.sheet == @sheet and @walk.is_sound() and @analysis.sheet == @sheet
 
 type Walk {
   outcome: Outcome? = none,
@@ -76,14 +82,20 @@ pub fn Search.new(sheet: Sheet, seed: u64, budget: Int = usual_budget) -> Search
   }
 
   walk.set_up(laws) catch Conflict(_) { walk.outcome = :impossible }
-  Search { sheet, walk }
+  Search { sheet, walk, analysis: Analysis.new(sheet) }
 }
 
 // This is none while the search is still going.
 pub fn Search.outcome(self) -> Outcome? {
   claim if result is some(:impossible) { has_no_example(@sheet) }
+  claim if result is some(:found(_)) { @analysis.deduction.is_finished() }
 
-  @walk.outcome
+  if @is_deducing() { none } else { @walk.outcome }
+}
+
+// A table that has been found waits until it's known which of its cells were forced.
+fn Search.is_deducing(self) -> Bool {
+  @walk.outcome is some(:found(_)) and not @analysis.deduction.is_finished()
 }
 
 pub fn Search.percent_used(self) -> Int { @walk.board.work * 100 / @walk.budget }
@@ -92,7 +104,7 @@ pub fn Search.percent_used(self) -> Int { @walk.board.work * 100 / @walk.budget 
 pub fn Search.work(edit self) {
   claim @sheet == old @sheet
 
-  @walk.work()
+  if @is_deducing() { @analysis.work() } else { @walk.work() }
 }
 
 fn named_by(entries: Grid, laws: [Law]) -> Named {
