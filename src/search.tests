@@ -71,6 +71,13 @@ test "a search that's cut short doesn't say that there's no table" {
     is :too_many_substitutions
 }
 
+test "a law that's searched by itself isn't declined once another gives it something to go on" {
+  six_letters = "((ab)c)((df)g) = a(b(c(d(fg))))"
+  expect searched(sheet_of(Grid.new(8), [(:to_obey, six_letters)]), budget: 1) is :out_of_steps
+  sheet = sheet_of(Grid.new(8), [(:to_obey, six_letters), (:to_obey, "xx = x")])
+  expect searched(sheet, budget: 1) is :out_of_steps
+}
+
 test "a law to break may have any number of variables" {
   sheet = sheet_of(Grid.new(8), [(:to_break, "((ab)(cd))((fg)(hi)) = j(k(lm))")])
   expect searched(sheet) is :found(_)
