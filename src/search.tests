@@ -71,8 +71,9 @@ test "a search that's cut short doesn't say that there's no table" {
     is :too_many_substitutions
 }
 
+const six_letters = "((ab)c)((df)g) = a(b(c(d(fg))))"
+
 test "a law that's searched by itself isn't declined once another gives it something to go on" {
-  six_letters = "((ab)c)((df)g) = a(b(c(d(fg))))"
   expect searched(sheet_of(Grid.new(8), [(:to_obey, six_letters)]), budget: 1) is :out_of_steps
   sheet = sheet_of(Grid.new(8), [(:to_obey, six_letters), (:to_obey, "xx = x")])
   expect searched(sheet, budget: 1) is :out_of_steps
@@ -208,6 +209,20 @@ test "it never denies a large table that her entries and laws were taken from" (
     :found(grid) => expect model_is_example(sheet, grid)
     outcome => expect outcome is :out_of_steps
   }
+}
+
+test "laws whose substitutions fit are searched, however much their entries force" (
+  family: Family,
+  small_law: RandomLaw,
+  entry_count: u8,
+  seed: u64,
+) {
+  set_time_limit(120s)
+  var rng = random.new(seed)
+  var entries = family.shuffled(max_order, edit rng)
+  for cell in rng.sample(entries.cells(), 64 - entry_count % 32) { entries.erase(cell) }
+  sheet = sheet_of(entries, [(:to_obey, small_law.text(max_order)), (:to_obey, six_letters)])
+  expect Search.new(sheet, seed).outcome() != :too_many_substitutions
 }
 
 test "it agrees with the model on a large table with three empty cells" (
