@@ -20,7 +20,8 @@ pub const usual_budget = 2_000_000_000
 const slice_size = 4_000_000
 const first_patience = 1_000_000
 
-// Every substitution of the laws to obey is kept in memory, and is set up in one go.
+// Every substitution of the laws to obey is kept in memory, and is set up in one go. Each counts
+// for the size of its law.
 const max_setup = 8_000_000
 
 pub type Outcome = found(Grid) | impossible | out_of_steps | too_many_substitutions
@@ -149,13 +150,16 @@ fn Walk.set_up(edit self, laws: [Law]) {
   claim @sheet == old @sheet
   claim if succeeds { @is_sound() } else { has_no_example(@sheet) }
 
+  var setup = 0
   for index in @laws_to_break.size..laws.size {
     invariant @is_at_start() and @board.laws == laws
 
+    size = laws[index].size()
     var values = substitution.first(laws[index])
     loop {
       @board.constrain(Constraint { law: index, values })
-      if @board.work > max_setup {
+      setup += size
+      if setup > max_setup {
         @outcome = :too_many_substitutions
         return
       }
