@@ -4,7 +4,8 @@ import ./check { Check, Verdict }
 import ./deduce { Deduction }
 import ./grid { Cell, Grid }
 import ./meaning {
-  breaks, extends, fails_at, has_no_example, is_example, is_solution, is_supported, obeys,
+  breaks, extends, fails_at, has_no_example, has_no_other_value, is_example, is_solution,
+  is_supported, obeys,
 }
 import ./sheet { Sheet }
 import ./trial
@@ -87,6 +88,7 @@ pub fn Analysis.work(edit self) {
 
 pub fn Analysis.verdict(self, index: Size) -> Verdict {
   claim if result is :obeyed { obeys(@grid(), @sheet.laws[index].law) }
+  claim if result is :undecided { not breaks(@grid(), @sheet.laws[index].law) }
   claim if result is :broken {
     not @checks[index].failures.is_empty() and every values in @checks[index].failures {
       fails_at(@sheet.laws[index].law, @grid(), values)
@@ -113,6 +115,11 @@ pub fn Analysis.outlook(self) -> Outlook {
   claim if result is :fails_law(_) | :dead_end(_) | :cannot_break(_) { has_no_example(@sheet) }
   claim if result is :fails_law(index) {
     @sheet.laws[index].goal is :to_obey and breaks(@grid(), @sheet.laws[index].law)
+  }
+
+  claim if result is :dead_end(cell) {
+    @grid().at(cell) is none
+      and has_no_other_value(cell, @grid(), @sheet.entries, @deduction.forced, @deduction.laws)
   }
 
   claim if result is :cannot_break(index) {

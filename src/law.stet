@@ -33,6 +33,13 @@ pub spec fn Law.names(self, element: Element) -> Bool {
   @left.names(element) or @right.names(element)
 }
 
+// A table of this order has every element that the law names.
+pub spec fn Law.fits(self, order: Order) -> Bool {
+  every element: Element {
+    if @names(element) { element < order }
+  }
+}
+
 fn Term.elements(self) -> List<Element> {
   claim every element: Element { result.has(element) == @names(element) }
 
@@ -51,7 +58,11 @@ pub fn Law.elements(self) -> List<Element> {
 }
 
 // The smallest table that has those elements.
-pub fn Law.least_order(self) -> Order { (@elements().max() else 0) + 1 }
+pub fn Law.least_order(self) -> Order {
+  claim every order: Order { @fits(order) == (result <= order) }
+
+  (@elements().max() else 0) + 1
+}
 
 // Every inner product gets brackets, since the operation may not be associative.
 pub fn Term.text(self, variables: [Char] = []) -> Text {

@@ -22,6 +22,9 @@ pub type Sheet {
   pub readonly picks: List<Cell> = [],
   pub readonly laws: List<ChosenLaw> = [],
 }
+  claim every cell in @picks { @entries.at(cell) is not none }
+  // Otherwise "no table" and "undecided" could be true only because an element is missing.
+  claim every chosen in @laws { chosen.law.fits(@entries.order) }
 
 pub spec fn Sheet.typed_at(self, cell: Cell) -> Element? {
   if @picks.has(cell) { none } else { @entries.at(cell) }
@@ -101,5 +104,7 @@ pub fn Sheet.set_goal(edit self, index: Size, goal: Goal) { @laws[index].goal = 
 pub fn Sheet.remove_law(edit self, index: Size) { _ = @laws.remove(index) }
 
 fn check_fit(law: Law, order: Order) {
+  claim succeeds == law.fits(order)
+
   if law.least_order() > order { fail MissingElement { element: law.least_order() - 1 } }
 }
