@@ -98,6 +98,26 @@ test "of two editors that save at once, one has to ask" with scenarios {
   })
 }
 
+test "a change to a file that she had saved is never overwritten without a yes" with scenarios {
+  scene(() => {
+    editor = open_editor()
+    press(editor, "1s", "Saved.")
+    write_file("table.tex", "Her coauthor's version")
+    press(editor, "2{each("s", "qy")}", "Overwrite it?")
+    press(editor, each("n", "\x1b"), "x erase")
+    expect read_file("table.tex") == "Her coauthor's version" and editor.exit_code() is none
+  })
+}
+
+test "Escape takes back a quit" with scenarios {
+  scene(() => {
+    editor = open_editor()
+    press(editor, "2q", "Save your changes")
+    press(editor, "\x1b", "x erase")
+    press(editor, "s", "Saved.")
+  })
+}
+
 test "an interruption prints unsaved work, and leaves the file alone" with scenarios {
   scene(() => {
     editor = open_editor()
