@@ -187,6 +187,8 @@ type Move =
   | erase(Element, Element)
   | look(Element, Element)
   | add_law(Goal)
+  | retype_law(u8)
+  | change_goal(u8)
   | remove_law(u8)
   | look_at_law(u8, failures_on: Element)
   | search
@@ -264,6 +266,22 @@ fn User.make(edit self, move: Move, edit rng: random.Rng) {
       _ = @press("a{law.typed(edit rng)}{"\t".repeat(Int(goal))}\r")
       @laws.push(TypedLaw { goal: goal.title, law })
     }
+    :retype_law(index) => if not @laws.is_empty() {
+      @go_to_law(index % @laws.size)
+      law = paper.random_equation(@typed.order, edit rng)
+      _ = @press("e\x15{law.typed(edit rng)}\r\t")  // Ctrl-U empties the input.
+      @laws[index % @laws.size].law = law
+    }
+    :change_goal(index) => if not @laws.is_empty() {
+      @go_to_law(index % @laws.size)
+      _ = @press("g\t")
+      edit changed = @laws[index % @laws.size]
+      changed.goal = match changed.goal {
+        "obey" => "break"
+        "break" => "watch"
+        else => "obey"
+      }
+    }
     :remove_law(index) => if not @laws.is_empty() {
       @go_to_law(index % @laws.size)
       _ = @laws.remove(index % @laws.size)
@@ -332,6 +350,8 @@ test "and so it is through a session that uses every move, at every order" {
     :enter(1, 1, 0),
     :add_law(:to_watch),
     :look_at_law(3, failures_on: 1),
+    :retype_law(1),
+    :change_goal(2),
     :remove_law(0),
     :search,
   ])

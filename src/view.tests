@@ -140,7 +140,9 @@ test "a long check goes on between keys" {
 test "a check that isn't over claims only what it has seen" {
   var editor = Editor.new()
   screen = editor.press("+++++axy=0\ra(ab)(cd)=fg\t\t\r\t")
-  expect screen.contains("isn't broken by the first") and not screen.contains("Finished")
+  checked = editor.app.analysis.checks[1].held_count.with_commas()
+  expect screen.contains("isn't broken by the first {checked} ") and not screen.contains("Finished")
+  expect screen.contains("Going through the substitutions…")
   editor.app.note_saved()
   expect editor.screen().contains("Saved, but the checks hadn't finished.")
   expect editor.press("a((ab)(cd))(fg)=h\t\t\r").contains(" so far):")
@@ -158,6 +160,12 @@ test "an entry that breaks a law shows where at once" {
   screen = editor.press("axy=yx\r{right}2{down}{left}1")
   expect screen.contains("x·y = y·x fails with x=0, y=1") and screen.contains("0·1 = 2 ≠ 1 = 1·0")
   expect screen.contains(" 0 │ . [2] . ") and screen.contains(" 1 │[1] .  . ")
+}
+
+test "a forced entry still shows its own reason while a law is broken" {
+  var editor = Editor.new()
+  screen = editor.press("axy=yx\r{right}2{right}1{down}{left}{left}1{down}")
+  expect screen.contains("Stuck") and screen.contains("2·0 = 0·2 = 1, by")
 }
 
 test "the arrows go round a law's failures" {
@@ -192,6 +200,7 @@ test "the reasons for a failure can be scrolled while the failures are being cou
   expect editor.press(page_down.repeat(9)).contains("You entered")
   editor.session.advance(1ms)
   expect editor.screen().contains("You entered")
+  expect editor.press(right).contains("(failure 2 of ")
 }
 
 test "a page is no longer than a short window has room for" {
@@ -236,6 +245,12 @@ test "undo brings back what shrinking dropped, and redo drops it again" {
   expect editor.rows() == ".2. 2.. ..."
   _ = editor.press("r")
   expect editor.rows() == ".. .."
+}
+
+test "a redo can be undone" {
+  var editor = Editor.new()
+  _ = editor.press("12uru")
+  expect editor.rows() == "1.. ... ..."
 }
 
 test "a key that changes nothing isn't a step to undo, and an edit ends redo" {
@@ -286,6 +301,18 @@ test "what her laws force isn't argued from what the search chose" {
   expect editor.press("a(xy)z=x(yz)\raxx=0\r").contains("0·0 = 0, by x·x = 0 with x=0.")
   expect editor.press("f").contains("Finished.")
   expect editor.screen().contains("0·0 = 0, by x·x = 0 with x=0.")
+}
+
+test "asking again can give another table" {
+  var editor = Editor.new(), tables = Set<Text>()
+  _ = editor.press("+++{commutative_but_not_associative}")
+  for _ in 0..10 {
+    _ = editor.press("f")
+    expect editor.wait().contains("Finished.")
+    tables.add(editor.rows())
+  }
+
+  expect tables.size > 1
 }
 
 test "erasing her entry or a pick drops what the search chose" {
@@ -421,6 +448,18 @@ test "whenever she saves, the file is taken to be up to date only while it is" {
   // Coming back to the same sheet starts its checks again.
   _ = editor.press("ur")
   editor.watch_file(edit file, slices: 1000)
+}
+
+test "an entry that's forced after a save is an unsaved change, before any verdict comes" {
+  var editor = Editor.new()
+  _ = editor.press("+++a{slow_law}\raxx=x\r")
+  editor.app.note_saved()
+  while editor.app.analysis.deduction.forced.is_empty() {
+    expect not editor.app.has_unsaved_changes()
+    editor.app.continue_analysis()
+  }
+
+  expect editor.app.analysis.checks.is_empty() and editor.app.has_unsaved_changes()
 }
 
 type Columns = Int where 40 <= it <= 120
