@@ -39,13 +39,15 @@ src/meaning.stet has the definitions that the claims use. The claims are about l
 **Verdicts**
 - A law gets the verdict "holds" only if its sides are equal for every substitution.
 - A law that gets the verdict "fails" comes with at least one choice of elements, and each of those makes its sides differ.
+- A law is called undecided only if no substitution breaks it.
+- A law never names an element that the table lacks.
 - A table is called finished only if it's full, has the entries, obeys each law to obey, and breaks each law to break. That goes for a table from the search too.
 - It's called stuck only if no full table has those entries and meets every goal.
 
 **Forced entries.** What the search chose counts as entries here, and for "finished" and "stuck".
 - A forced entry has that value in every full table that has the present entries and obeys the present laws to obey.
 - Whether or not there is such a table, each other value of a forced cell would break a present law to obey, at a substitution that reads that cell, and otherwise only present entries and cells that were forced earlier. So no deduction outlives its support when an entry is erased or a law is changed.
-- A cell is marked `!` only if each of its values is ruled out in that way, and so there's no such table.
+- A cell is marked `!` only if each of its values is ruled out in that way, and so there's no such table. The same goes for a cell that "Stuck" names.
 
 **The search**
 - It answers that there's no table only if no full table of that size has your entries and meets every goal. That covers every size up to eight, and the elements that it skips by symmetry. The answer is about your entries and laws as they stand when it's given.
@@ -60,4 +62,5 @@ src/meaning.stet has the definitions that the claims use. The claims are about l
 - **Reading equations.** Random laws are typed in each notation, and have to be shown and judged as they were meant.
 - **That answers come at all:** that a law which holds gets that verdict, that a full table which meets its goals is called finished, and that the deductions don't stop early. These are compared with slow models.
 - **That the search finds a table, or settles the question, within its steps.** It's compared with trying every table of up to three elements, and at larger sizes with known results, with tables that its entries and laws were taken from, and with trying every way to fill three cells.
-- **The keys, undo, saving and opening.** The LaTeX hasn't been run through TeX.
+- **That a search leaves the cells that your entries force, and their reasons, as they were.** They're compared before and after, for random laws and entries.
+- **The keys, scrolling, undo, saving and opening,** and that a file counts as saved only while it's up to date. The LaTeX hasn't been run through TeX.
