@@ -100,6 +100,17 @@ test "it agrees with the model on each pair of well-known laws" {
   }
 }
 
+const medial = "(xy)(zw) = (xz)(yw)"
+
+test "it settles a table of three elements that has several laws to break" {
+  set_time_limit(120s)
+  expect not has_example(sheet_of(samples.grid_of(".0. ... ..."), [
+    (:to_obey, medial),
+    (:to_break, medial),
+    (:to_break, medial),
+  ]))
+}
+
 type SmallOrder = Int where 1 <= it <= 3
 
 test "it finds a table exactly when the model does" (
