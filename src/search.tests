@@ -222,6 +222,32 @@ test "it never denies a large table that her entries and laws were taken from" (
   }
 }
 
+type EmptyCount = Int where 0 <= it <= 2
+
+// The law that can't be broken comes last, so it's met again after every choice for the others.
+fn with_unbreakable_law(entries: Grid, obeyed: Str, others: [RandomLaw]) -> Sheet {
+  var laws = others.map(law => (Goal.to_break, law.text(entries.order)))
+  laws += [(:to_break, medial), (:to_break, associative), (:to_break, obeyed), (:to_obey, obeyed)]
+  sheet_of(entries, laws.map(((goal, text)) => (goal, text[..])))
+}
+
+test "with few tables to try, it settles the question however many laws are to be broken" (
+  obeyed: RandomLaw,
+  others: [RandomLaw; 3],
+  family: Family,
+  order: LargeOrder,
+  empty_count: EmptyCount,
+  seed: u64,
+) {
+  set_time_limit(120s)
+  expect not has_example(with_unbreakable_law(Grid.new(3), obeyed.text(3), others), seed)
+
+  var rng = random.new(seed)
+  var entries = family.shuffled(order, edit rng)
+  for cell in rng.sample(entries.cells(), empty_count) { entries.erase(cell) }
+  expect not has_example(with_unbreakable_law(entries, obeyed.text(order), others), seed)
+}
+
 test "laws whose substitutions fit are searched, however much their entries force" (
   family: Family,
   small_law: RandomLaw,
