@@ -27,6 +27,6 @@
 - In a table with empty cells, a law holds if no substitution needs one of them, fails if any substitution fails, and is otherwise undecided.
 - All of a law's failures are counted, and the first 100 can be shown. The file names the first.
 - Erasing any entry, or resizing, also drops all that the search chose. Typing over one of its choices makes that cell her entry. A new search starts from her entries alone, in a new order.
-- The search has a fixed number of steps, which take some seconds. It declines laws to obey that have too many substitutions to keep in memory, such as one with seven variables in a table of eight. Her entries don't count toward that. An edit stops it.
+- The search has a fixed number of steps, which take some seconds. In a large table it can run out of them on a law that plainly can't be broken, if other laws to break come before it. It declines laws to obey that have too many substitutions to keep in memory, such as one with seven variables in a table of eight. Her entries don't count toward that. An edit stops it.
 - Saving rewrites the whole file, and asks first if something else has changed it since it was opened. A file that this program didn't save isn't opened. A save during a long check says that the law hasn't been fully checked, and an entry or a verdict that comes after it counts as an unsaved change.
 - Ctrl-C or a signal leaves the file alone, and prints what a save would have written, if there are unsaved changes.

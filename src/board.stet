@@ -4,6 +4,7 @@
 //
 // Its claims say that it never loses a table: one that it admits, and that suits a new constraint
 // or entry, causes no conflict and is still admitted.
+import ./check { Check }
 import ./grid { Cell, Element, Grid, max_order }
 import ./law { Law }
 import ./meaning { extends, fails_at, is_full, is_substitution, obeys }
@@ -11,6 +12,9 @@ import ./trial { Progress, breaking_values, deciding_cell, foretells, progress }
 import ./substitution { Substitution }
 
 const cell_count = max_order * max_order
+
+// The most substitutions that are checked in one go, which is all of four variables in any table.
+const max_checked = 4096
 
 // A law with elements for its variables, whose sides have to be equal, or else have to differ.
 pub data Constraint { law: Size, values: Substitution, must_differ: Bool = false }
@@ -146,6 +150,26 @@ pub fn Board.fill(edit self, cell: Cell, value: Element) {
 
   @place(cell, value)
   @follow_up()
+}
+
+// It's a conflict if the table is seen to obey this law, since it can then never break it.
+pub fn Board.check_breakable(edit self, index: Size) {
+  claim @laws == old @laws and @constraints == old @constraints
+  claim every full: Grid {
+    if (old self).admits(full) and meaning.breaks(full, @laws[index]) { succeeds and @admits(full) }
+  }
+
+  var check = Check.new(@laws[index], @grid)
+  while check.verdict() is :checking and check.checked_count() < max_checked { check.run(1) }
+  @work += check.checked_count() * @law_sizes[index]
+  if check.verdict() is not :obeyed { return }
+  prove every full: Grid {
+    if extends(full, @grid) { not meaning.breaks(full, @laws[index]) }
+  } by {
+    trial.obedience_lasts(@laws[index], @grid, full)
+  }
+
+  fail Conflict {}
 }
 
 // The first empty cell that holds up a constraint whose sides have to differ.

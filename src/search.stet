@@ -3,6 +3,9 @@
 //
 // A bad early choice can take for ever to refute, so it starts again now and then, in a different
 // order and with more patience. A round that runs out of choices has shown that there's no table.
+//
+// With several laws to break, there can be far more choices of elements than there are tables. So
+// when there are few tables, some rounds fill the cells first, and check those laws directly.
 part proofs/search
 
 import random
@@ -19,6 +22,9 @@ import ./symmetry { Swap, has_entry_with, mentions }
 pub const usual_budget = 2_000_000_000
 const slice_size = 4_000_000
 const first_patience = 1_000_000
+
+// This covers every table of three elements.
+const few_tables = 20_000
 
 // Every substitution of the laws to obey is kept in memory, and is set up in one go. Each counts
 // for the size of its law.
@@ -175,6 +181,7 @@ fn Walk.set_up(edit self, laws: [Law]) {
     can_fail_at_first(@problem(), full, 0)
   }
 
+  @check_full_table()
   @constrain_ready_laws()
   @open_choice()
 }
@@ -242,10 +249,24 @@ fn Walk.choose(edit self, cell: Cell?, value: Element) {
   if cell is some(place) {
     @chosen.entries = proof_only(@chosen.entries + [(place, value)])
     @board.fill(place, value)
+    @check_full_table()
   } else {
     @chosen.values.push(value)
     @constrain_ready_laws()
   }
+}
+
+// Checks the laws to break that don't have their elements yet, once there's nothing left to fill.
+fn Walk.check_full_table(edit self) {
+  proved require @is_set_up()
+  claim @board.laws == old @board.laws and @board.constraints == old @board.constraints
+  claim every full: Grid {
+    if is_example(full, @sheet) and (old @board).admits(full) { succeeds and @board.admits(full) }
+  }
+
+  if @chosen.broken_count == @laws_to_break.size { return }
+  if not @board.grid.empty_cells().is_empty() { return }
+  for index in @chosen.broken_count..@laws_to_break.size { @board.check_breakable(index) }
 }
 
 // A law to break is ready once each of its variables has an element.
@@ -289,7 +310,7 @@ fn Walk.open_choice(edit self) {
   }
 
   var cell: Cell? = none
-  if @chosen.broken_count == @laws_to_break.size {
+  if @chosen.broken_count == @laws_to_break.size or @fills_a_cell_first() {
     next = @board.contested_cell() else @tightest_cell() else {
       @outcome = :found(@board.grid)
       return
@@ -305,6 +326,12 @@ fn Walk.open_choice(edit self) {
   // Small values first suits laws such as associativity, and a random order suits others.
   if cell is none or @round % 2 == 1 { @rng.shuffle(edit untried) }
   @choices.push(Choice { cell, untried, position: @board.position(), chosen: @chosen })
+}
+
+fn Walk.fills_a_cell_first(self) -> Bool {
+  if @round % 3 != 2 { return false }
+  table_count = @board.grid.order.checked_pow(@board.grid.empty_cells().size) else return false
+  1 < table_count <= few_tables
 }
 
 // The last is tried first.
