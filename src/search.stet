@@ -177,8 +177,6 @@ fn Walk.set_up(edit self, laws: [Law]) {
   @round_end = @board.work + @patience
   prove every full: Grid {
     if is_example(full, @sheet) { @problem().fits(full, @chosen) }
-  } by {
-    can_fail_at_first(@problem(), full, 0)
   }
 
   @check_full_table()

@@ -117,7 +117,7 @@ proof fn law_swaps(swap: Swap, law: Law, full: Grid, image: Grid) {
   prove every values: List<Element> {
     if fails_at(law, full, values) { breaks(image, law) }
   } by {
-    verdict_swaps(swap, law, values, full, image)
+    verdict_swaps(swap, law, values, full, image)  // The image fails at the exchanged elements.
   }
 }
 

@@ -152,11 +152,6 @@ spec fn Walk.is_worth_trying(self, cell: Cell?, value: Element) -> Bool {
     and if cell is some(place) { @board.allows(place, value) }
 }
 
-proof fn can_fail_at_first(problem: Problem, full: Grid, index: Int) {
-  require problem.is_well_formed() and is_example(full, problem.sheet)
-  claim if problem.laws_to_break.get(index) is some(law) { can_fail(full, law, []) }
-}
-
 proof fn readiness_loses_nothing(
   problem: Problem,
   full: Grid,
