@@ -1,13 +1,8 @@
 # Notes
 
 ## Open questions
-- The spec doesn't say how hard to look for what the laws force. An entry is filled in when every other value would break a law at once, in one substitution. An entry that takes a longer argument by cases is left to the search. So with xy = yx, xx = x and x(xy) = y on three elements, 0·1 is left open between 1 and 2, though 1 is stuck at once. Should it try each value and follow it up? That would fill in more, with longer reasons.
-- It doesn't say what to typeset with. The file is LaTeX that needs no packages. Is that what's wanted, and does it look right in a paper?
-- Laws are plain equations in one operation, so cancellation and "there is an inverse" can't be written. Are they needed?
 - What she adds to the file by hand, such as a caption, is lost without a question if she opens the file afterwards and saves. Only a comment in the file warns of that. Should it ask first? That would take a checksum in the file.
-- Closing the terminal loses unsaved work, since there's nowhere left to print it. Should it go to a recovery file? Today the program may write only the file that she names.
 - What the search chose stays when she adds a law, so she can be "Stuck" by its choices alone, until she searches again. Should a change of laws drop them, as erasing does?
-- Only the first 100 of a law's failures can be shown, and associativity can have 512. Does she need them all?
 
 ## Rules that must always hold
 1. A table is said to obey a law only after every substitution has been checked.
@@ -22,6 +17,8 @@
 ## Other rules
 - A new table has three elements. Shrinking it drops the entries that mention the lost element, and is refused if a law names that element.
 - The letter e is refused in a law, since it looks like an identity and would stand for every element. So is a digit straight after a factor, as in x2. Products nest at most 100 deep.
+- A law is a plain equation in one operation, so cancellation and "there is an inverse" can't be written.
+- An entry is filled in when every other value would break a law at once, in one substitution. One that takes a longer argument by cases is left to the search.
 - A law may have any number of variables. Until its substitutions have been gone through it shows "checking…", and keys still work. No law gets a verdict until the laws to obey have been gone through for forced entries, and the table isn't called finished until every check has ended, even of a law that has already failed.
 - An entry that breaks a law is accepted, even over a forced one, and the failure is shown. Deduction goes on from such entries, so a failure's reasons may pass through other forced cells.
 - In a table with empty cells, a law holds if no substitution needs one of them, fails if any substitution fails, and is otherwise undecided.

@@ -1,5 +1,5 @@
 # Finish the Multiplication Table
-A terminal editor for small invented multiplications. Type some laws, and start filling a table of up to eight elements. It fills in what the laws force and says why, names the elements at which a law fails, can search for the rest of the table, and saves the result as LaTeX.
+A terminal editor for small invented multiplications. Type some laws, and start filling a table of up to eight elements. It fills in what the laws force and says why, names the elements at which a law fails, can search for the rest of the table, and saves the result as LaTeX that needs no packages.
 
     stet build
     tmp/main example.tex
@@ -32,6 +32,9 @@ Each law has a goal. One to **obey** forces entries, one to **break** has to fai
 | | `u` `r` `s` `q` | undo, redo, save, quit |
 
 Your entries are bold, forced ones are cyan, and those that the search chose are magenta. `!` is a cell with no value left. Brackets mark the cells that the first reason reads.
+
+## Saving
+Closing the terminal loses unsaved work. There's no recovery file.
 
 ## What's proved
 src/meaning.stet has the definitions that the claims use. The claims are about laws as the editor has read them, and they don't rule out a panic.
