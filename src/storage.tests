@@ -109,6 +109,54 @@ test "a change to a file that she had saved is never overwritten without a yes" 
   })
 }
 
+// Types the keys into a new editor, saves, quits, and returns the file.
+fn saved_after(keys: Str) -> Text {
+  editor = open_editor()
+  press(editor, "{keys}s", "Saved.")
+  editor.type_text("q")
+  expect editor.wait_for_exit(1s) == 0
+  read_file("table.tex") else panic("it was saved")
+}
+
+test "a caption that she added before opening the file isn't lost without a yes" with scenarios {
+  scene(() => {
+    captioned = saved_after("axy=yx\rf") + "\\par Table 1 is our example.\n"
+    write_file("table.tex", captioned)
+    editor = open_editor()
+    press(editor, "axx=x\rs", "Overwrite it?")
+    press(editor, "n", "x erase")
+    expect read_file("table.tex") == captioned
+
+    press(editor, "q", "Save your changes")
+    press(editor, "\x1b", "x erase")
+    press(editor, "s", "Overwrite it?")
+    press(editor, "y", "Saved.")
+    expect file_has("x*y = y*x") and file_has("x*x = x") and not file_has("our example")
+
+    press(editor, "2", "q quit")
+    press(editor, "s", "Saved.")
+    expect file_has(`"typed":["2..`)
+  })
+}
+
+test "a change to the typeset table is asked about, even with no edit" with scenarios {
+  scene(() => {
+    changed = saved_after("1").replace(`\cdot`, `\ast`)
+    write_file("table.tex", changed)
+    press(open_editor(), "s", "Overwrite it?")
+    expect read_file("table.tex") == changed
+  })
+}
+
+test "a copy of a file is saved with no question" with scenarios {
+  scene(() => {
+    write_file("copy.tex", saved_after("1"))
+    editor = start_command("copy.tex", has_terminal: true)
+    press(editor, "", " 0 │ 1  .  . ")
+    press(editor, "2s", "Saved.")
+  })
+}
+
 test "Escape takes back a quit" with scenarios {
   scene(() => {
     editor = open_editor()
