@@ -1,7 +1,6 @@
 # Notes
 
 ## Open questions
-- What she adds to the file by hand, such as a caption, is lost without a question if she opens the file afterwards and saves. Only a comment in the file warns of that. Should it ask first? That would take a checksum in the file.
 - What the search chose stays when she adds a law, so she can be "Stuck" by its choices alone, until she searches again. Should a change of laws drop them, as erasing does?
 
 ## Rules that must always hold
@@ -13,6 +12,7 @@
 6. The saved file has the table and the verdicts that I saw, and opens again as I left it. I'm told that it's saved only while it has all that's on the screen.
 7. A table is called finished only if it's full and meets every goal, and stuck only if it can't be finished as it stands.
 8. All that I read about a failure or a reason, on the screen or in the file, is true of the table beside it and of the law that I typed.
+9. Nothing that I wrote in the file by hand is lost without my yes.
 
 ## Other rules
 - A new table has three elements. Shrinking it drops the entries that mention the lost element, and is refused if a law names that element.
@@ -25,5 +25,5 @@
 - All of a law's failures are counted, and the first 100 can be shown. The file names the first.
 - Erasing any entry, or resizing, also drops all that the search chose. Typing over one of its choices makes that cell her entry. A new search starts from her entries alone, in a new order.
 - The search has a fixed number of steps, which take some seconds. In a large table it can run out of them on a law that plainly can't be broken, if other laws to break come before it. It declines laws to obey that have too many substitutions to keep in memory, such as one with seven variables in a table of eight. Her entries don't count toward that. An edit stops it.
-- Saving rewrites the whole file, and asks first if something else has changed it since it was opened. A file that this program didn't save isn't opened. A save during a long check says that the law hasn't been fully checked, and an entry or a verdict that comes after it counts as an unsaved change.
+- Any changed byte makes a save ask first, even a line ending, and so does another editor's save since the file was opened. So does a file with no checksum, as older versions wrote. A file is opened only if its first line is one that this program can read. A save during a long check says that the law hasn't been fully checked, and an entry or a verdict that comes after it counts as an unsaved change.
 - Ctrl-C or a signal leaves the file alone, and prints what a save would have written, if there are unsaved changes.

@@ -34,6 +34,8 @@ Each law has a goal. One to **obey** forces entries, one to **break** has to fai
 Your entries are bold, forced ones are cyan, and those that the search chose are magenta. `!` is a cell with no value left. Brackets mark the cells that the first reason reads.
 
 ## Saving
+Saving rewrites the whole file. If it has been changed since the editor wrote it, as by adding a caption, you're asked first, and `n` leaves it as it is. The editor can tell by a checksum in the file's last line, so you may copy or rename it.
+
 Closing the terminal loses unsaved work. There's no recovery file.
 
 ## What's proved
@@ -66,4 +68,5 @@ src/meaning.stet has the definitions that the claims use. The claims are about l
 - **That answers come at all:** that a law which holds gets that verdict, that a full table which meets its goals is called finished, and that the deductions don't stop early. These are compared with slow models.
 - **That the search finds a table, or settles the question, within its steps.** It's compared with trying every table of up to three elements, and at larger sizes with known results, with tables that its entries and laws were taken from, and with trying every way to fill three cells.
 - **That a search leaves the cells that your entries force, and their reasons, as they were.** They're compared before and after, for random laws and entries.
+- **That a save asks before it replaces a changed file, and not otherwise.** Random edits are made before and after opening, and at each byte of one file.
 - **The keys, scrolling, undo, saving and opening,** and that a file counts as saved only while it's up to date. The LaTeX hasn't been run through TeX.

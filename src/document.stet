@@ -1,6 +1,9 @@
 // The saved file. It's LaTeX, whose first line is a comment that holds the sheet, so that what's
-// typeset and what's opened again can't drift apart.
+// typeset and what's opened again can't drift apart. Its last line is a comment that holds a
+// checksum of the rest, so that a change by hand can be noticed.
+import codec
 import json { Json }
+import sha256
 import ./analysis { Analysis }
 import ./equation
 import ./grid { Grid }
@@ -19,7 +22,17 @@ SavedSheet is Json { is_saved = true }
 pub data Damaged { reason: Text }
 
 pub fn write(analysis: Analysis) -> Text {
-  "{marker}{json.encode(to_saved(analysis.sheet))}\n{warning}\n{latex.typeset(analysis)}"
+  body = "{marker}{json.encode(to_saved(analysis.sheet))}\n{warning}\n{latex.typeset(analysis)}"
+  body + checksum_line(body)
+}
+
+fn checksum_line(body: [u8]) -> Text { "% checksum {codec.hex(sha256.sha256(body))}\n" }
+
+// The file is just as `write` left it. One that has no checksum doesn't count, since nothing shows
+// whether it was changed.
+pub fn is_untouched(contents: [u8]) -> Bool {
+  body_size = Size.of(contents.size - checksum_line("").size) else return false
+  contents[body_size..] == checksum_line(contents[..body_size]).bytes
 }
 
 fn to_saved(sheet: Sheet) -> SavedSheet {

@@ -23,6 +23,7 @@ test "a finished table is saved with its forced entries and its verdicts" {
     `  \item $(x \cdot y) \cdot z = x \cdot (y \cdot z)$ fails with $x=0$, $y=1$, $z=2$, since `
       + `$(0 \cdot 1) \cdot 2 = 1 \cdot 2 = 2 \neq 0 = 0 \cdot 2 = 0 \cdot (1 \cdot 2)$.`,
     `\end{itemize}`,
+    "% checksum 5de0aeddc33732a79dc770ca4a95643a378913a72560fd02488c3bc104fc001c",
   ]
 }
 

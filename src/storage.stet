@@ -21,10 +21,13 @@ pub fn open(path: Path) -> File {
 // Returns none if there's no file yet.
 pub fn File.sheet(self) -> Sheet? { document.read(try @contents) }
 
+// The checksum shows a change from before the file was opened, but not another editor's save since.
+fn File.is_own(self, found: [u8]) -> Bool { @contents == found and document.is_untouched(found) }
+
 pub fn File.save(edit self, analysis: Analysis, overwrites: Bool) {
   new_contents = document.write(analysis).into_bytes()
   io.update(@path, wait: 2s, found => {
-    is_foreign = found is some(bytes) and @contents != bytes and bytes != new_contents
+    is_foreign = found is some(bytes) and not @is_own(bytes) and bytes != new_contents
     if is_foreign and not overwrites { fail ChangedOnDisk {} }
     new_contents
   })

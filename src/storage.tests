@@ -137,7 +137,7 @@ test "a caption that she added before opening the file isn't lost without a yes"
     press(editor, "y", "Saved.")
     expect file_has("x*y = y*x") and file_has("x*x = x") and not file_has("our example")
 
-    press(editor, "2", "q quit")
+    press(editor, "2", "Stuck")
     press(editor, "s", "Saved.")
     expect file_has(`"typed":["2..`)
   })
@@ -149,6 +149,32 @@ test "a change to the typeset table is asked about, even with no edit" with scen
     write_file("table.tex", changed)
     press(open_editor(), "s", "Overwrite it?")
     expect read_file("table.tex") == changed
+  })
+}
+
+test "a file from before there were checksums opens, and only its first save asks" with scenarios {
+  scene(() => {
+    write_file(
+      "table.tex",
+      [
+        `% finish-table {"typed":["0"],"picked":["."],"laws":[]}`,
+        `% The editor reads only the line above, and saving rewrites this whole file.`,
+        `\[`,
+        `  \begin{array}{c|c}`,
+        `    \cdot & 0 \\ \hline`,
+        `    0 & 0 \\`,
+        `  \end{array}`,
+        `\]`,
+        "",
+      ].join("\n"),
+    )
+
+    editor = open_editor()
+    press(editor, "", "0·0 = 0 is your entry.")
+    press(editor, "s", "Overwrite it?")
+    press(editor, "y", "Saved.")
+    press(editor, "+", "3 to go.")
+    press(editor, "s", "Saved.")
   })
 }
 
