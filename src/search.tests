@@ -111,6 +111,20 @@ test "it settles a table of three elements that has several laws to break" {
   ]))
 }
 
+// With this many steps, a search takes a second or two.
+const short_budget = 100_000_000
+
+test "a law that plainly can't be broken is noticed, wherever it is among the laws to break" {
+  set_time_limit(120s)
+  others = each([associative, medial], [medial, associative])
+  var laws: List<(Goal, Str)> = [(:to_obey, commutative)]
+  for other in others { laws.push((:to_break, other)) }
+  expect searched(sheet_of(Grid.new(8), laws), budget: slice_size) is :found(_)
+
+  laws.insert(each(1..=3), (:to_break, "x(yx) = (xy)x"))
+  expect searched(sheet_of(Grid.new(8), laws), budget: short_budget) is :impossible
+}
+
 type SmallOrder = Int where 1 <= it <= 3
 
 test "it finds a table exactly when the model does" (
