@@ -262,6 +262,37 @@ test "with few tables to try, it settles the question however many laws are to b
   expect not has_example(with_unbreakable_law(entries, obeyed.text(order), others), seed)
 }
 
+type Place = Int where 0 <= it <= 4
+
+test "a law that's quickly found unbreakable by itself is found so among any others" (
+  obeyed: RandomLaw,
+  suspect: RandomLaw?,
+  others: [RandomLaw; 2],
+  place: Place,
+  family: Family,
+  order: LargeOrder,
+  entry_count: FewCells,
+  seed: u64,
+) {
+  set_time_limit(120s)
+  var rng = random.new(seed), entries = Grid.new(order)
+  planted = family.shuffled(order, edit rng)
+  for cell in rng.sample(planted.cells(), entry_count) {
+    entries.set(cell, planted.at(cell) else panic("it's full"))
+  }
+
+  // Few drawn laws follow from another, so it's often the law to obey itself.
+  (obeyed_text, suspect_text) = (obeyed.text(order), (suspect else obeyed).text(order))
+  alone = sheet_of(entries, [(:to_obey, obeyed_text), (:to_break, suspect_text)])
+  if searched(alone, seed, budget: slice_size) is not :impossible { return }
+
+  var broken = others.map(law => law.text(order)) + [medial, associative]
+  rng.shuffle(edit broken)
+  broken.insert(place, suspect_text)
+  laws = [(Goal.to_obey, obeyed_text[..])] + broken.map(text => (Goal.to_break, text[..]))
+  expect searched(sheet_of(entries, laws), seed, short_budget) is :impossible
+}
+
 test "laws whose substitutions fit are searched, however much their entries force" (
   family: Family,
   small_law: RandomLaw,
