@@ -55,7 +55,7 @@ src/meaning.stet has the definitions that the claims use. The claims are about l
 - A cell is marked `!` only if each of its values is ruled out in that way, and so there's no such table. The same goes for a cell that "Stuck" names.
 
 **The search**
-- It answers that there's no table only if no full table of that size has your entries and meets every goal. That covers every size up to eight, and the elements that it skips by symmetry. The answer is about your entries and laws as they stand when it's given.
+- It answers that there's no table only if no full table of that size has your entries and meets every goal. That covers every size up to eight, the elements that it skips by symmetry, and an answer that comes from trying one law to break by itself. The answer is about your entries and laws as they stand when it's given.
 - It never changes the entries that you typed, or your laws.
 
 **Lines of working,** as terms, before they're put into characters.
@@ -66,7 +66,7 @@ src/meaning.stet has the definitions that the claims use. The claims are about l
 - **The words on the screen and in the file:** that they name the right law, letters, elements and cells, that the working is done in the table beside it, that a chain leaves out no step, and the counts. A referee that shares no code with the program (src/referee.tests) reads the screen and the LaTeX at every size, and checks each sentence against the printed table and what was typed. It waits for long checks to end, so what's said during one is only tested by examples.
 - **Reading equations.** Random laws are typed in each notation, and have to be shown and judged as they were meant.
 - **That answers come at all:** that a law which holds gets that verdict, that a full table which meets its goals is called finished, and that the deductions don't stop early. These are compared with slow models.
-- **That the search finds a table, or settles the question, within its steps.** It's compared with trying every table of up to three elements, and at larger sizes with known results, with tables that its entries and laws were taken from, and with trying every way to fill three cells.
+- **That the search finds a table, or settles the question, within its steps.** It's compared with trying every table of up to three elements, and at larger sizes with known results, with tables that its entries and laws were taken from, and with trying every way to fill three cells. A search with several laws to break is compared with one that has just one of them.
 - **That a search leaves the cells that your entries force, and their reasons, as they were.** They're compared before and after, for random laws and entries.
 - **That a save asks before it replaces a changed file, and not otherwise.** Random edits are made before and after opening, and at each byte of one file.
 - **The keys, scrolling, undo, saving and opening,** and that a file counts as saved only while it's up to date. The LaTeX hasn't been run through TeX.

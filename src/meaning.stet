@@ -78,6 +78,13 @@ pub spec fn has_no_example(sheet: Sheet) -> Bool {
   every full: Grid { not is_example(full, sheet) }
 }
 
+// An example of `sheet` is one of `easier` too.
+pub spec fn asks_no_more(easier: Sheet, sheet: Sheet) -> Bool {
+  every full: Grid {
+    if is_example(full, sheet) { is_example(full, easier) }
+  }
+}
+
 // Working out the term looks up this cell.
 pub spec fn reads(term: Term, grid: Grid, values: [Element], cell: Cell) -> Bool {
   :product(left, right) = term else return false

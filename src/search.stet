@@ -5,15 +5,16 @@
 // order and with more patience. A round that runs out of choices has shown that there's no table.
 //
 // With several laws to break, there can be far more choices of elements than there are tables. So
-// when there are few tables, some rounds fill the cells first, and check those laws directly.
-part proofs/search
+// when there are few tables, some rounds fill the cells first, and check those laws directly. A
+// scout also tries each of those laws by itself.
+part scout, proofs/search
 
 import random
 import ./analysis { Analysis }
 import ./board { Board, Conflict, Constraint, Position }
 import ./grid { Cell, Element, Grid, max_order }
 import ./law { Law }
-import ./meaning { fails_at, has_no_example, is_example, is_substitution }
+import ./meaning { asks_no_more, fails_at, has_no_example, is_example, is_substitution }
 import ./sheet { ChosenLaw, Sheet }
 import ./substitution { Substitution }
 import ./symmetry { Swap, has_entry_with, mentions }
@@ -53,11 +54,14 @@ type Choice { cell: Cell?, untried: List<Element>, position: Position, chosen: C
 // The claim is on this wrapper, since a Walk's methods call each other partway through a change.
 pub type Search {
   pub readonly sheet: Sheet,
-  walk: Walk,
+  // The editor's state is copied at each event, and a slice of work changes only one of the walks.
+  walk: Frozen<Walk>,
+  scout: Scout,
   // This tells the cells that the sheet forces from those that the search chose.
   pub readonly analysis: Analysis,
 }
   claim @walk.sheet == @sheet and @walk.is_sound() and @analysis.sheet == @sheet
+  claim @scout.sheet == @sheet
 
 type Walk {
   outcome: Outcome? = none,
@@ -69,13 +73,24 @@ type Walk {
   choices: List<Choice> = [],
   budget: Int,
   round: Int = 0,
-  patience: Int = first_patience,
+  patience: Int,
   round_end: Int = 0,
   rng: random.Rng,
 }
 
 pub fn Search.new(sheet: Sheet, seed: u64, budget: Int = usual_budget) -> Search {
   claim result.sheet == sheet
+
+  Search {
+    sheet,
+    walk: Frozen.of(Walk.new(sheet, seed, budget, first_patience)),
+    scout: Scout.new(sheet, seed),
+    analysis: Analysis.new(sheet),
+  }
+}
+
+fn Walk.new(sheet: Sheet, seed: u64, budget: Int, patience: Int) -> Walk {
+  claim result.sheet == sheet and result.is_sound()
 
   laws_to_break = sheet.laws_to(:to_break)
   laws = laws_to_break + sheet.laws_to(:to_obey)
@@ -85,11 +100,12 @@ pub fn Search.new(sheet: Sheet, seed: u64, budget: Int = usual_budget) -> Search
     laws_to_break,
     chosen: Chosen { named: named_by(sheet.entries, laws) },
     budget,
+    patience,
     rng: random.new(seed),
   }
 
   walk.set_up(laws) catch Conflict(_) { walk.outcome = :impossible }
-  Search { sheet, walk, analysis: Analysis.new(sheet) }
+  walk
 }
 
 // This is none while the search is still going.
@@ -111,7 +127,13 @@ pub fn Search.percent_used(self) -> Int { @walk.board.work * 100 / @walk.budget 
 pub fn Search.work(edit self) {
   claim @sheet == old @sheet
 
-  if @is_deducing() { @analysis.work() } else { @walk.work() }
+  if @is_deducing() {
+    @analysis.work()
+  } else if @scout.is_due(@walk.board.work) {
+    if @scout.work() { @walk.edit_value(walk => walk.outcome = :impossible) }
+  } else {
+    @walk.edit_value(walk => walk.work())
+  }
 }
 
 fn named_by(entries: Grid, laws: [Law]) -> Named {
@@ -326,8 +348,9 @@ fn Walk.open_choice(edit self) {
   @choices.push(Choice { cell, untried, position: @board.position(), chosen: @chosen })
 }
 
-fn Walk.fills_a_cell_first(self) -> Bool {
-  if @round % 3 != 2 { return false }
+fn Walk.fills_a_cell_first(self) -> Bool { @round % 3 == 2 and @has_few_tables() }
+
+fn Walk.has_few_tables(self) -> Bool {
   table_count = @board.grid.order.checked_pow(@board.grid.empty_cells().size) else return false
   1 < table_count <= few_tables
 }

@@ -125,6 +125,55 @@ test "a law that plainly can't be broken is noticed, wherever it is among the la
   expect searched(sheet_of(Grid.new(8), laws), budget: short_budget) is :impossible
 }
 
+test "such a law isn't hidden by others that are slow to settle by themselves" {
+  set_time_limit(120s)
+  expect searched(
+    sheet_of(Grid.new(8), [
+      (:to_obey, "(xy)(yz) = y"),
+      (:to_break, associative),
+      (:to_break, medial),
+      (:to_break, "x(yz) = (xy)(xz)"),
+      (:to_break, commutative),
+    ]),
+    budget: short_budget,
+  ) is :impossible
+}
+
+test "nor missed if it's only quick to refute by filling the cells first" {
+  set_time_limit(120s)
+  expect searched(
+    sheet_of(Grid.new(3), [
+      (:to_obey, medial),
+      (:to_obey, "x(xy) = y"),
+      (:to_break, "(xy)(zw) = x"),
+      (:to_break, "(xy)(zw) = y"),
+      (:to_break, "((ab)(cd))((fg)(hi)) = ((ab)(fg))((cd)(hi))"),
+    ]),
+    budget: short_budget,
+  ) is :impossible
+}
+
+test "trying the laws one at a time takes none of the search's steps, and at most half as long" {
+  set_time_limit(120s)
+  sheet = sheet_of(Grid.new(8), [
+    (:to_obey, "x(yz) = (xy)(xz)"),
+    (:to_obey, "x(xy) = y"),
+    (:to_break, commutative),
+    (:to_break, "xy = x"),
+    (:to_break, medial),
+    (:to_break, "xx = x"),
+    (:to_break, "x(yx) = (xy)x"),
+  ])
+
+  var alone = Walk.new(sheet, 7, usual_budget, first_patience)
+  while alone.outcome is none { alone.work() }
+
+  var search = Search.new(sheet, 7, budget: alone.board.work)
+  while search.outcome() is none { search.work() }
+  expect search.outcome() is some(:found(_)) and search.outcome() == alone.outcome
+  expect 0 < search.scout.past_work <= alone.board.work / 2
+}
+
 type SmallOrder = Int where 1 <= it <= 3
 
 test "it finds a table exactly when the model does" (

@@ -48,6 +48,19 @@ pub fn Sheet.laws_to(self, goal: Goal) -> List<Law> {
   @laws.filter(chosen => chosen.goal == goal).map(chosen => chosen.law)
 }
 
+// The other laws to break are only watched.
+pub fn Sheet.breaking_only(self, kept: Size) -> Sheet {
+  claim result.entries == @entries
+    and every chosen in result.laws { chosen.goal is :to_watch or @laws.has(chosen) }
+
+  var sheet = self
+  for index, chosen in @laws {
+    if chosen.goal is :to_break and index != kept { sheet.set_goal(index, :to_watch) }
+  }
+
+  sheet
+}
+
 pub fn Sheet.enter(edit self, cell: Cell, value: Element) {
   claim every other: Cell {
     @typed_at(other) == if other == cell { value } else { (old self).typed_at(other) }
