@@ -330,6 +330,37 @@ test "a pick that she types over is hers, and a new search replaces only the oth
     and editor.app.sheet().entries.rows() == ["2..", "...", "..."]
 }
 
+const about_choices = "The search's choices are in the table, and f searches again without them."
+
+// The rows between the reasons and the help.
+fn Editor.status(edit self) -> List<Text> {
+  screen = @screen()
+  rows = screen.lines()
+  border = rows.find_last_where(row => row.starts_with("╰")) else panic("there's no panel")
+  rows[border + 1..rows.size - 1].map(row => copy row.trim())
+}
+
+test "when she's stuck with the search's choices in the table, she's told of them" {
+  var editor = Editor.new()
+  expect editor.press("axy=yx\t\rf").contains("Finished.")
+  found = editor.rows()
+  _ = editor.press("\tgg")
+  expect editor.rows() == found
+  expect editor.status() == ["Stuck: the table fails x·y = y·x.", about_choices]
+
+  var reopened = Editor.new()
+  reopened.app = App.new(document.read(document.write(editor.app.analysis)))
+  expect reopened.status() == editor.status()
+  _ = reopened.press("f")
+  expect reopened.status() == ["Finished. The table is full, and meets every goal."]
+}
+
+test "when she's stuck by her own entries, there's no word of the search" {
+  var editor = Editor.new()
+  expect not editor.press("axx=x\r1").contains("search")
+  expect editor.status() == ["Stuck: the table fails x·x = x."]
+}
+
 test "a search that finds nothing says why, and changes nothing" {
   var editor = Editor.new()
   expect editor.press(slow_search).contains("Searching")
