@@ -21,7 +21,12 @@ type Screen {
   bracketed: List<(Int, Int)> = [],
   law_rows: List<Text> = [],
   reasons: List<Text> = [],
-  status: Text,
+  status: List<Text>,
+}
+
+// The row that closes the reasons. The status is between that and the help.
+fn last_border(lines: [Str]) -> Size {
+  lines.find_last_where(line => line.starts_with("╰")) else panic("there's no panel")
 }
 
 fn read_screen(frame: Frame) -> Screen {
@@ -33,7 +38,7 @@ fn read_screen(frame: Frame) -> Screen {
     shown: empty,
     bold: empty,
     magenta: empty,
-    status: lines[frame.rows - 2].trim(),
+    status: lines[last_border(lines) + 1..frame.rows - 1].map(line => copy line.trim()),
   }
 
   for runs in frame.runs()[3..3 + headings.size] {
@@ -58,7 +63,7 @@ fn read_screen(frame: Frame) -> Screen {
     if not row.is_empty() and not row.starts_with("Press a") { screen.law_rows.push(row) }
   }
 
-  screen.reasons = unwrapped(lines[why + 1..frame.rows - 3])
+  screen.reasons = unwrapped(lines[why + 1..last_border(lines)])
   screen
 }
 
@@ -111,7 +116,14 @@ fn Referee.check_screen(self, screen: Screen) {
 }
 
 fn Referee.check_status(self, screen: Screen) {
-  status = screen.status.trim_suffix(".")
+  if screen.status[0].starts_with("Stuck") and not @picked.products.is_empty() {
+    expect screen.status[1..]
+      == ["The search's choices are in the table, and f searches again without them."]
+  } else {
+    expect screen.status.size == 1
+  }
+
+  status = screen.status[0].trim_suffix(".")
   empty_count = @shown.order.pow(2) - @shown.products.size
   if status.strip_prefix("Stuck: the table fails ") is some(law) {
     expect @laws.has(TypedLaw { goal: "obey", law: equation(law) })
@@ -233,7 +245,9 @@ fn User.read(edit self) -> Screen {
 
   // This key only clears the answer to the last command.
   frame = @press("z")
-  if not frame.text().lines()[@rows - 4].replace("│", "").is_blank() {
+  text = frame.text()
+  lines = text.lines()
+  if not lines[last_border(lines) - 1].replace("│", "").is_blank() {
     @rows *= 2
     @session.resize((screen_columns, @rows))
     return @read()

@@ -361,6 +361,35 @@ test "when she's stuck by her own entries, there's no word of the search" {
   expect editor.status() == ["Stuck: the table fails x·x = x."]
 }
 
+test "each way of being stuck can be read at 80 columns, with the word on the search's choices" {
+  var editor = Editor.new(), side = "x*x"
+  for _ in 0..each(0, 20, 90) { side = "({side})*x" }
+  shown = side.replace("*", "·")
+
+  // The search puts 0 in every cell but 0·0, which is empty again once its law is retyped.
+  _ = editor.press("{"+".repeat(each(0, 5))}a0*0=0\rf\t")
+  (keys, reason) = each(
+    ("a{side}=1\r", "the table fails {shown} = 1"),
+    ("a{side}=0\t\r", "nothing breaks {shown} = 0"),
+    ("e\x15(0*0)*1=1\r", "no value is left for 0·0"),
+  )
+
+  _ = editor.press(keys)
+  status = editor.status()
+  expect status.last() == about_choices
+
+  // A long law may be wrapped anywhere.
+  expect status[..status.size - 1].join("").replace(" ", "") == "Stuck: {reason}.".replace(" ", "")
+}
+
+test "a law that's too long for the screen pushes out neither that word nor the reasons" {
+  var editor = Editor.new(), side = "x"
+  for _ in 0..9 { side = "({side}*{side})" }
+  screen = editor.press("+++++fa{side}=1\r")
+  expect screen.contains("Stuck: the table fails") and screen.contains(about_choices)
+  expect editor.press(page_down.repeat(200)).contains("The search chose 0·0 = 0.")
+}
+
 test "a search that finds nothing says why, and changes nothing" {
   var editor = Editor.new()
   expect editor.press(slow_search).contains("Searching")
