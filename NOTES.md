@@ -1,7 +1,7 @@
 # Notes
 
 ## Open questions
-- What the search chose stays when she adds a law, so she can be "Stuck" by its choices alone, until she searches again. Should a change of laws drop them, as erasing does?
+None.
 
 ## Rules that must always hold
 1. A table is said to obey a law only after every substitution has been checked.
@@ -24,6 +24,7 @@
 - In a table with empty cells, a law holds if no substitution needs one of them, fails if any substitution fails, and is otherwise undecided.
 - All of a law's failures are counted, and the first 100 can be shown. The file names the first.
 - Erasing any entry, or resizing, also drops all that the search chose. Typing over one of its choices makes that cell her entry. A new search starts from her entries alone, in a new order.
+- What the search chose stays when she adds or changes a law. Whenever she's "Stuck" with any of it in the table, a second line says so, and that `f` searches again without it, whether or not that will help. The law is then wrapped, over at most six rows.
 - The search has a fixed number of steps, which take some seconds. With several laws to break, it also tries each by itself, on extra steps. So one that would get "No table" within a second or two alone gets it wherever it is in the list. It can still run out of steps on one that takes longer alone, or on laws that can each be broken but not together. It declines laws to obey that have too many substitutions to keep in memory, such as one with seven variables in a table of eight. Her entries don't count toward that. An edit stops it.
 - Any changed byte makes a save ask first, even a line ending, and so does another editor's save since the file was opened. So does a file with no checksum, as older versions wrote. A file is opened only if its first line is one that this program can read. A save during a long check says that the law hasn't been fully checked, and an entry or a verdict that comes after it counts as an unsaved change.
 - Ctrl-C or a signal leaves the file alone, and prints what a save would have written, if there are unsaved changes.

@@ -33,6 +33,8 @@ Each law has a goal. One to **obey** forces entries, one to **break** has to fai
 
 Your entries are bold, forced ones are cyan, and those that the search chose are magenta. `!` is a cell with no value left. Brackets mark the cells that the first reason reads.
 
+The search's choices stay when you add or change a law, so you can see whether its table obeys it. They can leave you "Stuck", and the status then says that they're in the table. `f` searches again without them.
+
 ## Saving
 Saving rewrites the whole file. If it has been changed since the editor wrote it, as by adding a caption, you're asked first, and `n` leaves it as it is. The editor can tell by a checksum in the file's last line, so you may copy or rename it.
 

@@ -11,6 +11,9 @@ const cell_width = 3
 const margin_width = 4
 const max_page_rows = 5
 
+// In 24 rows, this leaves room for some reasons under the largest table.
+const max_stuck_rows = 6
+
 const muted = Style { dim: true }
 const good = Style { color: :green }
 const bad = Style { color: :red, bold: true }
@@ -229,8 +232,15 @@ fn status_line(app: App) {
       ui.label("{forced} forced, {app.analysis.grid().empty_cells().size} to go.")
     }
     :finished => ui.label("Finished. The table is full, and meets every goal.", style: good)
-    :fails_law(index) => ui.label("Stuck: the table fails {laws[index].law.text()}.", style: bad)
-    :dead_end(cell) => ui.label("Stuck: no value is left for {cell.text()}.", style: bad)
-    :cannot_break(index) => ui.label("Stuck: nothing breaks {laws[index].law.text()}.", style: bad)
+    :fails_law(index) => stuck_status(app, "Stuck: the table fails {laws[index].law.text()}.")
+    :dead_end(cell) => stuck_status(app, "Stuck: no value is left for {cell.text()}.")
+    :cannot_break(index) => stuck_status(app, "Stuck: nothing breaks {laws[index].law.text()}.")
   }
+}
+
+// The search's choices outlast a change of laws, so they may be all that's in her way.
+fn stuck_status(app: App, sentence: Str) {
+  if app.sheet().picks.is_empty() { return ui.label(sentence, style: bad) }
+  ui.column(height: :at_most(max_stuck_rows), () => ui.text(sentence, style: bad))
+  ui.text("The search's choices are in the table, and f searches again without them.")
 }
