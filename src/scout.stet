@@ -7,10 +7,9 @@
 // would without it.
 part of search
 
-// Every law gets a short try before any gets a longer one, so that hard laws don't hide an easy
-// one. A walk that runs out of choices in a round of the longest takes about nine times as long
-// when it has to build up its patience. So that covers what a search of one law settles in a second
-// or two.
+// These are the patience of one round. Every law gets a short try before any gets a longer one, so
+// that hard laws don't hide an easy one. A search takes about nine times a round's work to build up
+// to it, so the longest covers what a search with one law settles in a second or two.
 const first_try = 2_000_000
 const longest_try = 32_000_000
 

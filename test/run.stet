@@ -29,8 +29,13 @@ fn main() {
   var screen = tui.Pane.new(80, 24, 0)
   wait_for(terminal, edit screen, "0 │ .  .  .")
 
+  // The last of these laws can't be broken, which it has to say before the wait is over.
+  terminal.add("+++++axy=yx\ra(xy)z=x(yz)\t\ra(xy)(zw)=(xz)(yw)\t\rax(yx)=(xy)x\t\rf".bytes)
+  tasks.limit_waits(10s, () => wait_for(terminal, edit screen, "No table of 8 elements"))
+  terminal.add("uuuu".bytes)
+
   // The largest table: a group of eight elements that isn't commutative.
-  terminal.add("+++++a(xy)z=x(yz)\ra0x=x\ra(xx)(xx)=0\raxy=yx\t\rf".bytes)
+  terminal.add("a(xy)z=x(yz)\ra0x=x\ra(xx)(xx)=0\raxy=yx\t\rf".bytes)
   wait_for(terminal, edit screen, "Finished.")
 
   // This has 262,144 substitutions.
