@@ -5,7 +5,7 @@ None.
 
 ## Rules that must always hold
 1. A table is said to obey a law only after every substitution has been checked.
-2. Each reported failure names elements that really break the law, in the table that I see.
+2. Each reported failure names elements that really break the law, in the table that I see: they make all of its conditions true and all of its alternatives false. An empty cell never counts either way.
 3. An entry is filled in for me only if my laws and entries leave no other choice, and its reasons lead back to those entries. What the search chose counts as entries, but the search never changes a cell that mine force, or its reasons.
 4. When I erase an entry, every deduction that no longer has support goes with it, even while my entries and laws have no solution.
 5. The search keeps my entries, and says that no table exists only if none does. Running out of steps is never reported as that.
@@ -13,15 +13,19 @@ None.
 7. A table is called finished only if it's full and meets every goal, and stuck only if it can't be finished as it stands.
 8. All that I read about a failure or a reason, on the screen or in the file, is true of the table beside it and of the law that I typed.
 9. Nothing that I wrote in the file by hand is lost without my yes.
+10. I'm told that a law's conditions are never met only if every substitution makes one of them false.
+11. Each of these rules holds for a law with conditions, alternatives or `≠` as it does for a plain equation.
 
 ## Other rules
 - A new table has three elements. Shrinking it drops the entries that mention the lost element, and is refused if a law names that element.
 - The letter e is refused in a law, since it looks like an identity and would stand for every element. So is a digit straight after a factor, as in x2. Products nest at most 100 deep.
-- A law is a plain equation in one operation, so cancellation and "there is an inverse" can't be written.
+- A law is one or more alternatives joined by `or`, which may follow `if`, conditions joined by `and`, and `then`. Each is an equation or an inequation in one operation. "There is an inverse" can't be written.
+- Where `if` or `or` is a whole factor, as in `if = fi` or `x = or`, it's a product of two letters. Any other stray use of the four words is refused, with the form of a law. Like `times`, they need no spaces around them.
 - An entry is filled in when every other value would break a law at once, in one substitution. One that takes a longer argument by cases is left to the search.
 - A law may have any number of variables. Until its substitutions have been gone through it shows "checking…", and keys still work. No law gets a verdict until the laws to obey have been gone through for forced entries, and the table isn't called finished until every check has ended, even of a law that has already failed.
 - An entry that breaks a law is accepted, even over a forced one, and the failure is shown. Deduction goes on from such entries, so a failure's reasons may pass through other forced cells.
-- In a table with empty cells, a law holds if no substitution needs one of them, fails if any substitution fails, and is otherwise undecided.
+- A statement is true or false only if neither side needs an empty cell, even in `xy = xy`. A law fails if any substitution breaks it, holds if each makes a condition false or an alternative true, and is otherwise undecided.
+- A law whose conditions are never met still holds, and counts toward "Finished". Its reasons and the file say that they're never met, and the search doesn't avoid such a table.
 - All of a law's failures are counted, and the first 100 can be shown. The file names the first.
 - Erasing any entry, or resizing, also drops all that the search chose. Typing over one of its choices makes that cell her entry. A new search starts from her entries alone, in a new order.
 - What the search chose stays when she adds or changes a law. Whenever she's "Stuck" with any of it in the table, a second line says so, and that `f` searches again without it, whether or not that will help. The law is then wrapped, over at most six rows.
