@@ -183,8 +183,8 @@ pub fn Board.contested_cell(self) -> Cell? {
   for _, constraint in reverse @constraints {
     if not constraint.must_differ { return none }
     law = @laws[constraint.law]
-    if progress(law.left, @grid, constraint.values) is :needs(cell, _) { return cell }
-    if progress(law.right, @grid, constraint.values) is :needs(cell, _) { return cell }
+    if progress(law.left(), @grid, constraint.values) is :needs(cell, _) { return cell }
+    if progress(law.right(), @grid, constraint.values) is :needs(cell, _) { return cell }
   }
 
   none
@@ -219,8 +219,8 @@ fn Board.follow_up(edit self) {
 spec fn Board.has_sides(self, index: Size, left: Progress, right: Progress) -> Bool {
   @constraints.get(index) is some(constraint)
     and @laws.get(constraint.law) is some(law)
-    and foretells(left, law.left, @grid, constraint.values)
-    and foretells(right, law.right, @grid, constraint.values)
+    and foretells(left, law.left(), @grid, constraint.values)
+    and foretells(right, law.right(), @grid, constraint.values)
 }
 
 fn Board.sides(edit self, index: Size) -> (Progress, Progress) {
@@ -229,7 +229,7 @@ fn Board.sides(edit self, index: Size) -> (Progress, Progress) {
   @work += @law_sizes[@constraints[index].law]
   constraint = @constraints[index]
   law = @laws[constraint.law]
-  (progress(law.left, @grid, constraint.values), progress(law.right, @grid, constraint.values))
+  (progress(law.left(), @grid, constraint.values), progress(law.right(), @grid, constraint.values))
 }
 
 fn Board.wait(edit self, watch: Watch, side: Progress) {

@@ -1,6 +1,6 @@
 // Works out the sides of a law step by step, as one would on paper.
 import ./grid { Cell, Element, Grid }
-import ./law { Law, Term }
+import ./law { Law, Relation, Term }
 import ./meaning { extends, fails_at, is_written_with, law_reads, reads, value_of, works_out }
 
 // Each step multiplies out the innermost products of the one before. `cells` are those it read.
@@ -86,11 +86,6 @@ fn reduced(term: Term, grid: Grid, edit cells: List<Cell>) -> Term {
 
 fn Calculation.outcome(self) -> Term { @steps[@steps.size - 1] }
 
-pub table Relation | sign: Str {
-  equal            | "="
-  unequal          | "≠"
-}
-
 // A line of working, as two runs of equal terms, and the cells that it read.
 pub data Working { left: List<Term>, relation: Relation, right: List<Term>, cells: List<Cell> }
 
@@ -102,13 +97,13 @@ fn equated(steps: [Term]) -> Text { steps.map(step => step.text()).join(" = ") }
 pub fn failure(law: Law, grid: Grid, values: [Element]) -> Working {
   // Nothing can show a failure that isn't one.
   proved require fails_at(law, grid, values)
-  claim works_out(result.left, law.left, grid, values)
-  claim works_out(result.right.reversed(), law.right, grid, values)
+  claim works_out(result.left, law.left(), grid, values)
+  claim works_out(result.right.reversed(), law.right(), grid, values)
   claim result.relation is :unequal and result.left.last() != result.right.first()
   claim every cell: Cell { result.cells.has(cell) == law_reads(law, grid, values, cell) }
 
-  left = calculate(law.left, grid, values)
-  right = calculate(law.right, grid, values)
+  left = calculate(law.left(), grid, values)
+  right = calculate(law.right(), grid, values)
   Working {
     left: left.steps,
     relation: :unequal,
@@ -125,8 +120,8 @@ pub fn derivation(law: Law, grid: Grid, values: [Element], cell: Cell) -> Workin
   value = try grid.at(cell)
   var before = grid
   before.erase(cell)
-  left = calculate(law.left, before, values)
-  right = calculate(law.right, before, values)
+  left = calculate(law.left(), before, values)
+  right = calculate(law.right(), before, values)
   (unknown, known) = if right.outcome() is :element(_) { (left, right) } else { (right, left) }
   if unknown.outcome() != :product(:element(cell.row), :element(cell.column)) { return none }
   if known.outcome() != :element(value) { return none }
@@ -148,8 +143,8 @@ pub spec fn derives(working: Working, law: Law, grid: Grid, values: [Element], c
     and working.right.last() == :element(value)
     and working.left.last() is some(a)
     and working.right.first() is some(b)
-    and ((is_written_with(a, law.left, values) and is_written_with(b, law.right, values))
-      or (is_written_with(a, law.right, values) and is_written_with(b, law.left, values)))
+    and ((is_written_with(a, law.left(), values) and is_written_with(b, law.right(), values))
+      or (is_written_with(a, law.right(), values) and is_written_with(b, law.left(), values)))
     and every other in 0..grid.order {
       tried = grid.with_entry(cell, other)
       (every step in working.left { value_of(step, tried, []) == other })

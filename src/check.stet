@@ -54,7 +54,7 @@ fn Check.step(edit self) {
   require not @is_finished
   claim @law == old @law and @grid == old @grid
 
-  match (evaluate(@law.left, @grid, @next), evaluate(@law.right, @grid, @next)) {
+  match (evaluate(@law.left(), @grid, @next), evaluate(@law.right(), @grid, @next)) {
     (some(left), some(right)) if left == right => @held_count += 1
     (some(_), some(_)) => {
       @failed_count += 1

@@ -50,8 +50,8 @@ test "it agrees with the model" (random: RandomLaw, order: SmallOrder, numbers: 
   failures = samples.model_failures(law, grid)
   all = samples.all_substitutions(law.variables.size, order)
   undecided = all.count(values => {
-    samples.model_value(law.left, grid, values) is none
-      or samples.model_value(law.right, grid, values) is none
+    samples.model_value(law.left(), grid, values) is none
+      or samples.model_value(law.right(), grid, values) is none
   })
 
   expect check.failures == failures.first_items(max_kept_failures)

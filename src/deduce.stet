@@ -167,8 +167,8 @@ pub fn Deduction.step(edit self) {
 
   instance = @next else panic("the deduction has finished")
   law = @laws[instance.law]
-  left = progress(law.left, @grid, instance.values)
-  right = progress(law.right, @grid, instance.values)
+  left = progress(law.left(), @grid, instance.values)
+  right = progress(law.right(), @grid, instance.values)
   if deciding_cell(left, right) is some(cell) {
     is_direct = (left is :needs(_, true) and right is :known(_))
       or (left is :known(_) and right is :needs(_, true))

@@ -42,6 +42,74 @@ test "a mistake is named" {
   expect read("e*x = x").contains("For an identity")
 }
 
+test "a law may have conditions, alternatives and inequations" {
+  expect read("if xy = xz then y = z") == "if x·y = x·z then y = z"
+  expect read("if xy = x and yx = y then x = y") == "if x·y = x and y·x = y then x = y"
+  expect read("xy = x or xy = y") == "x·y = x or x·y = y"
+  expect read(each("xx != x", "xx≠x")) == "x·x ≠ x"
+  expect read(" if(xy)z!=0and 1x=y then 0=x or(y)=z")
+    == "if (x·y)·z ≠ 0 and 1·x = y then 0 = x or y = z"
+}
+
+test "letters and elements count wherever they are in a law" {
+  expect parse("if z = y and b = z then y = m or a != z").variables == ['a', 'b', 'm', 'y', 'z']
+  text = each("if 4 = x then x = 1", "if x = x and x != 4 then x = 1", "x = 1 or x*4 = x")
+  expect parse(text).least_order() == 5
+}
+
+test "any other use of the words is refused, with what's allowed" {
+  text = each(
+    "if xy = x",
+    "xy = yx and xx = x",
+    "if x = y or y = z then x = z",
+    "if xx = x then xy = y and yx = y",
+    "if",
+    "if then x = y",
+    "if x = y then",
+    "if x then y = z",
+    "if x = y and then y = x",
+    "if if x = y then y = x",
+    "if x = y then if y = z then x = z",
+    "if x = y then y = z then x = z",
+    "if (x = y and y = z) then x = z",
+    "x = y then y = x",
+    "xy = yx if xx = x",
+    "xy = x if xx = x",
+    "xy = x or",
+    "xy = x or y",
+    "x or y = x",
+    "or xy = x",
+    "xy = x or or xy = y",
+    "xy = x or if x = y then xx = x",
+  )
+
+  expect read(text).starts_with("Expected ") and read(text).ends_with(allowed_forms)
+}
+
+test "a mistake inside a statement is named as it is in a plain law" {
+  expect read("if ex = x then x = 0").contains("For an identity")
+  expect read("if x = y then xyz = x") == needs_brackets
+}
+
+test "if and or are still products where they're a whole factor" {
+  expect read(each("if = fi", "if equals fi", "i f = (f)i")) == "i·f = f·i"
+  expect read(each("if*x = or", "if times x = or", "(if)x = or")) == "(i·f)·x = o·r"
+  expect read("or = x*if") == "o·r = x·(i·f)"
+  expect read("if if = or then or = or or if = o") == "if i·f = o·r then o·r = o·r or i·f = o"
+}
+
+test "a plain law means what it did, whichever letters of the words it has" {
+  letters = "iforandth".char_list()
+  for a in letters {
+    for b in letters {
+      for c in letters {
+        expect read("{a}{b}*{c} = {c}({a}{b})") == "({a}·{b})·{c} = {c}·({a}·{b})"
+        expect read("{a}{b}equals{c}times{a}{b}") == "{a}·{b} = {c}·({a}·{b})"
+      }
+    }
+  }
+}
+
 test "the deepest law that's accepted can be read back from its own text" {
   deepest = parse("x(".repeat(99) + "xx" + ")".repeat(99) + " = x")
   expect parse(deepest.text()) == deepest

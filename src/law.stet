@@ -1,11 +1,33 @@
-// Laws, which are equations between products of variables and elements.
+// Laws, which are made of equations and inequations between products of variables and elements.
 import ./grid { Element, Order }
 
 // A variable is a position in its law's `variables`.
 pub type Term = variable(Size) | element(Element) | product(Term, Term)
 
-// `variables` has each letter that the law uses, in alphabetical order.
-pub data Law { left: Term, right: Term, variables: List<Char> }
+pub table Relation | sign: Str {
+  equal            | "="
+  unequal          | "≠"
+}
+
+// A law says that if all of its conditions are true, so is one of its alternatives.
+pub type Role = condition | alternative
+
+pub data Statement { role: Role, left: Term, relation: Relation, right: Term }
+
+// The statements are in the order that she wrote them. `variables` has each letter that they use,
+// in alphabetical order.
+pub data Law { statements: List<Statement>, variables: List<Char> }
+
+// The one equation that a plain law consists of. This is none for any other law.
+pub fn Law.equation(self) -> read Statement? {
+  [only] = @statements else return none
+  if only.role is :alternative and only.relation is :equal { only } else { none }
+}
+
+// These two are for the code that still takes only plain laws.
+pub fn Law.left(self) -> read Term { @statements[0].left }
+
+pub fn Law.right(self) -> read Term { @statements[0].right }
 
 // The number of levels of products.
 pub fn Term.depth(self) -> Int {
@@ -19,7 +41,9 @@ fn Term.size(self) -> Int {
   1 + left.size() + right.size()
 }
 
-pub fn Law.size(self) -> Int { @left.size() + @right.size() }
+pub fn Law.size(self) -> Int {
+  @statements.sum(statement => statement.left.size() + statement.right.size())
+}
 
 pub spec fn Term.names(self, wanted: Element) -> Bool {
   match self {
@@ -30,7 +54,9 @@ pub spec fn Term.names(self, wanted: Element) -> Bool {
 }
 
 pub spec fn Law.names(self, element: Element) -> Bool {
-  @left.names(element) or @right.names(element)
+  any statement in @statements {
+    statement.left.names(element) or statement.right.names(element)
+  }
 }
 
 // A table of this order has every element that the law names.
@@ -54,7 +80,7 @@ fn Term.elements(self) -> List<Element> {
 pub fn Law.elements(self) -> List<Element> {
   claim every element: Element { result.has(element) == @names(element) }
 
-  @left.elements() + @right.elements()
+  @statements.flat_map(statement => statement.left.elements() + statement.right.elements())
 }
 
 // The smallest table that has those elements.
@@ -77,4 +103,19 @@ fn Term.factor_text(self, variables: [Char]) -> Text {
   if self is :product(_, _) { "({@text(variables)})" } else { @text(variables) }
 }
 
-pub fn Law.text(self) -> Text { "{@left.text(@variables)} = {@right.text(@variables)}" }
+pub fn Statement.text(self, variables: [Char]) -> Text {
+  "{@left.text(variables)} {@relation.sign} {@right.text(variables)}"
+}
+
+// `delimiter` goes around each statement.
+pub fn Law.text(self, delimiter: Str = "") -> Text {
+  conditions = @texts_of(:condition, delimiter).join(" and ")
+  alternatives = @texts_of(:alternative, delimiter).join(" or ")
+  if conditions.is_empty() { alternatives } else { "if {conditions} then {alternatives}" }
+}
+
+fn Law.texts_of(self, role: Role, delimiter: Str) -> List<Text> {
+  @statements.filter_map(statement => {
+    if statement.role == role { "{delimiter}{statement.text(@variables)}{delimiter}" } else { none }
+  })
+}

@@ -23,15 +23,15 @@ pub spec fn is_substitution(values: [Element], count: Int, order: Int) -> Bool {
 }
 
 pub spec fn holds_at(law: Law, grid: Grid, values: [Element]) -> Bool {
-  value_of(law.left, grid, values) is some(left)
-    and value_of(law.right, grid, values) is some(right)
+  value_of(law.left(), grid, values) is some(left)
+    and value_of(law.right(), grid, values) is some(right)
     and left == right
 }
 
 pub spec fn fails_at(law: Law, grid: Grid, values: [Element]) -> Bool {
   is_substitution(values, law.variables.size, grid.order)
-    and value_of(law.left, grid, values) is some(left)
-    and value_of(law.right, grid, values) is some(right)
+    and value_of(law.left(), grid, values) is some(left)
+    and value_of(law.right(), grid, values) is some(right)
     and left != right
 }
 
@@ -94,7 +94,7 @@ pub spec fn reads(term: Term, grid: Grid, values: [Element], cell: Cell) -> Bool
 }
 
 pub spec fn law_reads(law: Law, grid: Grid, values: [Element], cell: Cell) -> Bool {
-  reads(law.left, grid, values, cell) or reads(law.right, grid, values, cell)
+  reads(law.left(), grid, values, cell) or reads(law.right(), grid, values, cell)
 }
 
 // `written` is the term with elements in place of its variables.

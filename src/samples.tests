@@ -90,8 +90,8 @@ pub fn model_value(term: Term, grid: Grid, values: [Element]) -> Element? {
 
 pub fn model_failures(law: Law, grid: Grid) -> List<List<Element>> {
   all_substitutions(law.variables.size, grid.order).filter(values => {
-    model_value(law.left, grid, values) is some(left)
-      and model_value(law.right, grid, values) is some(right)
+    model_value(law.left(), grid, values) is some(left)
+      and model_value(law.right(), grid, values) is some(right)
       and left != right
   })
 }

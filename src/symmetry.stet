@@ -96,8 +96,8 @@ pub proof fn verdict_swaps(swap: Swap, law: Law, values: List<Element>, full: Gr
   claim if fails_at(law, full, values) { fails_at(law, image, swap.of_values(values)) }
   claim if holds_at(law, full, values) { holds_at(law, image, swap.of_values(values)) }
 
-  value_swaps(swap, law.left, values, full, image)   // The left side's value is exchanged,
-  value_swaps(swap, law.right, values, full, image)  // and so is the right's.
+  value_swaps(swap, law.left(), values, full, image)   // The left side's value is exchanged,
+  value_swaps(swap, law.right(), values, full, image)  // and so is the right's.
 }
 
 proof fn law_swaps(swap: Swap, law: Law, full: Grid, image: Grid) {

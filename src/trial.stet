@@ -83,14 +83,14 @@ pub fn breaking_values(law: Law, values: [Element], grid: Grid, cell: Cell) -> [
 
     trial.set(cell, value)
     proof {
-      value_lasts(law.left, values, trial, grid.with_entry(cell, value))
-      value_lasts(law.right, values, trial, grid.with_entry(cell, value))
-      value_lasts(law.left, values, grid.with_entry(cell, value), trial)
-      value_lasts(law.right, values, grid.with_entry(cell, value), trial)
+      value_lasts(law.left(), values, trial, grid.with_entry(cell, value))
+      value_lasts(law.right(), values, trial, grid.with_entry(cell, value))
+      value_lasts(law.left(), values, grid.with_entry(cell, value), trial)
+      value_lasts(law.right(), values, grid.with_entry(cell, value), trial)
     }
 
-    breaks[value] = evaluate(law.left, trial, values) is some(left)
-      and evaluate(law.right, trial, values) is some(right)
+    breaks[value] = evaluate(law.left(), trial, values) is some(left)
+      and evaluate(law.right(), trial, values) is some(right)
       and left != right
     prove every full: Grid {
       if is_valid and breaks[value] and extends(full, grid) and full.at(cell) == value {
@@ -109,8 +109,8 @@ pub proof fn failure_lasts(law: Law, values: List<Element>, grid: Grid, larger: 
   require extends(larger, grid) and fails_at(law, grid, values)
   claim not obeys(larger, law)
 
-  value_lasts(law.left, values, grid, larger)   // The left side keeps its value,
-  value_lasts(law.right, values, grid, larger)  // and so does the right, so they still differ.
+  value_lasts(law.left(), values, grid, larger)   // The left side keeps its value,
+  value_lasts(law.right(), values, grid, larger)  // and so does the right, so they still differ.
 }
 
 // Nor does it break a law that holds.
@@ -119,8 +119,10 @@ pub proof fn obedience_lasts(law: Law, grid: Grid, larger: Grid) {
   claim not meaning.breaks(larger, law)
 
   prove every values: List<Element> { not fails_at(law, larger, values) } by {
-    value_lasts(law.left, values, grid, larger)   // The left side keeps its value,
-    value_lasts(law.right, values, grid, larger)  // and so does the right, so they're still equal.
+    value_lasts(law.left(), values, grid, larger)  // The left side keeps its value,
+
+    // and so does the right, so they're still equal.
+    value_lasts(law.right(), values, grid, larger)
   }
 }
 
