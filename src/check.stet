@@ -2,13 +2,13 @@
 // keys however many there are.
 import ./grid { Element, Grid }
 import ./law { Law }
-import ./meaning { fails_at, holds_at, is_substitution, obeys }
-import ./substitution { Substitution, comes_before, evaluate }
+import ./meaning { fails_at, has_false_condition, holds_at, is_substitution, never_applies, obeys }
+import ./substitution { Substitution, comes_before, judge }
 
 // Later failures are counted, but not kept.
 pub const max_kept_failures = 100
 
-// A law is undecided if nothing breaks it, but some substitution needs an empty cell.
+// A law is undecided if nothing breaks it, but an empty cell holds up some substitution.
 pub type Verdict = checking | obeyed | broken | undecided
 
 pub type Check {
@@ -19,6 +19,8 @@ pub type Check {
   pub readonly failed_count: Size = 0,
   pub readonly undecided_count: Size = 0,
   pub readonly is_finished: Bool = false,
+  // Some substitution has made no condition false.
+  may_apply: Bool = false,
   next: Substitution,
 }
   // Each failure names elements that really break the law.
@@ -33,6 +35,13 @@ pub type Check {
         or if fails_at(@law, @grid, values) { @failed_count > 0 } else { @undecided_count > 0 }
     }
   }
+  claim every values: List<Element> {
+    if is_substitution(values, @law.variables.size, @grid.order)
+        and (@is_finished or comes_before(values, @next)) {
+      @may_apply or has_false_condition(@law, @grid, values)
+    }
+  }
+  claim if @may_apply { not never_applies(@law, @grid) }
 
 pub fn Check.new(law: Law, grid: Grid) -> Check {
   claim result.law == law and result.grid == grid
@@ -54,13 +63,15 @@ fn Check.step(edit self) {
   require not @is_finished
   claim @law == old @law and @grid == old @grid
 
-  match (evaluate(@law.left(), @grid, @next), evaluate(@law.right(), @grid, @next)) {
-    (some(left), some(right)) if left == right => @held_count += 1
-    (some(_), some(_)) => {
+  finding = judge(@law, @grid, @next)
+  if finding is not :false_condition { @may_apply = true }
+  match finding {
+    :false_condition | :true_alternative => @held_count += 1
+    :broken => {
       @failed_count += 1
       if @failures.size < max_kept_failures { @failures.push(@next) }
     }
-    else => @undecided_count += 1
+    :undecided => @undecided_count += 1
   }
 
   @is_finished = not substitution.advance(edit @next, @grid.order)
@@ -78,6 +89,13 @@ pub fn Check.verdict(self) -> Verdict {
   if @failed_count > 0 { return :broken }
   if not @is_finished { return :checking }
   if @undecided_count > 0 { :undecided } else { :obeyed }
+}
+
+// The law holds for no good reason: its conditions are never met.
+pub fn Check.is_vacuous(self) -> Bool {
+  claim result == (@is_finished and never_applies(@law, @grid))
+
+  @is_finished and not @may_apply
 }
 
 pub fn Check.checked_count(self) -> Int { @held_count + @failed_count + @undecided_count }

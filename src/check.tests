@@ -1,4 +1,6 @@
-import ./samples { RandomLaw, associative, commutative, grid_of, law_of }
+import ./samples {
+  AnyLaw, associative, commutative, grid_of, law_of, left_cancellation, model_truths,
+}
 
 fn checked(law: Law, grid: Grid) -> Check {
   var check = Check.new(law, grid)
@@ -41,19 +43,42 @@ test "failures past those that are kept are still counted" {
   expect check.failures.size == max_kept_failures and check.failed_count == 448
 }
 
+test "a law with conditions fails only where they're all true and no alternative is" {
+  expect checked(law_of(left_cancellation), grid_of("1.. ... ...")).verdict() is :undecided
+  expect checked(law_of(left_cancellation), grid_of("1.1 ... ...")).failures
+    == [[0, 0, 2], [0, 2, 0]]
+  expect checked(law_of("xy = x or xy = y"), grid_of("02. .1. ..2")).failures == [[0, 1]]
+}
+
+test "an empty cell counts neither way, but another statement can keep the law" {
+  expect checked(law_of(each("xx = xx", "xx != xx")), grid_of(".. ..")).verdict() is :undecided
+  kept = each("xx = 0 or x = x", "if xx = 0 then x = x", "if xx = 0 and x != x then xx = 1")
+  expect checked(law_of(kept), grid_of(".. ..")).verdict() is :obeyed
+}
+
+test "a law is vacuous only once every substitution has made a condition false" {
+  law = law_of("if xx = x then x = x")
+  expect checked(law, grid_of("1. .0")).is_vacuous()
+  expect not checked(law, grid_of(each("1. ..", "1. .1"))).is_vacuous()
+
+  var check = Check.new(law, grid_of("1. .0"))
+  check.step()
+  expect not check.is_vacuous()
+}
+
 type SmallOrder = Int where 1 <= it <= 4
 
-test "it agrees with the model" (random: RandomLaw, order: SmallOrder, numbers: [u8; 16]) {
+test "it agrees with the model" (random: AnyLaw, order: SmallOrder, numbers: [u8; 16]) {
   law = law_of(random.text(order))
   grid = samples.random_grid(order, numbers)
   check = checked(law, grid)
   failures = samples.model_failures(law, grid)
   all = samples.all_substitutions(law.variables.size, order)
-  undecided = all.count(values => {
-    samples.model_value(law.left(), grid, values) is none
-      or samples.model_value(law.right(), grid, values) is none
-  })
+  applying = all.filter(values => not model_truths(law, :condition, grid, values).has(false))
+  not_kept = applying.count(values => not model_truths(law, :alternative, grid, values).has(true))
+  undecided = not_kept - failures.size
 
+  expect check.is_vacuous() == applying.is_empty()
   expect check.failures == failures.first_items(max_kept_failures)
   expect check.failed_count == failures.size and check.undecided_count == undecided
   expect check.checked_count() == all.size

@@ -1,7 +1,7 @@
 // What it means for a table to obey or break a law. Only claims use these definitions, so they're
 // the part to read if you want to know what's proved.
 import ./grid { Cell, Element, Grid }
-import ./law { Law, Term }
+import ./law { Law, Statement, Term }
 import ./sheet { Sheet }
 
 // The element that a term comes to, or none if that takes a cell that's empty.
@@ -22,17 +22,44 @@ pub spec fn is_substitution(values: [Element], count: Int, order: Int) -> Bool {
   values.size == count and every value in values { value < order }
 }
 
+// A statement is neither true nor false while one of its sides takes a cell that's empty.
+pub spec fn truth_of(statement: Statement, grid: Grid, values: [Element]) -> Bool? {
+  left = value_of(statement.left, grid, values) else return none
+  right = value_of(statement.right, grid, values) else return none
+  match statement.relation {
+    :equal => left == right
+    :unequal => left != right
+  }
+}
+
+pub spec fn has_false_condition(law: Law, grid: Grid, values: [Element]) -> Bool {
+  any statement in law.statements {
+    statement.role is :condition and truth_of(statement, grid, values) == false
+  }
+}
+
 pub spec fn holds_at(law: Law, grid: Grid, values: [Element]) -> Bool {
-  value_of(law.left(), grid, values) is some(left)
-    and value_of(law.right(), grid, values) is some(right)
-    and left == right
+  has_false_condition(law, grid, values) or any statement in law.statements {
+    statement.role is :alternative and truth_of(statement, grid, values) == true
+  }
+}
+
+// It's a condition that's true, or an alternative that's false.
+pub spec fn counts_against(statement: Statement, grid: Grid, values: [Element]) -> Bool {
+  truth_of(statement, grid, values) == (statement.role is :condition)
 }
 
 pub spec fn fails_at(law: Law, grid: Grid, values: [Element]) -> Bool {
   is_substitution(values, law.variables.size, grid.order)
-    and value_of(law.left(), grid, values) is some(left)
-    and value_of(law.right(), grid, values) is some(right)
-    and left != right
+    and every statement in law.statements { counts_against(statement, grid, values) }
+}
+
+pub spec fn never_applies(law: Law, grid: Grid) -> Bool {
+  every values: List<Element> {
+    if is_substitution(values, law.variables.size, grid.order) {
+      has_false_condition(law, grid, values)
+    }
+  }
 }
 
 pub spec fn obeys(grid: Grid, law: Law) -> Bool {
@@ -93,8 +120,17 @@ pub spec fn reads(term: Term, grid: Grid, values: [Element], cell: Cell) -> Bool
     or (value_of(left, grid, values) == cell.row and value_of(right, grid, values) == cell.column)
 }
 
+pub spec fn statement_reads(
+  statement: Statement,
+  grid: Grid,
+  values: [Element],
+  cell: Cell,
+) -> Bool {
+  reads(statement.left, grid, values, cell) or reads(statement.right, grid, values, cell)
+}
+
 pub spec fn law_reads(law: Law, grid: Grid, values: [Element], cell: Cell) -> Bool {
-  reads(law.left(), grid, values, cell) or reads(law.right(), grid, values, cell)
+  any statement in law.statements { statement_reads(statement, grid, values, cell) }
 }
 
 // `written` is the term with elements in place of its variables.

@@ -2,11 +2,13 @@
 import ./deduce { Deduction }
 import ./equation
 import ./grid { Cell, Element, Grid, Order }
-import ./law { Law, Term }
+import ./law { Law, Role, Statement, Term }
 import ./sheet { ChosenLaw, Goal, Sheet }
 
 pub const associative = "(xy)z = x(yz)"
 pub const commutative = "xy = yx"
+pub const left_cancellation = "if xy = xz then y = z"
+pub const right_cancellation = "if yx = zx then y = z"
 
 pub fn law_of(text: Str) -> Law {
   equation.parse(text) catch e { panic("{e.message}") }
@@ -67,6 +69,49 @@ pub fn RandomLaw.text(self, order: Order) -> Text {
   }
 }
 
+pub data RandomStatement { left: Shape, is_equation: Bool, right: Shape }
+
+fn RandomStatement.text(self, order: Order) -> Text {
+  "{@left.text(order)} {if @is_equation { "=" } else { "!=" }} {@right.text(order)}"
+}
+
+pub type FewStatements = List<RandomStatement> where it.size <= 2
+
+// A law of any form. Well-known ones are drawn as they are for a RandomLaw.
+pub type AnyLaw =
+  | plain(RandomLaw)
+  | known(u8, Element)
+  | shaped(conditions: FewStatements, first: RandomStatement, others: FewStatements)
+
+pub const known_compound_laws: List<Text> = [
+  left_cancellation,
+  right_cancellation,
+  "if xy = x and yx = y then x = y",
+  "xy = x or xy = y",
+  "xx != x",
+  "xy != 0",
+  "if x != 0 then xx != x",
+  "if xx = x then xy = y",
+  "if xy = 0 then x = 0 or y = 0",
+  "if xy = yx then x = y",
+  "if xx = yy then x = y",
+  "if xy = z then yz = x",
+  "x(xy) = y or (xy)x != x",
+]
+
+pub fn AnyLaw.text(self, order: Order) -> Text {
+  match self {
+    :plain(law) => law.text(order)
+    :known(index, element) =>
+      known_compound_laws[index % known_compound_laws.size].replace("0", "{element % order}")
+    :shaped(conditions, first, others) => {
+      alternatives = first.text(order) + others.map(other => " or {other.text(order)}").join("")
+      if conditions.is_empty() { return alternatives }
+      "if {conditions.map(condition => condition.text(order)).join(" and ")} then {alternatives}"
+    }
+  }
+}
+
 pub fn all_substitutions(count: Int, order: Order) -> List<List<Element>> {
   if count == 0 { return [[]] }
   var all = List<List<Element>>()
@@ -88,11 +133,28 @@ pub fn model_value(term: Term, grid: Grid, values: [Element]) -> Element? {
   }
 }
 
+// Whether each of the law's conditions is true, or each of its alternatives.
+pub fn model_truths(law: Law, role: Role, grid: Grid, values: [Element]) -> List<Bool?> {
+  var truths = List<Bool?>()
+  for statement in law.statements {
+    if statement.role == role { truths.push(model_truth(statement, grid, values)) }
+  }
+
+  truths
+}
+
+fn model_truth(statement: Statement, grid: Grid, values: [Element]) -> Bool? {
+  left = try model_value(statement.left, grid, values)
+  right = try model_value(statement.right, grid, values)
+  if statement.relation is :unequal { left != right } else { left == right }
+}
+
 pub fn model_failures(law: Law, grid: Grid) -> List<List<Element>> {
   all_substitutions(law.variables.size, grid.order).filter(values => {
-    model_value(law.left(), grid, values) is some(left)
-      and model_value(law.right(), grid, values) is some(right)
-      and left != right
+    law.statements.all(statement => match statement.role {
+      :condition => model_truth(statement, grid, values) == true
+      :alternative => model_truth(statement, grid, values) == false
+    })
   })
 }
 

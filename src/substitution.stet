@@ -1,8 +1,8 @@
 // Substitutions give an element to each variable of a law. They're visited one at a time, in
 // dictionary order, since a law with many variables has far too many to list.
 import ./grid { Element, Grid, Cell, Order }
-import ./law { Law, Term }
-import ./meaning { is_substitution, value_of }
+import ./law { Law, Statement, Term }
+import ./meaning { fails_at, has_false_condition, holds_at, is_substitution, truth_of, value_of }
 
 pub type Substitution = List<Element>
 
@@ -19,6 +19,37 @@ pub fn evaluate(term: Term, grid: Grid, values: [Element]) -> Element? {
       grid.at(Cell { row, column })
     }
   }
+}
+
+fn truth(statement: Statement, grid: Grid, values: [Element]) -> Bool? {
+  claim result == truth_of(statement, grid, values)
+
+  left = try evaluate(statement.left, grid, values)
+  right = try evaluate(statement.right, grid, values)
+  (left == right) == (statement.relation is :equal)
+}
+
+// What one substitution does to a law. The first two both keep it.
+pub type Finding = false_condition | true_alternative | broken | undecided
+
+pub fn judge(law: Law, grid: Grid, values: [Element]) -> Finding {
+  claim (result is :false_condition) == has_false_condition(law, grid, values)
+  claim (result is :false_condition | :true_alternative) == holds_at(law, grid, values)
+  claim if is_substitution(values, law.variables.size, grid.order) {
+    (result is :broken) == fails_at(law, grid, values)
+  }
+
+  var finding = Finding.broken
+  for statement in law.statements {
+    match (statement.role, truth(statement, grid, values)) {
+      (:condition, some(false)) => return :false_condition
+      (:alternative, some(true)) => finding = :true_alternative
+      (_, none) => if finding is :broken { finding = :undecided }
+      (_, some(_)) => {}
+    }
+  }
+
+  finding
 }
 
 pub spec fn comes_before(a: [Element], b: [Element]) -> Bool {
