@@ -1,7 +1,10 @@
 // Works out the sides of a law step by step, as one would on paper.
 import ./grid { Cell, Element, Grid }
-import ./law { Law, Relation, Term }
-import ./meaning { extends, fails_at, is_written_with, law_reads, reads, value_of, works_out }
+import ./law { Law, Relation, Statement, Term }
+import ./meaning {
+  counts_against, extends, fails_at, is_written_with, law_reads, reads, statement_reads, value_of,
+  works_out,
+}
 
 // Each step multiplies out the innermost products of the one before. `cells` are those it read.
 data Calculation { steps: List<Term>, cells: List<Cell> }
@@ -89,39 +92,84 @@ fn Calculation.outcome(self) -> Term { @steps[@steps.size - 1] }
 // A line of working, as two runs of equal terms, and the cells that it read.
 pub data Working { left: List<Term>, relation: Relation, right: List<Term>, cells: List<Cell> }
 
-pub fn Working.text(self) -> Text { "{equated(@left)} {@relation.sign} {equated(@right)}" }
+pub fn Working.text(self) -> Text {
+  // Where the runs meet at the same element, it's written once, unless that's all there is.
+  if @left.last() == @right.first() and @left.size + @right.size > 2 {
+    return equated(@left + @right[1..])
+  }
+
+  "{equated(@left)} {@relation.sign} {equated(@right)}"
+}
 
 fn equated(steps: [Term]) -> Text { steps.map(step => step.text()).join(" = ") }
 
-// Shows that the sides differ, as in "(0·1)·2 = 1·2 = 2 ≠ 0 = 0·2 = 0·(1·2)".
-pub fn failure(law: Law, grid: Grid, values: [Element]) -> Working {
+// A line of working for each of a law's statements, and the cells that those read.
+pub data Failure { workings: List<Working>, cells: List<Cell> }
+
+pub fn failure(law: Law, grid: Grid, values: [Element]) -> Failure {
   // Nothing can show a failure that isn't one.
   proved require fails_at(law, grid, values)
-  claim works_out(result.left, law.left(), grid, values)
-  claim works_out(result.right.reversed(), law.right(), grid, values)
-  claim result.relation is :unequal and result.left.last() != result.right.first()
+  claim result.workings.size == law.statements.size
+  claim every at, statement in law.statements {
+    shows_against(result.workings[at], statement, grid, values)
+  }
+
   claim every cell: Cell { result.cells.has(cell) == law_reads(law, grid, values, cell) }
 
-  left = calculate(law.left(), grid, values)
-  right = calculate(law.right(), grid, values)
+  var workings = List<Working>(), cells = List<Cell>()
+  for statement in law.statements {
+    working = comparison(statement, grid, values)
+    cells += working.cells
+    workings.push(working)
+  }
+
+  Failure { workings, cells }
+}
+
+// The line takes each side down to an element, and has the right sign between those. That's the
+// statement's own sign for a condition, which is true, and the other sign for an alternative.
+pub spec fn shows_against(
+  working: Working,
+  statement: Statement,
+  grid: Grid,
+  values: [Element],
+) -> Bool {
+  works_out(working.left, statement.left, grid, values)
+    and works_out(working.right.reversed(), statement.right, grid, values)
+    and (working.relation is :equal) == (working.left.last() == working.right.first())
+    and (working.relation == statement.relation) == (statement.role is :condition)
+}
+
+// Shows whether the sides are equal, as in "(0·1)·2 = 1·2 = 2 ≠ 0 = 0·2 = 0·(1·2)".
+fn comparison(statement: Statement, grid: Grid, values: [Element]) -> Working {
+  proved require counts_against(statement, grid, values)
+  claim shows_against(result, statement, grid, values)
+  claim every cell: Cell {
+    result.cells.has(cell) == statement_reads(statement, grid, values, cell)
+  }
+
+  left = calculate(statement.left, grid, values)
+  right = calculate(statement.right, grid, values)
   Working {
     left: left.steps,
-    relation: :unequal,
+    relation: if left.outcome() == right.outcome() { :equal } else { :unequal },
     right: right.steps.reversed(),
     cells: left.cells + right.cells,
   }
 }
 
 // Shows the value of a cell as a chain of equalities, as in "1·0 = 0·1 = 2". Returns none unless
-// one side comes down to that very cell, and the other to its value without reading it.
+// the law is a plain equation, one side of which comes down to that very cell, and the other to its
+// value without reading it.
 pub fn derivation(law: Law, grid: Grid, values: [Element], cell: Cell) -> Working? {
   claim if result is some(working) { derives(working, law, grid, values, cell) }
 
+  equation = try law.equation()
   value = try grid.at(cell)
   var before = grid
   before.erase(cell)
-  left = calculate(law.left(), before, values)
-  right = calculate(law.right(), before, values)
+  left = calculate(equation.left, before, values)
+  right = calculate(equation.right, before, values)
   (unknown, known) = if right.outcome() is :element(_) { (left, right) } else { (right, left) }
   if unknown.outcome() != :product(:element(cell.row), :element(cell.column)) { return none }
   if known.outcome() != :element(value) { return none }
@@ -138,13 +186,16 @@ pub fn derivation(law: Law, grid: Grid, values: [Element], cell: Cell) -> Workin
 // each are equal whatever the cell holds, so the argument isn't circular.
 pub spec fn derives(working: Working, law: Law, grid: Grid, values: [Element], cell: Cell) -> Bool {
   grid.at(cell) is some(value)
+    and law.statements is [equation]
+    and equation.role is :alternative
+    and equation.relation is :equal
     and working.relation is :equal
     and working.left.first() == :product(:element(cell.row), :element(cell.column))
     and working.right.last() == :element(value)
     and working.left.last() is some(a)
     and working.right.first() is some(b)
-    and ((is_written_with(a, law.left(), values) and is_written_with(b, law.right(), values))
-      or (is_written_with(a, law.right(), values) and is_written_with(b, law.left(), values)))
+    and ((is_written_with(a, equation.left, values) and is_written_with(b, equation.right, values))
+      or (is_written_with(a, equation.right, values) and is_written_with(b, equation.left, values)))
     and every other in 0..grid.order {
       tried = grid.with_entry(cell, other)
       (every step in working.left { value_of(step, tried, []) == other })

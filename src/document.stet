@@ -46,7 +46,8 @@ fn to_saved(sheet: Sheet) -> SavedSheet {
     typed: typed.rows(),
     picked: picked.rows(),
     laws: sheet.laws.map(chosen => {
-      SavedLaw { goal: chosen.goal, equation: chosen.law.text().replace("·", "*") }
+      in_ascii = chosen.law.text().replace("·", "*").replace("≠", "!=")
+      SavedLaw { goal: chosen.goal, equation: in_ascii }
     }),
   }
 }

@@ -1,4 +1,4 @@
-import ./samples { RandomLaw, associative, commutative, grid_of, sheet_of }
+import ./samples { AnyLaw, associative, commutative, grid_of, left_cancellation, sheet_of }
 
 fn written(rows: Str, laws: [(Goal, Str)]) -> Text {
   write(Analysis.new(sheet_of(grid_of(rows), laws)))
@@ -39,13 +39,35 @@ test "a law is never said to hold before that's known" {
     .contains("$ has not been fully checked.")
 }
 
+test "a law with conditions is saved with the working for its first failure" {
+  text = written("1.1 ... ...", [(:to_watch, left_cancellation)])
+  expect text.contains(`{"goal":"to_watch","equation":"if x*y = x*z then y = z"}`)
+  expect text.lines().has(
+    "  \\item ``if $x \\cdot y = x \\cdot z$ then $y = z$'' fails with $x=0$, $y=0$, $z=2$, since "
+      + `$x \cdot y = x \cdot z$ is true ($0 \cdot 0 = 1 = 0 \cdot 2$) `
+      + `and $y = z$ is false ($0 \neq 2$).`
+  )
+}
+
+test "an inequation is saved in ASCII" {
+  text = written("0", [(:to_break, "xx ≠ x")])
+  expect text.contains(`"x*x != x"`) and text.contains(`$x \cdot x \neq x$ fails with $x=0$`)
+  expect text.bytes.is_ascii()
+}
+
+test "the file says when a law's conditions are never met" {
+  laws: List<(Goal, Str)> = [(:to_watch, "if xx = x then xy = y")]
+  expect written("1. .0", laws).contains("'' holds, but its conditions are never met.\n")
+  expect written("1. 01", laws).contains("'' holds.\n")
+}
+
 type SmallOrder = Int where 1 <= it <= 4
 
 test "a sheet reads back as it was written" (
   order: SmallOrder,
   typed: List<u8>,
   picked: List<u8>,
-  laws: List<(Goal, RandomLaw)>,
+  laws: List<(Goal, AnyLaw)>,
 ) {
   var sheet = Sheet.new(samples.random_grid(order, typed))
   picks = samples.random_grid(order, picked)

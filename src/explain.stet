@@ -1,8 +1,9 @@
 // Puts into words why a cell has its value, or a law its verdict.
 import ./analysis { Analysis }
-import ./calculation { derivation, failure, with_values }
+import ./calculation { Working, derivation, failure, with_values }
 import ./deduce { Deduction }
 import ./grid { Cell }
+import ./law as laws { Law }
 import ./meaning { may_use }
 
 // The conclusion comes first, and the lines below go back from it to the entries. `cells` are those
@@ -36,7 +37,7 @@ pub fn cell(analysis: Analysis, subject: Cell) -> Explanation {
 pub fn law(analysis: Analysis, index: Size, failure_index: Size) -> Explanation {
   subject = analysis.sheet.laws[index].law
   check = analysis.checks.get(index) else return Explanation {
-    lines: ["{subject.text()} will be checked once the forced entries are in."],
+    lines: ["{subject.cited()} will be checked once the forced entries are in."],
   }
 
   all = check.checked_count().with_noun("substitution")
@@ -48,20 +49,35 @@ pub fn law(analysis: Analysis, index: Size, failure_index: Size) -> Explanation 
     :broken => return with_chain(analysis, law_failure(analysis, index, failure_index))
   }
 
-  Explanation { lines: ["{subject.text()} {summary}"], uncounted: subject.text() }
+  var lines: List<Text> = ["{subject.cited()} {summary}"]
+  if check.is_vacuous() {
+    lines.push("  But its conditions are never met: each substitution makes one false.")
+  }
+
+  Explanation { lines, uncounted: subject.text() }
 }
 
 fn law_failure(analysis: Analysis, index: Size, failure_index: Size) -> Explanation {
   check = analysis.checks[index]
   values = check.failures[failure_index]
-  working = failure(check.law, check.grid, values)
+  shown = failure(check.law, check.grid, values)
   total = check.failed_count.with_commas() + if check.is_finished { "" } else { " so far" }
-  fault = "{check.law.text()} fails{with_values(check.law, values)}"
+  fault = "{check.law.cited()} fails{with_values(check.law, values)}"
   Explanation {
-    lines: ["{fault} (failure {failure_index + 1} of {total}):", "  {working.text()}"],
-    cells: working.cells,
+    lines: ["{fault} (failure {failure_index + 1} of {total}):"]
+      + working_lines(check.law, shown.workings, indent: "  "),
+    cells: shown.cells,
     uncounted: fault,
   }
+}
+
+fn working_lines(broken: Law, workings: [Working], indent: Str) -> List<Text> {
+  if broken.equation() is not none { return [indent + workings[0].text()] }
+  List.filled_by(workings.size, at => {
+    statement = broken.statements[at]
+    finding = "{statement.text(broken.variables)} is {statement.role.in_a_failure}"
+    "{indent}{finding}: {workings[at].text()}"
+  })
 }
 
 // So a chain of reasons can't go round in a circle, and ends at entries that are there now.
@@ -85,12 +101,12 @@ fn reason(deduction: Deduction, subject: Cell) -> Explanation {
     broken = deduction.laws[instance.law]
     var trial = deduction.grid
     trial.set(subject, value)
-    working = failure(broken, trial, instance.values)
+    shown = failure(broken, trial, instance.values)
     explanation.lines.push(
-      "  not {value}, or {broken.text()} fails{with_values(broken, instance.values)}:"
+      "  not {value}, or {broken.cited()} fails{with_values(broken, instance.values)}:"
     )
-    explanation.lines.push("    {working.text()}")
-    explanation.cells += working.cells.filter(each => each != subject)
+    explanation.lines += working_lines(broken, shown.workings, indent: "    ")
+    explanation.cells += shown.cells.filter(each => each != subject)
   }
 
   explanation

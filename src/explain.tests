@@ -2,7 +2,7 @@ import random
 import ./grid { Grid, Order }
 import ./paper { Table }
 import ./referee { Referee, TypedLaw }
-import ./samples { RandomLaw, associative, commutative, grid_of, sheet_of }
+import ./samples { RandomLaw, associative, commutative, grid_of, left_cancellation, sheet_of }
 import ./sheet { ChosenLaw, Goal, Sheet }
 
 fn obeying(rows: Str, text: Str) -> Analysis {
@@ -61,6 +61,34 @@ test "a law that isn't broken says how much was checked" {
     == ["(x·y)·z = x·(y·z) holds. Every substitution was checked: 8 in all."]
   expect law(obeying("00 0.", commutative), 0, 0).lines
     == ["x·y = y·x is undecided. Empty cells hold up 1 of 4 substitutions."]
+}
+
+fn verdict_on(rows: Str, text: Str) -> List<Text> {
+  law(Analysis.new(sheet_of(grid_of(rows), [(:to_watch, text)])), 0, 0).lines
+}
+
+test "a failure has working for each condition and each alternative" {
+  expect verdict_on("1.1 ... ...", left_cancellation) == [
+    `"if x·y = x·z then y = z" fails with x=0, y=0, z=2 (failure 1 of 2):`,
+    "  x·y = x·z is true: 0·0 = 1 = 0·2",
+    "  y = z is false: 0 ≠ 2",
+    "You entered 0·0 = 1, 0·2 = 1.",
+  ]
+  expect verdict_on("10 ..", "if x = y and xy != x then x(xy) != y or xx = 0") == [
+    `"if x = y and x·y ≠ x then x·(x·y) ≠ y or x·x = 0" fails with x=0, y=0 (failure 1 of 1):`,
+    "  x = y is true: 0 = 0",
+    "  x·y ≠ x is true: 0·0 = 1 ≠ 0",
+    "  x·(x·y) ≠ y is false: 0·(0·0) = 0·1 = 0",
+    "  x·x = 0 is false: 0·0 = 1 ≠ 0",
+    "You entered 0·0 = 1, 0·1 = 0.",
+  ]
+}
+
+test "a law that holds says so if its conditions are never met" {
+  holds = `"if x·x = x then x·y = y" holds. Every substitution was checked: 4 in all.`
+  expect verdict_on("1. .0", "if xx = x then xy = y")
+    == [holds, "  But its conditions are never met: each substitution makes one false."]
+  expect verdict_on("1. 01", "if xx = x then xy = y") == [holds]
 }
 
 type SmallOrder = Int where 1 <= it <= 4

@@ -10,7 +10,10 @@ pub table Relation | sign: Str {
 }
 
 // A law says that if all of its conditions are true, so is one of its alternatives.
-pub type Role = condition | alternative
+pub table Role | in_a_failure: Str {
+  condition    | "true"
+  alternative  | "false"
+}
 
 pub data Statement { role: Role, left: Term, relation: Relation, right: Term }
 
@@ -113,6 +116,13 @@ pub fn Law.text(self, delimiter: Str = "") -> Text {
   alternatives = @texts_of(:alternative, delimiter).join(" or ")
   if conditions.is_empty() { alternatives } else { "if {conditions} then {alternatives}" }
 }
+
+// Inside a sentence, quotes keep the law's own "if" and "or" apart from the words around it.
+pub fn Law.cited(self) -> Text {
+  if @has_words() { "\"{@text()}\"" } else { @text() }
+}
+
+pub fn Law.has_words(self) -> Bool { @statements.size > 1 }
 
 fn Law.texts_of(self, role: Role, delimiter: Str) -> List<Text> {
   @statements.filter_map(statement => {

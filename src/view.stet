@@ -232,9 +232,9 @@ fn status_line(app: App) {
       ui.label("{forced} forced, {app.analysis.grid().empty_cells().size} to go.")
     }
     :finished => ui.label("Finished. The table is full, and meets every goal.", style: good)
-    :fails_law(index) => stuck_status(app, "Stuck: the table fails {laws[index].law.text()}.")
+    :fails_law(index) => stuck_status(app, "Stuck: the table fails {laws[index].law.cited()}.")
     :dead_end(cell) => stuck_status(app, "Stuck: no value is left for {cell.text()}.")
-    :cannot_break(index) => stuck_status(app, "Stuck: nothing breaks {laws[index].law.text()}.")
+    :cannot_break(index) => stuck_status(app, "Stuck: nothing breaks {laws[index].law.cited()}.")
   }
 }
 
