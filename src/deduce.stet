@@ -14,7 +14,7 @@ import ./meaning {
   law_reads, may_use,
 }
 import ./substitution { Substitution }
-import ./trial { breaking_values, deciding_cell, progress }
+import ./trial { Opening, breaking_values, opening }
 
 // A law, by its position in `Deduction.laws`, with elements for its variables.
 pub data Instance { law: Size, values: Substitution }
@@ -22,8 +22,8 @@ pub data Instance { law: Size, values: Substitution }
 // For each value of a cell, the instance that it would break.
 pub type Objections = [Instance?; max_order]
 
-// An instance is direct if it equates an empty cell with something known. That reason takes one
-// line to read, so the others are only tried once a whole lap has found no such instance.
+// An instance is direct if it's a plain equation between an empty cell and something known. That
+// reason takes one line to read, so the others are only tried once a whole lap has found none.
 type Lap = direct_and_idle | direct_and_fruitful | thorough
 
 // Nothing can change `entries` or `laws`. An edit starts a new Deduction, so no conclusion outlives
@@ -167,11 +167,7 @@ pub fn Deduction.step(edit self) {
 
   instance = @next else panic("the deduction has finished")
   law = @laws[instance.law]
-  left = progress(law.left(), @grid, instance.values)
-  right = progress(law.right(), @grid, instance.values)
-  if deciding_cell(left, right) is some(cell) {
-    is_direct = (left is :needs(_, true) and right is :known(_))
-      or (left is :known(_) and right is :needs(_, true))
+  if opening(law, @grid, instance.values) is some(Opening { cell, is_direct }) {
     if is_direct or @lap is :thorough {
       var breaks = breaking_values(law, instance.values, @grid, cell)
       prove every value in 0..@grid.order {
@@ -241,7 +237,8 @@ fn Deduction.move_on(edit self) {
   claim @entries == old @entries and @laws == old @laws
 
   edit next = @next else return
-  if substitution.advance(edit next.values, @grid.order) { return }
+  suits_lap = @lap is :thorough or @laws[next.law].equation() is not none
+  if suits_lap and substitution.advance(edit next.values, @grid.order) { return }
   @next = first_instance(@laws, next.law + 1)
   if @next is not none { return }
   if @lap is :thorough {

@@ -1,4 +1,6 @@
-import ./samples { RandomLaw, associative, commutative, deduced, grid_of, law_of }
+import ./samples {
+  AnyLaw, associative, commutative, deduced, grid_of, law_of, left_cancellation, right_cancellation,
+}
 
 fn filled(rows: Str, laws: [Str]) -> Text {
   deduced(grid_of(rows), laws.map(law => law_of(law))).grid.rows().join(" ")
@@ -41,6 +43,23 @@ test "an entry that's held back is used once the others force nothing more" {
   expect deduction.forced == [Cell { row: 2, column: 0 }, Cell { row: 1, column: 0 }]
 }
 
+test "a value is ruled out if it would make a condition true while the alternatives are false" {
+  expect filled("0.. ... ...", [left_cancellation]) == "0.. ... ..."
+  expect filled("01. ... ...", [left_cancellation]) == "012 ... ..."
+  expect filled(".0 ..", ["if xy = x and yx = y then x = y"]) == ".0 0."
+}
+
+test "inequations and alternatives force entries" {
+  expect filled(".. ..", ["xx != x"]) == "1. .0"
+  expect filled("... ... ...", ["xy = x or xy = y"]) == "0.. .1. ..2"
+  expect filled("0.. ... ...", ["if xx = x then xy = y"]) == "012 ... ..."
+}
+
+test "different values may be ruled out by different laws" {
+  expect filled("0.. ... .1.", [left_cancellation, right_cancellation]).starts_with("021")
+  expect filled("0.. ... ...", ["x(xy) = y", "0*1 != 1"]) == "021 ... ..."
+}
+
 type SmallOrder = Int where 1 <= it <= 3
 
 // The model's rule: the values that can go in an empty cell without breaking anything new.
@@ -54,7 +73,7 @@ fn harmless_values(grid: Grid, laws: [Law], cell: Cell) -> List<Element> {
 }
 
 test "it stops only when no empty cell has just one harmless value" (
-  random: [RandomLaw; 2],
+  random: [AnyLaw; 2],
   order: SmallOrder,
   numbers: [u8; 9],
   is_picked: [Bool; 9],
@@ -71,7 +90,7 @@ test "it stops only when no empty cell has just one harmless value" (
 }
 
 test "every way to finish the table has the forced entries" (
-  random: [RandomLaw; 2],
+  random: [AnyLaw; 2],
   order: SmallOrder,
   numbers: [u8; 9],
 ) {

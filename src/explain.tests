@@ -2,7 +2,7 @@ import random
 import ./grid { Grid, Order }
 import ./paper { Table }
 import ./referee { Referee, TypedLaw }
-import ./samples { RandomLaw, associative, commutative, grid_of, left_cancellation, sheet_of }
+import ./samples { AnyLaw, associative, commutative, grid_of, left_cancellation, sheet_of }
 import ./sheet { ChosenLaw, Goal, Sheet }
 
 fn obeying(rows: Str, text: Str) -> Analysis {
@@ -63,6 +63,19 @@ test "a law that isn't broken says how much was checked" {
     == ["x·y = y·x is undecided. Empty cells hold up 1 of 4 substitutions."]
 }
 
+test "the reasons name the law and the elements that rule out each value" {
+  expect cell(obeying("01. ... ...", left_cancellation), Cell { row: 0, column: 2 }).lines == [
+    "0·2 = 2 is the only value left.",
+    `  not 0, or "if x·y = x·z then y = z" fails with x=0, y=0, z=2:`,
+    "    x·y = x·z is true: 0·0 = 0 = 0·2",
+    "    y = z is false: 0 ≠ 2",
+    `  not 1, or "if x·y = x·z then y = z" fails with x=0, y=1, z=2:`,
+    "    x·y = x·z is true: 0·1 = 1 = 0·2",
+    "    y = z is false: 1 ≠ 2",
+    "You entered 0·0 = 0, 0·1 = 1.",
+  ]
+}
+
 fn verdict_on(rows: Str, text: Str) -> List<Text> {
   law(Analysis.new(sheet_of(grid_of(rows), [(:to_watch, text)])), 0, 0).lines
 }
@@ -94,7 +107,7 @@ test "a law that holds says so if its conditions are never met" {
 type SmallOrder = Int where 1 <= it <= 4
 
 test "the cells that a reason reads come before it, and are enough to force it" (
-  random: [RandomLaw; 2],
+  random: [AnyLaw; 2],
   order: SmallOrder,
   numbers: [u8; 16],
 ) {

@@ -17,6 +17,10 @@ pub table Role | in_a_failure: Str {
 
 pub data Statement { role: Role, left: Term, relation: Relation, right: Term }
 
+// A true inequation keeps its law if it's an alternative, and a false equation if it's a condition.
+// The other two kinds of statement keep it when their sides are equal.
+pub fn Statement.keeps_by_differing(self) -> Bool { (@role is :condition) == (@relation is :equal) }
+
 // The statements are in the order that she wrote them. `variables` has each letter that they use,
 // in alphabetical order.
 pub data Law { statements: List<Statement>, variables: List<Char> }

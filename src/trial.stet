@@ -1,8 +1,11 @@
 // The one rule of deduction: a cell can't hold a value that would break a law.
 import ./grid { Cell, Element, Grid, max_order }
-import ./law { Law, Term }
-import ./meaning { extends, fails_at, holds_at, is_substitution, obeys, reads, value_of }
-import ./substitution { evaluate }
+import ./law { Law, Statement, Term }
+import ./meaning {
+  extends, fails_at, holds_at, is_substitution, law_reads, obeys, reads, statement_reads, truth_of,
+  value_of,
+}
+import ./substitution { judge }
 
 // A term's value, or the first empty cell that it needs, which may be its outermost product.
 pub type Progress = known(Element) | needs(Cell, is_outermost: Bool)
@@ -47,13 +50,41 @@ pub fn progress(term: Term, grid: Grid, values: [Element]) -> Progress {
   }
 }
 
-// The only empty cell that might decide an equation by itself.
+// The only empty cell that might decide a statement by itself.
 pub fn deciding_cell(left: Progress, right: Progress) -> Cell? {
   match (left, right) {
     (:known(_), :known(_)) => none
     (:needs(cell, _), :known(_)) | (:known(_), :needs(cell, _)) => cell
     (:needs(cell, _), :needs(other, _)) => if cell == other { cell } else { none }
   }
+}
+
+// An empty cell that might break a law by itself. It's direct if the law is a plain equation, which
+// equates that cell with something known.
+pub data Opening { cell: Cell, is_direct: Bool }
+
+// Every statement that's still open has to hang on that one cell, and no other may keep the law.
+pub fn opening(law: Law, grid: Grid, values: [Element]) -> Opening? {
+  claim if result is some(found) {
+    grid.at(found.cell) is none and law_reads(law, grid, values, found.cell)
+  }
+
+  var found: Opening? = none
+  for statement in law.statements {
+    left = progress(statement.left, grid, values)
+    right = progress(statement.right, grid, values)
+    if (left, right) is (:known(a), :known(b)) {
+      if (a != b) == statement.keeps_by_differing() { return none }
+      continue
+    }
+
+    cell = try deciding_cell(left, right)
+    if found is some(earlier) and earlier.cell != cell { return none }
+    equates = (left, right) is (:needs(_, true), :known(_)) | (:known(_), :needs(_, true))
+    found = Opening { cell, is_direct: equates and law.equation() is not none }
+  }
+
+  found
 }
 
 // No table that extends the grid and obeys the law has one of the marked values in the cell.
@@ -83,15 +114,11 @@ pub fn breaking_values(law: Law, values: [Element], grid: Grid, cell: Cell) -> [
 
     trial.set(cell, value)
     proof {
-      value_lasts(law.left(), values, trial, grid.with_entry(cell, value))
-      value_lasts(law.right(), values, trial, grid.with_entry(cell, value))
-      value_lasts(law.left(), values, grid.with_entry(cell, value), trial)
-      value_lasts(law.right(), values, grid.with_entry(cell, value), trial)
+      verdict_lasts(law, values, trial, grid.with_entry(cell, value))
+      verdict_lasts(law, values, grid.with_entry(cell, value), trial)
     }
 
-    breaks[value] = evaluate(law.left(), trial, values) is some(left)
-      and evaluate(law.right(), trial, values) is some(right)
-      and left != right
+    breaks[value] = judge(law, trial, values) is :broken
     prove every full: Grid {
       if is_valid and breaks[value] and extends(full, grid) and full.at(cell) == value {
         not obeys(full, law)
@@ -109,8 +136,7 @@ pub proof fn failure_lasts(law: Law, values: List<Element>, grid: Grid, larger: 
   require extends(larger, grid) and fails_at(law, grid, values)
   claim not obeys(larger, law)
 
-  value_lasts(law.left(), values, grid, larger)   // The left side keeps its value,
-  value_lasts(law.right(), values, grid, larger)  // and so does the right, so they still differ.
+  verdict_lasts(law, values, grid, larger)
 }
 
 // Nor does it break a law that holds.
@@ -119,10 +145,22 @@ pub proof fn obedience_lasts(law: Law, grid: Grid, larger: Grid) {
   claim not meaning.breaks(larger, law)
 
   prove every values: List<Element> { not fails_at(law, larger, values) } by {
-    value_lasts(law.left(), values, grid, larger)  // The left side keeps its value,
+    verdict_lasts(law, values, grid, larger)
+  }
+}
 
-    // and so does the right, so they're still equal.
-    value_lasts(law.right(), values, grid, larger)
+pub proof fn verdict_lasts(law: Law, values: [Element], grid: Grid, larger: Grid) {
+  require extends(larger, grid)
+  claim if fails_at(law, grid, values) { fails_at(law, larger, values) }
+  claim if holds_at(law, grid, values) { holds_at(law, larger, values) }
+
+  prove every statement in law.statements {
+    if truth_of(statement, grid, values) is some(truth) {
+      truth_of(statement, larger, values) == truth
+    }
+  } by {
+    value_lasts(statement.left, values, grid, larger)   // The left side keeps its value,
+    value_lasts(statement.right, values, grid, larger)  // and so does the right.
   }
 }
 
