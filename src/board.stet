@@ -1,5 +1,5 @@
 // The table that a search works on. It draws the same conclusions as a Deduction, but keeps no
-// reasons, can go back to an earlier position, and looks only at the equations that a new entry
+// reasons, can go back to an earlier position, and looks only at the statements that a new entry
 // affects: each side of each one waits at the first empty cell that it needs.
 //
 // Its claims say that it never loses a table: one that it admits, and that suits a new constraint
@@ -8,18 +8,19 @@ import ./check { Check }
 import ./grid { Cell, Element, Grid, max_order }
 import ./law { Law }
 import ./meaning { extends, fails_at, is_full, is_substitution, obeys }
-import ./trial { Progress, breaking_values, deciding_cell, foretells, progress }
-import ./substitution { Substitution }
+import ./trial { Progress, breaking_values, deciding_cell, foretells, opening, progress }
+import ./substitution { Substitution, judge }
 
 const cell_count = max_order * max_order
 
 // The most substitutions that are checked in one go, which is all of four variables in any table.
 const max_checked = 4096
 
-// A law with elements for its variables, whose sides have to be equal, or else have to differ.
-pub data Constraint { law: Size, values: Substitution, must_differ: Bool = false }
+// A law with elements for its variables, at which it has to hold, or else has to fail.
+pub data Constraint { law: Size, values: Substitution, must_fail: Bool = false }
 
-type Watch { constraint: Size, is_left: Bool }
+// One side of a statement. There can be millions of these, so they're kept small.
+type Watch { constraint: Size, statement: u32, is_left: Bool }
 
 // Constraints and watches are only ever added, so their counts are enough to go back by.
 pub type Position {
@@ -51,7 +52,7 @@ fn slot(cell: Cell) -> Size { cell.row * max_order + cell.column }
 
 pub spec fn meets(full: Grid, constraint: Constraint, laws: [Law]) -> Bool {
   laws.get(constraint.law) is some(law)
-    and if constraint.must_differ {
+    and if constraint.must_fail {
       fails_at(law, full, constraint.values)
     } else {
       obeys(full, law) and is_substitution(constraint.values, law.variables.size, full.order)
@@ -135,10 +136,13 @@ pub fn Board.constrain(edit self, take constraint: Constraint) {
 
   @constraints.push(constraint)
   index = @constraints.size - 1
-  (left, right) = @sides(index)
-  @wait(Watch { constraint: index, is_left: true }, left)
-  @wait(Watch { constraint: index, is_left: false }, right)
-  @narrow(index, left, right)
+  for at in 0..@laws[@constraints[index].law].statements.size {
+    (left, right) = @sides(index, at)
+    @wait(Watch { constraint: index, statement: u32(at), is_left: true }, left)
+    @wait(Watch { constraint: index, statement: u32(at), is_left: false }, right)
+    @narrow(index, at, left, right)
+  }
+
   @follow_up()
 }
 
@@ -172,7 +176,7 @@ pub fn Board.check_breakable(edit self, index: Size) {
   fail Conflict {}
 }
 
-// The first empty cell that holds up a constraint whose sides have to differ.
+// The first empty cell that holds up a constraint which has to fail.
 pub fn Board.contested_cell(self) -> Cell? {
   claim if result is some(cell) {
     every full: Grid {
@@ -181,10 +185,11 @@ pub fn Board.contested_cell(self) -> Cell? {
   }
 
   for _, constraint in reverse @constraints {
-    if not constraint.must_differ { return none }
-    law = @laws[constraint.law]
-    if progress(law.left(), @grid, constraint.values) is :needs(cell, _) { return cell }
-    if progress(law.right(), @grid, constraint.values) is :needs(cell, _) { return cell }
+    if not constraint.must_fail { return none }
+    for statement in @laws[constraint.law].statements {
+      if progress(statement.left, @grid, constraint.values) is :needs(cell, _) { return cell }
+      if progress(statement.right, @grid, constraint.values) is :needs(cell, _) { return cell }
+    }
   }
 
   none
@@ -209,41 +214,49 @@ fn Board.follow_up(edit self) {
     // Nothing new waits at a cell that's filled, so this list doesn't change.
     for index in 0..@watches[slot(cell)].size {
       watch = @watches[slot(cell)][index]
-      (left, right) = @sides(watch.constraint)
+      (left, right) = @sides(watch.constraint, watch.statement)
       @wait(watch, if watch.is_left { left } else { right })
-      @narrow(watch.constraint, left, right)
+      @narrow(watch.constraint, watch.statement, left, right)
     }
   }
 }
 
-spec fn Board.has_sides(self, index: Size, left: Progress, right: Progress) -> Bool {
+spec fn Board.has_sides(self, index: Size, at: Size, left: Progress, right: Progress) -> Bool {
   @constraints.get(index) is some(constraint)
     and @laws.get(constraint.law) is some(law)
-    and foretells(left, law.left(), @grid, constraint.values)
-    and foretells(right, law.right(), @grid, constraint.values)
+    and law.statements.get(at) is some(statement)
+    and foretells(left, statement.left, @grid, constraint.values)
+    and foretells(right, statement.right, @grid, constraint.values)
 }
 
-fn Board.sides(edit self, index: Size) -> (Progress, Progress) {
-  claim @has_sides(index, result.0, result.1)
+fn Board.sides(edit self, index: Size, at: Size) -> (Progress, Progress) {
+  claim @has_sides(index, at, result.0, result.1)
 
   @work += @law_sizes[@constraints[index].law]
   constraint = @constraints[index]
-  law = @laws[constraint.law]
-  (progress(law.left(), @grid, constraint.values), progress(law.right(), @grid, constraint.values))
+  statement = @laws[constraint.law].statements[at]
+  left = progress(statement.left, @grid, constraint.values)
+  (left, progress(statement.right, @grid, constraint.values))
 }
 
 fn Board.wait(edit self, watch: Watch, side: Progress) {
   if side is :needs(cell, _) { @watches[slot(cell)].push(watch) }
 }
 
-fn Board.narrow(edit self, index: Size, left: Progress, right: Progress) {
-  proved require @has_sides(index, left, right)
+// Draws what follows from the sides of one of a constraint's statements.
+fn Board.narrow(edit self, index: Size, at: Size, left: Progress, right: Progress) {
+  proved require @has_sides(index, at, left, right)
   claim @laws == old @laws and @constraints == old @constraints
   claim every full: Grid {
     if (old self).admits(full) { succeeds and @admits(full) }
   }
 
-  must_differ = @constraints[index].must_differ
+  must_fail = @constraints[index].must_fail
+  statements = @laws[@constraints[index].law].statements
+  if statements.size > 1 and not must_fail { return @narrow_by_whole_law(index) }
+
+  // Either this statement is all that can keep the law, or none of them may.
+  must_differ = statements[at].keeps_by_differing() != must_fail
   match (left, right) {
     (:known(a), :known(b)) => if (a != b) != must_differ { fail Conflict {} }
     (:needs(cell, true), :known(value)) | (:known(value), :needs(cell, true)) => {
@@ -251,13 +264,45 @@ fn Board.narrow(edit self, index: Size, left: Progress, right: Progress) {
       wrong[value] = must_differ
       @rule_out(cell, wrong)
     }
-    else => if not must_differ and deciding_cell(left, right) is some(cell) {
-      @work += @law_sizes[@constraints[index].law] * @grid.order
-      constraint = @constraints[index]
-      breaks = breaking_values(@laws[constraint.law], constraint.values, @grid, cell)
-      @rule_out(cell, breaks)
+    else => if not must_fail and deciding_cell(left, right) is some(cell) {
+      @try_each_value(index, cell)
     }
   }
+}
+
+// Any one of the statements could keep the law, so they have to be looked at together.
+fn Board.narrow_by_whole_law(edit self, index: Size) {
+  proved require @must_hold(index)
+  claim @laws == old @laws and @constraints == old @constraints
+  claim every full: Grid {
+    if (old self).admits(full) { succeeds and @admits(full) }
+  }
+
+  @work += @law_sizes[@constraints[index].law]
+  constraint = @constraints[index]
+  law = @laws[constraint.law]
+  if opening(law, @grid, constraint.values) is some(found) {
+    @try_each_value(index, found.cell)
+  } else if judge(law, @grid, constraint.values) is :broken {
+    fail Conflict {}
+  }
+}
+
+spec fn Board.must_hold(self, index: Size) -> Bool {
+  @constraints.get(index) is some(constraint) and not constraint.must_fail
+}
+
+fn Board.try_each_value(edit self, index: Size, cell: Cell) {
+  proved require @must_hold(index)
+  claim @laws == old @laws and @constraints == old @constraints
+  claim every full: Grid {
+    if (old self).admits(full) { succeeds and @admits(full) }
+  }
+
+  @work += @law_sizes[@constraints[index].law] * @grid.order
+  constraint = @constraints[index]
+  breaks = breaking_values(@laws[constraint.law], constraint.values, @grid, cell)
+  @rule_out(cell, breaks)
 }
 
 fn Board.rule_out(edit self, cell: Cell, values: [Bool; max_order]) {

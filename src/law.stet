@@ -31,11 +31,6 @@ pub fn Law.equation(self) -> read Statement? {
   if only.role is :alternative and only.relation is :equal { only } else { none }
 }
 
-// These two are for the code that still takes only plain laws.
-pub fn Law.left(self) -> read Term { @statements[0].left }
-
-pub fn Law.right(self) -> read Term { @statements[0].right }
-
 // The number of levels of products.
 pub fn Term.depth(self) -> Int {
   :product(left, right) = self else return 0

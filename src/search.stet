@@ -303,7 +303,7 @@ fn Walk.constrain_ready_laws(edit self) {
       and law.variables.size == @chosen.values.size {
     spec before = @chosen
     values = replace(edit @chosen.values, [])
-    failure = Constraint { law: @chosen.broken_count, values, must_differ: true }
+    failure = Constraint { law: @chosen.broken_count, values, must_fail: true }
     @chosen.failures = proof_only(@chosen.failures + [failure])
     @chosen.broken_count += 1
     prove every full: Grid {

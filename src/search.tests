@@ -1,5 +1,8 @@
 import ./grid { Order }
-import ./samples { RandomLaw, associative, commutative, known_laws, model_failures, sheet_of }
+import ./samples {
+  AnyLaw, RandomLaw, associative, commutative, known_compound_laws, known_laws, left_cancellation,
+  model_failures, right_cancellation, sheet_of,
+}
 import ./sheet { ChosenLaw, Goal }
 
 fn searched(sheet: Sheet, seed: u64 = 0, budget: Int = usual_budget) -> Outcome {
@@ -258,7 +261,7 @@ type FewCells = Int where 0 <= it <= 6
 test "it never denies a large table that her entries and laws were taken from" (
   family: Family,
   order: LargeOrder,
-  laws: [RandomLaw; 4],
+  laws: [AnyLaw; 4],
   entry_count: FewCells,
   seed: u64,
 ) {
@@ -368,5 +371,76 @@ test "it agrees with the model on a large table with three empty cells" (
   for cell in rng.sample(entries.cells(), 3) { entries.erase(cell) }
   sheet =
     sheet_of(entries, [(laws[0].0, laws[0].1.text(order)), (laws[1].0, laws[1].1.text(order))])
+  expect has_example(sheet, seed) == model_has_example(sheet)
+}
+
+// The tests from here on have laws with conditions, alternatives and inequations.
+
+// Cancellation, and these other laws.
+fn quasigroup(entries: Grid, obeyed: [Str], broken: [Str]) -> Sheet {
+  var laws: List<(Goal, Str)> = [(:to_obey, left_cancellation), (:to_obey, right_cancellation)]
+  for text in obeyed { laws.push((:to_obey, text)) }
+  for text in broken { laws.push((:to_break, text)) }
+  sheet_of(entries, laws)
+}
+
+fn quasigroup_orders(obeyed: [Str], broken: [Str]) -> List<Int> {
+  [1, 2, 3, 4, 5, 6, 7, 8].filter(
+    order => has_example(quasigroup(Grid.new(Order(order)), obeyed, broken))
+  )
+}
+
+test "the first loop that isn't associative has 5 elements, or 6 if it's commutative" {
+  expect quasigroup_orders(["0x = x", "x*0 = x"], [associative]) == [5, 6, 7, 8]
+  expect quasigroup_orders(["0x = x", commutative], [associative]) == [6, 7, 8]
+}
+
+test "groups that aren't commutative have 6 or 8 elements" {
+  expect quasigroup_orders([associative], [commutative]) == [6, 8]
+}
+
+test "a group has one idempotent, and has an involution if its order is even" {
+  set_time_limit(120s)
+  expect quasigroup_orders([associative], ["if xx = x and yy = y then x = y"]).is_empty()
+  expect quasigroup_orders([associative, "0x = x"], ["if xx = 0 then x = 0"]) == [2, 4, 6, 8]
+  expect quasigroup_orders([associative, "0x = x", "if xx = 0 then x = 0"], []) == [1, 3, 5, 7]
+}
+
+test "an element that's named anywhere in a law isn't taken to be like the others" {
+  broken = each("if x = 7 then xx = x", "xx = x or x != 7", "if xx != x and 7 = x then xx = x")
+  expect has_example(sheet_of(Grid.new(8), [(:to_break, broken)]))
+}
+
+test "it agrees with the model on each pair of well-known laws with conditions" {
+  set_time_limit(120s)
+  for obeyed in known_compound_laws {
+    solutions = samples.model_solutions(Grid.new(3), [samples.law_of(obeyed)])
+    for broken in known_compound_laws {
+      sheet = sheet_of(Grid.new(3), [(:to_obey, obeyed), (:to_break, broken)])
+      expect has_example(sheet) == solutions.any(grid => model_is_example(sheet, grid))
+    }
+  }
+}
+
+test "it agrees with the model on laws of any form, in small tables and nearly full ones" (
+  obeyed: AnyLaw,
+  others: [(Goal, AnyLaw); 2],
+  family: Family,
+  order: Order,
+  numbers: List<u8>,
+  seed: u64,
+) {
+  set_time_limit(120s)
+  var rng = random.new(seed), entries = samples.random_grid(order, numbers)
+  if order > 3 {
+    entries = family.shuffled(order, edit rng)
+    for cell in rng.sample(entries.cells(), 3) { entries.erase(cell) }
+  }
+
+  sheet = sheet_of(entries, [
+    (:to_obey, obeyed.text(order)),
+    (others[0].0, others[0].1.text(order)),
+    (others[1].0, others[1].1.text(order)),
+  ])
   expect has_example(sheet, seed) == model_has_example(sheet)
 }

@@ -3,7 +3,8 @@
 import ./grid { Cell, Element, Grid, max_order }
 import ./law { Law, Term }
 import ./meaning {
-  breaks, extends, fails_at, holds_at, is_example, is_full, is_substitution, obeys, value_of,
+  breaks, extends, fails_at, holds_at, is_example, is_full, is_substitution, obeys, truth_of,
+  value_of,
 }
 import ./sheet { Sheet }
 
@@ -96,8 +97,12 @@ pub proof fn verdict_swaps(swap: Swap, law: Law, values: List<Element>, full: Gr
   claim if fails_at(law, full, values) { fails_at(law, image, swap.of_values(values)) }
   claim if holds_at(law, full, values) { holds_at(law, image, swap.of_values(values)) }
 
-  value_swaps(swap, law.left(), values, full, image)   // The left side's value is exchanged,
-  value_swaps(swap, law.right(), values, full, image)  // and so is the right's.
+  prove every statement in law.statements {
+    truth_of(statement, image, swap.of_values(values)) == truth_of(statement, full, values)
+  } by {
+    value_swaps(swap, statement.left, values, full, image)   // The left side's value is exchanged,
+    value_swaps(swap, statement.right, values, full, image)  // and so is the right's.
+  }
 }
 
 proof fn law_swaps(swap: Swap, law: Law, full: Grid, image: Grid) {

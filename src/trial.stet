@@ -193,3 +193,24 @@ pub proof fn reading_lasts(term: Term, values: [Element], grid: Grid, larger: Gr
     reading_lasts(right, values, grid, larger, cell)
   }
 }
+
+// The same goes for a law, once it has failed.
+pub proof fn law_reading_lasts(law: Law, values: [Element], grid: Grid, larger: Grid, cell: Cell) {
+  require extends(larger, grid)
+  claim if law_reads(law, grid, values, cell) { law_reads(law, larger, values, cell) }
+  claim if fails_at(law, grid, values) and law_reads(law, larger, values, cell) {
+    law_reads(law, grid, values, cell) and grid.at(cell) is not none
+  }
+
+  prove every statement in law.statements {
+    (if statement_reads(statement, grid, values, cell) {
+      statement_reads(statement, larger, values, cell)
+    })
+      and if fails_at(law, grid, values) and statement_reads(statement, larger, values, cell) {
+        statement_reads(statement, grid, values, cell) and grid.at(cell) is not none
+      }
+  } by {
+    reading_lasts(statement.left, values, grid, larger, cell)
+    reading_lasts(statement.right, values, grid, larger, cell)
+  }
+}

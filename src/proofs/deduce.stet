@@ -17,13 +17,11 @@ proof fn failure_is_objection(
   claim is_objection(law, values, grid.with_entry(cell, value), cell, entries, forced)
 
   tried = grid.with_entry(cell, value)
-  trial.reading_lasts(law.left(), values, grid, tried, cell)
-  trial.reading_lasts(law.right(), values, grid, tried, cell)
+  trial.law_reading_lasts(law, values, grid, tried, cell)
   prove every used: Cell {
     if law_reads(law, tried, values, used) { used == cell or may_use(cell, used, entries, forced) }
   } by {
-    trial.reading_lasts(law.left(), values, tried, tried, used)
-    trial.reading_lasts(law.right(), values, tried, tried, used)
+    trial.law_reading_lasts(law, values, tried, tried, used)
   }
 }
 
@@ -79,16 +77,13 @@ proof fn objection_lasts(
   require extends(larger, tried) and is_objection(law, values, tried, cell, entries, forced)
   claim is_objection(law, values, larger, cell, entries, forced + [added])
 
-  trial.value_lasts(law.left(), values, tried, larger)   // The left side keeps its value,
-  trial.value_lasts(law.right(), values, tried, larger)  // and so does the right.
-  trial.reading_lasts(law.left(), values, tried, larger, cell)
-  trial.reading_lasts(law.right(), values, tried, larger, cell)
+  trial.verdict_lasts(law, values, tried, larger)
+  trial.law_reading_lasts(law, values, tried, larger, cell)
   prove every used: Cell {
     if law_reads(law, larger, values, used) {
       used == cell or may_use(cell, used, entries, forced + [added])
     }
   } by {
-    trial.reading_lasts(law.left(), values, tried, larger, used)
-    trial.reading_lasts(law.right(), values, tried, larger, used)
+    trial.law_reading_lasts(law, values, tried, larger, used)
   }
 }
