@@ -161,11 +161,6 @@ pub fn App.submit_draft(edit self) {
     return
   }
 
-  if law.equation() is none {
-    draft.problem = "Only plain equations can be used so far."
-    return
-  }
-
   var sheet = @analysis.sheet
   sheet.put_law(draft.index, ChosenLaw { law, goal: draft.goal }) catch e {
     draft.problem = "This table has no element {e.element}."

@@ -1,5 +1,5 @@
 import random
-import ./samples { RandomLaw, sheet_of }
+import ./samples { AnyLaw, sheet_of }
 
 fn App.settle(edit self) {
   while @search is not none { @continue_search() }
@@ -18,7 +18,7 @@ type FewEntries = Int where 0 <= it <= 3
 
 test "a search changes nothing about the cells that her entries force, or their reasons" (
   order: Order,
-  laws: [RandomLaw; 2],
+  laws: [AnyLaw; 2],
   depth: Depth,
   entry_count: FewEntries,
   seed: u64,

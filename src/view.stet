@@ -183,6 +183,7 @@ fn law_dialog(edit app: App) {
   ui.dialog("law", "Law to {draft.goal.title}", width: :fixed(70), () => {
     is_submitted = ui.text_input("equation", edit draft.text, placeholder: "(x*y)*z = x*(y*z)")
     ui.text("Letters stand for every element, and digits for one. xy is x*y.", style: muted)
+    ui.text(`Other forms: "if xy = xz then y = z" and "xy = x or xx != y".`, style: muted)
     ui.text(draft.problem, style: bad)
     if ui.is_pressed(:tab, help: "obey, break or watch") { draft.goal = draft.goal.next() }
     is_canceled = ui.is_pressed(:escape, help: "cancel")

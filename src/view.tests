@@ -422,7 +422,7 @@ test "the help fits on one row of an ordinary terminal" {
   expect (help.starts_with("x erase") or help.starts_with("g goal")) and help.contains("q quit")
 }
 
-type Action = key(u8) | add_law(samples.RandomLaw)
+type Action = key(u8) | add_law(samples.AnyLaw)
 
 // Growing is left to the other tests, since the model can only finish small tables.
 test "whatever keys are pressed, the table on the screen is forced by the entries that are left" (
@@ -531,4 +531,202 @@ test "the whole of a notice is shown, however long it is" (columns: Columns, cou
   notice = List.filled_by(count, index => "word{index}").join(" ")
   editor.app.notice = notice
   expect editor.screen().words().list().join(" ").contains(notice)
+}
+
+// The tests from here on have laws with conditions, alternatives and inequations.
+
+const cancellation = "aif xy = xz then y = z\raif yx = zx then y = z\r"
+
+// The screen's words, as if nothing were wrapped or boxed.
+fn prose(screen: Str) -> Text { screen.replace("│", " ").words().list().join(" ") }
+
+test "the prompt shows an example with if, even while she types" {
+  var editor = Editor.new()
+  expect editor.press(each("a", "axy", "axy=yx\r\te")).contains("if xy = xz then y = z")
+}
+
+test "cancellation forces the last entry of a row, until one of the others is erased" {
+  var editor = Editor.new()
+  _ = editor.press("aif xy = xz then y = z\r0")
+  expect editor.rows() == "0.. ... ..."
+
+  screen = editor.press("{right}1{right}")
+  expect editor.rows() == "012 ... ..."
+  expect screen.contains(`not 0, or "if x·y = x·z then y = z" fails with x=0, y=0, z=2:`)
+  expect screen.contains(`not 1, or "if x·y = x·z then y = z" fails with x=0, y=1, z=2:`)
+  expect screen.contains("You entered 0·0 = 0, 0·1 = 1.")
+  expect editor.law_row("if") == "obey if x·y = x·z then y = z undecided"
+
+  _ = editor.press("{left}x")
+  expect editor.rows() == "0.. ... ..."
+}
+
+test "a failure of cancellation is shown, saved and opened again" {
+  var editor = Editor.new()
+  _ = editor.press("aif xy = xz then y = z\t\t\r1")
+  expect editor.law_row("if") == "watch if x·y = x·z then y = z undecided"
+
+  screen = editor.press("{right}{right}1\t")
+  expect screen.contains("fails with x=0, y=0, z=2 (failure 1 of 2):")
+  expect screen.contains("is true: 0·0 = 1 = 0·2") and screen.contains("is false: 0 ≠ 2")
+  expect screen.contains(" 0 │[1] . [1]")
+  expect editor.press(right).contains("fails with x=0, y=2, z=0 (failure 2 of 2):")
+
+  var reopened = Editor.new()
+  reopened.app = App.new(document.read(document.write(editor.app.analysis)))
+  expect reopened.law_row("if") == "watch if x·y = x·z then y = z fails"
+}
+
+fn is_latin_square(rows: [Text]) -> Bool {
+  columns = List.filled_by(rows.size, column => rows.map(row => row[column]))
+  rows.all(row => not row.has('.') and Set.of(row.bytes).size == rows.size)
+    and columns.all(column => Set.of(column).size == rows.size)
+}
+
+test "f finds loops that aren't associative, and groups that aren't commutative" {
+  set_time_limit(120s)
+  var editor = Editor.new()
+  order = each(4..=8)
+  (laws, has_table) = each(
+    ("a0x = x\rax*0 = x\ra(xy)z = x(yz)\t\r", order >= 5),
+    ("a(xy)z = x(yz)\raxy = yx\t\r", order is 6 | 8),
+  )
+
+  _ = editor.press("{"+".repeat(order - 3)}{cancellation}{laws}f")
+  _ = editor.wait()
+  if has_table {
+    expect editor.status() == ["Finished. The table is full, and meets every goal."]
+    expect is_latin_square(editor.app.analysis.grid().rows())
+  } else {
+    expect editor.status()
+      == ["No table of {order} elements has your entries and meets every goal."]
+  }
+}
+
+test "an inequation can force a table into obeying it" {
+  var editor = Editor.new()
+  _ = editor.press("-axx != x\r")
+  expect editor.rows() == "1. .0" and editor.law_row("≠") == "obey x·x ≠ x holds"
+}
+
+test "a law with two conditions forces an entry once one of them is true" {
+  var editor = Editor.new()
+  _ = editor.press("-aif xy = x and yx = y then x = y\r{right}0")
+  expect editor.rows() == ".0 0."
+}
+
+test "a failure of a law with alternatives has working for both" {
+  var editor = Editor.new()
+  _ = editor.press("axy = x or xy = y\r")
+  expect editor.rows() == "0.. .1. ..2"
+
+  screen = editor.press("{right}2")
+  expect screen.contains("fails with x=0, y=1 (failure 1 of 1):")
+  expect screen.contains("x·y = x is false: 0·1 = 2 ≠ 0")
+  expect screen.contains("x·y = y is false: 0·1 = 2 ≠ 1")
+  expect editor.status() == [`Stuck: the table fails "x·y = x or x·y = y".`]
+}
+
+test "the screen and the file say that a law's conditions are never met, only while that's so" {
+  var editor = Editor.new()
+  _ = editor.press("-aif xx = x then xy = y\t\t\r")
+  for (keys, rows, verdict, is_vacuous) in [
+    ("1", "1. ..", "undecided", false),
+    ("{down}{right}0", "1. .0", "holds", true),
+    ("1", "1. .1", "undecided", false),
+    ("{left}0", "1. 01", "holds", false),
+  ] {
+    expect editor.press("{keys}\t").contains("conditions are never met") == is_vacuous
+    expect document.write(editor.app.analysis).contains("conditions are never met") == is_vacuous
+    expect editor.rows() == rows and editor.law_row("if").ends_with(verdict)
+    _ = editor.press("\t")
+  }
+}
+
+test "a table is finished even if a law's conditions are never met" {
+  var editor = Editor.new()
+  screen = editor.press("axx != x\raif xx = x then xy = y\rf\t")
+  expect screen.contains("Finished.") and screen.contains("conditions are never met")
+}
+
+test "an element that a condition names is special to the search, and can't be removed" {
+  var editor = Editor.new()
+  expect editor.press("aif x != 2 then xx != x\raxx != x\t\rf").contains("Finished.")
+  rows = editor.app.analysis.grid().rows()
+  expect rows[0][0] != '0' and rows[1][1] != '1' and rows[2][2] == '2'
+  expect editor.press("-").contains("A law names the element 2.") and editor.app.order() == 3
+}
+
+test "a law that misuses the words is refused, and her text stays" {
+  var editor = Editor.new()
+  allowed = `A law is one or more statements joined by "or". Before them it may have "if", `
+    + `conditions joined by "and", and "then".`
+  (text, advice) = each(
+    ("if xy = x", allowed[..]),
+    ("xy = yx and xx = x", allowed[..]),
+    ("if x = y or y = z then x = z", allowed[..]),
+    ("if xx = x then xy = y and yx = y", allowed[..]),
+    ("if ex = x then x = 0", "For an identity, write 0*x = x."),
+  )
+
+  expect prose(editor.press("a{text}\r")).contains(advice)
+  expect editor.app.draft?.text == text and editor.app.sheet().laws.is_empty()
+
+  _ = editor.press("\x15if = fi\r")  // Ctrl-U empties the input.
+  expect editor.law_row("i·f") == "obey i·f = f·i undecided"
+}
+
+test "a law with conditions can be edited, undone and given another goal" {
+  var editor = Editor.new()
+  _ = editor.press("aif x != 0 then xx = 1\r\te\x7f2\r")
+  expect editor.rows() == "... .2. ..2"
+  _ = editor.press("u")
+  expect editor.rows() == "... .1. ..1"
+  _ = editor.press("g")
+  expect editor.law_row("if") == "break if x ≠ 0 then x·x = 1 undecided"
+}
+
+const scroll_bar = "┃"
+
+// Pages down to the end of the reasons, and returns each row that she saw, without its spaces.
+fn Editor.rows_of_reasons(edit self) -> Set<Text> {
+  var seen = Set<Text>(), screen = @screen()
+  loop {
+    rows = screen.lines()
+    top = rows.find_where(row => row.contains("Why")) else panic("there are no reasons")
+    bottom = rows.find_last_where(row => row.starts_with("╰")) else panic("there's no panel")
+    for row in rows[top + 1..bottom] {
+      seen.add(row.replace("│", "").replace(scroll_bar, "").replace(" ", ""))
+    }
+
+    next = @press(page_down)
+    if next == screen { return seen }
+    screen = next
+  }
+}
+
+fn is_made_of(line: Str, pieces: Set<Text>) -> Bool {
+  var ends = Set.of([0])
+  for at in 0..line.size {
+    if not ends.has(at) { continue }
+    for piece in pieces {
+      if line[at..].starts_with(piece) { ends.add(at + piece.size) }
+    }
+  }
+
+  ends.has(line.size)
+}
+
+test "the whole of a long law and of its working can be read at 80 columns" {
+  set_time_limit(120s)
+  var editor = Editor.new(), side = "x*y"
+  for depth in 0..each(3, 40) { side = "({side})*{depth % 7}" }
+  _ = editor.press("+++++axy=0\r")
+  _ = editor.press("aif {side} = 0 and {side} != 1 then {side} = 2 or 3 = {side}\t\t\r\t")
+  expect editor.law_row("if").ends_with(" fails")
+
+  seen = editor.rows_of_reasons()
+  lines = editor.app.explain_law().lines
+  expect lines[0].contains(editor.app.sheet().laws[1].law.text()) and lines.size > 5
+  expect lines.all(line => is_made_of(line.replace(" ", ""), seen))
 }
