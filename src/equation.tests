@@ -134,8 +134,12 @@ test "whatever is accepted reads back the same" (left: List<Token>, right: List<
 
 test "no text makes it panic" (text: Text) { _ = read(text) }
 
-test "a law is shown as the one that she meant, however she typed it" (seed: u64) {
+test "a law is shown as the one that she meant, however she typed it" (
+  forms: paper.Forms,
+  seed: u64,
+) {
   var rng = random.new(seed)
-  meant = paper.random_equation(max_order, edit rng)
-  expect paper.equation(read(meant.typed(edit rng))) == meant
+  meant = paper.random_law(forms, max_order, edit rng)
+  shown = read(meant.typed(edit rng))
+  expect paper.read_law(shown) == meant and read(shown) == shown
 }

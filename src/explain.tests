@@ -145,6 +145,7 @@ test "a referee accepts the reasons for every cell and law, whether or not there
   order: Order,
   entry_count: FewEntries,
   last_goal: Goal,
+  forms: paper.Forms,
   seed: u64,
 ) {
   set_time_limit(120s)
@@ -162,7 +163,7 @@ test "a referee accepts the reasons for every cell and law, whether or not there
   }
 
   for index, goal in [Goal.to_obey, :to_break, last_goal] {
-    meant = paper.random_equation(order, edit rng)
+    meant = paper.random_law(forms, order, edit rng)
     sheet.put_law(index, ChosenLaw { law: samples.law_of(meant.typed(edit rng)), goal })
     laws.push(TypedLaw { goal: goal.title, law: meant })
   }

@@ -5,7 +5,16 @@ import random
 // A symbol is a letter or a digit.
 pub type Formula = symbol(Char) | times(Formula, Formula)
 
-pub data Equation { left: Formula, right: Formula }
+pub data Statement { left: Formula, is_equation: Bool = true, right: Formula }
+pub data Law { conditions: List<Statement> = [], alternatives: List<Statement> }
+
+pub fn Law.statements(self) -> List<Statement> { @conditions + @alternatives }
+
+pub fn Law.sides(self) -> List<Formula> {
+  @statements().flat_map(statement => [statement.left, statement.right])
+}
+
+pub fn Law.is_plain(self) -> Bool { @statements() is [only] and only.is_equation }
 
 // The elements that letters stand for.
 pub type Choice = Map<Char, Int>
@@ -45,9 +54,22 @@ fn read_factor(chars: [Char]) -> Formula {
   read_product(chars[1..chars.size - 1])
 }
 
-pub fn equation(text: Str) -> Equation {
-  (left, right) = halves(text, " = ")
-  Equation { left: formula(left), right: formula(right) }
+pub fn read_statement(text: Str) -> Statement {
+  is_equation = text.contains("=")
+  (left, right) = halves(text, if is_equation { " = " } else { " ≠ " })
+  Statement { left: formula(left), is_equation, right: formula(right) }
+}
+
+// It may be in quotes.
+pub fn read_law(text: Str) -> Law {
+  bare = text.trim_prefix(`"`).trim_suffix(`"`)
+  rest = bare.strip_prefix("if ") else return Law { alternatives: read_statements(bare, " or ") }
+  (before, after) = halves(rest, " then ")
+  Law { conditions: read_statements(before, " and "), alternatives: read_statements(after, " or ") }
+}
+
+fn read_statements(text: Str, separator: Str) -> List<Statement> {
+  text.split_text(separator).map(part => read_statement(part))
 }
 
 fn Formula.symbols(self) -> List<Char> {
@@ -57,8 +79,11 @@ fn Formula.symbols(self) -> List<Char> {
   }
 }
 
-pub fn Equation.letters(self) -> List<Char> {
-  Set.of(@left.symbols() + @right.symbols()).keys().filter(symbol => not symbol.is_digit()).sorted()
+pub fn Law.letters(self) -> List<Char> {
+  Set.of(@sides().flat_map(side => side.symbols()))
+    .keys()
+    .filter(symbol => not symbol.is_digit())
+    .sorted()
 }
 
 pub fn Formula.given(self, choice: Choice) -> Formula {
@@ -87,10 +112,21 @@ pub fn Table.simplify(self, subject: Formula) -> Formula {
 
 pub fn Table.value(self, subject: Formula) -> Int? { @simplify(subject).element() }
 
-// What comes of trying each choice for a law's letters, in dictionary order.
-pub data Tally { count: Int, failures: List<Choice> = [], undecided_count: Int = 0 }
+fn Table.truth(self, statement: Statement, choice: Choice) -> Bool? {
+  left = try @value(statement.left.given(choice))
+  right = try @value(statement.right.given(choice))
+  if statement.is_equation { left == right } else { left != right }
+}
 
-pub fn Table.tally(self, law: Equation) -> Tally {
+// What comes of trying each choice for a law's letters, in dictionary order.
+pub data Tally {
+  count: Int,
+  failures: List<Choice> = [],
+  undecided_count: Int = 0,
+  unmet_count: Int = 0,
+}
+
+pub fn Table.tally(self, law: Law) -> Tally {
   letters = law.letters()
   var tally = Tally { count: @order.pow(letters.size) }
   for serial in 0..tally.count {
@@ -99,9 +135,14 @@ pub fn Table.tally(self, law: Equation) -> Tally {
       choice[letter] = serial / @order.pow(letters.size - 1 - at) % @order
     }
 
-    match (@value(law.left.given(choice)), @value(law.right.given(choice))) {
-      (some(left), some(right)) => if left != right { tally.failures.push(choice) }
-      else => tally.undecided_count += 1
+    conditions = law.conditions.map(condition => @truth(condition, choice))
+    alternatives = law.alternatives.map(alternative => @truth(alternative, choice))
+    if conditions.has(false) {
+      tally.unmet_count += 1
+    } else if conditions.all(truth => truth == true) and alternatives.all(truth => truth == false) {
+      tally.failures.push(choice)
+    } else if not alternatives.has(true) {
+      tally.undecided_count += 1
     }
   }
 
@@ -126,6 +167,18 @@ const patterns: List<Text> = [
   "(a·a)·x = x·a",
 ]
 
+const compound_patterns: List<Text> = [
+  "if x·y = x·z then y = z",
+  "if y·x = z·x then y = z",
+  "if x·y = x and y·x = y then x = y",
+  "x·y = x or x·y = y",
+  "x·x ≠ x",
+  "if x ≠ a then x·x = a",
+  "if x·x = x then x·y = y",
+  "if x·y = z then y·z = x",
+  "if x·x ≠ x then x·y = a or y ≠ a",
+]
+
 fn random_formula(depth: Int, edit rng: random.Rng) -> Formula {
   if depth == 0 or rng.chance(0.3) { return :symbol(['x', 'y', 'z', 'a'][rng.below(4)]) }
   :times(random_formula(depth - 1, edit rng), random_formula(depth - 1, edit rng))
@@ -140,20 +193,44 @@ fn Formula.renamed(self, letters: [Char], order: Int, edit rng: random.Rng) -> F
   }
 }
 
-// Its letters may be any, and needn't appear in alphabetical order.
-pub fn random_equation(order: Int, edit rng: random.Rng) -> Equation {
-  pattern = if rng.chance(0.7) {
-    equation(patterns[rng.below(patterns.size)])
-  } else {
-    Equation { left: random_formula(3, edit rng), right: random_formula(2, edit rng) }
+fn random_statements(count: Size, edit rng: random.Rng) -> List<Statement> {
+  List.filled_by(count, _ => Statement {
+    left: random_formula(2, edit rng),
+    is_equation: rng.chance(0.6),
+    right: random_formula(1, edit rng),
+  })
+}
+
+fn random_pattern(is_plain: Bool, edit rng: random.Rng) -> Law {
+  known = if is_plain { patterns } else { compound_patterns }
+  if rng.chance(0.7) { return read_law(known[rng.below(known.size)]) }
+  if is_plain {
+    only = Statement { left: random_formula(3, edit rng), right: random_formula(2, edit rng) }
+    return Law { alternatives: [only] }
   }
 
-  var letters = "abcdfghijklmnopqrstuvwxyz".char_list()
-  rng.shuffle(edit letters)
-  Equation {
-    left: pattern.left.renamed(letters, order, edit rng),
-    right: pattern.right.renamed(letters, order, edit rng),
+  (condition_count, alternative_count) = (rng.below(3), 1 + rng.below(2))
+  Law {
+    conditions: random_statements(condition_count, edit rng),
+    alternatives: random_statements(alternative_count, edit rng),
   }
+}
+
+fn Statement.rename(edit self, letters: [Char], order: Int, edit rng: random.Rng) {
+  @left = @left.renamed(letters, order, edit rng)
+  @right = @right.renamed(letters, order, edit rng)
+}
+
+pub type Forms = plain | mixed
+
+// Its letters may be any, and needn't appear in alphabetical order.
+pub fn random_law(forms: Forms, order: Int, edit rng: random.Rng) -> Law {
+  is_plain = forms is :plain or rng.chance(0.25)
+  var law = random_pattern(is_plain, edit rng), letters = "abcdfghijklmnopqrstuvwxyz".char_list()
+  rng.shuffle(edit letters)
+  for edit condition in law.conditions { condition.rename(letters, order, edit rng) }
+  for edit alternative in law.alternatives { alternative.rename(letters, order, edit rng) }
+  law
 }
 
 // Also says whether the factors were put side by side, which needs no brackets next to a sign.
@@ -176,7 +253,14 @@ fn Formula.typed_factor(self, is_in_tight: Bool, edit rng: random.Rng) -> Text {
   if self is :symbol(_) or (is_tight and not is_in_tight) { text } else { "({text})" }
 }
 
+fn Statement.typed(self, edit rng: random.Rng) -> Text {
+  signs = if @is_equation { ["=", " = ", " equals "] } else { ["!=", " != ", "≠"] }
+  @left.typed(edit rng).0 + signs[rng.below(3)] + @right.typed(edit rng).0
+}
+
 // One of the ways in which README.md says that she may type it.
-pub fn Equation.typed(self, edit rng: random.Rng) -> Text {
-  @left.typed(edit rng).0 + ["=", " = ", " equals "][rng.below(3)] + @right.typed(edit rng).0
+pub fn Law.typed(self, edit rng: random.Rng) -> Text {
+  before = @conditions.map(condition => condition.typed(edit rng)).join(" and ")
+  after = @alternatives.map(alternative => alternative.typed(edit rng)).join(" or ")
+  if @conditions.is_empty() { after } else { "if {before} then {after}" }
 }

@@ -6,7 +6,7 @@ import extra/tui { Frame }
 import ./app { App }
 import ./document
 import ./grid { Element, Grid, Order, max_order }
-import ./paper { Equation, Formula, Table, equation, halves, number }
+import ./paper { Forms, Formula, Law, Table, halves, number, read_law }
 import ./referee { Referee, TypedLaw }
 import ./sheet { Goal, Sheet }
 import ./view
@@ -94,21 +94,22 @@ fn looked_up(subject: Formula, shown: Table) -> List<(Int, Int)> {
     + [(shown.value(left) else panic("it's empty"), shown.value(right) else panic("it's empty"))]
 }
 
-fn Referee.verdict(self, law: Equation) -> Text { @shown.tally(law).verdict() }
+fn Referee.verdict(self, law: Law) -> Text { @shown.tally(law).verdict() }
 
 fn Referee.check_screen(self, screen: Screen) {
   expect screen.bold == @typed
   expect screen.law_rows.size == @laws.size
   for index, row in screen.law_rows {
     words = row.words().list()
-    expect TypedLaw { goal: words[0], law: equation(words[1..4].join(" ")) } == @laws[index]
-    expect words[4..].join(" ") == @verdict(@laws[index].law)
+    expect TypedLaw { goal: words[0], law: read_law(words[1..words.size - 1].join(" ")) }
+      == @laws[index]
+    expect words[words.size - 1] == @verdict(@laws[index].law)
   }
 
   @check_reasons(screen.reasons)
   if screen.reasons[0].cut_text(" (failure ") is (broken, some(_)) {
     (law, choice) = @instance(broken)
-    used = [law.left, law.right].flat_map(side => looked_up(side.given(choice), @shown))
+    used = law.sides().flat_map(side => looked_up(side.given(choice), @shown))
     expect Set.of(screen.bracketed) == Set.of(used)
   }
 
@@ -126,11 +127,11 @@ fn Referee.check_status(self, screen: Screen) {
   status = screen.status[0].trim_suffix(".")
   empty_count = @shown.order.pow(2) - @shown.products.size
   if status.strip_prefix("Stuck: the table fails ") is some(law) {
-    expect @laws.has(TypedLaw { goal: "obey", law: equation(law) })
-    expect @verdict(equation(law)) == "fails"
+    expect @laws.has(TypedLaw { goal: "obey", law: read_law(law) })
+    expect @verdict(read_law(law)) == "fails"
   } else if status.strip_prefix("Stuck: nothing breaks ") is some(law) {
-    expect @laws.has(TypedLaw { goal: "break", law: equation(law) })
-    expect @verdict(equation(law)) == "holds"
+    expect @laws.has(TypedLaw { goal: "break", law: read_law(law) })
+    expect @verdict(read_law(law)) == "holds"
   } else if status.strip_prefix("Stuck: no value is left for ") is some(cell) {
     expect screen.dead_ends.has(referee.place(cell))
   } else {
@@ -167,7 +168,7 @@ fn Referee.check_file(self, file: Str) {
   for index, item in items { @check_item(item, @laws[index].law) }
 }
 
-fn Referee.check_item(self, item: Str, law: Equation) {
+fn Referee.check_item(self, item: Str, law: Law) {
   // Signs and letters have to be in math mode, and words outside it.
   var sentence = ""
   for at, part in item.split('$').list() {
@@ -180,18 +181,35 @@ fn Referee.check_item(self, item: Str, law: Equation) {
     sentence.add(part.replace(` \cdot `, "·").replace(`\neq`, "≠"))
   }
 
+  sentence = sentence.replace("``", `"`).replace("''", `"`)
+  expect item.count("``") == item.count("''") and not item.has('"')
   expect item.count("$") % 2 == 0 and item.bytes.is_ascii()
   expect referee.subject_law([sentence]) == law
   tally = @shown.tally(law)
   if sentence.trim_suffix(".").cut_text(", since ") is (broken, some(working))
       and tally.verdict() == "fails" {
     expect broken.contains(" fails") and @instance(broken).1 == tally.failures[0]
-    referee.check_failure(working, law, tally.failures[0], @shown)
+    referee.check_failure(lines_of_working(working, law), law, tally.failures[0], @shown)
   } else if tally.verdict() == "undecided" {
     expect sentence.ends_with(" is undecided, since the table has empty cells.")
   } else {
-    expect tally.verdict() == "holds" and sentence.ends_with(" holds.")
+    caveat = if tally.unmet_count == tally.count {
+      ", but its conditions are never met"
+    } else {
+      ""
+    }
+
+    expect tally.verdict() == "holds" and sentence.ends_with(" holds{caveat}.")
   }
+}
+
+// Turns "x·x = y is true (0·0 = 1) and y = x is false (1 ≠ 0)" into lines like the screen's.
+fn lines_of_working(working: Str, law: Law) -> List<Text> {
+  if law.is_plain() { return [working] }
+  working.split_text(" and ").map(finding => {
+    unclosed = finding.strip_suffix(")") else panic("{finding} has no working")
+    unclosed.replace(" is true (", " is true: ").replace(" is false (", " is false: ")
+  })
 }
 
 type Move =
@@ -214,6 +232,7 @@ type User {
   rows: Int = 24,
   cursor: (Int, Int) = (0, 0),
   typed: Table,
+  forms: Forms,
   laws: List<TypedLaw> = [],
 }
 
@@ -276,13 +295,13 @@ fn User.make(edit self, move: Move, edit rng: random.Rng) {
     }
     :look(row, column) => @go_to(row, column)
     :add_law(goal) => if @laws.size < 5 {
-      law = paper.random_equation(@typed.order, edit rng)
+      law = paper.random_law(@forms, @typed.order, edit rng)
       _ = @press("a{law.typed(edit rng)}{"\t".repeat(Int(goal))}\r")
       @laws.push(TypedLaw { goal: goal.title, law })
     }
     :retype_law(index) => if not @laws.is_empty() {
       @go_to_law(index % @laws.size)
-      law = paper.random_equation(@typed.order, edit rng)
+      law = paper.random_law(@forms, @typed.order, edit rng)
       _ = @press("e\x15{law.typed(edit rng)}\r\t")  // Ctrl-U empties the input.
       @laws[index % @laws.size].law = law
     }
@@ -313,19 +332,20 @@ fn User.make(edit self, move: Move, edit rng: random.Rng) {
   }
 }
 
-fn User.new(order: Order) -> User {
+fn User.new(order: Order, forms: Forms) -> User {
   var user = User {
     app: App.new(Sheet.new(Grid.new(order))),
     session: ui.Session.new((screen_columns, 24)),
     typed: Table { order },
+    forms,
   }
 
   _ = user.press("")
   user
 }
 
-fn check_session(order: Order, seed: u64, moves: [Move]) {
-  var user = User.new(order), rng = random.new(seed)
+fn check_session(order: Order, forms: Forms, seed: u64, moves: [Move]) {
+  var user = User.new(order, forms), rng = random.new(seed)
   for move in moves {
     user.make(move, edit rng)
     screen = user.read()
@@ -340,17 +360,18 @@ fn check_session(order: Order, seed: u64, moves: [Move]) {
 
 test "all that the screen and the file say is true, whatever she does" (
   order: Order,
+  forms: Forms,
   moves: Moves,
   seed: u64,
 ) {
   set_time_limit(120s)
-  check_session(order, seed, [Move.add_law(:to_obey)] + moves)
+  check_session(order, forms, seed, [Move.add_law(:to_obey)] + moves)
 }
 
 test "and so it is through a session that uses every move, at every order" {
   set_time_limit(120s)
   order = Order(each(1..=max_order))
-  check_session(order, seed: u64(10 * order + each(0..2)), moves: [
+  check_session(order, each(Forms.all), seed: u64(10 * order + each(0..2)), moves: [
     :add_law(:to_obey),
     :add_law(:to_break),
     :enter(0, 1, 2),

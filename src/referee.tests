@@ -1,8 +1,8 @@
 // Checks the program's words as a referee would, from the printed table and what she typed. A chain
 // of reasons is read from the bottom up, and each line may use only what those below it have shown.
-import ./paper { Choice, Equation, Formula, Table, equation, formula, halves, number }
+import ./paper { Choice, Formula, Law, Statement, Table, formula, halves, number, read_law }
 
-pub data TypedLaw { goal: Text, law: Equation }
+pub data TypedLaw { goal: Text, law: Law }
 
 pub data Referee { shown: Table, typed: Table, picked: Table, laws: List<TypedLaw> }
 
@@ -13,9 +13,9 @@ pub fn place(text: Str) -> (Int, Int) {
 }
 
 // Reads "x·y = y·x with x=0, y=1", which has to give an element to each letter and no other.
-pub fn Referee.instance(self, text: Str) -> (Equation, Choice) {
+pub fn Referee.instance(self, text: Str) -> (Law, Choice) {
   (law_text, values) = text.cut_text(" with ")
-  law = equation(law_text.trim_suffix(" fails"))
+  law = read_law(law_text.trim_suffix(" fails"))
   var choice = Map<Char, Int>()
   if values is some(list) {
     for pair in list.split_text(", ") {
@@ -29,15 +29,16 @@ pub fn Referee.instance(self, text: Str) -> (Equation, Choice) {
   (law, choice)
 }
 
-fn Referee.is_to_obey(self, law: Equation) -> Bool { @laws.has(TypedLaw { goal: "obey", law }) }
+fn Referee.is_to_obey(self, law: Law) -> Bool { @laws.has(TypedLaw { goal: "obey", law }) }
 
 fn steps(text: Str) -> List<Formula> { text.split_text(" = ").map(step => formula(step)) }
 
 // Checks "(0·1)·2 = 1·2 = 2 ≠ 0 = 0·2 = 0·(1·2)".
-pub fn check_failure(working: Str, law: Equation, choice: Choice, known: Table) {
+fn check_difference(working: Str, statement: Statement, choice: Choice, known: Table) {
   (left_text, right_text) = halves(working, " ≠ ")
   (left, right) = (steps(left_text), steps(right_text).reversed())
-  expect left.first() == law.left.given(choice) and right.first() == law.right.given(choice)
+  expect left.first() == statement.left.given(choice)
+  expect right.first() == statement.right.given(choice)
   expect left.last() != right.last()
   for run in [left, right] {
     value = run[run.size - 1].element() else panic("{working} doesn't come down to elements")
@@ -45,14 +46,42 @@ pub fn check_failure(working: Str, law: Equation, choice: Choice, known: Table) 
   }
 }
 
+// Checks "0·0 = 1 = 0·2".
+fn check_equality(working: Str, statement: Statement, choice: Choice, known: Table) {
+  run = steps(working)
+  expect run.size >= 2
+  expect run.first() == statement.left.given(choice) and run.last() == statement.right.given(choice)
+  value = run.filter_map(step => step.element()).first() else panic("{working} has no element")
+  expect run.all(step => known.value(step) == value)
+}
+
+// Unless the law is plain, each line names its statement first, as in "y = z is false: 0 ≠ 2".
+pub fn check_failure(lines: [Text], law: Law, choice: Choice, known: Table) {
+  expect lines.size == law.statements().size
+  if law.is_plain() {
+    return check_difference(lines[0].trim(), law.alternatives[0], choice, known)
+  }
+
+  for at, statement in law.statements() {
+    is_true = at < law.conditions.size
+    (named, working) = halves(lines[at].trim(), " is {is_true}: ")
+    expect paper.read_statement(named) == statement
+    if statement.is_equation == is_true {
+      check_equality(working, statement, choice, known)
+    } else {
+      check_difference(working, statement, choice, known)
+    }
+  }
+}
+
 // Checks "0·2 = 0·(1·0) = (0·1)·0 = 2·0 = 3, by …", where one step is the law's.
 fn Referee.check_derivation(self, line: Str, edit known: Table) {
   (working, used) = halves(line.trim_suffix("."), ", by ")
   (law, choice) = @instance(used)
-  sides = [law.left.given(choice), law.right.given(choice)]
+  sides = law.sides().map(side => side.given(choice))
   run = steps(working)
   turn = run.find_where(step => known.value(step) is not none) else panic("{line} has no value")
-  expect @is_to_obey(law) and turn > 0
+  expect @is_to_obey(law) and law.is_plain() and turn > 0
   expect run[turn - 1..turn + 1] == sides or run[turn - 1..turn + 1].reversed() == sides
   expect run[..turn].all(step => known.simplify(step) == run[0])
   expect run[turn..].all(step => known.simplify(step) == run[run.size - 1])
@@ -73,24 +102,28 @@ fn Referee.check_entries(self, list: Str, source: Table, edit known: Table) {
   }
 }
 
-// Checks the pairs of lines that begin "not 2, or", and returns the values that they leave.
+// Checks the lines that begin "not 2, or", with their working, and returns the values that they
+// leave.
 fn Referee.values_left(self, cell: Str, details: [Text], known: Table) -> List<Int> {
   expect not known.products.has(place(cell))
   var left = List.filled_by(@shown.order, value => value)
-  for pair in details.chunks(2) {
-    (value, broken) = halves(pair[0].trim().trim_prefix("not ").trim_suffix(":"), ", or ")
+  var end = details.size
+  for at, line in reverse details {
+    if line.starts_with("    ") { continue }
+    (value, broken) = halves(line.trim().trim_prefix("not ").trim_suffix(":"), ", or ")
     (law, choice) = @instance(broken)
     var trial = known
     trial.products[place(cell)] = number(value)
-    check_failure(pair[1].trim(), law, choice, trial)
+    check_failure(details[at + 1..end], law, choice, trial)
+    end = at
 
     // It has to be the value that's at fault.
-    expect known.value(law.left.given(choice)) is none
-      or known.value(law.right.given(choice)) is none
+    expect law.sides().any(side => known.value(side.given(choice)) is none)
     expect @is_to_obey(law) and left.has(number(value))
     left.retain(each => each != number(value))
   }
 
+  expect end == 0
   left
 }
 
@@ -100,15 +133,19 @@ fn Referee.check_verdict(self, line: Str, details: [Text], known: Table) {
     (position, total) = halves(rest.trim_suffix("):"), " of ")
     failures = @shown.tally(law).failures
     expect total == failures.size.with_commas() and failures[number(position) - 1] == choice
-    expect details.size == 1
-    check_failure(details[0].trim(), law, choice, known)
+    check_failure(details, law, choice, known)
   } else if line.cut_text(" holds. ") is (law, some(rest)) {
-    tally = @shown.tally(equation(law))
+    tally = @shown.tally(read_law(law))
     expect tally.verdict() == "holds"
     expect rest == "Every substitution was checked: {tally.count.with_commas()} in all."
+    if tally.unmet_count == tally.count {
+      expect details == ["  But its conditions are never met: each substitution makes one false."]
+    } else {
+      expect details.is_empty()
+    }
   } else {
     (law, rest) = halves(line, " is undecided. Empty cells hold up ")
-    tally = @shown.tally(equation(law))
+    tally = @shown.tally(read_law(law))
     expect tally.verdict() == "undecided"
     expect rest
       == "{tally.undecided_count.with_commas()} of {tally.count.with_noun("substitution")}."
@@ -153,9 +190,10 @@ pub fn Referee.check_reasons(self, lines: [Text]) {
 }
 
 // The law that these reasons give a verdict on.
-pub fn subject_law(lines: [Text]) -> Equation {
+pub fn subject_law(lines: [Text]) -> Law {
   words = lines[0].words().list()
-  equation(words[..3].join(" "))
+  end = words.find_where(word => word.trim_chars(ascii_set(".,")) is "fails" | "holds" | "is")
+  read_law(words[..(end else panic("{lines[0]} has no verdict"))].join(" "))
 }
 
 // The cell that these reasons are about.
