@@ -8,8 +8,8 @@ import ./check { Check }
 import ./grid { Cell, Element, Grid, max_order }
 import ./law { Law }
 import ./meaning { extends, fails_at, is_full, is_substitution, obeys }
-import ./trial { Progress, breaking_values, deciding_cell, foretells, opening, progress }
-import ./substitution { Substitution, judge }
+import ./trial { Progress, breaking_values, deciding_cell, foretells, hangs_on, opening, progress }
+import ./substitution { Substitution }
 
 const cell_count = max_order * max_order
 
@@ -252,11 +252,15 @@ fn Board.narrow(edit self, index: Size, at: Size, left: Progress, right: Progres
   }
 
   must_fail = @constraints[index].must_fail
-  statements = @laws[@constraints[index].law].statements
-  if statements.size > 1 and not must_fail { return @narrow_by_whole_law(index) }
+  law = @laws[@constraints[index].law]
+  values = @constraints[index].values
+  if not must_fail and not hangs_on(law, at, @grid, values) {
+    if opening(law, @grid, values) is some(found) { @try_each_value(index, found.cell) }
+    return
+  }
 
   // Either this statement is all that can keep the law, or none of them may.
-  must_differ = statements[at].keeps_by_differing() != must_fail
+  must_differ = law.statements[at].keeps_by_differing() != must_fail
   match (left, right) {
     (:known(a), :known(b)) => if (a != b) != must_differ { fail Conflict {} }
     (:needs(cell, true), :known(value)) | (:known(value), :needs(cell, true)) => {
@@ -267,24 +271,6 @@ fn Board.narrow(edit self, index: Size, at: Size, left: Progress, right: Progres
     else => if not must_fail and deciding_cell(left, right) is some(cell) {
       @try_each_value(index, cell)
     }
-  }
-}
-
-// Any one of the statements could keep the law, so they have to be looked at together.
-fn Board.narrow_by_whole_law(edit self, index: Size) {
-  proved require @must_hold(index)
-  claim @laws == old @laws and @constraints == old @constraints
-  claim every full: Grid {
-    if (old self).admits(full) { succeeds and @admits(full) }
-  }
-
-  @work += @law_sizes[@constraints[index].law]
-  constraint = @constraints[index]
-  law = @laws[constraint.law]
-  if opening(law, @grid, constraint.values) is some(found) {
-    @try_each_value(index, found.cell)
-  } else if judge(law, @grid, constraint.values) is :broken {
-    fail Conflict {}
   }
 }
 

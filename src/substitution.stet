@@ -21,7 +21,7 @@ pub fn evaluate(term: Term, grid: Grid, values: [Element]) -> Element? {
   }
 }
 
-fn truth(statement: Statement, grid: Grid, values: [Element]) -> Bool? {
+pub fn truth(statement: Statement, grid: Grid, values: [Element]) -> Bool? {
   claim result == truth_of(statement, grid, values)
 
   left = try evaluate(statement.left, grid, values)

@@ -2,10 +2,10 @@
 import ./grid { Cell, Element, Grid, max_order }
 import ./law { Law, Statement, Term }
 import ./meaning {
-  extends, fails_at, holds_at, is_substitution, law_reads, obeys, reads, statement_reads, truth_of,
-  value_of,
+  counts_against, extends, fails_at, holds_at, is_substitution, law_reads, obeys, reads,
+  statement_reads, truth_of, value_of,
 }
-import ./substitution { judge }
+import ./substitution { judge, truth }
 
 // A term's value, or the first empty cell that it needs, which may be its outermost product.
 pub type Progress = known(Element) | needs(Cell, is_outermost: Bool)
@@ -87,6 +87,21 @@ pub fn opening(law: Law, grid: Grid, values: [Element]) -> Opening? {
   found
 }
 
+// Only the statement at this position can still keep the law.
+pub fn hangs_on(law: Law, at: Size, grid: Grid, values: [Element]) -> Bool {
+  claim result == every other, statement in law.statements {
+    other == at or counts_against(statement, grid, values)
+  }
+
+  for other, statement in law.statements {
+    if other != at and truth(statement, grid, values) != (statement.role is :condition) {
+      return false
+    }
+  }
+
+  true
+}
+
 // No table that extends the grid and obeys the law has one of the marked values in the cell.
 pub spec fn are_impossible(marked: [Bool; max_order], law: Law, grid: Grid, cell: Cell) -> Bool {
   every full: Grid {
@@ -155,8 +170,8 @@ pub proof fn verdict_lasts(law: Law, values: [Element], grid: Grid, larger: Grid
   claim if holds_at(law, grid, values) { holds_at(law, larger, values) }
 
   prove every statement in law.statements {
-    if truth_of(statement, grid, values) is some(truth) {
-      truth_of(statement, larger, values) == truth
+    if truth_of(statement, grid, values) is some(is_true) {
+      truth_of(statement, larger, values) == is_true
     }
   } by {
     value_lasts(statement.left, values, grid, larger)   // The left side keeps its value,
