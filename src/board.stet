@@ -8,7 +8,9 @@ import ./check { Check }
 import ./grid { Cell, Element, Grid, max_order }
 import ./law { Law }
 import ./meaning { extends, fails_at, is_full, is_substitution, obeys }
-import ./trial { Progress, breaking_values, deciding_cell, foretells, hangs_on, opening, progress }
+import ./trial {
+  Progress, breaking_values, deciding_cell, foretells, hangs_on, opening, progress, spoiling_values,
+}
 import ./substitution { Substitution }
 
 const cell_count = max_order * max_order
@@ -244,7 +246,7 @@ fn Board.wait(edit self, watch: Watch, side: Progress) {
 }
 
 // Draws what follows from the sides of one of a constraint's statements.
-fn Board.narrow(edit self, index: Size, at: Size, left: Progress, right: Progress) {
+inline fn Board.narrow(edit self, index: Size, at: Size, left: Progress, right: Progress) {
   proved require @has_sides(index, at, left, right)
   claim @laws == old @laws and @constraints == old @constraints
   claim every full: Grid {
@@ -266,6 +268,15 @@ fn Board.narrow(edit self, index: Size, at: Size, left: Progress, right: Progres
     (:needs(cell, true), :known(value)) | (:known(value), :needs(cell, true)) => {
       var wrong = [not must_differ; max_order]
       wrong[value] = must_differ
+      @rule_out(cell, wrong)
+    }
+    (:needs(cell, false), :known(value)) | (:known(value), :needs(cell, false))
+        if not must_fail => {
+      // This is what trying the whole law would find, without working out the known side again.
+      statement = law.statements[at]
+      side = if left is :known(_) { statement.right } else { statement.left }
+      wrong = spoiling_values(side, value, must_differ, values, @grid, cell)
+      @work += @law_sizes[@constraints[index].law] * @grid.order
       @rule_out(cell, wrong)
     }
     else => if not must_fail and deciding_cell(left, right) is some(cell) {

@@ -6,22 +6,27 @@ import ./meaning { fails_at, has_false_condition, holds_at, is_substitution, tru
 
 pub type Substitution = List<Element>
 
-// Returns none if the term needs a cell that's empty.
-pub fn evaluate(term: Term, grid: Grid, values: [Element]) -> Element? {
+// Returns none if the term needs a cell that's empty. It's inlined so that only a product costs a
+// call, since most of the editor's time is spent here.
+pub inline fn evaluate(term: Term, grid: Grid, values: [Element]) -> Element? {
   claim result == value_of(term, grid, values)
 
   match term {
     :variable(index) => values[index]
     :element(element) => element
-    :product(left, right) => {
-      row = try evaluate(left, grid, values)
-      column = try evaluate(right, grid, values)
-      grid.at(Cell { row, column })
-    }
+    :product(left, right) => evaluate_product(left, right, grid, values)
   }
 }
 
-pub fn truth(statement: Statement, grid: Grid, values: [Element]) -> Bool? {
+fn evaluate_product(left: Term, right: Term, grid: Grid, values: [Element]) -> Element? {
+  claim result == value_of(:product(left, right), grid, values)
+
+  row = try evaluate(left, grid, values)
+  column = try evaluate(right, grid, values)
+  grid.at(Cell { row, column })
+}
+
+pub inline fn truth(statement: Statement, grid: Grid, values: [Element]) -> Bool? {
   claim result == truth_of(statement, grid, values)
 
   left = try evaluate(statement.left, grid, values)
@@ -32,7 +37,7 @@ pub fn truth(statement: Statement, grid: Grid, values: [Element]) -> Bool? {
 // What one substitution does to a law. The first two both keep it.
 pub type Finding = false_condition | true_alternative | broken | undecided
 
-pub fn judge(law: Law, grid: Grid, values: [Element]) -> Finding {
+pub inline fn judge(law: Law, grid: Grid, values: [Element]) -> Finding {
   claim (result is :false_condition) == has_false_condition(law, grid, values)
   claim (result is :false_condition | :true_alternative) == holds_at(law, grid, values)
   claim if is_substitution(values, law.variables.size, grid.order) {

@@ -5,7 +5,7 @@ import ./meaning {
   counts_against, extends, fails_at, holds_at, is_substitution, law_reads, obeys, reads,
   statement_reads, truth_of, value_of,
 }
-import ./substitution { judge, truth }
+import ./substitution { evaluate, judge, truth }
 
 // A term's value, or the first empty cell that it needs, which may be its outermost product.
 pub type Progress = known(Element) | needs(Cell, is_outermost: Bool)
@@ -23,31 +23,39 @@ pub spec fn foretells(side: Progress, term: Term, grid: Grid, values: [Element])
   }
 }
 
-pub fn progress(term: Term, grid: Grid, values: [Element]) -> Progress {
-  claim foretells(result, term, grid, values)
-  claim match result {
+spec fn is_progress(side: Progress, term: Term, grid: Grid, values: [Element]) -> Bool {
+  foretells(side, term, grid, values) and match side {
     :known(value) => value_of(term, grid, values) == value
     :needs(cell, _) => grid.at(cell) is none and reads(term, grid, values, cell)
   }
+}
+
+// Like `evaluate`, this is inlined so that only a product costs a call.
+pub inline fn progress(term: Term, grid: Grid, values: [Element]) -> Progress {
+  claim is_progress(result, term, grid, values)
 
   match term {
     :variable(index) => :known(values[index])
     :element(element) => :known(element)
-    :product(left, right) => {
-      row = match progress(left, grid, values) {
-        :known(value) => value
-        :needs(cell, _) => return :needs(cell, false)
-      }
-
-      column = match progress(right, grid, values) {
-        :known(value) => value
-        :needs(cell, _) => return :needs(cell, false)
-      }
-
-      cell = Cell { row, column }
-      if grid.at(cell) is some(value) { :known(value) } else { :needs(cell, true) }
-    }
+    :product(left, right) => product_progress(left, right, grid, values)
   }
+}
+
+fn product_progress(left: Term, right: Term, grid: Grid, values: [Element]) -> Progress {
+  claim is_progress(result, :product(left, right), grid, values)
+
+  row = match progress(left, grid, values) {
+    :known(value) => value
+    :needs(cell, _) => return :needs(cell, false)
+  }
+
+  column = match progress(right, grid, values) {
+    :known(value) => value
+    :needs(cell, _) => return :needs(cell, false)
+  }
+
+  cell = Cell { row, column }
+  if grid.at(cell) is some(value) { :known(value) } else { :needs(cell, true) }
 }
 
 // The only empty cell that might decide a statement by itself.
@@ -64,7 +72,7 @@ pub fn deciding_cell(left: Progress, right: Progress) -> Cell? {
 pub data Opening { cell: Cell, is_direct: Bool }
 
 // Every statement that's still open has to hang on that one cell, and no other may keep the law.
-pub fn opening(law: Law, grid: Grid, values: [Element]) -> Opening? {
+pub inline fn opening(law: Law, grid: Grid, values: [Element]) -> Opening? {
   claim if result is some(found) {
     grid.at(found.cell) is none and law_reads(law, grid, values, found.cell)
   }
@@ -93,6 +101,7 @@ pub fn hangs_on(law: Law, at: Size, grid: Grid, values: [Element]) -> Bool {
     other == at or counts_against(statement, grid, values)
   }
 
+  if law.statements.size == 1 and at == 0 { return true }  // This is only to save time.
   for other, statement in law.statements {
     if other != at and truth(statement, grid, values) != (statement.role is :condition) {
       return false
@@ -144,6 +153,43 @@ pub fn breaking_values(law: Law, values: [Element], grid: Grid, cell: Cell) -> [
   }
 
   breaks
+}
+
+// Says, for each element, whether writing it in the cell would make the term equal `other` when it
+// has to differ, or differ when it has to be equal.
+pub fn spoiling_values(
+  term: Term,
+  other: Element,
+  must_differ: Bool,
+  values: [Element],
+  grid: Grid,
+  cell: Cell,
+) -> [Bool; max_order] {
+  claim every full: Grid {
+    if extends(full, grid) and full.at(cell) is some(value) and result[value] {
+      value_of(term, full, values) is some(outcome) and (outcome == other) == must_differ
+    }
+  }
+
+  var spoils = [false; max_order], trial = grid
+  for value in 0..grid.order {
+    invariant every full: Grid {
+      if extends(full, grid) and full.at(cell) is some(done) and spoils[done] {
+        value_of(term, full, values) is some(outcome) and (outcome == other) == must_differ
+      }
+    }
+
+    trial.set(cell, value)
+    reached = evaluate(term, trial, values) else continue
+    spoils[value] = (reached == other) == must_differ
+    prove every full: Grid {
+      if extends(full, grid) and full.at(cell) == value { value_of(term, full, values) == reached }
+    } by {
+      value_lasts(term, values, trial, full)
+    }
+  }
+
+  spoils
 }
 
 // Filling in more cells never mends a failure.
