@@ -5,8 +5,9 @@
 // order and with more patience. A round that runs out of choices has shown that there's no table.
 //
 // With several laws to break, there can be far more choices of elements than there are tables. So
-// when there are few tables, some rounds fill the cells first, and check those laws directly. A
-// scout also tries each of those laws by itself.
+// when there are few tables, some rounds fill the cells first, and check those laws directly. They
+// also do that if a law to obey isn't a plain equation, since one such as cancellation often leaves
+// few tables, however many cells are empty. A scout also tries each law to break by itself.
 part scout, proofs/search
 
 import random
@@ -348,7 +349,14 @@ fn Walk.open_choice(edit self) {
   @choices.push(Choice { cell, untried, position: @board.position(), chosen: @chosen })
 }
 
-fn Walk.fills_a_cell_first(self) -> Bool { @round % 3 == 2 and @has_few_tables() }
+fn Walk.fills_a_cell_first(self) -> Bool {
+  if @round % 3 != 2 { return false }
+  if @obeys_only_equations() { @has_few_tables() } else { not @board.grid.empty_cells().is_empty() }
+}
+
+fn Walk.obeys_only_equations(self) -> Bool {
+  @board.laws[@laws_to_break.size..].all(law => law.equation() is not none)
+}
 
 fn Walk.has_few_tables(self) -> Bool {
   table_count = @board.grid.order.checked_pow(@board.grid.empty_cells().size) else return false

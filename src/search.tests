@@ -406,6 +406,23 @@ test "a group has one idempotent, and has an involution if its order is even" {
   expect quasigroup_orders([associative, "0x = x", "if xx = 0 then x = 0"], []) == [1, 3, 5, 7]
 }
 
+test "it's quick to see that small quasigroups of a kind all obey some other law" {
+  set_time_limit(120s)
+  (obeyed, broken) = each(
+    // The first Moufang loop that isn't a group has 12 elements.
+    ("(xy)(zx) = (x(yz))x", associative),
+    ("x(yz) = (xy)(xz)", medial),
+  )
+
+  sheet = quasigroup(Grid.new(Order(each(7, 8))), [obeyed], [broken])
+  expect searched(sheet, budget: usual_budget / 10) is :impossible
+}
+
+test "it's quick to see that her entries leave a row of a quasigroup no place for an element" {
+  entries = samples.grid_of("01234... .....5.. ......5. .......5" + " ........".repeat(4))
+  expect searched(quasigroup(entries, [], [associative]), budget: slice_size) is :impossible
+}
+
 test "an element that's named anywhere in a law isn't taken to be like the others" {
   broken = each("if x = 7 then xx = x", "xx = x or x != 7", "if xx != x and 7 = x then xx = x")
   expect has_example(sheet_of(Grid.new(8), [(:to_break, broken)]))

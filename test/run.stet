@@ -34,6 +34,16 @@ fn main() {
   tasks.limit_waits(10s, () => wait_for(terminal, edit screen, "No table of 8 elements"))
   terminal.add("uuuu".bytes)
 
+  // By cancellation: a loop that isn't a group, and then groups that aren't commutative.
+  terminal.add("aif xy=xz then y=z\raif yx=zx then y=z\ra0x=x\rax*0=x\ra(xy)z=x(yz)\t\rf".bytes)
+  tasks.limit_waits(10s, () => wait_for(terminal, edit screen, "Finished."))
+  terminal.add("uuuua(xy)z=x(yz)\raxy=yx\t\r-f".bytes)
+  tasks.limit_waits(10s, () => wait_for(terminal, edit screen, "No table of 7 elements"))
+  terminal.add("uf".bytes)
+  tasks.limit_waits(10s, () => wait_for(terminal, edit screen, "Finished."))
+  terminal.add("uuuuu".bytes)
+  wait_for(terminal, edit screen, "Press a to add a law")
+
   // The largest table: a group of eight elements that isn't commutative.
   terminal.add("a(xy)z=x(yz)\ra0x=x\ra(xx)(xx)=0\raxy=yx\t\rf".bytes)
   wait_for(terminal, edit screen, "Finished.")
