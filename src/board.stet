@@ -7,7 +7,7 @@
 import ./check { Check }
 import ./grid { Cell, Element, Grid, max_order }
 import ./law { Law }
-import ./meaning { extends, fails_at, is_full, is_substitution, obeys }
+import ./meaning { extends, fails_at, holds_at, is_full, is_substitution, obeys, value_of }
 import ./trial {
   Progress, breaking_values, deciding_cell, foretells, hangs_on, opening, progress, spoiling_values,
 }
@@ -262,7 +262,19 @@ inline fn Board.narrow(edit self, index: Size, at: Size, left: Progress, right: 
   }
 
   // Either this statement is all that can keep the law, or none of them may.
-  must_differ = law.statements[at].keeps_by_differing() != must_fail
+  statement = law.statements[at]
+  must_differ = statement.keeps_by_differing() != must_fail
+  prove every full: Grid {
+    if @admits(full) {
+      value_of(statement.left, full, values) is some(a)
+        and value_of(statement.right, full, values) is some(b)
+        and (a != b) == must_differ
+    }
+  } by {
+    prove if must_fail { fails_at(law, full, values) } else { holds_at(law, full, values) }
+    if not must_fail { trial.last_statement_keeps(law, at, values, @grid, full) }
+  }
+
   match (left, right) {
     (:known(a), :known(b)) => if (a != b) != must_differ { fail Conflict {} }
     (:needs(cell, true), :known(value)) | (:known(value), :needs(cell, true)) => {
@@ -273,7 +285,6 @@ inline fn Board.narrow(edit self, index: Size, at: Size, left: Progress, right: 
     (:needs(cell, false), :known(value)) | (:known(value), :needs(cell, false))
         if not must_fail => {
       // This is what trying the whole law would find, without working out the known side again.
-      statement = law.statements[at]
       side = if left is :known(_) { statement.right } else { statement.left }
       wrong = spoiling_values(side, value, must_differ, values, @grid, cell)
       @work += @law_sizes[@constraints[index].law] * @grid.order

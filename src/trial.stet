@@ -210,6 +210,23 @@ pub proof fn obedience_lasts(law: Law, grid: Grid, larger: Grid) {
   }
 }
 
+// If the other statements count against a law that goes on to hold, this one has to keep it.
+pub proof fn last_statement_keeps(law: Law, at: Size, values: [Element], grid: Grid, larger: Grid) {
+  require extends(larger, grid) and holds_at(law, larger, values) and at < law.statements.size
+  require every other, statement in law.statements {
+    other == at or counts_against(statement, grid, values)
+  }
+
+  claim truth_of(law.statements[at], larger, values) == (law.statements[at].role is :alternative)
+
+  prove every other, statement in law.statements {
+    other == at or counts_against(statement, larger, values)
+  } by {
+    value_lasts(statement.left, values, grid, larger)   // The left side keeps its value,
+    value_lasts(statement.right, values, grid, larger)  // and so does the right.
+  }
+}
+
 pub proof fn verdict_lasts(law: Law, values: [Element], grid: Grid, larger: Grid) {
   require extends(larger, grid)
   claim if fails_at(law, grid, values) { fails_at(law, larger, values) }
