@@ -7,7 +7,7 @@
 import ./check { Check }
 import ./grid { Cell, Element, Grid, max_order }
 import ./law { Law }
-import ./meaning { extends, fails_at, holds_at, is_full, is_substitution, obeys, value_of }
+import ./meaning { extends, fails_at, is_full, is_substitution, obeys, value_of }
 import ./trial {
   Progress, breaking_values, deciding_cell, foretells, hangs_on, opening, progress, spoiling_values,
 }
@@ -271,7 +271,6 @@ inline fn Board.narrow(edit self, index: Size, at: Size, left: Progress, right: 
         and (a != b) == must_differ
     }
   } by {
-    prove if must_fail { fails_at(law, full, values) } else { holds_at(law, full, values) }
     if not must_fail { trial.last_statement_keeps(law, at, values, @grid, full) }
   }
 

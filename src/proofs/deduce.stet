@@ -77,7 +77,7 @@ proof fn objection_lasts(
   require extends(larger, tried) and is_objection(law, values, tried, cell, entries, forced)
   claim is_objection(law, values, larger, cell, entries, forced + [added])
 
-  trial.verdict_lasts(law, values, tried, larger)
+  trial.verdict_lasts(law, values, tried, larger)  // The law still fails there.
   trial.law_reading_lasts(law, values, tried, larger, cell)
   prove every used: Cell {
     if law_reads(law, larger, values, used) {
