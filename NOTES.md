@@ -22,6 +22,7 @@ None.
 - A law is one or more alternatives joined by `or`, which may follow `if`, conditions joined by `and`, and `then`. Each is an equation or an inequation in one operation. "There is an inverse" can't be written.
 - Where `if` or `or` is a whole factor, as in `if = fi` or `x = or`, it's a product of two letters. Any other stray use of the four words is refused, with the form of a law. Like `times`, they need no spaces around them.
 - An entry is filled in when every other value would break a law at once, in one substitution. One that takes a longer argument by cases is left to the search.
+- A law of several statements is put in quotes inside a sentence. Unless a law is a plain equation, each line of its working names its statement, and a cell that it forces is explained by ruling out each other value.
 - A law may have any number of variables. Until its substitutions have been gone through it shows "checking…", and keys still work. No law gets a verdict until the laws to obey have been gone through for forced entries, and the table isn't called finished until every check has ended, even of a law that has already failed.
 - An entry that breaks a law is accepted, even over a forced one, and the failure is shown. Deduction goes on from such entries, so a failure's reasons may pass through other forced cells.
 - A statement is true or false only if neither side needs an empty cell, even in `xy = xy`. A law fails if any substitution breaks it, holds if each makes a condition false or an alternative true, and is otherwise undecided.

@@ -18,6 +18,26 @@ The elements are 0 to 7, and a small letter stands for every element, so `0*x = 
 
 Each law has a goal. One to **obey** forces entries, one to **break** has to fail somewhere, and one to **watch** is only checked.
 
+## Laws with conditions
+A statement is an equation, or an inequation with `!=` or `≠`. A law is one or more statements joined by `or`, its alternatives. Before them it may have `if`, conditions joined by `and`, and `then`:
+
+    if xy = xz then y = z
+    if xy = x and yx = y then x = y
+    xy = x or xy = y
+    xx != x
+
+A letter stands for every element, across the whole law. A substitution *breaks* the law if every condition is true and every alternative is false, and *keeps* it if some condition is false or some alternative is true. A statement that needs an empty cell is neither true nor false.
+
+If every substitution makes a condition false, the law holds, but choosing it tells you that its conditions are never met, and so does the file.
+
+| For a | Obey |
+|-|-|
+| quasigroup | `if xy = xz then y = z` and `if yx = zx then y = z` |
+| loop | those two, `0x = x` and `x*0 = x` |
+| group | the quasigroup's two, and `(xy)z = x(yz)`. Add `0x = x` to make 0 the identity |
+
+That's enough because the table is finite. So for a group that isn't commutative, press `+` until there are six elements, add the group's three laws, add `xy = yx` as a law to break, and press `f`.
+
 ## Keys
 | Where | Key | What it does |
 |-|-|-|
@@ -41,12 +61,13 @@ Saving rewrites the whole file. If it has been changed since the editor wrote it
 Closing the terminal loses unsaved work. There's no recovery file.
 
 ## What's proved
-src/meaning.stet has the definitions that the claims use. The claims are about laws as the editor has read them, and they don't rule out a panic.
+src/meaning.stet has the definitions that the claims use. The claims are about laws as the editor has read them, and they don't rule out a panic. Each covers laws with conditions, alternatives and inequations, as well as plain ones.
 
 **Verdicts**
-- A law gets the verdict "holds" only if its sides are equal for every substitution.
-- A law that gets the verdict "fails" comes with at least one choice of elements, and each of those makes its sides differ.
+- A law gets the verdict "holds" only if every substitution keeps it.
+- A law that gets the verdict "fails" comes with at least one choice of elements, and each of those makes all of its conditions true and all of its alternatives false, with no empty cell.
 - A law is called undecided only if no substitution breaks it.
+- A law's conditions are found to be never met exactly when its check has ended and every substitution makes one of them false.
 - A law never names an element that the table lacks.
 - A table is called finished only if it's full, has the entries, obeys each law to obey, and breaks each law to break. That goes for a table from the search too.
 - It's called stuck only if no full table has those entries and meets every goal.
@@ -61,14 +82,15 @@ src/meaning.stet has the definitions that the claims use. The claims are about l
 - It never changes the entries that you typed, or your laws.
 
 **Lines of working,** as terms, before they're put into characters.
-- A failure's line has the law's two sides, with elements for the letters, and takes each down to one element. Each `=` and the `≠` is true in the table that it's worked in, which for "not 2, or …" has that value in the cell.
-- A line that derives a cell goes from that cell to its value. One step is the law, and the others hold whatever is in the cell.
+- A failure has a line for each of the law's statements, which shows a condition to be true or an alternative to be false. It has the statement's two sides, with elements for the letters, and takes each down to one element. Each `=` and `≠` is true in the table that it's worked in, which for "not 2, or …" has that value in the cell.
+- A line that derives a cell goes from that cell to its value. One step is the law, which is a plain equation, and the others hold whatever is in the cell.
 
 ## What's only tested
-- **The words on the screen and in the file:** that they name the right law, letters, elements and cells, that the working is done in the table beside it, that a chain leaves out no step, and the counts. A referee that shares no code with the program (src/referee.tests) reads the screen and the LaTeX at every size, and checks each sentence against the printed table and what was typed. It waits for long checks to end, so what's said during one is only tested by examples.
-- **Reading equations.** Random laws are typed in each notation, and have to be shown and judged as they were meant.
+- **The words on the screen and in the file:** that they name the right law, letters, elements and cells, that the working is done in the table beside it, that a chain leaves out no step, that "true", "false" and "never met" are printed where they belong, and the counts. A referee that shares no code with the program (src/referee.tests) reads the screen and the LaTeX at every size, and checks each sentence against the printed table and what was typed. It waits for long checks to end, so what's said during one is only tested by examples.
+- **Reading laws.** Random laws of every form are typed in each notation, and have to be shown and judged as they were meant. Refusing a misuse of `if`, `and`, `then` or `or` is tested by examples.
 - **That answers come at all:** that a law which holds gets that verdict, that a full table which meets its goals is called finished, and that the deductions don't stop early. These are compared with slow models.
 - **That the search finds a table, or settles the question, within its steps.** It's compared with trying every table of up to three elements, and at larger sizes with known results, with tables that its entries and laws were taken from, and with trying every way to fill three cells. A search with several laws to break is compared with one that has just one of them.
+- **That the search is quick on quasigroups, loops and groups.** Known results are checked at every size, and test/run.stet times a loop and two groups. It can still run out of steps on a harder law, as in showing that no Moufang quasigroup of eight elements with a few given entries breaks associativity.
 - **That a search leaves the cells that your entries force, and their reasons, as they were.** They're compared before and after, for random laws and entries.
 - **That a save asks before it replaces a changed file, and not otherwise.** Random edits are made before and after opening, and at each byte of one file.
 - **The keys, scrolling, undo, saving and opening,** and that a file counts as saved only while it's up to date. The LaTeX hasn't been run through TeX.
