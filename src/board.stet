@@ -142,7 +142,9 @@ pub fn Board.constrain(edit self, take constraint: Constraint) {
     (left, right) = @sides(index, at)
     @wait(Watch { constraint: index, statement: u32(at), is_left: true }, left)
     @wait(Watch { constraint: index, statement: u32(at), is_left: false }, right)
-    @narrow(index, at, left, right)
+
+    // A law that has to hold is looked at whole, so once is enough.
+    if at == 0 or @constraints[index].must_fail { @narrow(index, at, left, right) }
   }
 
   @follow_up()
@@ -234,7 +236,6 @@ spec fn Board.has_sides(self, index: Size, at: Size, left: Progress, right: Prog
 fn Board.sides(edit self, index: Size, at: Size) -> (Progress, Progress) {
   claim @has_sides(index, at, result.0, result.1)
 
-  @work += @law_sizes[@constraints[index].law]
   constraint = @constraints[index]
   statement = @laws[constraint.law].statements[at]
   left = progress(statement.left, @grid, constraint.values)
@@ -253,6 +254,7 @@ inline fn Board.narrow(edit self, index: Size, at: Size, left: Progress, right: 
     if (old self).admits(full) { succeeds and @admits(full) }
   }
 
+  @work += @law_sizes[@constraints[index].law]
   must_fail = @constraints[index].must_fail
   law = @laws[@constraints[index].law]
   values = @constraints[index].values

@@ -423,6 +423,11 @@ test "it's quick to see that her entries leave a row of a quasigroup no place fo
   expect searched(quasigroup(entries, [], [associative]), budget: slice_size) is :impossible
 }
 
+test "setting up a law with many alternatives leaves the search nearly all of its steps" {
+  long = List.filled_by(200, index => "(xy)z = {index % 8}").join(" or ")
+  expect Search.new(sheet_of(Grid.new(8), [(:to_obey, long)]), 0).percent_used() == 0
+}
+
 test "an element that's named anywhere in a law isn't taken to be like the others" {
   broken = each("if x = 7 then xx = x", "xx = x or x != 7", "if xx != x and 7 = x then xx = x")
   expect has_example(sheet_of(Grid.new(8), [(:to_break, broken)]))
