@@ -15,6 +15,9 @@ None.
 9. Nothing that I wrote in the file by hand is lost without my yes.
 10. I'm told that a law's conditions are never met only if every substitution makes one of them false.
 11. Each of these rules holds for a law with conditions, alternatives or `≠` as it does for a plain equation.
+12. I'm told that a size is the smallest only if a table of that size has my entries and meets every goal, and no smaller one does.
+13. `m` never changes my laws, their goals or my entries.
+14. One undo takes back all that `m` did. If it finds nothing or is stopped, it changes nothing.
 
 ## Other rules
 - A new table has three elements. Shrinking it drops the entries that mention the lost element, and is refused if a law names that element.
@@ -31,5 +34,8 @@ None.
 - Erasing any entry, or resizing, also drops all that the search chose. Typing over one of its choices makes that cell her entry. A new search starts from her entries alone, in a new order.
 - What the search chose stays when she adds or changes a law. Whenever she's "Stuck" with any of it in the table, a second line says so, and that `f` searches again without it, whether or not that will help. The law is then wrapped, over at most six rows.
 - The search has a fixed number of steps, which take some seconds. With several laws to break, it also tries each by itself, on extra steps. So one that would get "No table" within a second or two alone gets it wherever it is in the list. It can still run out of steps on one that takes longer alone, or on laws that can each be broken but not together. It declines laws to obey that have too many substitutions to keep in memory, such as one with seven variables in a table of eight. Her entries don't count toward that. An edit stops it.
+- `m` searches each size in turn, with as many steps for each as `f` has. It starts at the first size that has every element which her entries or laws name. If a law that she only watches is what rules out the smaller sizes, the answer says so.
+- If a size runs out of steps or is declined, `m` goes on to the next, and its answer names that size. It still shows a table that it finds, but doesn't call it the smallest, and never says that there's none.
+- A table from `m` is a step to undo even if it's the one that she had, so `u` after it never takes back an earlier edit. `f` or `m` replaces a search that's under way.
 - Any changed byte makes a save ask first, even a line ending, and so does another editor's save since the file was opened. So does a file with no checksum, as older versions wrote. A file is opened only if its first line is one that this program can read. A save during a long check says that the law hasn't been fully checked, and an entry or a verdict that comes after it counts as an unsaved change.
 - Ctrl-C or a signal leaves the file alone, and prints what a save would have written, if there are unsaved changes.
