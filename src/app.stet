@@ -2,7 +2,7 @@
 import ./analysis { Analysis }
 import ./equation
 import ./explain { Explanation }
-import ./grid { Cell, Grid, Order, max_order }
+import ./grid { Cell, Order, max_order }
 import ./meaning { has_no_example }
 import ./search { Search, usual_budget }
 import ./sheet { ChosenLaw, Goal, Sheet }
@@ -209,10 +209,11 @@ pub fn App.continue_search(edit self) {
   edit running = @search else return
   running.work()
   outcome = running.outcome() else return
-  searched = running.analysis
+  searched = running
   @search = none
   match outcome {
-    :found(full) => @take_picks(full, searched)
+    // The search isn't trusted: its table is checked like any other.
+    :found(full) => @change_to(searched.sheet_with_picks(full))
     :impossible => @report_no_table(searched.sheet)
     :out_of_steps =>
       @notice = "The search ran out of steps. A table may still exist: add an entry, or try again."
@@ -226,20 +227,6 @@ fn App.report_no_table(edit self, searched: Sheet) {
 
   size = searched.entries.order.with_noun("element")
   @notice = "No table of {size} has your entries and meets every goal."
-}
-
-// What her own entries force is left to be deduced, so it keeps its reasons. The search isn't
-// trusted: its table is checked like any other.
-fn App.take_picks(edit self, full: Grid, searched: Analysis) {
-  proved require is_hers(searched.sheet, @analysis.sheet) and searched.deduction.is_finished()
-  claim @analysis.sheet.is_typed_like(old @analysis.sheet)
-
-  var sheet = searched.sheet
-  for cell in searched.grid().empty_cells() {
-    sheet.pick(cell, full.at(cell) else panic("the search fills every cell"))
-  }
-
-  @change_to(sheet)
 }
 
 pub fn App.has_unsaved_changes(self) -> Bool {

@@ -1,4 +1,5 @@
 import random
+import ./grid { Grid }
 import ./samples { AnyLaw, sheet_of }
 
 fn App.settle(edit self) {

@@ -84,6 +84,17 @@ pub fn Grid.resized(self, order: Order) -> Grid {
   resized
 }
 
+// The smallest table that keeps every entry.
+pub fn Grid.least_order(self) -> Order {
+  var highest: Element = 0
+  for cell in @cells() {
+    value = @at(cell) else continue
+    highest = max(max(highest, value), max(cell.row, cell.column))
+  }
+
+  highest + 1
+}
+
 // Writes each row as its digits, with a dot for an empty cell.
 pub fn Grid.rows(self) -> List<Text> {
   List.filled_by(@order, row => {

@@ -10,6 +10,12 @@ test "growing adds empty cells" {
   expect rows_after_resizing(["01", "1."], 3) == ["01.", "1..", "..."]
 }
 
+test "an entry needs its row, its column and its value" {
+  expect Grid.new(8).least_order() == 1
+  rows: List<Text> = each(["...", "...", "0.."], ["..0", "...", "..."], ["2..", "...", "..."])
+  expect Grid.from_rows(rows)?.resized(5).least_order() == 3
+}
+
 test "only a square table of its own elements is read" {
   expect Grid.from_rows([]) is none
   expect Grid.from_rows(["01", "1"]) is none

@@ -122,6 +122,20 @@ fn Search.is_deducing(self) -> Bool {
   @walk.outcome is some(:found(_)) and not @analysis.deduction.is_finished()
 }
 
+// The sheet with the choices that lead to this table. What the sheet forces is left to be deduced,
+// so it keeps its reasons.
+pub fn Search.sheet_with_picks(self, full: Grid) -> Sheet {
+  proved require @analysis.deduction.is_finished()
+  claim result.is_typed_like(@sheet)
+
+  var sheet = @sheet
+  for cell in @analysis.grid().empty_cells() {
+    sheet.pick(cell, full.at(cell) else panic("the search fills every cell"))
+  }
+
+  sheet
+}
+
 pub fn Search.percent_used(self) -> Int { @walk.board.work * 100 / @walk.budget }
 
 // Searches for a few hundredths of a second, or until there's an outcome.

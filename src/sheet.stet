@@ -104,6 +104,13 @@ pub fn Sheet.resize(edit self, order: Order) {
   @entries = @entries.resized(order)
 }
 
+// The smallest table that has each element which an entry or a law names.
+pub fn Sheet.least_order(self) -> Order {
+  var least = @entries.least_order()
+  for chosen in @laws { least = max(least, chosen.law.least_order()) }
+  least
+}
+
 // Replaces the law at this position, or adds one if the position is just past the end.
 pub fn Sheet.put_law(edit self, index: Size, chosen: ChosenLaw) {
   require index <= @laws.size

@@ -1,0 +1,53 @@
+// Looks for the smallest example, by searching one size after another. A size that has no example
+// says nothing about the next, so none is skipped.
+import ./grid { Order }
+import ./search { Search }
+import ./sheet { Sheet }
+
+// The sizes at which the search gave up, so that a table may exist there or not.
+pub data Gaps { out_of_steps: List<Order> = [], declined: List<Order> = [] }
+
+pub fn Gaps.is_empty(self) -> Bool { @out_of_steps.is_empty() and @declined.is_empty() }
+
+// `example` is her sheet at the first size that gave a table, with the search's choices.
+pub data Answer { example: Sheet?, gaps: Gaps }
+
+pub type SmallestSearch {
+  pub readonly sheet: Sheet,
+  // The search at the size that's being tried.
+  pub readonly current: Search,
+  gaps: Gaps = Gaps {},
+  seed: u64,
+  // Each size gets this many steps.
+  budget: Int,
+}
+
+pub fn SmallestSearch.new(sheet: Sheet, seed: u64, budget: Int) -> SmallestSearch {
+  require sheet.picks.is_empty()
+
+  current = Search.new(at_order(sheet, sheet.least_order()), seed, budget)
+  SmallestSearch { sheet, current, seed, budget }
+}
+
+pub fn SmallestSearch.order(self) -> Order { @current.sheet.entries.order }
+
+// Does a slice of work. Returns none while there's more to do.
+pub fn SmallestSearch.work(edit self) -> Answer? {
+  @current.work()
+  order = @order()
+  match try @current.outcome() {
+    :found(full) => return Answer { example: @current.sheet_with_picks(full), gaps: @gaps }
+    :impossible => {}
+    :out_of_steps => @gaps.out_of_steps.push(order)
+    :too_many_substitutions => @gaps.declined.push(order)
+  }
+
+  next = Order.of(order + 1) else return Answer { example: none, gaps: @gaps }
+  @current = Search.new(at_order(@sheet, next), @seed, @budget)
+  none
+}
+
+fn at_order(take sheet: Sheet, order: Order) -> Sheet {
+  sheet.resize(order) catch _ { panic("it has each element that a law names") }
+  sheet
+}

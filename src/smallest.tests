@@ -1,0 +1,112 @@
+import ./grid { Grid }
+import ./samples {
+  AnyLaw, associative, commutative, grid_of, left_cancellation, model_failures, right_cancellation,
+  sheet_of,
+}
+import ./search { usual_budget }
+import ./sheet { Goal }
+
+fn answer_for(sheet: Sheet, seed: u64 = 0, budget: Int = usual_budget) -> Answer {
+  var smallest = SmallestSearch.new(sheet, seed, budget)
+  loop {
+    if smallest.work() is some(answer) { return answer }
+  }
+}
+
+fn smallest_order(entries: Grid, laws: [(Goal, Str)]) -> Order? {
+  answer = answer_for(sheet_of(entries, laws))
+  expect answer.gaps.is_empty()
+  answer.example?.entries.order
+}
+
+test "the size that the table has now makes no difference" {
+  entries = Grid.new(Order(each(1..=8)))
+  expect smallest_order(entries, []) == 1
+  expect smallest_order(entries, [(:to_obey, commutative), (:to_break, associative)]) == 2
+  expect smallest_order(entries, [(:to_obey, associative), (:to_obey, "xx != x")]) is none
+}
+
+test "it goes as far as eight elements" {
+  // The first group of exponent 4 that isn't commutative.
+  expect smallest_order(Grid.new(1), [
+    (:to_obey, associative),
+    (:to_obey, left_cancellation),
+    (:to_obey, right_cancellation),
+    (:to_obey, "(xx)(xx) = 0"),
+    (:to_break, commutative),
+  ]) == 8
+}
+
+test "it tries no size that would lose an entry, or an element that a law names" {
+  expect smallest_order(grid_of("3.... ..... ..... ..... ....."), []) == 4
+  expect smallest_order(Grid.new(8), [(each(Goal.all), "4x = x")]) == 5
+}
+
+test "a size that runs out of steps is noted, and the next is tried" {
+  sheet = sheet_of(Grid.new(3), [(:to_obey, "(xy)(yz) = y"), (:to_break, "x = y")])
+  answer = answer_for(sheet, budget: 1)
+  expect answer.example is none and answer.gaps == Gaps { out_of_steps: [2, 3, 4, 5, 6, 7, 8] }
+}
+
+test "so is a size that's declined" {
+  set_time_limit(120s)
+  sheet = sheet_of(Grid.new(8), [(:to_obey, "(ab)(cd) = (fg)(hi)"), (:to_watch, "6 = 6")])
+  expect answer_for(sheet) == Answer { example: none, gaps: Gaps { declined: [7, 8] } }
+}
+
+// The model can only try every table of up to three elements.
+type SmallOrder = Int where 1 <= it <= 3
+
+fn model_meets_goals(full: Grid, sheet: Sheet) -> Bool {
+  sheet.laws_to(:to_obey).all(law => model_failures(law, full).is_empty())
+    and sheet.laws_to(:to_break).all(law => not model_failures(law, full).is_empty())
+}
+
+fn has_entries(grid: Grid, entries: Grid) -> Bool {
+  entries.cells().all(cell => entries.at(cell) is none or entries.at(cell) == grid.at(cell))
+}
+
+fn model_has_example(sheet: Sheet, order: SmallOrder) -> Bool {
+  digits =
+    sheet.laws.map(chosen => chosen.law.text()).join("").bytes.filter_map(c => c.to_digit(10))
+  entries = sheet.entries.resized(order)
+  digits.all(digit => digit < order)
+    and has_entries(entries, sheet.entries)
+    and samples.model_solutions(entries, sheet.laws_to(:to_obey))
+      .any(full => model_meets_goals(full, sheet))
+}
+
+test "it stops at the first size at which the model has an example" (
+  obeyed: AnyLaw,
+  others: [(Goal, AnyLaw); 2],
+  named: SmallOrder,
+  order: Order,
+  numbers: List<u8>,
+  seed: u64,
+) {
+  set_time_limit(120s)
+  sheet = sheet_of(samples.random_grid(named, numbers).resized(max(named, order)), [
+    (:to_obey, obeyed.text(named)),
+    (others[0].0, others[0].1.text(named)),
+    (others[1].0, others[1].1.text(named)),
+  ])
+
+  // This is plenty for the sizes that the model knows, and keeps the others quick.
+  answer = answer_for(sheet, seed, budget: 20_000_000)
+  expect (answer.gaps.out_of_steps + answer.gaps.declined).all(gap => gap > 3)
+  expected = [1, 2, 3].first_where(size => model_has_example(sheet, SmallOrder(size)))
+  example = answer.example else {
+    expect expected is none
+    return
+  }
+
+  expect if expected is some(size) {
+    example.entries.order == size
+  } else {
+    example.entries.order > 3
+  }
+
+  full = samples.deduced(example.entries, example.laws_to(:to_obey)).grid
+  expect example.laws == sheet.laws and full.empty_cells().is_empty()
+  expect has_entries(full, sheet.entries) and model_meets_goals(full, sheet)
+}
