@@ -6,12 +6,15 @@ import ./grid { Cell, Order, max_order }
 import ./meaning { has_no_example }
 import ./search { Search, usual_budget }
 import ./sheet { ChosenLaw, Goal, Sheet }
+import ./smallest { SmallestSearch }
 
 // A law that's being typed. `index` is where it will go in the list.
 pub data Draft { index: Size, goal: Goal, text: Text = "", problem: Text = "" }
 
 pub type Question = save_before_quitting | overwrite
 pub type SaveRequest = plain | then_quit | overwrite
+
+pub type RunningSearch = this_size(Search) | smallest(SmallestSearch)
 
 pub type App {
   pub readonly analysis: Analysis,
@@ -28,14 +31,15 @@ pub type App {
   // Which of the selected law's failures is explained.
   selected_failure: Size = 0,
   pub draft: Draft? = none,
-  pub readonly search: Search? = none,
+  pub readonly search: RunningSearch? = none,
   // Each search gets a new seed, so that asking again can give another table.
   search_count: u64 = 0,
   // The answer to the last command, if it needs one.
   pub notice: Text = "",
 }
   // A search never outlives an edit, so its answer is about what's on the screen.
-  claim if @search is some(running) { is_hers(running.sheet, @analysis.sheet) }
+  claim if @search is some(:this_size(running)) { is_hers(running.sheet, @analysis.sheet) }
+  claim if @search is some(:smallest(running)) { is_hers(running.sheet, @analysis.sheet) }
 
 // `searched` has her laws and entries, and nothing that an earlier search chose.
 spec fn is_hers(searched: Sheet, shown: Sheet) -> Bool {
@@ -51,7 +55,13 @@ pub fn App.order(self) -> Order { @sheet().entries.order }
 fn App.change_to(edit self, take sheet: Sheet) {
   claim @analysis.sheet == sheet
 
-  if sheet == @analysis.sheet { return }
+  if sheet != @analysis.sheet { @step_to(sheet) }
+}
+
+// This is one step to undo.
+fn App.step_to(edit self, take sheet: Sheet) {
+  claim @analysis.sheet == sheet
+
   @past.push(Frozen.of(@analysis.sheet))
   @future.clear()
   @show(sheet)
@@ -195,18 +205,27 @@ fn App.sheet_without_picks(self) -> Sheet {
 pub fn App.begin_search(edit self, budget: Int = usual_budget) {
   claim @analysis.sheet.is_typed_like(old @analysis.sheet)
 
-  @search = Search.new(@sheet_without_picks(), @search_count, budget)
+  @search = :this_size(Search.new(@sheet_without_picks(), @search_count, budget))
   @search_count += 1
-  @continue_search()
+  @continue_at_this_size()
+}
+
+pub fn App.begin_smallest(edit self, budget: Int = usual_budget) {
+  @search = :smallest(SmallestSearch.new(@sheet_without_picks(), @search_count, budget))
+  @search_count += 1
 }
 
 pub fn App.stop_search(edit self) { @search = none }
 
 pub fn App.continue_search(edit self) {
+  if @search is some(:smallest(_)) { @continue_smallest() } else { @continue_at_this_size() }
+}
+
+fn App.continue_at_this_size(edit self) {
   // Whatever it finds, her entries and laws stay as they are.
   claim @analysis.sheet.is_typed_like(old @analysis.sheet)
 
-  edit running = @search else return
+  some(:this_size(running)) = edit @search else return
   running.work()
   outcome = running.outcome() else return
   searched = running
@@ -227,6 +246,16 @@ fn App.report_no_table(edit self, searched: Sheet) {
 
   size = searched.entries.order.with_noun("element")
   @notice = "No table of {size} has your entries and meets every goal."
+}
+
+fn App.continue_smallest(edit self) {
+  some(:smallest(running)) = edit @search else return
+  answer = running.work() else return
+  @search = none
+
+  // Even if she had this very table, the next undo mustn't take back an earlier edit.
+  if answer.example is some(example) { @step_to(example) }
+  @notice = answer.text()
 }
 
 pub fn App.has_unsaved_changes(self) -> Bool {

@@ -1,16 +1,46 @@
 // Looks for the smallest example, by searching one size after another. A size that has no example
 // says nothing about the next, so none is skipped.
-import ./grid { Order }
+import ./grid { Order, max_order }
 import ./search { Search }
 import ./sheet { Sheet }
 
 // The sizes at which the search gave up, so that a table may exist there or not.
 pub data Gaps { out_of_steps: List<Order> = [], declined: List<Order> = [] }
 
-pub fn Gaps.is_empty(self) -> Bool { @out_of_steps.is_empty() and @declined.is_empty() }
+fn Gaps.is_empty(self) -> Bool { @out_of_steps.is_empty() and @declined.is_empty() }
+
+fn Gaps.text(self) -> Text {
+  var sentences = List<Text>()
+  if not @out_of_steps.is_empty() {
+    sentences.push("The search ran out of steps at {sizes_text(@out_of_steps)}.")
+  }
+
+  if not @declined.is_empty() {
+    sentences.push("These laws have too many substitutions to search at {sizes_text(@declined)}.")
+  }
+
+  sentences.join(" ")
+}
+
+fn sizes_text(orders: [Order]) -> Text {
+  noun = if orders.size == 1 { "size" } else { "sizes" }
+  "{noun} {orders.map(order => "{order}").join(", ")}"
+}
 
 // `example` is her sheet at the first size that gave a table, with the search's choices.
 pub data Answer { example: Sheet?, gaps: Gaps }
+
+pub fn Answer.text(self) -> Text {
+  size = @example.map(example => example.entries.order.with_noun("element"))
+  match (size, @gaps.is_empty()) {
+    (some(found), true) =>
+      "The smallest table that has your entries and meets every goal has {found}."
+    (some(found), false) => "This table has {found}, but a smaller one may exist. {@gaps.text()}"
+    (none, true) => "No table of up to {max_order} elements has your entries and meets every goal."
+    (none, false) =>
+      "{@gaps.text()} A table may still exist there, but at no other size up to {max_order}."
+  }
+}
 
 pub type SmallestSearch {
   pub readonly sheet: Sheet,

@@ -1,7 +1,7 @@
 // What the screen shows, and what each key does.
 import extra/term_ui as ui
 import extra/tui { Frame, Style }
-import ./app { App, Question }
+import ./app { App, Question, RunningSearch }
 import ./check { Verdict }
 import ./explain { Explanation }
 import ./grid { Cell, max_order }
@@ -37,8 +37,11 @@ pub fn show(edit app: App) {
 
   why_panel(explanation)
   status_line(app)
-  if ui.is_pressed(:char('a'), help: "add law") { app.begin_new_law() }
-  if ui.is_pressed(:char('f'), help: "finish") { app.begin_search() }
+
+  // With these words, the help just fits on a row of 80 columns.
+  if ui.is_pressed(:char('a'), help: "law") { app.begin_new_law() }
+  if ui.is_pressed(:char('f'), help: "fill") { app.begin_search() }
+  if ui.is_pressed(:char('m'), help: "min") { app.begin_smallest() }
   if app.search is not none and ui.is_pressed(:escape) { app.stop_search() }
   if ui.is_pressed(:char('u'), help: "undo") { app.undo() }
   if ui.is_pressed(:char('r'), help: "redo") { app.redo() }
@@ -221,9 +224,7 @@ fn question_dialog(edit app: App, question: Question) {
 fn status_line(app: App) {
   if not app.notice.is_empty() { return ui.text(app.notice, style: Style { color: :yellow }) }
 
-  if app.search is some(search) {
-    return ui.label("Searching, with {search.percent_used()}% of its steps used. Escape stops it.")
-  }
+  if app.search is some(running) { return ui.label("{progress(running)} Escape stops it.") }
 
   laws = app.sheet().laws
   match app.analysis.outlook() {
@@ -236,6 +237,16 @@ fn status_line(app: App) {
     :fails_law(index) => stuck_status(app, "Stuck: the table fails {laws[index].law.cited()}.")
     :dead_end(cell) => stuck_status(app, "Stuck: no value is left for {cell.text()}.")
     :cannot_break(index) => stuck_status(app, "Stuck: nothing breaks {laws[index].law.cited()}.")
+  }
+}
+
+fn progress(running: RunningSearch) -> Text {
+  match running {
+    :this_size(search) => "Searching, with {search.percent_used()}% of its steps used."
+    :smallest(smallest) => {
+      size = smallest.order().with_noun("element")
+      "Searching tables of {size}, with {smallest.current.percent_used()}% of its steps used."
+    }
   }
 }
 

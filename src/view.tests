@@ -730,3 +730,168 @@ test "the whole of a long law and of its working can be read at 80 columns" {
   expect lines[0].contains(editor.app.sheet().laws[1].law.text()) and lines.size > 5
   expect lines.all(line => is_made_of(line.replace(" ", ""), seen))
 }
+
+// The tests from here on are about m, which looks for the smallest example.
+
+const none_at_any_size = "No table of up to 8 elements has your entries and meets every goal."
+
+fn smallest_has(size: Str) -> Text {
+  "The smallest table that has your entries and meets every goal has {size}."
+}
+
+// Presses the keys, and returns the status once the work is over, as if it weren't wrapped.
+fn Editor.answer(edit self, keys: Str) -> Text {
+  _ = @press(keys)
+  _ = @wait()
+  @status().join(" ")
+}
+
+test "m shrinks the table to the smallest example, and says so until the next key" {
+  var editor = Editor.new()
+  expect editor.answer("{commutative_but_not_associative}m") == smallest_has("2 elements")
+  expect editor.app.order() == 2
+  expect editor.answer(right) == "Finished. The table is full, and meets every goal."
+}
+
+test "m keeps her entry, though that takes a larger table" {
+  var editor = Editor.new()
+  expect editor.answer("{commutative_but_not_associative}0m") == smallest_has("3 elements")
+  expect editor.screen().contains("0·0 = 0 is your entry.")
+  expect editor.app.order() == 3 and not editor.rows().has('.')
+}
+
+test "m grows the table to a loop of five, which can be undone, redone and saved" {
+  var editor = Editor.new()
+  _ = editor.press("{cancellation}a0x = x\rax*0 = x\ra(xy)z = x(yz)\t\r")
+  before = copy editor.app.sheet()
+  expect editor.answer("m") == smallest_has("5 elements")
+  found = editor.app.analysis
+  expect found.grid().order == 5 and is_latin_square(found.grid().rows())
+  for cell in found.grid().cells() {
+    if cell.row == 0 or cell.column == 0 { expect cell_look(editor.app, cell).1 == forced_style }
+  }
+
+  _ = editor.press("u")
+  expect editor.app.sheet() == before and before.entries.order == 3 and before.laws.size == 5
+  _ = editor.press("r")
+  expect editor.app.sheet() == found.sheet
+
+  var reopened = Editor.new()
+  reopened.app = App.new(document.read(document.write(editor.app.analysis)))
+  expect reopened.wait() == editor.wait()
+}
+
+test "m works in the list of laws, and starts without what f chose" {
+  var editor = Editor.new()
+  expect editor.answer("+++++{cancellation}a(xy)z = x(yz)\raxy = yx\t\rf").starts_with("Finished.")
+  group_of_eight = copy editor.app.sheet()
+  expect editor.answer("\tm") == smallest_has("6 elements")
+  expect editor.app.order() == 6 and is_latin_square(editor.app.analysis.grid().rows())
+  _ = editor.press("u")
+  expect editor.app.sheet() == group_of_eight and editor.app.order() == 8
+}
+
+test "the smallest semigroup has one element, and a finite one has an idempotent" {
+  var editor = Editor.new()
+  expect editor.answer("a(xy)z = x(yz)\rm") == smallest_has("1 element") and editor.rows() == "0"
+  expect editor.answer("axx != x\rm") == none_at_any_size and editor.rows() == "0"
+}
+
+test "when m finds nothing, there's nothing to save or to undo" {
+  var editor = Editor.new()
+  _ = editor.press("axy = x\ra(xy)z = x(yz)\t\r")
+  editor.app.note_saved()
+  expect editor.answer("m") == none_at_any_size and editor.rows() == "000 111 222"
+  expect editor.app.sheet().laws.size == 2 and editor.app.order() == 3
+  _ = editor.press("uq")
+  expect editor.app.sheet().laws.size == 1
+  _ = editor.press(escape)
+  _ = editor.press("rq")
+  expect editor.session.has_quit()
+}
+
+test "an undo after m gives the table from before it, even if m found that very table" {
+  var editor = Editor.new()
+  _ = editor.answer("--axx = x\r")
+  before = copy editor.app.sheet()
+  expect editor.answer("m") == smallest_has("1 element") and editor.app.sheet() == before
+  _ = editor.press("u")
+  expect editor.app.sheet() == before
+}
+
+// Central groupoids have 1, 4 or 9 elements, and this entry needs five. What f chose is still
+// there.
+fn Editor.without_example() -> Editor {
+  var editor = Editor.new()
+  _ = editor.answer("++4f")
+  _ = editor.press("a(xy)(yz)=y\r")
+  editor
+}
+
+fn Editor.in_long_search() -> Editor {
+  var editor = Editor.without_example()
+  expect editor.press("m").contains("Searching tables of 5 elements, with 0% of its steps used.")
+  while not editor.screen().contains("Searching tables of 8 elements") {
+    expect editor.app.search is not none
+    editor.session.advance(1ms)
+  }
+
+  editor
+}
+
+test "keys work while m does, and the table stays as it was" {
+  var editor = Editor.in_long_search()
+  before = copy editor.app.sheet()
+  screen = editor.press(right)
+  expect screen.contains("0·1 = ") and screen.contains("Escape stops it.")
+  expect editor.answer("") == none_at_any_size
+  expect editor.app.sheet() == before and editor.app.order() == 5 and not before.picks.is_empty()
+}
+
+test "Escape or an edit stops m, and all is as if it had never been pressed" {
+  var editor = Editor.in_long_search(), without = Editor.without_example()
+  for keys in [each(escape, "1", "x", "+", "u", "axy=yx\r", "\tg", "f"), "u", "u", "r"] {
+    _ = (editor.press(keys), without.press(keys))
+    expect editor.wait() == without.wait()
+  }
+}
+
+test "m takes over from f" {
+  var editor = Editor.new()
+  expect editor.press(slow_search).contains("Searching")
+  expect editor.answer("m") == smallest_has("1 element")
+}
+
+test "m doesn't say that there's no table if it ran out of steps, or declined a size" {
+  var editor = Editor.new()
+  _ = editor.press("++++a(xy)(yz)=y\r6")
+  editor.app.begin_smallest(budget: 1)
+  expect editor.answer("")
+    == "The search ran out of steps at sizes 7, 8. "
+      + "A table may still exist there, but at no other size up to 8."
+
+  expect editor.answer("uu+7a(ab)(cd)=(fg)(hi)\rm")
+    == "These laws have too many substitutions to search at size 8. "
+      + "A table may still exist there, but at no other size up to 8."
+}
+
+test "m doesn't call a table the smallest if a smaller size ran out of steps" {
+  var editor = Editor.new()
+
+  // It takes more steps to rule out a Mendelsohn system of six points than to find one of seven.
+  _ = editor.press("+++axx = x\ra(xy)x = y\ra5*5 = 5\r")
+  editor.app.begin_smallest(budget: 4_500)
+  expect editor.answer("")
+    == "This table has 7 elements, but a smaller one may exist. "
+      + "The search ran out of steps at size 6."
+
+  expect editor.answer(right).starts_with("Finished.") and editor.app.order() == 7
+  expect editor.answer("m") == smallest_has("7 elements")
+}
+
+test "at 80 columns, the help names m and all the other keys" {
+  var editor = Editor.new()
+  (keys, own) = each(("", "x erase  + grow  - shrink"), ("axy=yx\r\t", "g goal  e edit  x remove"))
+  screen = editor.press(keys)
+  expect screen.lines().last() == "{own}  a law  f fill  m min  u undo  r redo  s save  q quit"[..]
+}
