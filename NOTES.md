@@ -1,7 +1,7 @@
 # Notes
 
 ## Open questions
-None.
+- Should a law that's only watched hold `m` back? If it names the element 4, no table of fewer than five can be shown beside it, and `m` mustn't remove it. So `m` starts at five, and adds a sentence to say why. Without that law there may be a smaller example.
 
 ## Rules that must always hold
 1. A table is said to obey a law only after every substitution has been checked.
@@ -15,7 +15,7 @@ None.
 9. Nothing that I wrote in the file by hand is lost without my yes.
 10. I'm told that a law's conditions are never met only if every substitution makes one of them false.
 11. Each of these rules holds for a law with conditions, alternatives or `≠` as it does for a plain equation.
-12. I'm told that a size is the smallest only if a table of that size has my entries and meets every goal, and no smaller one does.
+12. I'm told that a size is the smallest only if a table of that size has my entries and meets every goal, and no smaller one does. Here and in rule 5, a table counts only if it has each element that my laws name.
 13. `m` never changes my laws, their goals or my entries.
 14. One undo takes back all that `m` did. If it finds nothing or is stopped, it changes nothing.
 

@@ -256,6 +256,11 @@ fn App.continue_smallest(edit self) {
   // Even if she had this very table, the next undo mustn't take back an earlier edit.
   if answer.example is some(example) { @step_to(example) }
   @notice = answer.text()
+  if smallest.watched_element(@sheet_without_picks()) is some(element) {
+    @notice.add(
+      " A law that you watch names the element {element}, so no table without it was tried."
+    )
+  }
 }
 
 pub fn App.has_unsaved_changes(self) -> Bool {

@@ -1,6 +1,6 @@
 // Looks for the smallest example, by searching one size after another. A size that has no example
 // says nothing about the next, so none is skipped.
-import ./grid { Order, max_order }
+import ./grid { Element, Order, max_order }
 import ./search { Search }
 import ./sheet { Sheet }
 
@@ -80,4 +80,15 @@ pub fn SmallestSearch.work(edit self) -> Answer? {
 fn at_order(take sheet: Sheet, order: Order) -> Sheet {
   sheet.resize(order) catch _ { panic("it has each element that a law names") }
   sheet
+}
+
+// A table has to have the elements that any law names, but she may not expect that of one that she
+// only watches. This is the element, if such a law is all that rules out a smaller size.
+pub fn watched_element(sheet: Sheet) -> Element? {
+  least = sheet.least_order()
+  with_goals = sheet.laws_to(:to_obey) + sheet.laws_to(:to_break)
+  is_needed =
+    sheet.entries.least_order() == least or with_goals.any(law => law.least_order() == least)
+
+  if is_needed { none } else { least - 1 }
 }

@@ -889,6 +889,22 @@ test "m doesn't call a table the smallest if a smaller size ran out of steps" {
   expect editor.answer("m") == smallest_has("7 elements")
 }
 
+test "m keeps the elements that a watched law names, and says so if nothing else needs them" {
+  var editor = Editor.new()
+  caveat = " A law that you watch names the element 2, so no table without it was tried."
+  (keys, expected) = each(
+    ("", smallest_has("3 elements") + caveat),
+    ("ax = y\r", none_at_any_size + caveat),
+    ("a2x = x\r", smallest_has("3 elements")),
+    ("a2x = x\t\r", smallest_has("3 elements")),
+    ("2", smallest_has("3 elements")),
+  )
+
+  _ = editor.press("++axx = 2\t\t\r{keys}")
+  laws = copy editor.app.sheet().laws
+  expect editor.answer("m") == expected and editor.app.sheet().laws == laws
+}
+
 test "at 80 columns, the help names m and all the other keys" {
   var editor = Editor.new()
   (keys, own) = each(("", "x erase  + grow  - shrink"), ("axy=yx\r\t", "g goal  e edit  x remove"))
