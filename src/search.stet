@@ -136,6 +136,11 @@ pub fn Search.sheet_with_picks(self, full: Grid) -> Sheet {
   sheet
 }
 
+// The elements at which it has chosen to make the laws to break fail.
+pub fn Search.failures(self) -> List<Substitution> {
+  @walk.board.constraints.filter(each => each.must_fail).map(failure => failure.values)
+}
+
 pub fn Search.percent_used(self) -> Int { @walk.board.work * 100 / @walk.budget }
 
 // Searches for a few hundredths of a second, or until there's an outcome.

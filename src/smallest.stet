@@ -1,8 +1,11 @@
 // Looks for the smallest example, by searching one size after another. A size that has no example
 // says nothing about the next, so none is skipped.
-import ./grid { Element, Order, max_order }
+import ./check { Check }
+import ./grid { Element, Grid, Order, max_order }
+import ./law { Law }
 import ./search { Search }
 import ./sheet { Sheet }
+import ./substitution { Substitution, judge }
 
 // The sizes at which the search gave up, so that a table may exist there or not.
 pub data Gaps { out_of_steps: List<Order> = [], declined: List<Order> = [] }
@@ -66,7 +69,14 @@ pub fn SmallestSearch.work(edit self) -> Answer? {
   @current.work()
   order = @order()
   match try @current.outcome() {
-    :found(full) => return Answer { example: @current.sheet_with_picks(full), gaps: @gaps }
+    :found(full) => {
+      example = @current.sheet_with_picks(full)
+      if not is_confirmed(full, example, @current.failures()) {
+        panic("the search's table is wrong")
+      }
+
+      return Answer { example, gaps: @gaps }
+    }
     :impossible => {}
     :out_of_steps => @gaps.out_of_steps.push(order)
     :too_many_substitutions => @gaps.declined.push(order)
@@ -75,6 +85,30 @@ pub fn SmallestSearch.work(edit self) -> Answer? {
   next = Order.of(order + 1) else return Answer { example: none, gaps: @gaps }
   @current = Search.new(at_order(@sheet, next), @seed, @budget)
   none
+}
+
+// The answer is given before the editor's own checks have ended, and the search isn't trusted. It
+// took on the laws to obey, so they're small enough to check in one go. One to break may not be, so
+// that's only tried at `failures`.
+fn is_confirmed(full: Grid, sheet: Sheet, failures: [Substitution]) -> Bool {
+  entries = sheet.entries
+  full.order == entries.order
+    and full.empty_cells().is_empty()
+    and entries.cells().all(cell => entries.at(cell) is none or entries.at(cell) == full.at(cell))
+    and sheet.laws_to(:to_obey).all(law => is_obeyed(law, full))
+    and sheet.laws_to(:to_break).all(law => failures.any(values => is_failure(law, full, values)))
+}
+
+fn is_obeyed(law: Law, full: Grid) -> Bool {
+  var check = Check.new(law, full)
+  while check.verdict() is :checking { check.run(1) }
+  check.verdict() is :obeyed
+}
+
+fn is_failure(law: Law, full: Grid, values: [Element]) -> Bool {
+  values.size == law.variables.size
+    and values.all(value => value < full.order)
+    and judge(law, full, values) is :broken
 }
 
 fn at_order(take sheet: Sheet, order: Order) -> Sheet {

@@ -1,4 +1,3 @@
-import ./grid { Grid }
 import ./samples {
   AnyLaw, associative, commutative, grid_of, left_cancellation, model_failures, right_cancellation,
   sheet_of,
@@ -52,6 +51,24 @@ test "so is a size that's declined" {
   set_time_limit(120s)
   sheet = sheet_of(Grid.new(8), [(:to_obey, "(ab)(cd) = (fg)(hi)"), (:to_watch, "6 = 6")])
   expect answer_for(sheet) == Answer { example: none, gaps: Gaps { declined: [7, 8] } }
+}
+
+test "a table is confirmed only if it's full, has the entries and meets each goal" {
+  sheet = sheet_of(grid_of("1. .."), [(:to_obey, commutative), (:to_break, associative)])
+  expect is_confirmed(grid_of("10 00"), sheet, [[0, 0, 1]])
+
+  // Each of these has one thing wrong.
+  expect not is_confirmed(grid_of("100 000 000"), sheet, [[0, 0, 1]])
+  expect not is_confirmed(grid_of("11 10"), sheet_of(grid_of("0. .."), []), [])
+  expect not is_confirmed(grid_of("10 0."), sheet_of(grid_of("1. .."), []), [])
+  expect not is_confirmed(grid_of("10 10"), sheet, samples.all_substitutions(3, 2))
+  expect not is_confirmed(grid_of("10 00"), sheet, [[0, 0, 0], [0, 0], [0, 0, 7]])
+}
+
+test "a law to break or to watch may have too many substitutions to go through" {
+  endless = "((ab)(cd))((fg)(hi)) * ((jk)(lm))((no)(pq))"
+  laws: [(Goal, Str); 2] = [(:to_break, "a != 7 or {endless} = 0"), (:to_watch, "{endless} = 0")]
+  expect smallest_order(Grid.new(8), laws) == 8
 }
 
 // The model can only try every table of up to three elements.
