@@ -48,3 +48,37 @@ test "a search changes nothing about the cells that her entries force, or their 
     }
   }
 }
+
+test "m keeps her laws and entries, and is one step to undo, or none if it finds nothing" (
+  order: Order,
+  laws: [(Goal, AnyLaw); 2],
+  numbers: List<u8>,
+  entry_count: FewEntries,
+) {
+  set_time_limit(120s)
+  typed = samples.random_grid(order, numbers.first_items(3 * entry_count))
+  var app = App.new(sheet_of(typed, [
+    (laws[0].0, laws[0].1.text(order)),
+    (laws[1].0, laws[1].1.text(order)),
+  ]))
+
+  // This may leave choices in the table, and an earlier step to undo.
+  app.begin_search(budget: 3_000_000)
+  app.settle()
+  before = app
+
+  app.begin_smallest(budget: 3_000_000)
+  app.settle()
+  if not app.notice.starts_with("The smallest") and not app.notice.starts_with("This table") {
+    expect app.sheet() == before.sheet() and app.past == before.past
+    return
+  }
+
+  found = copy app.sheet()
+  expect app.analysis.outlook() is :finished and found.laws == before.sheet().laws
+  expect app.sheet_without_picks().entries.resized(max_order) == typed.resized(max_order)
+  app.undo()
+  expect app.sheet() == before.sheet() and app.past == before.past
+  app.redo()
+  expect app.sheet() == found
+}

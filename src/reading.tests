@@ -222,6 +222,7 @@ type Move =
   | remove_law(u8)
   | look_at_law(u8, failures_on: Element)
   | search
+  | smallest
 
 type Moves = List<Move> where it.size <= 12
 
@@ -329,6 +330,27 @@ fn User.make(edit self, move: Move, edit rng: random.Rng) {
 
     // She doesn't wait for a search that takes more than a moment.
     :search => _ = @press("f\x1b")
+    :smallest => @look_for_smallest()
+  }
+}
+
+// She waits a slice or so for each size, and reads the size of the table off the screen.
+fn User.look_for_smallest(edit self) {
+  _ = @press("m")
+  for _ in 0..=max_order {
+    @session.advance(1ms)
+    _ = @press("")
+  }
+
+  said = read_screen(@press("")).status[0]
+  order = read_screen(@press("\x1b")).shown.order
+  if said.starts_with("The smallest") {
+    expect said.contains(" has {order} element")
+    @typed.order = order
+    @cursor = (min(@cursor.0, order - 1), min(@cursor.1, order - 1))
+    expect @read().status == ["Finished. The table is full, and meets every goal."]
+  } else {
+    expect order == @typed.order
   }
 }
 
@@ -389,5 +411,6 @@ test "and so it is through a session that uses every move, at every order" {
     :change_goal(2),
     :remove_law(0),
     :search,
+    :smallest,
   ])
 }

@@ -424,7 +424,7 @@ test "the help fits on one row of an ordinary terminal" {
 
 type Action = key(u8) | add_law(samples.AnyLaw)
 
-// Growing is left to the other tests, since the model can only finish small tables.
+// Growing, by + or m, is left to the other tests, since the model can only finish small tables.
 test "whatever keys are pressed, the table on the screen is forced by the entries that are left" (
   actions: List<Action>,
 ) {
@@ -434,7 +434,8 @@ test "whatever keys are pressed, the table on the screen is forced by the entrie
   for action in actions {
     match action {
       :key(choice) => {
-        events = editor.session.active_events().filter(event => event is not :key(:char('+'), _))
+        events =
+          editor.session.active_events().filter(event => event is not :key(:char('+' | 'm'), _))
         editor.session.send_event(events[choice % events.size])
       }
       :add_law(law) => editor.session.send_keys("a{law.text(editor.app.order())}\r")

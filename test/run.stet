@@ -41,7 +41,17 @@ fn main() {
   tasks.limit_waits(10s, () => wait_for(terminal, edit screen, "No table of 7 elements"))
   terminal.add("uf".bytes)
   tasks.limit_waits(10s, () => wait_for(terminal, edit screen, "Finished."))
-  terminal.add("uuuuu".bytes)
+
+  // The smallest such group has six, and the undo gives back the one of eight.
+  terminal.add("m".bytes)
+  tasks.limit_waits(10s, () => wait_for(terminal, edit screen, "every goal has 6 elements."))
+  terminal.add("u".bytes)
+  wait_for(terminal, edit screen, "7 │")
+
+  // This goes through every size, since a finite semigroup has an idempotent.
+  terminal.add("uuuuua(xy)z=x(yz)\raxx!=x\rm".bytes)
+  tasks.limit_waits(10s, () => wait_for(terminal, edit screen, "No table of up to 8 elements"))
+  terminal.add("uu".bytes)
   wait_for(terminal, edit screen, "Press a to add a law")
 
   // The largest table: a group of eight elements that isn't commutative.
