@@ -6,7 +6,7 @@ import ./grid { Cell, Order, max_order }
 import ./meaning { has_no_example }
 import ./search { Search, usual_budget }
 import ./sheet { ChosenLaw, Goal, Sheet }
-import ./smallest { SmallestSearch }
+import ./smallest { Answer, SmallestSearch }
 
 // A law that's being typed. `index` is where it will go in the list.
 pub data Draft { index: Size, goal: Goal, text: Text = "", problem: Text = "" }
@@ -46,6 +46,14 @@ spec fn is_hers(searched: Sheet, shown: Sheet) -> Bool {
   searched.is_typed_like(shown) and searched.picks.is_empty()
 }
 
+spec fn App.is_unedited_since(self, before: App) -> Bool {
+  @analysis.sheet == before.analysis.sheet and @past == before.past and @future == before.future
+}
+
+spec fn App.is_one_step_from(self, before: App) -> Bool {
+  @past.last() is some(last) and last == before.analysis.sheet and @past == before.past + [last]
+}
+
 pub fn App.new(sheet: Sheet) -> App { App { analysis: Analysis.new(sheet), saved: sheet } }
 
 pub fn App.sheet(self) -> read Sheet { @analysis.sheet }
@@ -68,6 +76,8 @@ fn App.step_to(edit self, take sheet: Sheet) {
 }
 
 pub fn App.undo(edit self) {
+  claim if (old @past).last() is some(last) { @analysis.sheet == last }
+
   sheet = @past.pop() else return @notice.add("There's nothing to undo.")
   @future.push(Frozen.of(@analysis.sheet))
   @show(sheet)
@@ -211,18 +221,30 @@ pub fn App.begin_search(edit self, budget: Int = usual_budget) {
 }
 
 pub fn App.begin_smallest(edit self, budget: Int = usual_budget) {
+  claim @is_unedited_since(old self)
+
   @search = :smallest(SmallestSearch.new(@sheet_without_picks(), @search_count, budget))
   @search_count += 1
 }
 
-pub fn App.stop_search(edit self) { @search = none }
+pub fn App.stop_search(edit self) {
+  claim @is_unedited_since(old self)
+
+  @search = none
+}
 
 pub fn App.continue_search(edit self) {
+  // Whatever it finds, her entries and laws stay as they are, and only m changes the size.
+  claim @analysis.sheet.is_typed_like_at_any_size(old @analysis.sheet)
+  claim old @search is some(:smallest(_)) or @analysis.sheet.is_typed_like(old @analysis.sheet)
+
+  // It changes nothing until it ends, and then one undo takes it all back.
+  claim @is_unedited_since(old self) or (@search is none and @is_one_step_from(old self))
+
   if @search is some(:smallest(_)) { @continue_smallest() } else { @continue_at_this_size() }
 }
 
 fn App.continue_at_this_size(edit self) {
-  // Whatever it finds, her entries and laws stay as they are.
   claim @analysis.sheet.is_typed_like(old @analysis.sheet)
 
   some(:this_size(running)) = edit @search else return
@@ -249,14 +271,28 @@ fn App.report_no_table(edit self, searched: Sheet) {
 }
 
 fn App.continue_smallest(edit self) {
+  claim @analysis.sheet.is_typed_like_at_any_size(old @analysis.sheet)
+  claim @is_unedited_since(old self) or (@search is none and @is_one_step_from(old self))
+
   some(:smallest(running)) = edit @search else return
   answer = running.work() else return
+  searched = running.sheet
   @search = none
+  @take_answer(answer, searched)
+}
+
+fn App.take_answer(edit self, answer: Answer, searched: Sheet) {
+  proved require is_hers(searched, @analysis.sheet) and answer.is_true_of(searched)
+  claim if answer.example is some(example) {
+    @analysis.sheet == example and @search is none and @is_one_step_from(old self)
+  } else {
+    @is_unedited_since(old self)
+  }
 
   // Even if she had this very table, the next undo mustn't take back an earlier edit.
   if answer.example is some(example) { @step_to(example) }
   @notice = answer.text()
-  if smallest.watched_element(@sheet_without_picks()) is some(element) {
+  if smallest.watched_element(searched) is some(element) {
     @notice.add(
       " A law that you watch names the element {element}, so no table without it was tried."
     )

@@ -76,18 +76,48 @@ pub fn Grid.empty_cells(self) -> List<Cell> {
 
 // Keeps the entries that mention only elements of the new table.
 pub fn Grid.resized(self, order: Order) -> Grid {
+  claim result.order == order
+  claim if @fits(order) {
+    every cell: Cell { result.at(cell) == @at(cell) }
+  }
+
   var resized = Grid.new(order)
-  for cell in resized.cells() {
+  cells = resized.cells()
+  for at, cell in cells {
+    invariant if @fits(order) {
+      every each: Cell {
+        resized.at(each) == if cells[..at].has(each) { @at(each) } else { none }
+      }
+    }
+
     if @at(cell) is some(value) and value < order { resized.set(cell, value) }
   }
 
   resized
 }
 
+// A table of this order has every element that an entry mentions.
+pub spec fn Grid.fits(self, order: Order) -> Bool {
+  every cell: Cell {
+    if @at(cell) is some(value) { cell.row < order and cell.column < order and value < order }
+  }
+}
+
 // The smallest table that keeps every entry.
 pub fn Grid.least_order(self) -> Order {
+  claim every order: Order { @fits(order) == (result <= order) }
+
   var highest: Element = 0
-  for cell in @cells() {
+  cells = @cells()
+  for at, cell in cells {
+    invariant every order: Order {
+      if @fits(order) { highest < order }
+    }
+
+    invariant every done in cells[..at] {
+      if @at(done) is some(value) { max(value, max(done.row, done.column)) <= highest }
+    }
+
     value = @at(cell) else continue
     highest = max(max(highest, value), max(cell.row, cell.column))
   }

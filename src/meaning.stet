@@ -105,6 +105,23 @@ pub spec fn has_no_example(sheet: Sheet) -> Bool {
   every full: Grid { not is_example(full, sheet) }
 }
 
+// The same, whatever size the sheet's table has. `full` needs each element that a law names.
+pub spec fn is_example_of_any_size(full: Grid, sheet: Sheet) -> Bool {
+  is_full(full) and has_entries(full, sheet.entries) and every chosen in sheet.laws {
+    chosen.law.fits(full.order) and match chosen.goal {
+      :to_obey => obeys(full, chosen.law)
+      :to_break => breaks(full, chosen.law)
+      :to_watch => true
+    }
+  }
+}
+
+pub spec fn has_entries(full: Grid, entries: Grid) -> Bool {
+  every cell: Cell {
+    if entries.at(cell) is some(value) { full.at(cell) == value }
+  }
+}
+
 // An example of `sheet` is one of `easier` too.
 pub spec fn asks_no_more(easier: Sheet, sheet: Sheet) -> Bool {
   every full: Grid {

@@ -37,6 +37,16 @@ pub spec fn Sheet.is_typed_like(self, other: Sheet) -> Bool {
     and every cell: Cell { @typed_at(cell) == other.typed_at(cell) }
 }
 
+// The two differ at most in that, and in size.
+pub spec fn Sheet.is_typed_like_at_any_size(self, other: Sheet) -> Bool {
+  @laws == other.laws and every cell: Cell { @typed_at(cell) == other.typed_at(cell) }
+}
+
+// A table of this order has every element that an entry or a law names.
+pub spec fn Sheet.fits(self, order: Order) -> Bool {
+  @entries.fits(order) and every chosen in @laws { chosen.law.fits(order) }
+}
+
 pub fn Sheet.new(entries: Grid) -> Sheet { Sheet { entries } }
 
 pub fn Sheet.laws_to(self, goal: Goal) -> List<Law> {
@@ -106,6 +116,8 @@ pub fn Sheet.resize(edit self, order: Order) {
 
 // The smallest table that has each element which an entry or a law names.
 pub fn Sheet.least_order(self) -> Order {
+  claim every order: Order { @fits(order) == (result <= order) }
+
   var least = @entries.least_order()
   for chosen in @laws { least = max(least, chosen.law.least_order()) }
   least
