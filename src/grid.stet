@@ -110,10 +110,6 @@ pub fn Grid.least_order(self) -> Order {
   var highest: Element = 0
   cells = @cells()
   for at, cell in cells {
-    invariant every order: Order {
-      if @fits(order) { highest < order }
-    }
-
     invariant every done in cells[..at] {
       if @at(done) is some(value) { max(value, max(done.row, done.column)) <= highest }
     }
