@@ -1,5 +1,5 @@
 # Finish the Multiplication Table
-A terminal editor for small invented multiplications. Type some laws, and start filling a table of up to eight elements. It fills in what the laws force and says why, names the elements at which a law fails, can search for the rest of the table, and saves the result as LaTeX that needs no packages.
+A terminal editor for small invented multiplications. Type some laws, and start filling a table of up to eight elements. It fills in what the laws force and says why, names the elements at which a law fails, can search for the rest of the table or for the smallest example, and saves the result as LaTeX that needs no packages.
 
     stet build
     tmp/main example.tex
@@ -36,7 +36,7 @@ If every substitution makes a condition false, the law holds, but choosing it te
 | loop | those two, `0x = x` and `x*0 = x` |
 | group | the quasigroup's two, and `(xy)z = x(yz)`. Add `0x = x` to make 0 the identity |
 
-That's enough because the table is finite. So for a group that isn't commutative, press `+` until there are six elements, add the group's three laws, add `xy = yx` as a law to break, and press `f`.
+That's enough because the table is finite. So for a group that isn't commutative, add the group's three laws, add `xy = yx` as a law to break, and press `m`. It finds one of six elements, and says that's the smallest.
 
 ## Keys
 | Where | Key | What it does |
@@ -47,13 +47,22 @@ That's enough because the table is finite. So for a group that isn't commutative
 | | `e` `g` `x` | edit it, change its goal, remove it |
 | Anywhere | Tab | go between the table and the laws |
 | | `a` | add a law |
-| | `f`, Escape | search for a way to finish the table, stop searching |
+| | `f` | search for a way to finish the table |
+| | `m` | search for the smallest example, of any size up to eight |
+| | Escape | stop searching |
 | | Page Up, Page Down | scroll the reasons |
 | | `u` `r` `s` `q` | undo, redo, save, quit |
 
 Your entries are bold, forced ones are cyan, and those that the search chose are magenta. `!` is a cell with no value left. Brackets mark the cells that the first reason reads.
 
 The search's choices stay when you add or change a law, so you can see whether its table obeys it. They can leave you "Stuck", and the status then says that they're in the table. `f` searches again without them.
+
+## The smallest example
+`m` tries each size in turn, whatever size the table has now, and shows the first example that it finds. Like `f`, it starts without what an earlier search chose. One `u` puts back the size and the table that you had.
+
+It keeps your entries and laws as they are, and doesn't rename their elements. So if one of them names the element 4, the smallest table has at least five.
+
+If it runs out of steps at some size, or the laws have too many substitutions there, it goes on to the next and tells you which sizes are still open. It then says neither that a table is the smallest nor that there's none.
 
 ## Saving
 Saving rewrites the whole file. If it has been changed since the editor wrote it, as by adding a caption, you're asked first, and `n` leaves it as it is. The editor can tell by a checksum in the file's last line, so you may copy or rename it.
@@ -81,6 +90,12 @@ src/meaning.stet has the definitions that the claims use. The claims are about l
 - It answers that there's no table only if no full table of that size has your entries and meets every goal. That covers every size up to eight, the elements that it skips by symmetry, and an answer that comes from trying one law to break by itself. The answer is about your entries and laws as they stand when it's given.
 - It never changes the entries that you typed, or your laws.
 
+**The smallest example.** A table counts here only if it has each element that your laws name, even those that you only watch.
+- When `m` finds a table, no smaller one has your entries and meets every goal. When it finds none, no table of up to eight elements does. Both leave out just the sizes that its answer lists as given up on.
+- That the table which it finds has your entries and meets every goal is checked on every call, by a proved check, before it's shown.
+- It never changes the entries that you typed, your laws or their goals.
+- It changes the table only as it ends with an example, and one undo then gives back the table and the laws that you had.
+
 **Lines of working,** as terms, before they're put into characters.
 - A failure has a line for each of the law's statements, which shows a condition to be true or an alternative to be false. It has the statement's two sides, with elements for the letters, and takes each down to one element. Each `=` and `≠` is true in the table that it's worked in, which for "not 2, or …" has that value in the cell.
 - A line that derives a cell goes from that cell to its value. One step is the law, which is a plain equation, and the others hold whatever is in the cell.
@@ -91,6 +106,7 @@ src/meaning.stet has the definitions that the claims use. The claims are about l
 - **That answers come at all:** that a law which holds gets that verdict, that a full table which meets its goals is called finished, and that the deductions don't stop early. These are compared with slow models.
 - **That the search finds a table, or settles the question, within its steps.** It's compared with trying every table of up to three elements, and at larger sizes with known results, with tables that its entries and laws were taken from, and with trying every way to fill three cells. A search with several laws to break is compared with one that has just one of them.
 - **That the search is quick on quasigroups, loops and groups.** Known results are checked at every size, and test/run.stet times a loop and two groups. It can still run out of steps on a harder law, as in showing that no Moufang quasigroup of eight elements with a few given entries breaks associativity.
+- **That `m` puts its answer into the right words, and gives up on no size needlessly.** Its sizes are compared with trying every table of up to three elements, and with known results above that. That it leaves a full table on the screen, and that Escape stops it, are tested too.
 - **That a search leaves the cells that your entries force, and their reasons, as they were.** They're compared before and after, for random laws and entries.
 - **That a save asks before it replaces a changed file, and not otherwise.** Random edits are made before and after opening, and at each byte of one file.
 - **The keys, scrolling, undo, saving and opening,** and that a file counts as saved only while it's up to date. The LaTeX hasn't been run through TeX.
