@@ -70,7 +70,9 @@ Saving rewrites the whole file. If it has been changed since the editor wrote it
 Closing the terminal loses unsaved work. There's no recovery file.
 
 ## What's proved
-src/meaning.stet has the definitions that the claims use. The claims are about laws as the editor has read them, and they don't rule out a panic. Each covers laws with conditions, alternatives and inequations, as well as plain ones.
+These rules are about the answers that the editor works out, for your laws as it has read them. Reading the laws and putting the answers into words are only tested, and a panic isn't ruled out. Each rule covers laws with conditions, alternatives and inequations, as well as plain ones. src/meaning.stet has the definitions that the claims use.
+
+Except for `m`, each rule is about tables of the present size. An entry that's forced at one size may have another value at the next, and being stuck at one size says nothing about the others.
 
 **Verdicts**
 - A law gets the verdict "holds" only if every substitution keeps it.
@@ -78,21 +80,21 @@ src/meaning.stet has the definitions that the claims use. The claims are about l
 - A law is called undecided only if no substitution breaks it.
 - A law's conditions are found to be never met exactly when its check has ended and every substitution makes one of them false.
 - A law never names an element that the table lacks.
-- A table is called finished only if it's full, has the entries, obeys each law to obey, and breaks each law to break. That goes for a table from the search too.
-- It's called stuck only if no full table has those entries and meets every goal.
 
-**Forced entries.** What the search chose counts as entries here, and for "finished" and "stuck".
-- A forced entry has that value in every full table that has the present entries and obeys the present laws to obey.
-- Whether or not there is such a table, each other value of a forced cell would break a present law to obey, at a substitution that reads that cell, and otherwise only present entries and cells that were forced earlier. So no deduction outlives its support when an entry is erased or a law is changed.
-- A cell is marked `!` only if each of its values is ruled out in that way, and so there's no such table. The same goes for a cell that "Stuck" names.
+**Finished, stuck and forced.** Here "the entries" are those that you typed and those that the search chose.
+- A table is called finished only if it's full, has the entries, obeys each law to obey, and breaks each law to break. That goes for a table from the search too.
+- It's called stuck only if no full table has the entries and meets every goal.
+- A forced cell has that value in every full table that has the entries and obeys the laws to obey.
+- Even if there's no such table, any other value in a forced cell would break a law to obey. Showing that takes only that cell, the entries as they are now, and cells that were forced before it. So no deduction outlives its support when you erase an entry or change a law.
+- A cell is marked `!`, or named by "Stuck", only if each of its values is ruled out in that way.
 
 **The search**
-- It answers that there's no table only if no full table of that size has your entries and meets every goal. That covers every size up to eight, the elements that it skips by symmetry, and an answer that comes from trying one law to break by itself. The answer is about your entries and laws as they stand when it's given.
+- It answers that there's no table only if no full table has the entries that you typed and meets every goal. The answer is about your entries and laws as they stand when it's given.
 - It never changes the entries that you typed, or your laws.
 
-**The smallest example.** A table counts here only if it has each element that your laws name, even those that you only watch.
-- When `m` finds a table, no smaller one has your entries and meets every goal. When it finds none, no table of up to eight elements does. Both leave out just the sizes that its answer lists as given up on.
-- That the table which it finds has your entries and meets every goal is checked on every call, by a proved check, before it's shown.
+**The smallest example.** A table counts here only if it has each element that your entries or laws name, even a law that you only watch. Elements aren't renamed, so with the entry 7·7 = 7 the smallest table has eight.
+- When `m` finds a table, no smaller one has the entries that you typed and meets every goal. When it finds none, no table of up to eight elements does. If it gave up on some sizes, its answer lists them, and this holds for all the others.
+- The table that it finds is checked against your entries and goals on every call, before it's shown. That check is proved.
 - It never changes the entries that you typed, your laws or their goals.
 - It changes the table only as it ends with an example, and one undo then gives back the table and the laws that you had.
 
