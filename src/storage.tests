@@ -237,6 +237,30 @@ test "quitting asks about a verdict that came after the save" with scenarios {
   })
 }
 
+const warning =
+  "Saved, but the checks hadn't finished. Open the file and save again when they have."
+
+// In a table of eight, the first of these takes several slices to deduce from and to check.
+const slow_sheet = "+++++a(ab)(cd)=(af)(cg)\raxy=x\r"
+
+test "a file that was saved on the way out, during a check, isn't up to date once it's opened again"
+    with scenarios {
+  set_time_limit(120s)
+  scene(() => {
+    first = open_editor()
+    first.type_text("{slow_sheet}qy")
+    expect first.wait_for_exit(1s) == 0 and file_has("has not been fully checked")
+
+    second = open_editor()
+    press(second, "", "Finished.")
+    press(second, "q", "Save your changes")
+    second.type_text("y")
+    expect second.wait_for_exit(1s) == 0 and not file_has("has not been fully checked")
+    expect file_has(`7 & 7 & 7 & 7 & 7 & 7 & 7 & 7 & 7 \\`)
+    expect screen(first).words().list().join(" ") == warning and screen(second).is_blank()
+  })
+}
+
 // The tests from here on call File directly, so that they can try many files.
 
 type HandEdit = insert(u8) | remove | change(u8) | cut_off | remove_line | repeat_line
