@@ -1,17 +1,10 @@
 import random
 import ./grid { Grid }
-import ./samples { AnyLaw, sheet_of }
+import ./samples { AnyLaw, long_law, sheet_of }
 
 fn App.settle(edit self) {
   while @search is not none { @continue_search() }
   while not @analysis.is_finished() { @continue_analysis() }
-}
-
-// A slice has fewer steps when a law is long, so watching this spreads the work over many of them.
-fn long_law(depth: Int) -> Text {
-  var side = "0"
-  for _ in 0..depth { side = "({side}*{side})" }
-  "{side} = 0"
 }
 
 type Depth = Int where 0 <= it <= 13

@@ -2,6 +2,10 @@
 import sockets { FakeSignals }
 import system { FakeDisk, FakeEnv, FakeLog, FakeStdin, FakeStdout }
 import unix { FakeTerminal }
+import ./analysis { Analysis }
+import ./grid { Order }
+import ./samples { AnyLaw, long_law, sheet_of }
+import ./sheet { Goal }
 
 with Env = FakeEnv { vars: Map(), arguments: ["table.tex"] },
   Fs, Disk, FileInfo, FileControl = FakeDisk.new(),
@@ -36,4 +40,124 @@ test "the terminal is put back after SIGTERM" {
 test "it says so if there's no terminal" {
   Terminal.attached = false
   expect main() == 1 and Log.lines.any(line => line.contains("can't use the terminal"))
+}
+
+// The tests from here on do main's part for each key, but let no time pass. So a check goes only as
+// far as they take it.
+
+type Editor { state: State, session: ui.Session }
+
+fn Editor.open() -> Editor {
+  Editor { state: load("table.tex"), session: ui.Session.new((80, 24)) }
+}
+
+fn Editor.press(edit self, keys: Str) -> Text {
+  @session.send_keys(keys)
+  frame = @session.render((edit provider) => with ui.View = edit provider {
+    view.show(edit @state.app)
+    save_if_asked(edit @state)
+  })
+
+  frame.text()
+}
+
+fn Editor.asks_at_q(edit self) -> Bool {
+  @session = ui.Session.new((80, 24))
+  asks = @press("q").contains("Save your changes")
+  expect @session.has_quit() != asks
+  @state.app.question = none
+  asks
+}
+
+fn has_more(shown: Analysis, saved: Analysis) -> Bool {
+  for index in 0..shown.sheet.laws.size {
+    if shown.verdict(index) is not :checking and saved.verdict(index) is :checking { return true }
+  }
+
+  shown.grid()
+    .cells()
+    .any(cell => shown.grid().at(cell) is not none and saved.grid().at(cell) is none)
+}
+
+// These can go between any two words.
+const asides: List<Text> = ["\n", " % holds\n", " % has not been fully checked\n", ` \emph{(1)}`]
+
+// These go at the end of a line.
+const remarks: List<Text> = [" It holds, I think.", "\nThe proof has not been fully checked.", "\r"]
+
+// These go at the end of the file.
+const postscripts: List<Text> = [
+  "% mine\n",
+  `\begin{itemize} \item Cancellation holds. \end{itemize}`,
+  `Here $x \cdot y = y \cdot x$ holds, and $0 = 1$ fails.`,
+]
+
+type Addition = aside(u8, place: u16) | remark(u8, place: u16) | postscript(u8)
+
+fn Addition.apply(self, edit file: Text) {
+  (text, before, place) = match self {
+    :aside(index, place) => (asides[index % asides.size], " ", place)
+    :remark(index, place) => (remarks[index % remarks.size], "\n", place)
+    :postscript(index) => return file.add(postscripts[index % postscripts.size])
+  }
+
+  // The first two lines are comments, and the editor reads the first.
+  start = file.find_bytes(`\[`) else panic("there's no table")
+  at = start + place % (file.size - start)
+  if file[at..].find_bytes(before) is some(offset) { file.insert(at + offset, text) }
+}
+
+type Slices = Int where 0 <= it <= 12
+
+test "q asks exactly if the screen has an entry or a verdict that the file lacks" (
+  order: Order,
+  numbers: List<u8>,
+  obeyed: AnyLaw,
+  other: (Goal, AnyLaw),
+  slices: Slices,
+  addition: Addition?,
+  is_added_while_open: Bool,
+) {
+  set_time_limit(120s)
+  var saved = Analysis.new(sheet_of(samples.random_grid(order, numbers.first_items(4)), [
+    (:to_obey, obeyed.text(order)),
+    (other.0, other.1.text(order)),
+    (:to_watch, long_law(11)),
+  ]))
+
+  for _ in 0..slices { saved.work() }
+  var file = document.write(saved)
+  io.save("table.tex", file)
+  var editor = Editor.open()
+  if addition is some(by_hand) { by_hand.apply(edit file) }
+  io.save("table.tex", file)
+  if not is_added_while_open { editor = Editor.open() }
+
+  loop {
+    expect editor.asks_at_q() == has_more(editor.state.app.analysis, saved)
+    if editor.state.app.analysis.is_finished() { break }
+    for _ in 0..1 + slices { editor.state.app.continue_analysis() }
+  }
+}
+
+test "q asks if a row or a verdict has been taken out of the file, or the file has gone" {
+  sheet = sheet_of(Grid.new(3), [(:to_obey, "xy = y"), (:to_watch, "xy = y"), (:to_break, "x = 0")])
+  file = document.write(Analysis.new(sheet))
+  io.save("table.tex", file)
+  var editor = Editor.open()
+  expect not editor.asks_at_q()
+
+  is_commented_out = each(false, true)
+  for line in file.lines().filter(line => line.ends_with(`\\`) or line.contains(`\item`)) {
+    (before, after) = file.cut_text(line)
+    io.save(
+      "table.tex",
+      before + (if is_commented_out { "% {line}" } else { "" }) + (after else ""),
+    )
+    var reopened = Editor.open()
+    expect editor.asks_at_q() and reopened.asks_at_q()
+  }
+
+  io.remove("table.tex")
+  expect editor.asks_at_q()
 }

@@ -112,6 +112,13 @@ pub fn AnyLaw.text(self, order: Order) -> Text {
   }
 }
 
+// A slice has fewer steps when a law is long, so watching this spreads the work over many of them.
+pub fn long_law(depth: Int) -> Text {
+  var side = "0"
+  for _ in 0..depth { side = "({side}*{side})" }
+  "{side} = 0"
+}
+
 pub fn all_substitutions(count: Int, order: Order) -> List<List<Element>> {
   if count == 0 { return [[]] }
   var all = List<List<Element>>()
