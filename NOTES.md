@@ -9,7 +9,7 @@
 3. An entry is filled in for me only if my laws and entries leave no other choice, and its reasons lead back to those entries. What the search chose counts as entries, but the search never changes a cell that mine force, or its reasons.
 4. When I erase an entry, every deduction that no longer has support goes with it, even while my entries and laws have no solution.
 5. The search keeps my entries, and says that no table exists only if none does. Running out of steps is never reported as that.
-6. The saved file has the table and the verdicts that I saw, and opens again as I left it. I'm told that it's saved only while it has all that's on the screen.
+6. The saved file has the table and the verdicts that I saw, and opens again as I left it. I'm told that it's saved only while it has all that's on the screen, and `q` always asks when it has less.
 7. A table is called finished only if it's full and meets every goal, and stuck only if it can't be finished as it stands.
 8. All that I read about a failure or a reason, on the screen or in the file, is true of the table beside it and of the law that I typed.
 9. Nothing that I wrote in the file by hand is lost without my yes.
@@ -37,5 +37,6 @@
 - `m` searches each size in turn, with as many steps for each as `f` has. It starts at the first size that has every element which her entries or laws name. If a law that she only watches is what rules out the smaller sizes, the answer says so.
 - If a size runs out of steps or is declined, `m` goes on to the next, and its answer names that size. It still shows a table that it finds, but doesn't call it the smallest, and never says that there's none.
 - A table from `m` is a step to undo even if it's the one that she had, so `u` after it never takes back an earlier edit. `f` or `m` replaces a search that's under way.
-- Any changed byte makes a save ask first, even a line ending, and so does another editor's save since the file was opened. So does a file with no checksum, as older versions wrote. A file is opened only if its first line is one that this program can read. A save during a long check says that the law hasn't been fully checked, and an entry or a verdict that comes after it counts as an unsaved change.
+- Any changed byte makes a save ask first, even a line ending, and so does another editor's save since the file was opened. So does a file with no checksum, as older versions wrote. A file is opened only if its first line is one that this program can read. A save during a long check says that the law hasn't been fully checked.
+- `q` reads the file as it is then. A row or a verdict counts as there if its words and signs still are, in order and outside comments, whatever has been added among them and whatever stands for the dot. So one that she has reworded or taken out is an unsaved change, and so is a file that has gone or can't be read.
 - Ctrl-C or a signal leaves the file alone, and prints what a save would have written, if there are unsaved changes.

@@ -67,6 +67,8 @@ If it runs out of steps at some size, or the laws have too many substitutions th
 ## Saving
 Saving rewrites the whole file. If it has been changed since the editor wrote it, as by adding a caption, you're asked first, and `n` leaves it as it is. The editor can tell by a checksum in the file's last line, so you may copy or rename it.
 
+A save during a long check writes only what's known so far, and warns you, in the terminal if you were on the way out. `q` asks whether to save if you've made an edit, or if the screen has an entry or a verdict that the file lacks, whenever the file was saved. Text that you've added to the file makes no difference.
+
 Closing the terminal loses unsaved work. There's no recovery file.
 
 ## What's proved
@@ -111,4 +113,5 @@ Except for `m`, each rule is about tables of the present size. An entry that's f
 - **That `m` puts its answer into the right words, and gives up on no size needlessly.** Its sizes are compared with trying every table of up to three elements, and with known results above that. That it leaves a full table on the screen, and that Escape stops it, are tested too.
 - **That a search leaves the cells that your entries force, and their reasons, as they were.** They're compared before and after, for random laws and entries.
 - **That a save asks before it replaces a changed file, and not otherwise.** Random edits are made before and after opening, and at each byte of one file.
-- **The keys, scrolling, undo, saving and opening,** and that a file counts as saved only while it's up to date. The LaTeX hasn't been run through TeX.
+- **That `q` asks when the file has less than the screen, and not otherwise.** Random sheets are saved at any point of their checks, added to by hand and opened again.
+- **The keys, scrolling, undo, saving and opening.** The LaTeX hasn't been run through TeX.

@@ -98,15 +98,6 @@ pub fn Analysis.verdict(self, index: Size) -> Verdict {
   if @checks.is_empty() { :checking } else { @checks[index].verdict() }
 }
 
-// It has a forced entry or a verdict that the other, of the same sheet, hadn't come to.
-pub fn Analysis.shows_more_than(self, other: Analysis) -> Bool {
-  for index in 0..@sheet.laws.size {
-    if @verdict(index) is not :checking and other.verdict(index) is :checking { return true }
-  }
-
-  @deduction.forced.size > other.deduction.forced.size
-}
-
 pub fn Analysis.outlook(self) -> Outlook {
   // A table that's called finished is the example that she asked for.
   claim if result is :finished { is_example(@grid(), @sheet) }

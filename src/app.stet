@@ -20,10 +20,9 @@ pub type App {
   pub readonly analysis: Analysis,
   // The sheet as it was last opened or saved.
   saved: Sheet,
-  // How far its analysis had got, if it was saved before that had finished.
-  saved_early: Frozen<Analysis>? = none,
   pub question: Question? = none,
   pub save_request: SaveRequest? = none,
+  pub wants_to_quit: Bool = false,
   past: List<Frozen<Sheet>> = [],
   future: List<Frozen<Sheet>> = [],
   pub readonly cursor: Cell = Cell { row: 0, column: 0 },
@@ -299,17 +298,13 @@ fn App.take_answer(edit self, answer: Answer, searched: Sheet) {
   }
 }
 
-pub fn App.has_unsaved_changes(self) -> Bool {
-  @analysis.sheet != @saved or (@saved_early is some(early) and @analysis.shows_more_than(early))
-}
+pub fn App.is_edited(self) -> Bool { @analysis.sheet != @saved }
 
 pub fn App.note_saved(edit self) {
   @saved = @analysis.sheet
-  if @analysis.is_finished() {
-    @saved_early = none
-    @notice = "Saved."
+  @notice = if @analysis.is_finished() {
+    "Saved."
   } else {
-    @saved_early = Frozen.of(@analysis)
-    @notice = "Saved, but the checks hadn't finished. Save again when they have."
+    "Saved, but the checks hadn't finished. Save again when they have."
   }
 }

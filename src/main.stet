@@ -24,14 +24,34 @@ const first_order = 3
 // How long the program has to finish after a signal such as SIGTERM.
 const time_to_stop = 5s
 
-type State { app: App, file: storage.File }
+const left_early =
+  "Saved, but the checks hadn't finished. Open the file and save again when they have."
+
+type State {
+  app: App,
+  file: storage.File,
+  // She saved on the way out, during a check, so the screen was gone before it could warn her.
+  has_left_early: Bool = false,
+}
+
+fn State.has_unsaved_changes(self) -> Bool {
+  @app.is_edited() or @file.lacks_some_of(@app.analysis)
+}
 
 fn load(path: Path) -> State {
   file = storage.open(path)
   State { app: App.new(file.sheet() else Sheet.new(Grid.new(first_order))), file }
 }
 
-// The view only asks for a save, so that it needs no access to files.
+// The view only asks to save or to quit, so that it needs no access to files.
+fn show(edit state: State) {
+  view.show(edit state.app)
+  save_if_asked(edit state)
+  if replace(edit state.app.wants_to_quit, false) {
+    if state.has_unsaved_changes() { state.app.question = :save_before_quitting } else { ui.quit() }
+  }
+}
+
 fn save_if_asked(edit state: State) {
   request = state.app.save_request.take() else return
   state.file.save(state.app.analysis, overwrites: request is :overwrite) catch e {
@@ -44,7 +64,10 @@ fn save_if_asked(edit state: State) {
   }
 
   state.app.note_saved()
-  if request is :then_quit { ui.quit() }
+  if request is :then_quit {
+    state.has_left_early = not state.app.analysis.is_finished()
+    ui.quit()
+  }
 }
 
 // Takes over the terminal, runs the view until it ends, and then puts the terminal back.
@@ -52,8 +75,7 @@ fn run_on_screen(edit state: State) -> ui.Ending {
   options = ui.Options { uses_mouse: false }
   (ending, received) = terminal.full_screen(time_to_stop, screen => with ScreenIo = screen.io() {
     ui.run(edit state, options, (edit draft, edit provider) => with ui.View = edit provider {
-      view.show(edit draft.app)
-      save_if_asked(edit draft)
+      show(edit draft)
     })
   })
 
@@ -76,9 +98,10 @@ fn main() -> u8 {
     return io.report(1, "finish-table: can't use the terminal: {e}")
   }
 
+  if state.has_left_early { Console.print(left_early) }
   if ending is :quit { return 0 }
 
   // She hasn't said whether to save, so the file is left alone, and her work is printed.
-  if state.app.has_unsaved_changes() { Console.print(document.write(state.app.analysis)) }
+  if state.has_unsaved_changes() { Console.print(document.write(state.app.analysis)) }
   130  // as a shell reports Ctrl-C
 }

@@ -42,7 +42,7 @@ test "it says so if there's no terminal" {
   expect main() == 1 and Log.lines.any(line => line.contains("can't use the terminal"))
 }
 
-// The tests from here on do main's part for each key, but let no time pass. So a check goes only as
+// The tests from here on run main's view, but let no time pass. So a check goes only as
 // far as they take it.
 
 type Editor { state: State, session: ui.Session }
@@ -53,10 +53,7 @@ fn Editor.open() -> Editor {
 
 fn Editor.press(edit self, keys: Str) -> Text {
   @session.send_keys(keys)
-  frame = @session.render((edit provider) => with ui.View = edit provider {
-    view.show(edit @state.app)
-    save_if_asked(edit @state)
-  })
+  frame = @session.render((edit provider) => with ui.View = edit provider { show(edit @state) })
 
   frame.text()
 }
@@ -160,4 +157,11 @@ test "q asks if a row or a verdict has been taken out of the file, or the file h
 
   io.remove("table.tex")
   expect editor.asks_at_q()
+}
+
+test "a remark that sounds like an early save doesn't make q ask, even inside the table" {
+  file = document.write(Analysis.new(sheet_of(Grid.new(2), [(:to_obey, "xy = y")])))
+  io.save("table.tex", file.replace(`\hline`, `\hline This has not been fully checked.`))
+  var editor = Editor.open()
+  expect not editor.asks_at_q()
 }

@@ -2,6 +2,7 @@
 import io
 import ./analysis { Analysis }
 import ./document
+import ./latex
 import ./sheet { Sheet }
 
 // `contents` is what the file held when this program last read or wrote it.
@@ -20,6 +21,14 @@ pub fn open(path: Path) -> File {
 
 // Returns none if there's no file yet.
 pub fn File.sheet(self) -> Sheet? { document.read(try @contents) }
+
+// The file, as it is now, is without some entry or verdict. One that can't be read may be without
+// any of them, but a new table needs no file until she edits it.
+pub fn File.lacks_some_of(self, analysis: Analysis) -> Bool {
+  if @contents is none { return false }
+  found = io.read(@path) catch _ { return true }
+  not latex.has_all(found, analysis)
+}
 
 // The checksum shows a change from before the file was opened, but not another editor's save since.
 fn File.is_own(self, found: [u8]) -> Bool { @contents == found and document.is_untouched(found) }

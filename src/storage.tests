@@ -257,7 +257,20 @@ test "a file that was saved on the way out, during a check, isn't up to date onc
     second.type_text("y")
     expect second.wait_for_exit(1s) == 0 and not file_has("has not been fully checked")
     expect file_has(`7 & 7 & 7 & 7 & 7 & 7 & 7 & 7 & 7 \\`)
-    expect screen(first).words().list().join(" ") == warning and screen(second).is_blank()
+    expect screen(first).replace("\n", "") == warning and screen(second).is_blank()
+  })
+}
+
+test "an interruption prints her work if the file has gone, and not if it's up to date"
+    with scenarios {
+  scene(() => {
+    editor = open_editor()
+    press(editor, "2s", "Saved.")
+    is_gone = each(false, true)
+    if is_gone { scenarios.remove_file("table.tex") }
+    if each(false, true) { editor.type_text("\x03") } else { editor.signal(:term) }
+    _ = editor.wait_for_exit(1s)
+    expect editor.terminal_output().contains(`"typed":["2..","...","..."]`) == is_gone
   })
 }
 

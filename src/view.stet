@@ -46,10 +46,7 @@ pub fn show(edit app: App) {
   if ui.is_pressed(:char('u'), help: "undo") { app.undo() }
   if ui.is_pressed(:char('r'), help: "redo") { app.redo() }
   if ui.is_pressed(:char('s'), help: "save") { app.save_request = :plain }
-  if ui.is_pressed(:char('q'), help: "quit") {
-    if app.has_unsaved_changes() { app.question = :save_before_quitting } else { ui.quit() }
-  }
-
+  if ui.is_pressed(:char('q'), help: "quit") { app.wants_to_quit = true }
   ui.key_help()
 
   law_dialog(edit app)

@@ -1,6 +1,7 @@
 // A Session runs the view with no terminal.
 import ./document
 import ./grid { Grid }
+import ./latex
 import ./samples
 import ./sheet { Sheet }
 
@@ -442,7 +443,6 @@ test "whatever keys are pressed, the table on the screen is forced by the entrie
     }
 
     _ = editor.wait()
-    if editor.session.has_quit() { break }
 
     // The check below is empty if there's no solution, but this one isn't.
     present = editor.app.sheet()
@@ -469,6 +469,10 @@ test "a screen of any size can be drawn" (columns: u8, rows: u8) {
   _ = editor.press("e")
 }
 
+fn Editor.has_unsaved_changes(self, file: Str) -> Bool {
+  @app.is_edited() or not latex.has_all(file, @app.analysis)
+}
+
 // Plays main's part in a save, and compares the file with what a save would write now.
 fn Editor.check_file(edit self, edit file: Text) {
   present = document.write(@app.analysis)
@@ -479,7 +483,7 @@ fn Editor.check_file(edit self, edit file: Text) {
 
   if @screen().contains("Saved.") { expect file == present }
   if file == present or @app.analysis.is_finished() {
-    expect @app.has_unsaved_changes() == (file != present)
+    expect @has_unsaved_changes(file) == (file != present)
   }
 }
 
@@ -514,13 +518,14 @@ test "whenever she saves, the file is taken to be up to date only while it is" {
 test "an entry that's forced after a save is an unsaved change, before any verdict comes" {
   var editor = Editor.new()
   _ = editor.press("+++a{slow_law}\raxx=x\r")
+  file = document.write(editor.app.analysis)
   editor.app.note_saved()
   while editor.app.analysis.deduction.forced.is_empty() {
-    expect not editor.app.has_unsaved_changes()
+    expect not editor.has_unsaved_changes(file)
     editor.app.continue_analysis()
   }
 
-  expect editor.app.analysis.checks.is_empty() and editor.app.has_unsaved_changes()
+  expect editor.app.analysis.checks.is_empty() and editor.has_unsaved_changes(file)
 }
 
 type Columns = Int where 40 <= it <= 120
@@ -801,14 +806,14 @@ test "the smallest semigroup has one element, and a finite one has an idempotent
 test "when m finds nothing, there's nothing to save or to undo" {
   var editor = Editor.new()
   _ = editor.press("axy = x\ra(xy)z = x(yz)\t\r")
+  file = document.write(editor.app.analysis)
   editor.app.note_saved()
   expect editor.answer("m") == none_at_any_size and editor.rows() == "000 111 222"
   expect editor.app.sheet().laws.size == 2 and editor.app.order() == 3
-  _ = editor.press("uq")
+  _ = editor.press("u")
   expect editor.app.sheet().laws.size == 1
-  _ = editor.press(escape)
-  _ = editor.press("rq")
-  expect editor.session.has_quit()
+  _ = editor.press("r")
+  expect not editor.has_unsaved_changes(file)
 }
 
 test "an undo after m gives the table from before it, even if m found that very table" {
