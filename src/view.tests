@@ -911,6 +911,38 @@ test "m keeps the elements that a watched law names, and says so if nothing else
   expect editor.answer("m") == expected and editor.app.sheet().laws == laws
 }
 
+fn left_out(namer: Str, element: Int) -> Text {
+  " {namer} the element {element}, so no table without it was tried."
+}
+
+test "m says when her entry is what ruled out the smaller sizes, but not what f chose" {
+  var editor = Editor.new()
+  _ = editor.press("+++++{commutative_but_not_associative}")
+  (keys, expected) = each(
+    (
+      "{down.repeat(7)}{right.repeat(7)}7",
+      smallest_has("8 elements") + left_out("Your entries name", 7),
+    ),
+    ("0"[..], smallest_has("3 elements")),
+    ("f"[..], smallest_has("2 elements")),
+  )
+
+  _ = editor.answer(keys)
+  expect editor.answer("m") == expected
+}
+
+test "for that it names her entries before a law, and a law with a goal before one that she watches" {
+  var editor = Editor.new()
+  _ = editor.press("+++++{commutative_but_not_associative}")
+  for (keys, namer) in [
+    ("a4x = x\t\t\r", "A law that you watch names"),
+    ("ax*4 = x\r", "A law names"),
+    ("4", "Your entries name"),
+  ] {
+    expect editor.answer("{keys}m") == smallest_has("5 elements") + left_out(namer, 4)
+  }
+}
+
 test "at 80 columns, the help names m and all the other keys" {
   var editor = Editor.new()
   (keys, own) = each(("", "x erase  + grow  - shrink"), ("axy=yx\r\t", "g goal  e edit  x remove"))
