@@ -1,6 +1,6 @@
 // A Session runs the view with no terminal.
 import ./document
-import ./grid { Grid }
+import ./grid { Element, Grid, Order }
 import ./latex
 import ./samples
 import ./sheet { Sheet }
@@ -941,6 +941,45 @@ test "for that it names her entries before a law, and a law with a goal before o
   ] {
     expect editor.answer("{keys}m") == smallest_has("5 elements") + left_out(namer, 4)
   }
+}
+
+fn greatest_digit(text: Str) -> Int { text.bytes.filter_map(c => c.to_digit(10)).max() else 0 }
+
+test "whatever m answers, it's all on the screen, and ends by saying what kept it from starting at 1" (
+  entry: (Element, Element, Element)?,
+  laws: [(Goal, samples.AnyLaw, Order); 3],
+  has_picks: Bool,
+  has_few_steps: Bool,
+) {
+  set_time_limit(120s)
+  var editor = Editor.new(), typed = "", with_goals = "", watched = ""
+  _ = editor.press("+++++")
+  if entry is some((row, column, value)) {
+    _ = editor.press("{down.repeat(row)}{right.repeat(column)}{value}")
+    typed = "{row}·{column} = {value}"
+  }
+
+  if has_picks { _ = editor.answer("f") }
+  for (goal, law, order) in laws {
+    _ = editor.press("a{law.text(order)}{"\t".repeat(Int(goal))}\r")
+    if goal is :to_watch { watched.add(law.text(order)) } else { with_goals.add(law.text(order)) }
+  }
+
+  editor.app.begin_smallest(budget: if has_few_steps { 1 } else { 1_000_000 })
+  answer = editor.answer("")
+  expect answer == editor.app.notice
+
+  greatest = greatest_digit(typed + with_goals + watched)
+  namer = if greatest_digit(typed) == greatest {
+    "Your entries name"
+  } else if greatest_digit(with_goals) == greatest {
+    "A law names"
+  } else {
+    "A law that you watch names"
+  }
+
+  expect answer.count("the element") == min(greatest, 1)
+  expect greatest == 0 or answer.ends_with(left_out(namer, greatest))
 }
 
 test "at 80 columns, the help names m and all the other keys" {
