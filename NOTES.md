@@ -1,8 +1,5 @@
 # Notes
 
-## Open questions
-- Should a law that's only watched hold `m` back? If it names the element 4, no table of fewer than five can be shown beside it, and `m` mustn't remove it. So `m` starts at five, and adds a sentence to say why. Without that law there may be a smaller example.
-
 ## Rules that must always hold
 1. A table is said to obey a law only after every substitution has been checked.
 2. Each reported failure names elements that really break the law, in the table that I see: they make all of its conditions true and all of its alternatives false. An empty cell never counts either way.
@@ -34,7 +31,7 @@
 - Erasing any entry, or resizing, also drops all that the search chose. Typing over one of its choices makes that cell her entry. A new search starts from her entries alone, in a new order.
 - What the search chose stays when she adds or changes a law. Whenever she's "Stuck" with any of it in the table, a second line says so, and that `f` searches again without it, whether or not that will help. The law is then wrapped, over at most six rows.
 - The search has a fixed number of steps, which take some seconds. With several laws to break, it also tries each by itself, on extra steps. So one that would get "No table" within a second or two alone gets it wherever it is in the list. It can still run out of steps on one that takes longer alone, or on laws that can each be broken but not together. It declines laws to obey that have too many substitutions to keep in memory, such as one with seven variables in a table of eight. Her entries don't count toward that. An edit stops it.
-- `m` searches each size in turn, with as many steps for each as `f` has. It starts at the first size that has every element which her entries or laws name. If a law that she only watches is what rules out the smaller sizes, the answer says so.
+- `m` searches each size in turn, with as many steps for each as `f` has. It starts at the first size that has every element which her entries or laws name. If that's above one, its answer, of whatever kind, ends by saying what names the greatest of them: her entries, or else a law to obey or break, or else one that she watches. What the search chose doesn't count.
 - If a size runs out of steps or is declined, `m` goes on to the next, and its answer names that size. It still shows a table that it finds, but doesn't call it the smallest, and never says that there's none.
 - A table from `m` is a step to undo even if it's the one that she had, so `u` after it never takes back an earlier edit. `f` or `m` replaces a search that's under way.
 - Any changed byte makes a save ask first, even a line ending, and so does another editor's save since the file was opened. So does a file with no checksum, as older versions wrote. A file is opened only if its first line is one that this program can read. A save during a long check says that the law hasn't been fully checked.

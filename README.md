@@ -60,7 +60,7 @@ The search's choices stay when you add or change a law, so you can see whether i
 ## The smallest example
 `m` tries each size in turn, whatever size the table has now, and shows the first example that it finds. Like `f`, it starts without what an earlier search chose. One `u` puts back the size and the table that you had.
 
-It keeps your entries and laws as they are, and doesn't rename their elements. So if one of them names the element 4, the smallest table has at least five.
+It keeps your entries and laws as they are, and doesn't rename their elements. So if one of them names the element 4, the smallest table has at least five, and the answer ends by saying so: "Your entries name the element 4, so no table without it was tried." That goes even for a law that you only watch. With other digits, there may be a smaller example.
 
 If it runs out of steps at some size, or the laws have too many substitutions there, it goes on to the next and tells you which sizes are still open. It then says neither that a table is the smallest nor that there's none.
 
@@ -110,7 +110,7 @@ Except for `m`, each rule is about tables of the present size. An entry that's f
 - **That answers come at all:** that a law which holds gets that verdict, that a full table which meets its goals is called finished, and that the deductions don't stop early. These are compared with slow models.
 - **That the search finds a table, or settles the question, within its steps.** It's compared with trying every table of up to three elements, and at larger sizes with known results, with tables that its entries and laws were taken from, and with trying every way to fill three cells. A search with several laws to break is compared with one that has just one of them.
 - **That the search is quick on quasigroups, loops and groups.** Known results are checked at every size, and test/run.stet times a loop and two groups. It can still run out of steps on a harder law, as in showing that no Moufang quasigroup of eight elements with a few given entries breaks associativity.
-- **That `m` puts its answer into the right words, and gives up on no size needlessly.** Its sizes are compared with trying every table of up to three elements, and with known results above that. That it leaves a full table on the screen, and that Escape stops it, are tested too.
+- **That `m` puts its answer into the right words, and gives up on no size needlessly.** Its sizes are compared with trying every table of up to three elements, and with known results above that. Its sentence about the sizes that it left out is compared with the digits that were typed. That it leaves a full table on the screen, and that Escape stops it, are tested too.
 - **That a search leaves the cells that your entries force, and their reasons, as they were.** They're compared before and after, for random laws and entries.
 - **That a save asks before it replaces a changed file, and not otherwise.** Random edits are made before and after opening, and at each byte of one file.
 - **That `q` asks when the file has less than the screen, and not otherwise.** Random sheets are saved at any point of their checks, added to by hand and opened again.

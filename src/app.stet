@@ -291,11 +291,7 @@ fn App.take_answer(edit self, answer: Answer, searched: Sheet) {
   // Even if she had this very table, the next undo mustn't take back an earlier edit.
   if answer.example is some(example) { @step_to(example) }
   @notice = answer.text()
-  if smallest.watched_element(searched) is some(element) {
-    @notice.add(
-      " A law that you watch names the element {element}, so no table without it was tried."
-    )
-  }
+  if smallest.left_out(searched) is some(sentence) { @notice.add(" {sentence}") }
 }
 
 pub fn App.is_edited(self) -> Bool { @analysis.sheet != @saved }

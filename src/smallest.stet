@@ -157,13 +157,21 @@ fn at_order(take sheet: Sheet, order: Order) -> Sheet {
   sheet
 }
 
-// A table has to have the elements that any law names, but she may not expect that of one that she
-// only watches. This is the element, if such a law is all that rules out a smaller size.
-pub fn watched_element(sheet: Sheet) -> Element? {
-  least = sheet.least_order()
-  with_goals = sheet.laws_to(:to_obey) + sheet.laws_to(:to_break)
-  is_needed =
-    sheet.entries.least_order() == least or with_goals.any(law => law.least_order() == least)
+// Elements aren't renamed, so the greatest one that's named rules out the smaller sizes. This says
+// what names it, unless every size is tried.
+pub fn left_out(sheet: Sheet) -> Text? {
+  proved require sheet.picks.is_empty()
 
-  if is_needed { none } else { least - 1 }
+  least = sheet.least_order()
+  if least == 1 { return none }
+  with_goals = sheet.laws_to(:to_obey) + sheet.laws_to(:to_break)
+  namer = if sheet.entries.least_order() == least {
+    "Your entries name"
+  } else if with_goals.any(law => law.least_order() == least) {
+    "A law names"
+  } else {
+    "A law that you watch names"
+  }
+
+  "{namer} the element {least - 1}, so no table without it was tried."
 }

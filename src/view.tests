@@ -850,7 +850,7 @@ test "keys work while m does, and the table stays as it was" {
   before = copy editor.app.sheet()
   screen = editor.press(right)
   expect screen.contains("0·1 = ") and screen.contains("Escape stops it.")
-  expect editor.answer("") == none_at_any_size
+  expect editor.answer("") == none_at_any_size + left_out("Your entries name", 4)
   expect editor.app.sheet() == before and editor.app.order() == 5 and not before.picks.is_empty()
 }
 
@@ -875,10 +875,12 @@ test "m doesn't say that there's no table if it ran out of steps, or declined a 
   expect editor.answer("")
     == "The search ran out of steps at sizes 7, 8. "
       + "A table may still exist there, but at no other size up to 8."
+      + left_out("Your entries name", 6)
 
   expect editor.answer("uu+7a(ab)(cd)=(fg)(hi)\rm")
     == "These laws have too many substitutions to search at size 8. "
       + "A table may still exist there, but at no other size up to 8."
+      + left_out("Your entries name", 7)
 }
 
 test "m doesn't call a table the smallest if a smaller size ran out of steps" {
@@ -890,20 +892,21 @@ test "m doesn't call a table the smallest if a smaller size ran out of steps" {
   expect editor.answer("")
     == "This table has 7 elements, but a smaller one may exist. "
       + "The search ran out of steps at size 6."
+      + left_out("A law names", 5)
 
   expect editor.answer(right).starts_with("Finished.") and editor.app.order() == 7
-  expect editor.answer("m") == smallest_has("7 elements")
+  expect editor.answer("m") == smallest_has("7 elements") + left_out("A law names", 5)
 }
 
-test "m keeps the elements that a watched law names, and says so if nothing else needs them" {
+test "m keeps the elements that a watched law names, and blames it if nothing else needs them" {
   var editor = Editor.new()
   caveat = " A law that you watch names the element 2, so no table without it was tried."
   (keys, expected) = each(
     ("", smallest_has("3 elements") + caveat),
     ("ax = y\r", none_at_any_size + caveat),
-    ("a2x = x\r", smallest_has("3 elements")),
-    ("a2x = x\t\r", smallest_has("3 elements")),
-    ("2", smallest_has("3 elements")),
+    ("a2x = x\r", smallest_has("3 elements") + left_out("A law names", 2)),
+    ("a2x = x\t\r", smallest_has("3 elements") + left_out("A law names", 2)),
+    ("2", smallest_has("3 elements") + left_out("Your entries name", 2)),
   )
 
   _ = editor.press("++axx = 2\t\t\r{keys}")
