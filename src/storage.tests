@@ -215,6 +215,20 @@ test "someone's paper isn't opened, so it can't be overwritten" with scenarios {
   })
 }
 
+test "a name in a folder that doesn't exist is refused at the start" with scenarios {
+  scene(() => {
+    refused = start_command("no/t.tex", has_terminal: true)
+    expect refused.wait_for_exit(1s) == 1
+    expect (refused.stderr() + refused.terminal_output()).lines()
+      == [`finish-table: "no/t.tex": its folder doesn't exist`]
+
+    write_file("no/other.tex", "")
+    editor = start_command("no/t.tex", has_terminal: true)
+    press(editor, "", "Table")
+    press(editor, "s", "Saved.")
+  })
+}
+
 test "a table that the search finds after a save isn't called saved" with scenarios {
   scene(() => {
     editor = open_editor()
