@@ -1,4 +1,5 @@
 // These scenes run the real main on a simulated machine.
+import file_details
 import system { FakeDisk }
 import extra/tui
 import server/scenarios {
@@ -368,4 +369,38 @@ test "a file that was saved during a long check counts as unchanged"
   written = first_save(samples.sheet_of(zeros, [(:to_watch, "(ab)(cd) = fg")]))
   expect written.contains("has not been fully checked")
   check_save(written, written, is_opened_first: false)
+}
+
+test "a new name opens exactly if it could be saved to, and opening leaves nothing on the disk"
+    with Fs, Disk, FileInfo, FileControl = FakeDisk.new() {
+  io.make_folders("there/inner")
+  io.save("plain", "")
+  file_details.make_symlink("there", "link")
+  file_details.make_symlink("gone", "dangling")
+  file_details.make_symlink("gone/t.tex", "astray.tex")
+
+  folder = each(
+    "",
+    "there/",
+    "there/inner/",
+    "link/",
+    "gone/",
+    "there/gone/",
+    "gone/gone/",
+    "gone/../",
+    "dangling/",
+    "plain/",
+  )
+  path = system.any_path(folder + each("t.tex", "astray.tex", "new/"))
+  before = (Fs.files, Fs.folders)
+  var opens = true, saves = true
+  _ = open(path) catch _ { opens = false }
+  expect (Fs.files, Fs.folders) == before
+
+  var file = File { path, contents: none }
+  file.save(Analysis.new(Sheet.new(samples.grid_of("0"))), overwrites: false) catch _ {
+    saves = false
+  }
+
+  expect opens == saves
 }
