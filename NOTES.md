@@ -34,6 +34,7 @@
 - `m` searches each size in turn, with as many steps for each as `f` has. It starts at the first size that has every element which her entries or laws name. If that's above one, its answer, of whatever kind, ends by saying what names the greatest of them: her entries, or else a law to obey or break, or else one that she watches. What the search chose doesn't count.
 - If a size runs out of steps or is declined, `m` goes on to the next, and its answer names that size. It still shows a table that it finds, but doesn't call it the smallest, and never says that there's none.
 - A table from `m` is a step to undo even if it's the one that she had, so `u` after it never takes back an earlier edit. `f` or `m` replaces a search that's under way.
+- A new name is refused at the start, with exit code 1, if no file could be made there: its folder is missing or may not be written, or it's a link into such a folder. A full disk is only reported at a save, and so is a file that exists but may not be written.
 - Any changed byte makes a save ask first, even a line ending, and so does another editor's save since the file was opened. So does a file with no checksum, as older versions wrote. A file is opened only if its first line is one that this program can read. A save during a long check says that the law hasn't been fully checked.
 - `q` reads the file as it is then. A row or a verdict counts as there if its words and signs still are, in order and outside comments, whatever has been added among them and whatever stands for the dot. So one that she has reworded or taken out is an unsaved change, and so is a file that has gone or can't be read.
 - Ctrl-C or a signal leaves the file alone, and prints what a save would have written, if there are unsaved changes.

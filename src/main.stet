@@ -11,7 +11,7 @@ import ./app { App }
 import ./document { Damaged }
 import ./grid { Grid }
 import ./sheet { Sheet }
-import ./storage { ChangedOnDisk }
+import ./storage { ChangedOnDisk, NoFolder }
 import ./view
 
 // Edits a multiplication table, fills in what its laws force, and saves it in FILE as LaTeX.
@@ -89,6 +89,7 @@ fn main() -> u8 {
   var state = load(options.file.path()) catch e {
     return match e {
       io.Error(problem) => io.report(1, "finish-table: {problem}")
+      NoFolder(_) => io.report(1, "finish-table: {options.file}: its folder doesn't exist")
       Damaged(damage) =>
         io.report(1, "finish-table: can't open that file: {system.unquoted_line(damage.reason)}")
     }

@@ -76,11 +76,15 @@ test "a save that fails is reported, and the editor stays open" with scenarios {
 
 test "the reason why a save failed can be read, even after a long name" with scenarios {
   scene(() => {
-    editor = start_command(
-      "papers/commutative-but-not-associative/examples/smallest.tex",
-      has_terminal: true,
-    )
+    folder = "papers/commutative-but-not-associative/examples"
+    write_file("{folder}/other.tex", "")
+    editor = start_command("{folder}/smallest.tex", has_terminal: true)
     press(editor, "", "Table")
+    scenarios.main_host().edit_disk(disk => {
+      disk.files.clear()
+      disk.folders.clear()
+    })
+
     press(editor, "1s", "Not saved")
     expect screen(editor).words().list().join(" ").contains("no such file or folder")
   })
@@ -220,8 +224,7 @@ test "a name in a folder that doesn't exist is refused at the start" with scenar
   scene(() => {
     refused = start_command("no/t.tex", has_terminal: true)
     expect refused.wait_for_exit(1s) == 1
-    expect (refused.stderr() + refused.terminal_output()).lines()
-      == [`finish-table: "no/t.tex": its folder doesn't exist`]
+    expect refused.terminal_output().lines() == [`finish-table: no/t.tex: its folder doesn't exist`]
 
     write_file("no/other.tex", "")
     editor = start_command("no/t.tex", has_terminal: true)
