@@ -148,6 +148,25 @@ test "a caption that she added before opening the file isn't lost without a yes"
   })
 }
 
+fn add_to_file(line: Str) {
+  write_file("table.tex", "{read_file("table.tex") else ""}{line}\n")
+}
+
+test "a yes to overwriting quits after q, and not after s" with scenarios {
+  scene(() => {
+    editor = open_editor()
+    press(editor, "1s", "Saved.")
+    add_to_file("% mine")
+    press(editor, "\x1b[C2s", "Overwrite it?")
+    press(editor, "y", "Saved.")
+    expect editor.exit_code() is none
+
+    add_to_file("% mine")
+    editor.type_text("\x1b[C0qyy")
+    expect editor.wait_for_exit(1s) == 0 and file_has(`"120"`)
+  })
+}
+
 test "a change to the typeset table is asked about, even with no edit" with scenarios {
   scene(() => {
     changed = saved_after("1").replace(`\cdot`, `\ast`)
