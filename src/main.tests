@@ -165,3 +165,45 @@ test "a remark that sounds like an early save doesn't make q ask, even inside th
   var editor = Editor.open()
   expect not editor.asks_at_q()
 }
+
+table Reply | key: Str {
+  yes       | "y"
+  no        | "n"
+  cancel    | "\x1b"
+}
+
+fn has_her_line() -> Bool {
+  Fs.files.get("table.tex") is some(file) and file.contains("% mine")
+}
+
+// Answers the question about overwriting, if it's due. Returns true if the save goes through.
+fn Editor.saves(edit self, keys: Str, overwriting: Reply) -> Bool {
+  is_changed = has_her_line()
+  expect @press(keys).contains("Overwrite it?") == is_changed and has_her_line() == is_changed
+  if is_changed { _ = @press(overwriting.key) }
+  is_saved = (overwriting is :yes or not is_changed) and Fs.free_bytes > 0
+  expect has_her_line() == (is_changed and not is_saved)
+  is_saved
+}
+
+// The second round shows that nothing is left over from a quit that didn't go through.
+test "whatever she answers, it quits exactly if she pressed q and her work is saved or discarded" {
+  set_time_limit(120s)
+  io.save("table.tex", document.write(Analysis.new(Sheet.new(Grid.new(3)))))
+  var editor = Editor.open()
+  for digit in 0..2 {
+    _ = editor.press("{digit}")
+    if each(false, true) {
+      Fs.files["table.tex"] = concat([io.read("table.tex"), "% mine\n"])
+    }
+
+    Fs.free_bytes = each(0, 1_000_000)
+
+    keys = each("s", "qy", "qn", "q\x1b")
+    is_saved = keys is "s" | "qy" and editor.saves(keys, overwriting: each(Reply.all))
+    if keys is "qn" | "q\x1b" { _ = editor.press(keys) }
+    expect (document.read(io.read("table.tex")) == editor.state.app.sheet()) == is_saved
+    expect editor.session.has_quit() == (keys == "qn" or (keys == "qy" and is_saved))
+    if editor.session.has_quit() { break }
+  }
+}
