@@ -67,7 +67,7 @@ If it runs out of steps at some size, or the laws have too many substitutions th
 ## Saving
 The file's folder has to exist, since the editor makes none. If it doesn't, the editor says so and doesn't start.
 
-Saving rewrites the whole file. If it has been changed since the editor wrote it, as by adding a caption, you're asked first, and `n` leaves it as it is. The editor can tell by a checksum in the file's last line, so you may copy or rename it.
+Saving rewrites the whole file. If it has been changed since the editor wrote it, as by adding a caption, you're asked first, and `n` leaves it as it is. If you were quitting, `y` saves and quits, and after `n` or a save that fails, the editor stays open. The editor can tell by a checksum in the file's last line, so you may copy or rename it.
 
 A save during a long check writes only what's known so far, and warns you, in the terminal if you were on the way out. `q` asks whether to save if you've made an edit, or if the screen has an entry or a verdict that the file lacks, whenever the file was saved. Text that you've added to the file makes no difference.
 

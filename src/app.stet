@@ -11,8 +11,10 @@ import ./smallest { Answer, SmallestSearch }
 // A law that's being typed. `index` is where it will go in the list.
 pub data Draft { index: Size, goal: Goal, text: Text = "", problem: Text = "" }
 
-pub type Question = save_before_quitting | overwrite
-pub type SaveRequest = plain | then_quit | overwrite
+pub data SaveRequest { then_quits: Bool = false, overwrites: Bool = false }
+
+// The question about overwriting keeps the request that it held up.
+pub type Question = save_before_quitting | overwrite(SaveRequest)
 
 pub type RunningSearch = this_size(Search) | smallest(SmallestSearch)
 

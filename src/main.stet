@@ -54,9 +54,9 @@ fn show(edit state: State) {
 
 fn save_if_asked(edit state: State) {
   request = state.app.save_request.take() else return
-  state.file.save(state.app.analysis, overwrites: request is :overwrite) catch e {
+  state.file.save(state.app.analysis, overwrites: request.overwrites) catch e {
     match e {
-      ChangedOnDisk(_) => state.app.question = :overwrite
+      ChangedOnDisk(_) => state.app.question = :overwrite(request)
       io.Error(problem) => state.app.notice = "Not saved: {problem}"
     }
 
@@ -64,7 +64,7 @@ fn save_if_asked(edit state: State) {
   }
 
   state.app.note_saved()
-  if request is :then_quit {
+  if request.then_quits {
     state.has_left_early = not state.app.analysis.is_finished()
     ui.quit()
   }

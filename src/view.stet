@@ -1,7 +1,7 @@
 // What the screen shows, and what each key does.
 import extra/term_ui as ui
 import extra/tui { Frame, Style }
-import ./app { App, Question, RunningSearch }
+import ./app { App, Question, RunningSearch, SaveRequest }
 import ./check { Verdict }
 import ./explain { Explanation }
 import ./grid { Cell, max_order }
@@ -45,7 +45,7 @@ pub fn show(edit app: App) {
   if app.search is not none and ui.is_pressed(:escape) { app.stop_search() }
   if ui.is_pressed(:char('u'), help: "undo") { app.undo() }
   if ui.is_pressed(:char('r'), help: "redo") { app.redo() }
-  if ui.is_pressed(:char('s'), help: "save") { app.save_request = :plain }
+  if ui.is_pressed(:char('s'), help: "save") { app.save_request = SaveRequest {} }
   if ui.is_pressed(:char('q'), help: "quit") { app.wants_to_quit = true }
   ui.key_help()
 
@@ -199,15 +199,15 @@ fn question_dialog(edit app: App, question: Question) {
       :save_before_quitting => {
         ui.text("Save your changes before quitting? (y or n)")
         if ui.is_pressed(:char('y'), help: "save") {
-          (app.question, app.save_request) = (none, :then_quit)
+          (app.question, app.save_request) = (none, SaveRequest { then_quits: true })
         }
 
         if ui.is_pressed(:char('n'), help: "discard") { ui.quit() }
       }
-      :overwrite => {
+      :overwrite(request) => {
         ui.text("Something else has changed the file. Overwrite it? (y or n)")
         if ui.is_pressed(:char('y'), help: "overwrite") {
-          (app.question, app.save_request) = (none, :overwrite)
+          (app.question, app.save_request) = (none, SaveRequest { ..request, overwrites: true })
         }
 
         if ui.is_pressed(:char('n'), help: "leave it") { app.question = none }
