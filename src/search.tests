@@ -466,3 +466,24 @@ test "it agrees with the model on laws of any form, in small tables and nearly f
   ])
   expect has_example(sheet, seed) == model_has_example(sheet)
 }
+
+// The tests from here on have laws that are about just a few of the cells.
+
+test "it's quick to find a table for a law that only a row and a column have to obey" {
+  set_time_limit(120s)
+  (order, law) = each((8, "0(x*0) = x"), (7, "0(x*0) = x"), (8, "0(xx) = x"), (8, "(xx)*0 = x"))
+  sheet = sheet_of(Grid.new(Order(order)), [(:to_obey, law)])
+  expect searched(sheet, budget: short_budget) is :found(_)
+}
+
+test "and to see that a row can't have every element and one of them twice" {
+  set_time_limit(120s)
+  sheet = sheet_of(Grid.new(Order(each(2..=8))), [(:to_obey, "0(x*0) = x"), (:to_obey, "x*1 = xx")])
+  expect searched(sheet, budget: short_budget) is :impossible
+}
+
+test "or that squaring can't pair off an odd number of elements" {
+  set_time_limit(120s)
+  sheet = sheet_of(Grid.new(Order(each(5, 7))), [(:to_obey, "(xx)(xx) = x"), (:to_obey, "xx != x")])
+  expect searched(sheet, budget: short_budget) is :impossible
+}
