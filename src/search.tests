@@ -487,3 +487,36 @@ test "or that squaring can't pair off an odd number of elements" {
   sheet = sheet_of(Grid.new(Order(each(5, 7))), [(:to_obey, "(xx)(xx) = x"), (:to_obey, "xx != x")])
   expect searched(sheet, budget: short_budget) is :impossible
 }
+
+// A row, a column or the diagonal, as a function of one element.
+type Line = row_0 | column_0 | row_4 | column_4 | diagonal
+
+table Line.of(self, term: Str) -> Text {
+  :row_0    | _ => "(0*{term})"
+  :column_0 | _ => "({term}*0)"
+  :row_4    | _ => "(4*{term})"
+  :column_4 | _ => "({term}*4)"
+  :diagonal | _ => "({term}*{term})"
+}
+
+type Tie = moves_all(Line) | agree(Line, Line)
+type OrderWith4 = Int where 5 <= it <= max_order
+
+test "it soon settles any question about a few lines of the table, however many cells are free" (
+  order: OrderWith4,
+  inverses: (Line, Line),
+  tie: Tie?,
+  breaks_a_law: Bool,
+) {
+  set_time_limit(120s)
+  var laws: List<(Goal, Text)> = [(:to_obey, "{inverses.0.of(inverses.1.of("x"))} = x")]
+  if tie is some(:moves_all(line)) { laws.push((:to_obey, "{line.of("x")} != x")) }
+  if tie is some(:agree(a, b)) { laws.push((:to_obey, "{a.of("x")} = {b.of("x")}")) }
+  if breaks_a_law { laws.push((:to_break, associative)) }
+
+  sheet = sheet_of(Grid.new(order), laws.map(((goal, text)) => (goal, text[..])))
+  match searched(sheet, budget: short_budget) {
+    :found(grid) => expect model_is_example(sheet, grid)
+    outcome => expect outcome is :impossible
+  }
+}
