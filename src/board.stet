@@ -130,6 +130,9 @@ pub fn Board.allowed_count(self, cell: Cell) -> Int {
   @ruled_out[slot(cell)][..@grid.order].count(is_out => not is_out)
 }
 
+// Some statement can't be worked out any further until this empty cell is filled.
+pub fn Board.is_awaited(self, cell: Cell) -> Bool { not @watches[slot(cell)].is_empty() }
+
 pub fn Board.constrain(edit self, take constraint: Constraint) {
   claim @laws == old @laws and @constraints == old @constraints + [constraint]
   claim every full: Grid {

@@ -7,7 +7,8 @@
 // With several laws to break, there can be far more choices of elements than there are tables. So
 // when there are few tables, some rounds fill the cells first, and check those laws directly. They
 // also do that if a law to obey isn't a plain equation, since one such as cancellation often leaves
-// few tables, however many cells are empty. A scout also tries each law to break by itself.
+// few tables, however many cells are empty. Scouts also try parts of the question, and another
+// order of cells.
 part scout, proofs/search
 
 import random
@@ -57,12 +58,12 @@ pub type Search {
   pub readonly sheet: Sheet,
   // The editor's state is copied at each event, and a slice of work changes only one of the walks.
   walk: Frozen<Walk>,
-  scout: Scout,
+  scouts: [Scout; 2],
   // This tells the cells that the sheet forces from those that the search chose.
   pub readonly analysis: Analysis,
 }
   claim @walk.sheet == @sheet and @walk.is_sound() and @analysis.sheet == @sheet
-  claim @scout.sheet == @sheet
+  claim every scout in @scouts { scout.sheet == @sheet }
 
 type Walk {
   outcome: Outcome? = none,
@@ -76,6 +77,9 @@ type Walk {
   round: Int = 0,
   patience: Int,
   round_end: Int = 0,
+  // A focused walk goes first to the cells whose values have most often led to a conflict.
+  is_focused: Bool,
+  conflicts: [[Int; max_order]; max_order] = [[0; max_order]; max_order],
   rng: random.Rng,
 }
 
@@ -85,12 +89,12 @@ pub fn Search.new(sheet: Sheet, seed: u64, budget: Int = usual_budget) -> Search
   Search {
     sheet,
     walk: Frozen.of(Walk.new(sheet, seed, budget, first_patience)),
-    scout: Scout.new(sheet, seed),
+    scouts: [Scout.new(sheet, seed, is_focused: false), Scout.new(sheet, seed, is_focused: true)],
     analysis: Analysis.new(sheet),
   }
 }
 
-fn Walk.new(sheet: Sheet, seed: u64, budget: Int, patience: Int) -> Walk {
+fn Walk.new(sheet: Sheet, seed: u64, budget: Int, patience: Int, is_focused: Bool = false) -> Walk {
   claim result.sheet == sheet and result.is_sound()
 
   laws_to_break = sheet.laws_to(:to_break)
@@ -102,6 +106,7 @@ fn Walk.new(sheet: Sheet, seed: u64, budget: Int, patience: Int) -> Walk {
     chosen: Chosen { named: named_by(sheet.entries, laws) },
     budget,
     patience,
+    is_focused,
     rng: random.new(seed),
   }
 
@@ -149,8 +154,9 @@ pub fn Search.work(edit self) {
 
   if @is_deducing() {
     @analysis.work()
-  } else if @scout.is_due(@walk.board.work) {
-    if @scout.work() { @walk.edit_value(walk => walk.outcome = :impossible) }
+  } else if @walk.outcome is none
+      and @scouts.find_where(scout => scout.is_due(@walk.board.work)) is some(due) {
+    if @scouts[due].work() is some(settled) { @walk = Frozen.of(settled) }
   } else {
     @walk.edit_value(walk => walk.work())
   }
@@ -237,7 +243,7 @@ fn Walk.work(edit self) {
     } else if @board.work >= @round_end {
       @start_again()
     } else {
-      @try_next_value() catch Conflict(_) {}
+      @try_next_value()
     }
   }
 }
@@ -247,7 +253,7 @@ fn Walk.start_again(edit self) {
   claim @sheet == old @sheet and @is_sound()
 
   @round += 1
-  @patience += @patience / 8
+  @patience += if @is_focused { @patience } else { @patience / 8 }
   @round_end = @board.work + @patience
   first = @choices[0]
   @board.go_back(first.position)
@@ -270,7 +276,11 @@ fn Walk.try_next_value(edit self) {
   @board.go_back(choice.position)
   @chosen = choice.chosen
   cell = choice.cell
-  @choose(cell, value)
+  @choose(cell, value) catch Conflict(_) {
+    if cell is some(place) { @conflicts[place.row][place.column] += 1 }
+    return
+  }
+
   @open_choice()
 }
 
@@ -351,7 +361,7 @@ fn Walk.open_choice(edit self) {
 
   var cell: Cell? = none
   if @chosen.broken_count == @laws_to_break.size or @fills_a_cell_first() {
-    next = @board.contested_cell() else @tightest_cell() else {
+    next = @board.contested_cell() else @best_cell() else {
       @outcome = :found(@board.grid)
       return
     }
@@ -416,12 +426,18 @@ fn Walk.values_to_try(self, cell: Cell?) -> List<Element> {
 }
 
 // The empty cell with the fewest values left, among those that name the fewest new elements.
-fn Walk.tightest_cell(self) -> Cell? {
+//
+// A focused walk weighs that against the cell's conflicts, and leaves to the end any cell that no
+// law is waiting for. Every value of such a cell would be tried, to no purpose, on the way back
+// from each conflict.
+fn Walk.best_cell(self) -> Cell? {
   claim if result is some(cell) { @board.grid.has(cell) }
 
   empty = @board.grid.empty_cells()
   try empty.min_by(cell => {
     is_new = not @chosen.named[cell.row] or not @chosen.named[cell.column]
-    (is_new, @board.allowed_count(cell), max(cell.row, cell.column))
+    is_idle = @is_focused and not @board.is_awaited(cell)
+    weight = if @is_focused { 1 + @conflicts[cell.row][cell.column] } else { 1 }
+    (is_idle, is_new, F64(@board.allowed_count(cell)) / F64(weight), max(cell.row, cell.column))
   })
 }

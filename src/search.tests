@@ -172,9 +172,10 @@ test "trying the laws one at a time takes none of the search's steps, and at mos
   while alone.outcome is none { alone.work() }
 
   var search = Search.new(sheet, 7, budget: alone.board.work)
+  search.scouts[1].tries.clear()  // The focused scout would find another table first.
   while search.outcome() is none { search.work() }
   expect search.outcome() is some(:found(_)) and search.outcome() == alone.outcome
-  expect 0 < search.scout.past_work <= alone.board.work / 2
+  expect 0 < search.scouts[0].past_work <= alone.board.work / 2
 }
 
 type SmallOrder = Int where 1 <= it <= 3
@@ -519,4 +520,21 @@ test "it soon settles any question about a few lines of the table, however many 
     :found(grid) => expect model_is_example(sheet, grid)
     outcome => expect outcome is :impossible
   }
+}
+
+test "on a hard question, the scouts leave the main walk as it was, and each takes half as long" {
+  set_time_limit(120s)
+  sheet = sheet_of(Grid.new(7), [
+    (:to_obey, "(xy)(yx) = y"),
+    (:to_break, commutative),
+    (:to_break, associative),
+  ])
+
+  budget = 10 * slice_size
+  var alone = Walk.new(sheet, 0, budget, first_patience), search = Search.new(sheet, 0, budget)
+  while alone.outcome is none { alone.work() }
+  while search.outcome() is none { search.work() }
+  expect search.outcome() is some(:out_of_steps)
+  expect search.walk.board.work == alone.board.work and search.walk.board.grid == alone.board.grid
+  expect search.scouts.all(scout => 0 < scout.past_work <= budget / 2)
 }

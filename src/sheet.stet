@@ -59,7 +59,7 @@ pub fn Sheet.laws_to(self, goal: Goal) -> List<Law> {
 }
 
 // The other laws to break are only watched.
-pub fn Sheet.breaking_only(self, kept: Size) -> Sheet {
+pub fn Sheet.breaking_only(self, kept: Size?) -> Sheet {
   claim result.entries == @entries
     and every chosen in result.laws { chosen.goal is :to_watch or @laws.has(chosen) }
 
