@@ -30,7 +30,7 @@
 - All of a law's failures are counted, and the first 100 can be shown. The file names the first.
 - Erasing any entry, or resizing, also drops all that the search chose. Typing over one of its choices makes that cell her entry. A new search starts from her entries alone, in a new order.
 - What the search chose stays when she adds or changes a law. Whenever she's "Stuck" with any of it in the table, a second line says so, and that `f` searches again without it, whether or not that will help. The law is then wrapped, over at most six rows.
-- The search has a fixed number of steps, which take some seconds. With several laws to break, it also tries each by itself, on extra steps. So one that would get "No table" within a second or two alone gets it wherever it is in the list. It can still run out of steps on one that takes longer alone, or on laws that can each be broken but not together. It declines laws to obey that have too many substitutions to keep in memory, such as one with seven variables in a table of eight. Her entries don't count toward that. An edit stops it.
+- The search has a fixed number of steps, and no clock. Giving up takes from a few seconds to about a minute, or longer on a slow machine, and `m` can take that long at each size. On extra steps, it also tries an order that keeps to the cells which the laws are about, the laws to obey by themselves, and each law to break by itself. So a law to break that would get "No table" within a second or two alone gets it wherever it is in the list. It can still run out of steps on one that takes longer alone, or on laws that can each be broken but not together. It declines laws to obey that have too many substitutions to keep in memory, such as one with seven variables in a table of eight. Her entries don't count toward that. An edit stops it.
 - `m` searches each size in turn, with as many steps for each as `f` has. It starts at the first size that has every element which her entries or laws name. If that's above one, its answer, of whatever kind, ends by saying what names the greatest of them: her entries, or else a law to obey or break, or else one that she watches. What the search chose doesn't count.
 - If a size runs out of steps or is declined, `m` goes on to the next, and its answer names that size. It still shows a table that it finds, but doesn't call it the smallest, and never says that there's none.
 - A table from `m` is a step to undo even if it's the one that she had, so `u` after it never takes back an earlier edit. `f` or `m` replaces a search that's under way.

@@ -57,19 +57,21 @@ Your entries are bold, forced ones are cyan, and those that the search chose are
 
 The search's choices stay when you add or change a law, so you can see whether its table obeys it. They can leave you "Stuck", and the status then says that they're in the table. `f` searches again without them.
 
+Most searches end within a second. On a hard question the search gives up, which takes from a few seconds to about a minute, or longer on a slow machine. The status shows how many of its steps it has used, and Escape stops it.
+
 ## The smallest example
 `m` tries each size in turn, whatever size the table has now, and shows the first example that it finds. Like `f`, it starts without what an earlier search chose. One `u` puts back the size and the table that you had.
 
 It keeps your entries and laws as they are, and doesn't rename their elements. So if one of them names the element 4, the smallest table has at least five, and the answer ends by saying so: "Your entries name the element 4, so no table without it was tried." That goes even for a law that you only watch. With other digits, there may be a smaller example.
 
-If it runs out of steps at some size, or the laws have too many substitutions there, it goes on to the next and tells you which sizes are still open. It then says neither that a table is the smallest nor that there's none.
+If it runs out of steps at some size, or the laws have too many substitutions there, it goes on to the next and tells you which sizes are still open. It then says neither that a table is the smallest nor that there's none. Each of those sizes can take as long as `f` does to give up, so `m` can run for several minutes.
 
 ## Saving
 The file's folder has to exist, since the editor makes none. If it doesn't, the editor says so and doesn't start.
 
-Saving rewrites the whole file. If it has been changed since the editor wrote it, as by adding a caption, you're asked first, and `n` leaves it as it is. If you were quitting, `y` saves and quits, and after `n` or a save that fails, the editor stays open. The editor can tell by a checksum in the file's last line, so you may copy or rename it.
+Saving rewrites the whole file. If it has been changed since the editor wrote it, as by adding a caption, you're asked first, and `n` leaves it as it is. The editor can tell by a checksum in the file's last line, so you may copy or rename it. If you were quitting, `y` saves and quits. After `n`, or a save that fails, the editor stays open.
 
-A save during a long check writes only what's known so far, and warns you, in the terminal if you were on the way out. `q` asks whether to save if you've made an edit, or if the screen has an entry or a verdict that the file lacks, whenever the file was saved. Text that you've added to the file makes no difference.
+A save during a long check writes only what's known so far, and warns you, in the terminal if you were on the way out. `q` asks whether to save if you've made an edit, or if the screen has an entry or a verdict that the file lacks, whenever the file was saved. Text that you've added to the file makes no difference, but a row or a verdict that you've reworded or taken out counts as lacking.
 
 Closing the terminal loses unsaved work. There's no recovery file.
 
@@ -112,8 +114,9 @@ Except for `m`, each rule is about tables of the present size. An entry that's f
 - **That answers come at all:** that a law which holds gets that verdict, that a full table which meets its goals is called finished, and that the deductions don't stop early. These are compared with slow models.
 - **That the search finds a table, or settles the question, within its steps.** It's compared with trying every table of up to three elements, and at larger sizes with known results, with tables that its entries and laws were taken from, and with trying every way to fill three cells. A search with several laws to break is compared with one that has just one of them.
 - **That the search is quick on quasigroups, loops and groups.** Known results are checked at every size, and test/run.stet times a loop and two groups. It can still run out of steps on a harder law, as in showing that no Moufang quasigroup of eight elements with a few given entries breaks associativity.
+- **That it's quick on laws about just a few cells,** such as `0(x*0) = x`. Laws that tie rows, columns and the diagonal together are drawn at random, and it has to settle each. It can still run out of steps where the reason is a longer count, as with `0(x(xx)) = x` and `x(xx) != 0` in a table of eight.
 - **That `m` puts its answer into the right words, and gives up on no size needlessly.** Its sizes are compared with trying every table of up to three elements, and with known results above that. Its sentence about the sizes that it left out is compared with the digits that were typed. That it leaves a full table on the screen, and that Escape stops it, are tested too.
 - **That a search leaves the cells that your entries force, and their reasons, as they were.** They're compared before and after, for random laws and entries.
 - **That a save asks before it replaces a changed file, and not otherwise.** Random edits are made before and after opening, and at each byte of one file.
 - **That `q` asks when the file has less than the screen, and not otherwise.** Random sheets are saved at any point of their checks, added to by hand and opened again.
-- **The keys, scrolling, undo, saving and opening.** The LaTeX hasn't been run through TeX.
+- **The keys, scrolling, undo, saving and opening,** including each way to answer the questions of a save or a quit. The LaTeX hasn't been run through TeX.
