@@ -77,7 +77,7 @@ fn has_more(shown: Analysis, saved: Analysis) -> Bool {
 }
 
 // These can go between any two words.
-const asides: List<Text> = ["\n", " % holds\n", " % has not been fully checked\n", ` \emph{(1)}`]
+const asides: List<Text> = ["\n", " % holds\n", " % has not been fully checked\n", ` \emph{(9)}`]
 
 // These go at the end of a line.
 const remarks: List<Text> = [" It holds, I think.", "\nThe proof has not been fully checked.", "\r"]
