@@ -5,7 +5,7 @@ A terminal editor for small invented multiplications. Type some laws, and start 
     tmp/main example.tex
 
 ## A first example
-To get a multiplication that's commutative but not associative:
+A new table has three elements. To get a multiplication that's commutative but not associative:
 
 1. Press `a`, type `x*y = y*x` and press Enter.
 2. Press `a`, type `(x*y)*z = x*(y*z)`, press Tab to make it a law to break, and press Enter.
@@ -26,7 +26,7 @@ A statement is an equation, or an inequation with `!=` or `≠`. A law is one or
     xy = x or xy = y
     xx != x
 
-A letter stands for every element, across the whole law. A substitution *breaks* the law if every condition is true and every alternative is false, and *keeps* it if some condition is false or some alternative is true. A statement that needs an empty cell is neither true nor false.
+A letter stands for every element, across the whole law. A substitution *breaks* the law if every condition is true and every alternative is false, and *keeps* it if some condition is false or some alternative is true. A statement that needs an empty cell is neither true nor false, even `xy = xy`. The law *fails* if any substitution breaks it, *holds* if each one keeps it, and is otherwise *undecided*. There's one operation, and no way to say that something exists, such as an inverse.
 
 If every substitution makes a condition false, the law holds, but choosing it tells you that its conditions are never met, and so does the file.
 
