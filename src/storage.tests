@@ -176,6 +176,28 @@ test "a change to the typeset table is asked about, even with no edit" with scen
   })
 }
 
+test "q doesn't ask if she has only put another sign in place of the dot" with scenarios {
+  scene(() => {
+    write_file("table.tex", saved_after("axy = yx\r\x1b[C2").replace(`\cdot`, `\ast`))
+    editor = open_editor()
+    editor.type_text("q")
+    expect editor.wait_for_exit(1s) == 0
+  })
+}
+
+test "q asks about a typeset entry that she changed, and two yeses put it back" with scenarios {
+  scene(() => {
+    saved = saved_after("axy = yx\r\x1b[C2")
+    write_file("table.tex", saved.replace("1 & 2 &   &", "1 & 0 &   &"))
+    editor = open_editor()
+    press(editor, "", " 1 │ 2  .  . ")
+    press(editor, "q", "Save your changes")
+    press(editor, "y", "Overwrite it?")
+    editor.type_text("y")
+    expect editor.wait_for_exit(1s) == 0 and read_file("table.tex") == saved
+  })
+}
+
 test "a file from before there were checksums opens, and only its first save asks" with scenarios {
   scene(() => {
     write_file(
@@ -249,6 +271,19 @@ test "a name in a folder that doesn't exist is refused at the start" with scenar
     editor = start_command("no/t.tex", has_terminal: true)
     press(editor, "", "Table")
     press(editor, "s", "Saved.")
+  })
+}
+
+test "a folder is refused, and so is any number of names but one" with scenarios {
+  scene(() => {
+    write_file("figs/other.tex", "")
+    folder = start_command("figs", has_terminal: true)
+    expect folder.wait_for_exit(1s) == 1
+    expect folder.terminal_output().lines() == [`finish-table: "figs": it's a folder`]
+
+    misused = start_command(each("", "a.tex b.tex"), has_terminal: true)
+    expect misused.wait_for_exit(1s) == 2 and misused.terminal_output().lines().size == 1
+    scenarios.main_host().edit_disk(disk => { expect disk.files.size == 1 })
   })
 }
 

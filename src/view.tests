@@ -10,6 +10,8 @@ const down = "\x1b[B"
 const right = "\x1b[C"
 const left = "\x1b[D"
 const escape = "\x1b"
+const delete = "\x1b[3~"
+const backspace = "\x7f"
 const page_up = "\x1b[5~"
 const page_down = "\x1b[6~"
 
@@ -70,6 +72,24 @@ test "an entry forces others, and erasing it takes them away" {
   expect editor.rows() == ".2. 2.. ..."
   _ = editor.press("x")
   expect editor.rows() == "... ... ..."
+}
+
+test "Delete and Backspace erase an entry as x does" {
+  var editor = Editor.new()
+  _ = editor.press("axy = yx\r{right}2")
+  expect editor.rows() == ".2. 2.. ..."
+  _ = editor.press(each(delete, backspace))
+  expect editor.rows() == "... ... ..."
+}
+
+test "in the list of laws, Enter opens one, Escape leaves it as it was, and Delete removes it" {
+  var editor = Editor.new()
+  expect editor.press("axy = yx\r\t\r").contains("Law to obey")
+  expect editor.app.draft?.text == "x·y = y·x"
+  _ = editor.press("{backspace}y")
+  expect not editor.press(escape).contains("Law to obey")
+  expect editor.law_row("x·y") == "obey x·y = y·x undecided"
+  expect editor.press(delete).contains("Press a to add a law")
 }
 
 test "a deduction stays if something else still supports it" {
@@ -175,6 +195,14 @@ test "the arrows go round a law's failures" {
   expect editor.press(right).contains("fails with x=2 (failure 2 of 2)")
   expect editor.press(right).contains("fails with x=1 (failure 1 of 2)")
   expect editor.press("{left}{up}").contains("x·y = 0 holds.")
+}
+
+test "the arrows go round the first hundred failures, if a law has more" {
+  var editor = Editor.new()
+  first = "x·(y·z) = x fails with x=1, y=0, z=0 (failure 1 of 448):"
+  expect editor.press("+++++axy = 0\rax(yz) = x\t\t\r\t").contains(first)
+  expect editor.press(left).contains("x·(y·z) = x fails with x=2, y=4, z=3 (failure 100 of 448):")
+  expect editor.press(right).contains(first)
 }
 
 // One column forces the rest of this group, by long chains. The cursor is left at 7·0.
@@ -322,6 +350,15 @@ test "erasing her entry or a pick drops what the search chose" {
   expect editor.rows() == "... ... ..."
   _ = editor.press("u{down}x")
   expect editor.rows() == ".2. 2.. ..."
+}
+
+test "growing the table drops what the search chose, and one undo brings it back" {
+  var editor = Editor.new()
+  expect editor.press("axy = yx\r{right}2f").contains("Finished.")
+  full = editor.rows()
+  expect editor.press("+").contains("1 forced, 14 to go.")
+  expect editor.rows() == ".2.. 2... .... ...."
+  expect editor.press("u").contains("Finished.") and editor.rows() == full
 }
 
 test "a pick that she types over is hers, and a new search replaces only the others" {
@@ -881,6 +918,15 @@ test "m doesn't say that there's no table if it ran out of steps, or declined a 
     == "These laws have too many substitutions to search at size 8. "
       + "A table may still exist there, but at no other size up to 8."
       + left_out("Your entries name", 7)
+}
+
+test "at 80 columns, m shows both the sizes that it declined and why it left out the others" {
+  set_time_limit(120s)
+  var editor = Editor.new()
+  expect editor.answer("+++++a(ab)(cd) = (fg)(hi)\ra6 = 6\t\t\rm")
+    == "These laws have too many substitutions to search at sizes 7, 8. "
+      + "A table may still exist there, but at no other size up to 8. "
+      + "A law that you watch names the element 6, so no table without it was tried."
 }
 
 test "m doesn't call a table the smallest if a smaller size ran out of steps" {
