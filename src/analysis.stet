@@ -18,11 +18,11 @@ const slice_size = 1_000_000
 pub type Analysis {
   pub readonly sheet: Sheet,
   pub readonly deduction: Deduction,
-  // One for each of the sheet's laws, once the deduction has finished.
+  // One for each of the sheet's laws, once the deduction has ended.
   pub readonly checks: List<Check> = [],
 }
   claim @deduction.entries == @sheet.entries and @deduction.laws == @sheet.laws_to(:to_obey)
-  claim @checks.is_empty() or (@deduction.is_finished() and @checks.size == @sheet.laws.size)
+  claim @checks.is_empty() or (@deduction.has_ended() and @checks.size == @sheet.laws.size)
   claim every index, check in @checks {
     check.law == @sheet.laws[index].law and check.grid == @deduction.grid
   }
@@ -60,10 +60,10 @@ pub fn Analysis.grid(self) -> Grid {
   @deduction.grid
 }
 
-pub fn Analysis.is_finished(self) -> Bool {
-  @deduction.is_finished()
+pub fn Analysis.has_ended(self) -> Bool {
+  @deduction.has_ended()
     and @checks.size == @sheet.laws.size
-    and @checks.all(check => check.is_finished)
+    and @checks.all(check => check.has_ended)
 }
 
 pub fn Analysis.work(edit self) {
@@ -71,12 +71,12 @@ pub fn Analysis.work(edit self) {
 
   longest = @sheet.laws.map(chosen => chosen.law.size()).max() else return
   var steps = slice_size.ceil_div(longest)
-  while steps > 0 and not @deduction.is_finished() {
+  while steps > 0 and not @deduction.has_ended() {
     @deduction.step()
     steps -= 1
   }
 
-  if not @deduction.is_finished() { return }
+  if not @deduction.has_ended() { return }
   if @checks.is_empty() {
     @checks = @sheet.laws.map(chosen => Check.new(chosen.law, @deduction.grid))
   }
@@ -141,7 +141,7 @@ pub fn Analysis.outlook(self) -> Outlook {
     }
   }
 
-  if not @is_finished() { return :working }
+  if not @has_ended() { return :working }
   empty = @grid().empty_cells()
   if empty.first_where(cell => @deduction.is_dead_end(cell)) is some(cell) {
     return :dead_end(cell)

@@ -35,11 +35,11 @@ test "a law with many variables is checked in slices, and doesn't hold up the ot
   expect analysis.verdict(0) is :checking and analysis.verdict(1) is :obeyed
   expect analysis.outlook() is :working
 
-  while not analysis.is_finished() { analysis.work() }
+  while not analysis.has_ended() { analysis.work() }
   expect analysis.verdict(0) is :obeyed and analysis.checks[0].held_count == 8.pow(6)
 }
 
-test "no verdict is given before the deduction has finished" {
+test "no verdict is given before the deduction has ended" {
   analysis = analyzed("........ ".repeat(8), [(:to_obey, "((ab)(cd))((fg)(hi)) = j(k(lm))")])
   expect analysis.verdict(0) is :checking and analysis.outlook() is :working
 }

@@ -1,8 +1,8 @@
 // The state of the editor, and what the user can do to it. Nothing here knows about the screen.
 import ./analysis { Analysis }
-import ./equation
 import ./explain { Explanation }
 import ./grid { Cell, Order, max_order }
+import ./law_parser
 import ./meaning { has_no_example }
 import ./search { Search, usual_budget }
 import ./sheet { ChosenLaw, Goal, Sheet }
@@ -73,7 +73,7 @@ fn App.step_to(edit self, take sheet: Sheet) {
 
   @past.push(Frozen.of(@analysis.sheet))
   @future.clear()
-  @show(sheet)
+  @replace_sheet(sheet)
 }
 
 pub fn App.undo(edit self) {
@@ -81,17 +81,17 @@ pub fn App.undo(edit self) {
 
   sheet = @past.pop() else return @notice.add("There's nothing to undo.")
   @future.push(Frozen.of(@analysis.sheet))
-  @show(sheet)
+  @replace_sheet(sheet)
 }
 
 pub fn App.redo(edit self) {
   sheet = @future.pop() else return @notice.add("There's nothing to redo.")
   @past.push(Frozen.of(@analysis.sheet))
-  @show(sheet)
+  @replace_sheet(sheet)
 }
 
 // Every edit ends here, and everything is deduced and checked afresh.
-fn App.show(edit self, take sheet: Sheet) {
+fn App.replace_sheet(edit self, take sheet: Sheet) {
   claim @analysis.sheet == sheet
 
   @analysis = Analysis.new(sheet)
@@ -177,7 +177,7 @@ pub fn App.begin_editing_law(edit self) {
 // A draft that's refused stays open, to be corrected.
 pub fn App.submit_draft(edit self) {
   edit draft = @draft else return
-  law = equation.parse(draft.text) catch e {
+  law = law_parser.parse(draft.text) catch e {
     draft.problem = e.message
     return
   }
@@ -300,7 +300,7 @@ pub fn App.is_edited(self) -> Bool { @analysis.sheet != @saved }
 
 pub fn App.note_saved(edit self) {
   @saved = @analysis.sheet
-  @notice = if @analysis.is_finished() {
+  @notice = if @analysis.has_ended() {
     "Saved."
   } else {
     "Saved, but the checks hadn't finished. Save again when they have."

@@ -4,7 +4,7 @@ import ./samples { AnyLaw, long_law, sheet_of }
 
 fn App.settle(edit self) {
   while @search is not none { @continue_search() }
-  while not @analysis.is_finished() { @continue_analysis() }
+  while not @analysis.has_ended() { @continue_analysis() }
 }
 
 type Depth = Int where 0 <= it <= 13

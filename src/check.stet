@@ -18,7 +18,7 @@ pub type Check {
   pub readonly held_count: Size = 0,
   pub readonly failed_count: Size = 0,
   pub readonly undecided_count: Size = 0,
-  pub readonly is_finished: Bool = false,
+  pub readonly has_ended: Bool = false,
   // Some substitution has made no condition false.
   may_apply: Bool = false,
   next: Substitution,
@@ -30,14 +30,14 @@ pub type Check {
   // Nothing that has been passed was overlooked.
   claim every values: List<Element> {
     if is_substitution(values, @law.variables.size, @grid.order)
-        and (@is_finished or comes_before(values, @next)) {
+        and (@has_ended or comes_before(values, @next)) {
       holds_at(@law, @grid, values)
         or if fails_at(@law, @grid, values) { @failed_count > 0 } else { @undecided_count > 0 }
     }
   }
   claim every values: List<Element> {
     if is_substitution(values, @law.variables.size, @grid.order)
-        and (@is_finished or comes_before(values, @next)) {
+        and (@has_ended or comes_before(values, @next)) {
       @may_apply or has_false_condition(@law, @grid, values)
     }
   }
@@ -54,13 +54,13 @@ pub fn Check.run(edit self, count: Int) {
   claim @law == old @law and @grid == old @grid
 
   for _ in 0..count {
-    if @is_finished { return }
+    if @has_ended { return }
     @step()
   }
 }
 
 fn Check.step(edit self) {
-  require not @is_finished
+  require not @has_ended
   claim @law == old @law and @grid == old @grid
 
   finding = judge(@law, @grid, @next)
@@ -74,7 +74,7 @@ fn Check.step(edit self) {
     :undecided => @undecided_count += 1
   }
 
-  @is_finished = not substitution.advance(edit @next, @grid.order)
+  @has_ended = not substitution.advance(edit @next, @grid.order)
 }
 
 pub fn Check.verdict(self) -> Verdict {
@@ -84,18 +84,18 @@ pub fn Check.verdict(self) -> Verdict {
     every values: List<Element> { not fails_at(@law, @grid, values) }
   }
 
-  claim if @is_finished { result is not :checking }
+  claim if @has_ended { result is not :checking }
 
   if @failed_count > 0 { return :broken }
-  if not @is_finished { return :checking }
+  if not @has_ended { return :checking }
   if @undecided_count > 0 { :undecided } else { :obeyed }
 }
 
 // The law holds for no good reason: its conditions are never met.
 pub fn Check.is_vacuous(self) -> Bool {
-  claim result == (@is_finished and never_applies(@law, @grid))
+  claim result == (@has_ended and never_applies(@law, @grid))
 
-  @is_finished and not @may_apply
+  @has_ended and not @may_apply
 }
 
 pub fn Check.checked_count(self) -> Int { @held_count + @failed_count + @undecided_count }

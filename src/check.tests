@@ -4,7 +4,7 @@ import ./samples {
 
 fn checked(law: Law, grid: Grid) -> Check {
   var check = Check.new(law, grid)
-  while not check.is_finished { check.step() }
+  while not check.has_ended { check.step() }
   check
 }
 

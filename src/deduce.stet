@@ -129,7 +129,7 @@ fn first_instance(laws: [Law], index: Size) -> Instance? {
   Instance { law: index, values: substitution.first(try laws.get(index)) }
 }
 
-pub fn Deduction.is_finished(self) -> Bool { @next is none }
+pub fn Deduction.has_ended(self) -> Bool { @next is none }
 
 pub fn Deduction.objections_to(self, cell: Cell) -> Objections {
   claim are_sound(result, cell, @grid, @entries, @forced, @laws)
@@ -165,7 +165,7 @@ pub fn Deduction.is_dead_end(self, cell: Cell) -> Bool {
 pub fn Deduction.step(edit self) {
   claim @entries == old @entries and @laws == old @laws
 
-  instance = @next else panic("the deduction has finished")
+  instance = @next else panic("the deduction has ended")
   law = @laws[instance.law]
   if opening(law, @grid, instance.values) is some(Opening { cell, is_direct }) {
     if is_direct or @lap is :thorough {
@@ -237,7 +237,7 @@ fn Deduction.move_on(edit self) {
   claim @entries == old @entries and @laws == old @laws
 
   edit next = @next else return
-  suits_lap = @lap is :thorough or @laws[next.law].equation() is not none
+  suits_lap = @lap is :thorough or @laws[next.law].is_plain()
   if suits_lap and substitution.advance(edit next.values, @grid.order) { return }
   @next = first_instance(@laws, next.law + 1)
   if @next is not none { return }

@@ -5,9 +5,9 @@ import codec
 import json { Json }
 import sha256
 import ./analysis { Analysis }
-import ./equation
 import ./grid { Grid }
 import ./latex
+import ./law_parser
 import ./sheet { ChosenLaw, Goal, Sheet }
 
 const marker = "% finish-table "
@@ -59,7 +59,7 @@ pub fn read(contents: [u8]) -> Sheet {
   saved = json.decode_saved<SavedSheet>(line) catch e { fail Damaged { reason: "{e}" } }
   var sheet = read_entries(saved) else fail Damaged { reason: "its table is damaged" }
   for index, saved_law in saved.laws {
-    law = equation.parse(saved_law.equation) catch e {
+    law = law_parser.parse(saved_law.equation) catch e {
       fail Damaged { reason: "law {index + 1} is damaged. {e.message}" }
     }
 

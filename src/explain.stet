@@ -61,7 +61,7 @@ fn law_failure(analysis: Analysis, index: Size, failure_index: Size) -> Explanat
   check = analysis.checks[index]
   values = check.failures[failure_index]
   shown = failure(check.law, check.grid, values)
-  total = check.failed_count.with_commas() + if check.is_finished { "" } else { " so far" }
+  total = check.failed_count.with_commas() + if check.has_ended { "" } else { " so far" }
   fault = "{check.law.cited()} fails{with_values(check.law, values)}"
   Explanation {
     lines: ["{fault} (failure {failure_index + 1} of {total}):"]
@@ -72,7 +72,7 @@ fn law_failure(analysis: Analysis, index: Size, failure_index: Size) -> Explanat
 }
 
 fn working_lines(broken: Law, workings: [Working], indent: Str) -> List<Text> {
-  if broken.equation() is not none { return [indent + workings[0].text()] }
+  if broken.is_plain() { return [indent + workings[0].text()] }
   List.filled_by(workings.size, at => {
     statement = broken.statements[at]
     finding = "{statement.text(broken.variables)} is {statement.role.in_a_failure}"

@@ -169,7 +169,7 @@ test "a referee accepts the reasons for every cell and law, whether or not there
   }
 
   var analysis = Analysis.new(sheet)
-  while not analysis.is_finished() { analysis.work() }
+  while not analysis.has_ended() { analysis.work() }
   judge = Referee { shown: table_of(analysis.grid()), typed, picked, laws }
   for each in sheet.entries.cells() {
     lines = cell(analysis, each).lines

@@ -60,7 +60,7 @@ fn cited(law: Law) -> Text {
 }
 
 fn grounds(broken: Law, workings: [Working]) -> Text {
-  if broken.equation() is not none { return math(workings[0].text()) }
+  if broken.is_plain() { return math(workings[0].text()) }
   findings = List.filled_by(workings.size, at => {
     statement = broken.statements[at]
     finding = "{math(statement.text(broken.variables))} is {statement.role.in_a_failure}"

@@ -31,6 +31,8 @@ pub fn Law.equation(self) -> read Statement? {
   if only.role is :alternative and only.relation is :equal { only } else { none }
 }
 
+pub fn Law.is_plain(self) -> Bool { @equation() is not none }
+
 // The number of levels of products.
 pub fn Term.depth(self) -> Int {
   :product(left, right) = self else return 0

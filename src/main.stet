@@ -65,7 +65,7 @@ fn save_if_asked(edit state: State) {
 
   state.app.note_saved()
   if request.then_quits {
-    state.has_left_early = not state.app.analysis.is_finished()
+    state.has_left_early = not state.app.analysis.has_ended()
     ui.quit()
   }
 }

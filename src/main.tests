@@ -132,7 +132,7 @@ test "q asks exactly if the screen has an entry or a verdict that the file lacks
 
   loop {
     expect editor.asks_at_q() == has_more(editor.state.app.analysis, saved)
-    if editor.state.app.analysis.is_finished() { break }
+    if editor.state.app.analysis.has_ended() { break }
     for _ in 0..1 + slices { editor.state.app.continue_analysis() }
   }
 }

@@ -258,7 +258,7 @@ fn User.go_to_law(edit self, index: Int) {
 
 // She waits for the checks, and makes the window tall enough for all of the reasons.
 fn User.read(edit self) -> Screen {
-  while not @app.analysis.is_finished() {
+  while not @app.analysis.has_ended() {
     @session.advance(1ms)
     _ = @press("")
   }

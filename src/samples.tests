@@ -1,8 +1,8 @@
 // Tables and laws for tests, and a slow model of laws that shares no code with the program's.
 import ./deduce { Deduction }
-import ./equation
 import ./grid { Cell, Element, Grid, Order }
 import ./law { Law, Role, Statement, Term }
+import ./law_parser
 import ./sheet { ChosenLaw, Goal, Sheet }
 
 pub const associative = "(xy)z = x(yz)"
@@ -11,7 +11,7 @@ pub const left_cancellation = "if xy = xz then y = z"
 pub const right_cancellation = "if yx = zx then y = z"
 
 pub fn law_of(text: Str) -> Law {
-  equation.parse(text) catch e { panic("{e.message}") }
+  law_parser.parse(text) catch e { panic("{e.message}") }
 }
 
 // Reads rows that are separated by spaces, such as "01 1.".
@@ -203,7 +203,7 @@ pub fn model_supports(entries: Grid, laws: [Law], shown: Grid) -> Bool {
 
 pub fn deduced(entries: Grid, laws: List<Law>, held_back: List<Cell> = []) -> Deduction {
   var deduction = Deduction.new(entries, laws, held_back)
-  while not deduction.is_finished() { deduction.step() }
+  while not deduction.has_ended() { deduction.step() }
   deduction
 }
 

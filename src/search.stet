@@ -117,20 +117,20 @@ fn Walk.new(sheet: Sheet, seed: u64, budget: Int, patience: Int, is_focused: Boo
 // This is none while the search is still going.
 pub fn Search.outcome(self) -> Outcome? {
   claim if result is some(:impossible) { has_no_example(@sheet) }
-  claim if result is some(:found(_)) { @analysis.deduction.is_finished() }
+  claim if result is some(:found(_)) { @analysis.deduction.has_ended() }
 
   if @is_deducing() { none } else { @walk.outcome }
 }
 
 // A table that has been found waits until it's known which of its cells were forced.
 fn Search.is_deducing(self) -> Bool {
-  @walk.outcome is some(:found(_)) and not @analysis.deduction.is_finished()
+  @walk.outcome is some(:found(_)) and not @analysis.deduction.has_ended()
 }
 
 // The sheet with the choices that lead to this table. What the sheet forces is left to be deduced,
 // so it keeps its reasons.
 pub fn Search.sheet_with_picks(self, full: Grid) -> Sheet {
-  proved require @analysis.deduction.is_finished()
+  proved require @analysis.deduction.has_ended()
   claim result.is_typed_like(@sheet)
 
   var sheet = @sheet
@@ -384,7 +384,7 @@ fn Walk.fills_a_cell_first(self) -> Bool {
 }
 
 fn Walk.obeys_only_equations(self) -> Bool {
-  @board.laws[@laws_to_break.size..].all(law => law.equation() is not none)
+  @board.laws[@laws_to_break.size..].all(law => law.is_plain())
 }
 
 fn Walk.has_few_tables(self) -> Bool {

@@ -89,7 +89,7 @@ pub inline fn opening(law: Law, grid: Grid, values: [Element]) -> Opening? {
     cell = try deciding_cell(left, right)
     if found is some(earlier) and earlier.cell != cell { return none }
     equates = (left, right) is (:needs(_, true), :known(_)) | (:known(_), :needs(_, true))
-    found = Opening { cell, is_direct: equates and law.equation() is not none }
+    found = Opening { cell, is_direct: equates and law.is_plain() }
   }
 
   found

@@ -51,7 +51,7 @@ pub fn show(edit app: App) {
 
   law_dialog(edit app)
   if app.question is some(question) { question_dialog(edit app, question) }
-  if not app.analysis.is_finished() and ui.every("analysis", 1ms) { app.continue_analysis() }
+  if not app.analysis.has_ended() and ui.every("analysis", 1ms) { app.continue_analysis() }
   if app.search is not none and ui.every("search", 1ms) { app.continue_search() }
 }
 

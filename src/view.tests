@@ -299,7 +299,7 @@ const slow_law = "((ab)c)((df)g) = a(b(c(d(fg))))"
 
 // Lets the search and the analysis run to their ends.
 fn Editor.wait(edit self) -> Text {
-  while @app.search is not none or not @app.analysis.is_finished() {
+  while @app.search is not none or not @app.analysis.has_ended() {
     @session.advance(1ms)
     _ = @screen()
   }
@@ -519,7 +519,7 @@ fn Editor.check_file(edit self, edit file: Text) {
   }
 
   if @screen().contains("Saved.") { expect file == present }
-  if file == present or @app.analysis.is_finished() {
+  if file == present or @app.analysis.has_ended() {
     expect @has_unsaved_changes(file) == (file != present)
   }
 }
@@ -528,7 +528,7 @@ fn Editor.check_file(edit self, edit file: Text) {
 fn Editor.watch_file(edit self, edit file: Text, slices: Int) {
   @check_file(edit file)
   for _ in 0..slices {
-    if @app.search is none and @app.analysis.is_finished() { return }
+    if @app.search is none and @app.analysis.has_ended() { return }
     @session.advance(1ms)
     _ = @screen()
     @check_file(edit file)
