@@ -7,8 +7,8 @@ import ./meaning {
   breaks, extends, fails_at, has_no_example, has_no_other_value, is_example, is_solution,
   is_supported, obeys,
 }
+import ./proofs/filling
 import ./sheet { Sheet }
-import ./trial
 
 // A slice evaluates about this many variables, elements and products. That's enough to finish with
 // everyday laws, and takes a few hundredths of a second.
@@ -123,7 +123,7 @@ pub fn Analysis.outlook(self) -> Outlook {
       prove every full: Grid {
         if extends(full, @grid()) { not obeys(full, chosen.law) }
       } by {
-        trial.failure_lasts(chosen.law, @checks[index].failures[0], @grid(), full)
+        filling.failure_lasts(chosen.law, @checks[index].failures[0], @grid(), full)
       }
 
       return :fails_law(index)
@@ -134,7 +134,7 @@ pub fn Analysis.outlook(self) -> Outlook {
       prove every full: Grid {
         if extends(full, @grid()) { not breaks(full, chosen.law) }
       } by {
-        trial.obedience_lasts(chosen.law, @grid(), full)
+        filling.obedience_lasts(chosen.law, @grid(), full)
       }
 
       return :cannot_break(index)

@@ -8,10 +8,11 @@ import ./check { Check }
 import ./grid { Cell, Element, Grid, max_order }
 import ./law { Law }
 import ./meaning { extends, fails_at, is_full, is_substitution, obeys, value_of }
+import ./proofs/filling
+import ./substitution { Substitution }
 import ./trial {
   Progress, breaking_values, deciding_cell, foretells, hangs_on, opening, progress, spoiling_values,
 }
-import ./substitution { Substitution }
 
 const cell_count = max_order * max_order
 
@@ -177,7 +178,7 @@ pub fn Board.check_breakable(edit self, index: Size) {
   prove every full: Grid {
     if extends(full, @grid) { not meaning.breaks(full, @laws[index]) }
   } by {
-    trial.obedience_lasts(@laws[index], @grid, full)
+    filling.obedience_lasts(@laws[index], @grid, full)
   }
 
   fail Conflict {}
@@ -276,7 +277,7 @@ inline fn Board.narrow(edit self, index: Size, at: Size, left: Progress, right: 
         and (a != b) == must_differ
     }
   } by {
-    if not must_fail { trial.last_statement_keeps(law, at, values, @grid, full) }
+    if not must_fail { filling.last_statement_keeps(law, at, values, @grid, full) }
   }
 
   match (left, right) {

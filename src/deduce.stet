@@ -13,6 +13,7 @@ import ./meaning {
   extends, fails_at, has_no_other_value, is_objection, is_solution, is_substitution, is_supported,
   law_reads, may_use,
 }
+import ./proofs/filling
 import ./substitution { Substitution }
 import ./trial { Opening, breaking_values, opening }
 

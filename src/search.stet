@@ -17,9 +17,9 @@ import ./board { Board, Conflict, Constraint, Position }
 import ./grid { Cell, Element, Grid, max_order }
 import ./law { Law }
 import ./meaning { asks_no_more, fails_at, has_no_example, is_example, is_substitution }
+import ./proofs/symmetry { Swap, has_entry_with, mentions }
 import ./sheet { ChosenLaw, Sheet }
 import ./substitution { Substitution }
-import ./symmetry { Swap, has_entry_with, mentions }
 
 // These are amounts of `Board.work`.
 pub const usual_budget = 2_000_000_000

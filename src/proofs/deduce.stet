@@ -17,11 +17,11 @@ proof fn failure_is_objection(
   claim is_objection(law, values, grid.with_entry(cell, value), cell, entries, forced)
 
   tried = grid.with_entry(cell, value)
-  trial.law_reading_lasts(law, values, grid, tried, cell)
+  filling.law_reading_lasts(law, values, grid, tried, cell)
   prove every used: Cell {
     if law_reads(law, tried, values, used) { used == cell or may_use(cell, used, entries, forced) }
   } by {
-    trial.law_reading_lasts(law, values, tried, tried, used)
+    filling.law_reading_lasts(law, values, tried, tried, used)
   }
 }
 
@@ -77,13 +77,13 @@ proof fn objection_lasts(
   require extends(larger, tried) and is_objection(law, values, tried, cell, entries, forced)
   claim is_objection(law, values, larger, cell, entries, forced + [added])
 
-  trial.verdict_lasts(law, values, tried, larger)  // The law still fails there.
-  trial.law_reading_lasts(law, values, tried, larger, cell)
+  filling.verdict_lasts(law, values, tried, larger)  // The law still fails there.
+  filling.law_reading_lasts(law, values, tried, larger, cell)
   prove every used: Cell {
     if law_reads(law, larger, values, used) {
       used == cell or may_use(cell, used, entries, forced + [added])
     }
   } by {
-    trial.law_reading_lasts(law, values, tried, larger, used)
+    filling.law_reading_lasts(law, values, tried, larger, used)
   }
 }

@@ -1,12 +1,12 @@
 // Why the search may try just one of the elements that nothing mentions: exchanging two of them
 // turns an example into another example. Only proofs use this module.
-import ./grid { Cell, Element, Grid, max_order }
-import ./law { Law, Term }
-import ./meaning {
+import ../grid { Cell, Element, Grid, max_order }
+import ../law { Law, Term }
+import ../meaning {
   breaks, extends, fails_at, holds_at, is_example, is_full, is_substitution, obeys, truth_of,
   value_of,
 }
-import ./sheet { Sheet }
+import ../sheet { Sheet }
 
 // Two elements that change places.
 pub data Swap { a: Element, b: Element }
