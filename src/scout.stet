@@ -2,12 +2,8 @@
 // will fail before it fills a cell, so it meets any other obstacle afresh for each choice of those
 // elements. And if only a few cells matter, it meets one afresh for each way to fill the others.
 //
-// Two scouts take turns with it. One tries the laws to break one at a time. If no table breaks one
-// of them, none breaks them all. The other makes focused walks, which keep to the cells that matter
-// but are slower on some laws that touch every cell. It tries the whole question, then the laws to
-// obey by themselves, and then each law to break.
-//
-// Each has steps and a board of its own, so the main walk goes just as it would without them.
+// So two scouts take turns with the main walk, one for each of those. Each has steps and a board of
+// its own, so the main walk goes just as it would without them.
 part of search
 
 // These are the steps of one try. Every part gets a short try before any gets a longer one, so that
@@ -15,10 +11,6 @@ part of search
 // it, so the longest covers what a search with one law settles in a second or two.
 const first_try = 2_000_000
 const longest_try = 32_000_000
-
-// A focused walk has to start again to use what it has learned, so its first round is this much
-// shorter than its try.
-const focused_round_ratio = 32
 
 // Which of the laws to break a try keeps. One is given by its position in the sheet.
 type Kept = all | only(Size?)
@@ -29,7 +21,7 @@ type Try { kept: Kept, steps: Int = first_try }
 type Scout {
   sheet: Sheet,
   seed: u64,
-  is_focused: Bool,
+  strategy: Strategy,
   // The first of these is the one that `walk` is making.
   tries: List<Try>,
   walk: Frozen<Walk>? = none,
@@ -38,20 +30,32 @@ type Scout {
 }
   claim if @walk is some(walk) { walk.is_sound() and asks_no_more(walk.sheet, @sheet) }
 
-fn Scout.new(sheet: Sheet, seed: u64, is_focused: Bool) -> Scout {
+// This one tries the laws to break one at a time. If no table breaks one of them, none breaks them
+// all.
+fn Scout.plain(sheet: Sheet, seed: u64) -> Scout {
   claim result.sheet == sheet
 
-  var singles = List<Try>()
+  Scout { sheet, seed, strategy: :plain, tries: single_tries(sheet) }
+}
+
+// This one tries the whole question, then the laws to obey by themselves, and then each law to
+// break.
+fn Scout.focused(sheet: Sheet, seed: u64) -> Scout {
+  claim result.sheet == sheet
+
+  var tries: List<Try> = [Try { kept: :all }]
+  if not sheet.laws_to(:to_break).is_empty() { tries.push(Try { kept: :only(none) }) }
+  Scout { sheet, seed, strategy: :focused, tries: tries + single_tries(sheet) }
+}
+
+// One for each law to break, unless there's just one, which would be the whole question again.
+fn single_tries(sheet: Sheet) -> List<Try> {
+  var tries = List<Try>()
   for law, chosen in sheet.laws {
-    if chosen.goal is :to_break { singles.push(Try { kept: :only(law) }) }
+    if chosen.goal is :to_break { tries.push(Try { kept: :only(law) }) }
   }
 
-  // No try asks the same as another, or as the main walk in the same way.
-  var tries = List<Try>()
-  if is_focused { tries.push(Try { kept: :all }) }
-  if is_focused and singles.size > 0 { tries.push(Try { kept: :only(none) }) }
-  if singles.size > 1 { tries += singles }
-  Scout { sheet, seed, is_focused, tries }
+  if tries.size > 1 { tries } else { [] }
 }
 
 // It stays a slice behind the main walk, and goes at half its pace, so as not to hold up a table.
@@ -94,12 +98,8 @@ fn Scout.begin(self, next: Try) -> Walk {
   claim result.is_sound() and asks_no_more(result.sheet, @sheet)
 
   sheet = if next.kept is :only(law) { @sheet.breaking_only(law) } else { @sheet }
-  patience = if @is_focused { next.steps / focused_round_ratio } else { next.steps }
-  var walk = Walk.new(sheet, @seed, budget: 0, patience, @is_focused)
-
-  // Running out of choices takes a plain walk as long in one order as in another, so one round is
-  // enough. But with few tables to try, the third round goes another way, and needs room.
-  needs_room = not @is_focused and walk.has_few_tables()
-  walk.budget = walk.board.work + if needs_room { 4 * next.steps } else { next.steps }
+  var walk = Walk.new(sheet, @seed, budget: 0, next.steps / @strategy.first_share, @strategy)
+  steps = if walk.has_few_tables() { @strategy.room * next.steps } else { next.steps }
+  walk.budget = walk.board.work + steps
   walk
 }

@@ -1,8 +1,7 @@
 // A bounded search for a way to finish the table. It first chooses elements at which each law to
 // break will fail, and then values for the empty cells, going back whenever a choice can't work.
 //
-// A bad early choice can take for ever to refute, so it starts again now and then, in a different
-// order and with more patience. A round that runs out of choices has shown that there's no table.
+// It works in rounds, and one that runs out of choices has shown that there's no table.
 //
 // With several laws to break, there can be far more choices of elements than there are tables. So
 // when there are few tables, some rounds fill the cells first, and check those laws directly. They
@@ -19,6 +18,7 @@ import ./law { Law }
 import ./meaning { asks_no_more, fails_at, has_no_example, is_example, is_substitution }
 import ./proofs/symmetry { Swap, has_entry_with, mentions }
 import ./sheet { ChosenLaw, Sheet }
+import ./strategy { ConflictCounts, Round, Strategy }
 import ./substitution { Substitution }
 
 // These are amounts of `Board.work`.
@@ -74,12 +74,10 @@ type Walk {
   chosen: Chosen,
   choices: List<Choice> = [],
   budget: Int,
-  round: Int = 0,
-  patience: Int,
+  strategy: Strategy,
+  round: Round,
   round_end: Int = 0,
-  // A focused walk goes first to the cells whose values have most often led to a conflict.
-  is_focused: Bool,
-  conflicts: [[Int; max_order]; max_order] = [[0; max_order]; max_order],
+  conflicts: ConflictCounts = [[0; max_order]; max_order],
   rng: random.Rng,
 }
 
@@ -89,12 +87,18 @@ pub fn Search.new(sheet: Sheet, seed: u64, budget: Int = usual_budget) -> Search
   Search {
     sheet,
     walk: Frozen.of(Walk.new(sheet, seed, budget, first_patience)),
-    scouts: [Scout.new(sheet, seed, is_focused: false), Scout.new(sheet, seed, is_focused: true)],
+    scouts: [Scout.plain(sheet, seed), Scout.focused(sheet, seed)],
     analysis: Analysis.new(sheet),
   }
 }
 
-fn Walk.new(sheet: Sheet, seed: u64, budget: Int, patience: Int, is_focused: Bool = false) -> Walk {
+fn Walk.new(
+  sheet: Sheet,
+  seed: u64,
+  budget: Int,
+  patience: Int,
+  strategy: Strategy = :plain,
+) -> Walk {
   claim result.sheet == sheet and result.is_sound()
 
   laws_to_break = sheet.laws_to(:to_break)
@@ -105,8 +109,8 @@ fn Walk.new(sheet: Sheet, seed: u64, budget: Int, patience: Int, is_focused: Boo
     laws_to_break,
     chosen: Chosen { named: named_by(sheet.entries, laws) },
     budget,
-    patience,
-    is_focused,
+    strategy,
+    round: Round { patience },
     rng: random.new(seed),
   }
 
@@ -222,7 +226,7 @@ fn Walk.set_up(edit self, laws: [Law]) {
     }
   }
 
-  @round_end = @board.work + @patience
+  @round_end = @board.work + @round.patience
   prove every full: Grid {
     if is_example(full, @sheet) { @problem().fits(full, @chosen) }
   }
@@ -252,9 +256,8 @@ fn Walk.start_again(edit self) {
   proved require @is_sound() and @outcome is none
   claim @sheet == old @sheet and @is_sound()
 
-  @round += 1
-  @patience += if @is_focused { @patience } else { @patience / 8 }
-  @round_end = @board.work + @patience
+  @round = @round.next(@strategy)
+  @round_end = @board.work + @round.patience
   first = @choices[0]
   @board.go_back(first.position)
   @chosen = first.chosen
@@ -361,10 +364,11 @@ fn Walk.open_choice(edit self) {
 
   var cell: Cell? = none
   if @chosen.broken_count == @laws_to_break.size or @fills_a_cell_first() {
-    next = @board.contested_cell() else @best_cell() else {
-      @outcome = :found(@board.grid)
-      return
-    }
+    next = @board.contested_cell()
+      else @strategy.best_cell(@board, @chosen.named, @conflicts) else {
+        @outcome = :found(@board.grid)
+        return
+      }
 
     @chosen.named[next.row] = true
     @chosen.named[next.column] = true
@@ -372,14 +376,12 @@ fn Walk.open_choice(edit self) {
   }
 
   var untried = @values_to_try(cell)
-
-  // Small values first suits laws such as associativity, and a random order suits others.
-  if cell is none or @round % 2 == 1 { @rng.shuffle(edit untried) }
+  if cell is none or @round.shuffles_values() { @rng.shuffle(edit untried) }
   @choices.push(Choice { cell, untried, position: @board.position(), chosen: @chosen })
 }
 
 fn Walk.fills_a_cell_first(self) -> Bool {
-  if @round % 3 != 2 { return false }
+  if not @round.may_fill_cells_first() { return false }
   if @obeys_only_equations() { @has_few_tables() } else { not @board.grid.empty_cells().is_empty() }
 }
 
@@ -423,21 +425,4 @@ fn Walk.values_to_try(self, cell: Cell?) -> List<Element> {
   }
 
   untried
-}
-
-// The empty cell with the fewest values left, among those that name the fewest new elements.
-//
-// A focused walk weighs that against the cell's conflicts, and leaves to the end any cell that no
-// law is waiting for. Every value of such a cell would be tried, to no purpose, on the way back
-// from each conflict.
-fn Walk.best_cell(self) -> Cell? {
-  claim if result is some(cell) { @board.grid.has(cell) }
-
-  empty = @board.grid.empty_cells()
-  try empty.min_by(cell => {
-    is_new = not @chosen.named[cell.row] or not @chosen.named[cell.column]
-    is_idle = @is_focused and not @board.is_awaited(cell)
-    weight = if @is_focused { 1 + @conflicts[cell.row][cell.column] } else { 1 }
-    (is_idle, is_new, F64(@board.allowed_count(cell)) / F64(weight), max(cell.row, cell.column))
-  })
 }
