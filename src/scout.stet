@@ -10,25 +10,43 @@ part of search
 // hard parts don't hide an easy one. A search takes about nine times a round's work to build up to
 // it, so the longest covers what a search with one law settles in a second or two.
 const first_try = 2_000_000
+const try_growth = 4
 const longest_try = 32_000_000
 
-// Which of the laws to break a try keeps. One is given by its position in the sheet.
-type Kept = all | only(Size?)
+// How much of the question a try takes on. A law to break is given by its position in the sheet.
+type Scope = whole | none_to_break | one_to_break(Size)
 
-type Try { kept: Kept, steps: Int = first_try }
+fn Scope.of(self, sheet: Sheet) -> Sheet {
+  claim asks_no_more(result, sheet)
+
+  match self {
+    :whole => sheet
+    :none_to_break => sheet.breaking_only([])
+    :one_to_break(law) => sheet.breaking_only([law])
+  }
+}
+
+// If a part of the question has no table, nor has the whole. But a table for a part shows nothing.
+fn Scope.is_settled_by(self, outcome: Outcome) -> Bool {
+  outcome is :impossible or (outcome is :found(_) and self is :whole)
+}
+
+type Try { scope: Scope, steps: Int = first_try }
 
 // Each walk keeps every substitution in memory, so a scout has only one at a time.
 type Scout {
   sheet: Sheet,
   seed: u64,
   strategy: Strategy,
-  // The first of these is the one that `walk` is making.
+  // The first of these is the one that's under way.
   tries: List<Try>,
-  walk: Frozen<Walk>? = none,
+  under_way: Frozen<BoundedWalk>? = none,
   // The work of the walks that have ended.
   past_work: Int = 0,
 }
-  claim if @walk is some(walk) { walk.is_sound() and asks_no_more(walk.sheet, @sheet) }
+  claim if @under_way is some(begun) {
+    begun.walk.is_sound() and asks_no_more(begun.walk.sheet, @sheet)
+  }
 
 // This one tries the laws to break one at a time. If no table breaks one of them, none breaks them
 // all.
@@ -43,8 +61,8 @@ fn Scout.plain(sheet: Sheet, seed: u64) -> Scout {
 fn Scout.focused(sheet: Sheet, seed: u64) -> Scout {
   claim result.sheet == sheet
 
-  var tries: List<Try> = [Try { kept: :all }]
-  if not sheet.laws_to(:to_break).is_empty() { tries.push(Try { kept: :only(none) }) }
+  var tries: List<Try> = [Try { scope: :whole }]
+  if not sheet.laws_to(:to_break).is_empty() { tries.push(Try { scope: :none_to_break }) }
   Scout { sheet, seed, strategy: :focused, tries: tries + single_tries(sheet) }
 }
 
@@ -52,7 +70,7 @@ fn Scout.focused(sheet: Sheet, seed: u64) -> Scout {
 fn single_tries(sheet: Sheet) -> List<Try> {
   var tries = List<Try>()
   for law, chosen in sheet.laws {
-    if chosen.goal is :to_break { tries.push(Try { kept: :only(law) }) }
+    if chosen.goal is :to_break { tries.push(Try { scope: :one_to_break(law) }) }
   }
 
   if tries.size > 1 { tries } else { [] }
@@ -60,46 +78,46 @@ fn single_tries(sheet: Sheet) -> List<Try> {
 
 // It stays a slice behind the main walk, and goes at half its pace, so as not to hold up a table.
 fn Scout.is_due(self, main_work: Int) -> Bool {
-  work = @past_work + (@walk?.board.work else 0)
+  work = @past_work + (@under_way?.walk.board.work else 0)
   not @tries.is_empty() and 2 * work + slice_size <= main_work
 }
 
 // Does a slice of work. If that settles the whole question, it returns the walk, to take the main
 // one's place.
-fn Scout.work(edit self) -> Walk? {
+fn Scout.work(edit self) -> BoundedWalk? {
   require not @tries.is_empty()
   claim @sheet == old @sheet
-  claim if result is some(settled) { settled.sheet == @sheet and settled.is_sound() }
+  claim if result is some(settled) { settled.walk.sheet == @sheet and settled.walk.is_sound() }
 
   current = @tries[0]
-  var walk = match @walk.take() {
+  var bounded = match @under_way.take() {
     some(begun) => begun.into_owned()
     none => @begin(current)
   }
 
-  walk.work()
-  outcome = walk.outcome else {
-    @walk = Frozen.of(walk)
+  bounded.work()
+  outcome = bounded.walk.outcome else {
+    @under_way = Frozen.of(bounded)
     return none
   }
 
-  @past_work += walk.board.work
+  @past_work += bounded.walk.board.work
   _ = @tries.remove(0)
   if outcome is :out_of_steps and current.steps < longest_try {
-    @tries.push(Try { kept: current.kept, steps: 4 * current.steps })
+    @tries.push(Try { scope: current.scope, steps: try_growth * current.steps })
   }
 
-  if (outcome, current.kept) is not (:impossible, _) | (:found(_), :all) { return none }
-  walk.sheet = proof_only(@sheet)
-  walk
+  if not current.scope.is_settled_by(outcome) { return none }
+  bounded.walk.widen_to(@sheet)
+  bounded
 }
 
-fn Scout.begin(self, next: Try) -> Walk {
-  claim result.is_sound() and asks_no_more(result.sheet, @sheet)
+// A try's steps begin once its walk is set up.
+fn Scout.begin(self, next: Try) -> BoundedWalk {
+  claim result.walk.is_sound() and asks_no_more(result.walk.sheet, @sheet)
 
-  sheet = if next.kept is :only(law) { @sheet.breaking_only(law) } else { @sheet }
-  var walk = Walk.new(sheet, @seed, budget: 0, next.steps / @strategy.first_share, @strategy)
+  walk = Walk.new(next.scope.of(@sheet), @seed, @strategy, next.steps / @strategy.first_share)
   steps = if walk.has_few_tables() { @strategy.room * next.steps } else { next.steps }
-  walk.budget = walk.board.work + steps
-  walk
+  budget = walk.board.work + steps
+  BoundedWalk { walk, budget }
 }

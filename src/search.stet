@@ -53,18 +53,22 @@ type Chosen {
 // A choice for a cell, or else for the next variable of a law to break, with the state before it.
 type Choice { cell: Cell?, untried: List<Element>, position: Position, chosen: Chosen }
 
-// The claim is on this wrapper, since a Walk's methods call each other partway through a change.
 pub type Search {
   pub readonly sheet: Sheet,
   // The editor's state is copied at each event, and a slice of work changes only one of the walks.
-  walk: Frozen<Walk>,
+  main: Frozen<BoundedWalk>,
   scouts: [Scout; 2],
   // This tells the cells that the sheet forces from those that the search chose.
   pub readonly analysis: Analysis,
 }
-  claim @walk.sheet == @sheet and @walk.is_sound() and @analysis.sheet == @sheet
+  claim @main.walk.sheet == @sheet and @main.walk.is_sound() and @analysis.sheet == @sheet
   claim every scout in @scouts { scout.sheet == @sheet }
 
+// A walk, and the amount of work at which it gives up. That includes the work of setting it up.
+data BoundedWalk { walk: Walk, budget: Int }
+
+// Whatever holds a Walk claims that it's sound. A claim here would have to hold whenever its
+// methods call each other, which they do partway through a change.
 type Walk {
   outcome: Outcome? = none,
   sheet: ProofOnly<Sheet>,
@@ -73,7 +77,6 @@ type Walk {
   laws_to_break: List<Law>,
   chosen: Chosen,
   choices: List<Choice> = [],
-  budget: Int,
   strategy: Strategy,
   round: Round,
   round_end: Int = 0,
@@ -86,19 +89,13 @@ pub fn Search.new(sheet: Sheet, seed: u64, budget: Int = usual_budget) -> Search
 
   Search {
     sheet,
-    walk: Frozen.of(Walk.new(sheet, seed, budget, first_patience)),
+    main: Frozen.of(BoundedWalk { walk: Walk.new(sheet, seed, :plain, first_patience), budget }),
     scouts: [Scout.plain(sheet, seed), Scout.focused(sheet, seed)],
     analysis: Analysis.new(sheet),
   }
 }
 
-fn Walk.new(
-  sheet: Sheet,
-  seed: u64,
-  budget: Int,
-  patience: Int,
-  strategy: Strategy = :plain,
-) -> Walk {
+fn Walk.new(sheet: Sheet, seed: u64, strategy: Strategy, patience: Int) -> Walk {
   claim result.sheet == sheet and result.is_sound()
 
   laws_to_break = sheet.laws_to(:to_break)
@@ -108,7 +105,6 @@ fn Walk.new(
     board: Board.new(sheet.entries, laws),
     laws_to_break,
     chosen: Chosen { named: named_by(sheet.entries, laws) },
-    budget,
     strategy,
     round: Round { patience },
     rng: random.new(seed),
@@ -123,12 +119,12 @@ pub fn Search.outcome(self) -> Outcome? {
   claim if result is some(:impossible) { has_no_example(@sheet) }
   claim if result is some(:found(_)) { @analysis.deduction.has_ended() }
 
-  if @is_deducing() { none } else { @walk.outcome }
+  if @is_deducing() { none } else { @main.walk.outcome }
 }
 
 // A table that has been found waits until it's known which of its cells were forced.
 fn Search.is_deducing(self) -> Bool {
-  @walk.outcome is some(:found(_)) and not @analysis.deduction.has_ended()
+  @main.walk.outcome is some(:found(_)) and not @analysis.deduction.has_ended()
 }
 
 // The sheet with the choices that lead to this table. What the sheet forces is left to be deduced,
@@ -147,10 +143,10 @@ pub fn Search.sheet_with_picks(self, full: Grid) -> Sheet {
 
 // The elements at which it has chosen to make the laws to break fail.
 pub fn Search.failures(self) -> List<Substitution> {
-  @walk.board.constraints.filter(each => each.must_fail).map(failure => failure.values)
+  @main.walk.board.constraints.filter(each => each.must_fail).map(failure => failure.values)
 }
 
-pub fn Search.percent_used(self) -> Int { @walk.board.work * 100 / @walk.budget }
+pub fn Search.percent_used(self) -> Int { @main.walk.board.work * 100 / @main.budget }
 
 // Searches for a few hundredths of a second, or until there's an outcome.
 pub fn Search.work(edit self) {
@@ -158,11 +154,11 @@ pub fn Search.work(edit self) {
 
   if @is_deducing() {
     @analysis.work()
-  } else if @walk.outcome is none
-      and @scouts.find_where(scout => scout.is_due(@walk.board.work)) is some(due) {
-    if @scouts[due].work() is some(settled) { @walk = Frozen.of(settled) }
+  } else if @main.walk.outcome is none
+      and @scouts.find_where(scout => scout.is_due(@main.walk.board.work)) is some(due) {
+    if @scouts[due].work() is some(settled) { @main = Frozen.of(settled) }
   } else {
-    @walk.edit_value(walk => walk.work())
+    @main.edit_value(main => main.work())
   }
 }
 
@@ -236,13 +232,30 @@ fn Walk.set_up(edit self, laws: [Law]) {
   @open_choice()
 }
 
-fn Walk.work(edit self) {
+fn BoundedWalk.work(edit self) {
+  proved require @walk.is_sound()
+  claim @walk.sheet == old @walk.sheet and @walk.is_sound()
+
+  @walk.work(@budget)
+}
+
+// Makes a walk that has ended count as one of a sheet that asks at least as much. That's sound
+// because a walk's only claim, once it has ended, is that there's no example if it says so. A table
+// that it found needn't suit the new sheet.
+fn Walk.widen_to(edit self, sheet: Sheet) {
+  proved require @is_sound() and @outcome is not none and asks_no_more(@sheet, sheet)
+  claim @sheet == sheet and @is_sound()
+
+  @sheet = proof_only(sheet)
+}
+
+fn Walk.work(edit self, budget: Int) {
   proved require @is_sound()
   claim @sheet == old @sheet and @is_sound()
 
   slice_end = @board.work + slice_size
   while @outcome is none and @board.work < slice_end {
-    if @board.work >= @budget {
+    if @board.work >= budget {
       @outcome = :out_of_steps
     } else if @board.work >= @round_end {
       @start_again()

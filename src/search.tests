@@ -168,8 +168,8 @@ test "trying the laws one at a time takes none of the search's steps, and at mos
     (:to_break, "x(yx) = (xy)x"),
   ])
 
-  var alone = Walk.new(sheet, 7, usual_budget, first_patience)
-  while alone.outcome is none { alone.work() }
+  var alone = Walk.new(sheet, 7, :plain, first_patience)
+  while alone.outcome is none { alone.work(usual_budget) }
 
   var search = Search.new(sheet, 7, budget: alone.board.work)
   search.scouts[1].tries.clear()  // The focused scout would find another table first.
@@ -531,10 +531,11 @@ test "on a hard question, the scouts leave the main walk as it was, and each tak
   ])
 
   budget = 10 * slice_size
-  var alone = Walk.new(sheet, 0, budget, first_patience), search = Search.new(sheet, 0, budget)
-  while alone.outcome is none { alone.work() }
+  var alone = Walk.new(sheet, 0, :plain, first_patience), search = Search.new(sheet, 0, budget)
+  while alone.outcome is none { alone.work(budget) }
   while search.outcome() is none { search.work() }
   expect search.outcome() is some(:out_of_steps)
-  expect search.walk.board.work == alone.board.work and search.walk.board.grid == alone.board.grid
+  board = search.main.walk.board
+  expect board.work == alone.board.work and board.grid == alone.board.grid
   expect search.scouts.all(scout => 0 < scout.past_work <= budget / 2)
 }

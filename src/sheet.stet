@@ -58,14 +58,14 @@ pub fn Sheet.laws_to(self, goal: Goal) -> List<Law> {
   @laws.filter(chosen => chosen.goal == goal).map(chosen => chosen.law)
 }
 
-// The other laws to break are only watched.
-pub fn Sheet.breaking_only(self, kept: Size?) -> Sheet {
+// The laws to break that aren't at these positions are only watched.
+pub fn Sheet.breaking_only(self, kept: [Size]) -> Sheet {
   claim result.entries == @entries
     and every chosen in result.laws { chosen.goal is :to_watch or @laws.has(chosen) }
 
   var sheet = self
   for index, chosen in @laws {
-    if chosen.goal is :to_break and index != kept { sheet.set_goal(index, :to_watch) }
+    if chosen.goal is :to_break and not kept.has(index) { sheet.set_goal(index, :to_watch) }
   }
 
   sheet
