@@ -1,4 +1,5 @@
-import ./grid { Order }
+import random
+import ./grid { Cell, Element, Order, max_order }
 import ./samples {
   AnyLaw, RandomLaw, associative, commutative, known_compound_laws, known_laws, left_cancellation,
   model_failures, right_cancellation, sheet_of,

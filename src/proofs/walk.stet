@@ -1,11 +1,11 @@
-// Why a search that runs out of choices has shown that there's no table.
+// Why a walk that runs out of choices has shown that there's no table.
 //
 // If the sheet has an example, then some choice on the stack always has an untried value that leads
 // to one. It needn't be the same example throughout, since an element that's skipped is exchanged
 // for the one that's tried.
-part of search
+part of walk
 
-// What a search is for.
+// What a walk is for.
 spec data Problem { sheet: Sheet, laws_to_break: List<Law> }
 
 spec fn Walk.problem(self) -> Problem { Problem { sheet: @sheet, laws_to_break: @laws_to_break } }
@@ -139,7 +139,7 @@ spec fn Walk.has_way_on(self) -> Bool {
     and any choice in @choices { @problem().is_open(choice) }
 }
 
-spec fn Walk.is_sound(self) -> Bool {
+pub spec fn Walk.is_sound(self) -> Bool {
   match @outcome {
     none => @is_set_up() and @has_sound_choices() and (has_no_example(@sheet) or @has_way_on())
     some(:impossible) => has_no_example(@sheet)
