@@ -3,10 +3,10 @@ import ./analysis { Analysis }
 import ./explain { Explanation }
 import ./grid { Cell, Order, max_order }
 import ./law_parser
-import ./meaning { has_no_example }
 import ./search { Search, usual_budget }
+import ./searching { Answer, RunningSearch }
 import ./sheet { ChosenLaw, Goal, Sheet }
-import ./smallest { Answer, SmallestSearch }
+import ./smallest { SmallestSearch }
 
 // A law that's being typed. `index` is where it will go in the list.
 pub data Draft { index: Size, goal: Goal, text: Text = "", problem: Text = "" }
@@ -15,8 +15,6 @@ pub data SaveRequest { then_quits: Bool = false, overwrites: Bool = false }
 
 // The question about overwriting keeps the request that it held up.
 pub type Question = save_before_quitting | overwrite(SaveRequest)
-
-pub type RunningSearch = this_size(Search) | smallest(SmallestSearch)
 
 pub type App {
   pub readonly analysis: Analysis,
@@ -33,14 +31,12 @@ pub type App {
   selected_failure: Size = 0,
   pub draft: Draft? = none,
   pub readonly search: RunningSearch? = none,
-  // Each search gets a new seed, so that asking again can give another table.
   search_count: u64 = 0,
   // The answer to the last command, if it needs one.
   pub notice: Text = "",
 }
   // A search never outlives an edit, so its answer is about what's on the screen.
-  claim if @search is some(:this_size(running)) { is_hers(running.sheet, @analysis.sheet) }
-  claim if @search is some(:smallest(running)) { is_hers(running.sheet, @analysis.sheet) }
+  claim if @search is some(running) { is_hers(running.sheet(), @analysis.sheet) }
 
 // `searched` has her laws and entries, and nothing that an earlier search chose.
 spec fn is_hers(searched: Sheet, shown: Sheet) -> Bool {
@@ -213,19 +209,27 @@ fn App.sheet_without_picks(self) -> Sheet {
   sheet
 }
 
+// A search at one size often ends within its first slice. So that's done at once, and the key
+// itself brings the table, with no flash of "Searching".
 pub fn App.begin_search(edit self, budget: Int = usual_budget) {
   claim @analysis.sheet.is_typed_like(old @analysis.sheet)
 
-  @search = :this_size(Search.new(@sheet_without_picks(), @search_count, budget))
-  @search_count += 1
-  @continue_at_this_size()
+  @search = :this_size(Search.new(@sheet_without_picks(), @next_seed(), budget))
+  @continue_search()
 }
 
+// This takes at least a slice for each size, so a first one would seldom end it. It leaves them all
+// to `continue_search`, and the status begins by showing the first size.
 pub fn App.begin_smallest(edit self, budget: Int = usual_budget) {
   claim @is_unedited_since(old self)
 
-  @search = :smallest(SmallestSearch.new(@sheet_without_picks(), @search_count, budget))
+  @search = :smallest(SmallestSearch.new(@sheet_without_picks(), @next_seed(), budget))
+}
+
+// Each search gets a new seed, so that asking again can give another table.
+fn App.next_seed(edit self) -> u64 {
   @search_count += 1
+  @search_count - 1
 }
 
 pub fn App.stop_search(edit self) {
@@ -242,58 +246,31 @@ pub fn App.continue_search(edit self) {
   // It changes nothing until it ends, and then one undo takes it all back.
   claim @is_unedited_since(old self) or (@search is none and @is_one_step_from(old self))
 
-  if @search is some(:smallest(_)) { @continue_smallest() } else { @continue_at_this_size() }
-}
-
-fn App.continue_at_this_size(edit self) {
-  claim @analysis.sheet.is_typed_like(old @analysis.sheet)
-
-  some(:this_size(running)) = edit @search else return
-  running.work()
-  outcome = running.outcome() else return
-  searched = running
-  @search = none
-  match outcome {
-    // The search isn't trusted: its table is checked like any other.
-    :found(full) => @change_to(searched.sheet_with_picks(full))
-    :impossible => @report_no_table(searched.sheet)
-    :out_of_steps =>
-      @notice = "The search ran out of steps. A table may still exist: add an entry, or try again."
-    :too_many_substitutions =>
-      @notice = "These laws have too many substitutions to search. A table may still exist."
-  }
-}
-
-fn App.report_no_table(edit self, searched: Sheet) {
-  proved require is_hers(searched, @analysis.sheet) and has_no_example(searched)
-
-  size = searched.entries.order.with_noun("element")
-  @notice = "No table of {size} has your entries and meets every goal."
-}
-
-fn App.continue_smallest(edit self) {
-  claim @analysis.sheet.is_typed_like_at_any_size(old @analysis.sheet)
-  claim @is_unedited_since(old self) or (@search is none and @is_one_step_from(old self))
-
-  some(:smallest(running)) = edit @search else return
+  edit running = @search else return
   answer = running.work() else return
-  searched = running.sheet
+  searched = copy running.sheet()
   @search = none
   @take_answer(answer, searched)
 }
 
 fn App.take_answer(edit self, answer: Answer, searched: Sheet) {
   proved require is_hers(searched, @analysis.sheet) and answer.is_true_of(searched)
-  claim if answer.example is some(example) {
+  claim if answer is :smallest(outcome) and outcome.example is some(example) {
     @analysis.sheet == example and @search is none and @is_one_step_from(old self)
+  } else if answer is :filled(filled) and filled != old @analysis.sheet {
+    @analysis.sheet == filled and @search is none and @is_one_step_from(old self)
   } else {
     @is_unedited_since(old self)
   }
 
-  // Even if she had this very table, the next undo mustn't take back an earlier edit.
-  if answer.example is some(example) { @step_to(example) }
-  @notice = answer.text()
-  if smallest.left_out(searched) is some(sentence) { @notice.add(" {sentence}") }
+  match answer {
+    :filled(filled) => @change_to(filled)
+    // Even if she had this very table, the next undo mustn't take back an earlier edit.
+    :smallest(outcome) => if outcome.example is some(example) { @step_to(example) }
+    :no_table | :out_of_steps | :declined => {}
+  }
+
+  if answer.text(searched) is some(text) { @notice = text }
 }
 
 pub fn App.is_edited(self) -> Bool { @analysis.sheet != @saved }

@@ -11,8 +11,6 @@ import ./substitution { Substitution, judge }
 // The sizes at which the search gave up, so that a table may exist there or not.
 pub data Gaps { out_of_steps: List<Order> = [], declined: List<Order> = [] }
 
-fn Gaps.is_empty(self) -> Bool { @out_of_steps.is_empty() and @declined.is_empty() }
-
 // There's no example below this size, unless it's at a size where the search gave up.
 spec fn Gaps.has_all_below(self, limit: Int, sheet: Sheet) -> Bool {
   every full: Grid {
@@ -22,46 +20,16 @@ spec fn Gaps.has_all_below(self, limit: Int, sheet: Sheet) -> Bool {
   }
 }
 
-fn Gaps.text(self) -> Text {
-  var sentences = List<Text>()
-  if not @out_of_steps.is_empty() {
-    sentences.push("The search ran out of steps at {sizes_text(@out_of_steps)}.")
-  }
-
-  if not @declined.is_empty() {
-    sentences.push("These laws have too many substitutions to search at {sizes_text(@declined)}.")
-  }
-
-  sentences.join(" ")
-}
-
-fn sizes_text(orders: [Order]) -> Text {
-  noun = if orders.size == 1 { "size" } else { "sizes" }
-  "{noun} {orders.map(order => "{order}").join(", ")}"
-}
-
 // `example` is her sheet at the first size that gave a table, with the search's choices.
-pub data Answer { example: Sheet?, gaps: Gaps }
+pub data Outcome { example: Sheet?, gaps: Gaps }
 
-pub spec fn Answer.is_true_of(self, sheet: Sheet) -> Bool {
+pub spec fn Outcome.is_true_of(self, sheet: Sheet) -> Bool {
   example = @example else return @gaps.has_all_below(max_order + 1, sheet)
   @gaps.has_all_below(example.entries.order, sheet)
     and example.is_typed_like_at_any_size(sheet)
     and any full: Grid {
       is_example(full, example) and is_example_of_any_size(full, sheet)
     }
-}
-
-pub fn Answer.text(self) -> Text {
-  size = @example.map(example => example.entries.order.with_noun("element"))
-  match (size, @gaps.is_empty()) {
-    (some(found), true) =>
-      "The smallest table that has your entries and meets every goal has {found}."
-    (some(found), false) => "This table has {found}, but a smaller one may exist. {@gaps.text()}"
-    (none, true) => "No table of up to {max_order} elements has your entries and meets every goal."
-    (none, false) =>
-      "{@gaps.text()} A table may still exist there, but at no other size up to {max_order}."
-  }
 }
 
 pub type SmallestSearch {
@@ -95,8 +63,8 @@ pub fn SmallestSearch.new(sheet: Sheet, seed: u64, budget: Int) -> SmallestSearc
 pub fn SmallestSearch.order(self) -> Order { @current.sheet.entries.order }
 
 // Does a slice of work. Returns none while there's more to do.
-pub fn SmallestSearch.work(edit self) -> Answer? {
-  claim @sheet == old @sheet and if result is some(answer) { answer.is_true_of(@sheet) }
+pub fn SmallestSearch.work(edit self) -> Outcome? {
+  claim @sheet == old @sheet and if result is some(outcome) { outcome.is_true_of(@sheet) }
 
   @current.work()
   order = @order()
@@ -107,14 +75,14 @@ pub fn SmallestSearch.work(edit self) -> Answer? {
         panic("the search's table is wrong")
       }
 
-      return Answer { example, gaps: @gaps }
+      return Outcome { example, gaps: @gaps }
     }
     :impossible => {}
     :out_of_steps => @gaps.out_of_steps.push(order)
     :too_many_substitutions => @gaps.declined.push(order)
   }
 
-  next = Order.of(order + 1) else return Answer { example: none, gaps: @gaps }
+  next = Order.of(order + 1) else return Outcome { example: none, gaps: @gaps }
   @current = Search.new(at_order(@sheet, next), @seed, @budget)
   none
 }
@@ -155,23 +123,4 @@ fn at_order(take sheet: Sheet, order: Order) -> Sheet {
 
   sheet.resize(order) catch _ { panic("it has each element that a law names") }
   sheet
-}
-
-// Elements aren't renamed, so the greatest one that's named rules out the smaller sizes. This says
-// what names it, unless every size is tried.
-pub fn left_out(sheet: Sheet) -> Text? {
-  proved require sheet.picks.is_empty()
-
-  least = sheet.least_order()
-  if least == 1 { return none }
-  with_goals = sheet.laws_to(:to_obey) + sheet.laws_to(:to_break)
-  namer = if sheet.entries.least_order() == least {
-    "Your entries name"
-  } else if with_goals.any(law => law.least_order() == least) {
-    "A law names"
-  } else {
-    "A law that you watch names"
-  }
-
-  "{namer} the element {least - 1}, so no table without it was tried."
 }

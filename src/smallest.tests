@@ -5,17 +5,17 @@ import ./samples {
 import ./search { usual_budget }
 import ./sheet { Goal }
 
-fn answer_for(sheet: Sheet, seed: u64 = 0, budget: Int = usual_budget) -> Answer {
+fn outcome_for(sheet: Sheet, seed: u64 = 0, budget: Int = usual_budget) -> Outcome {
   var smallest = SmallestSearch.new(sheet, seed, budget)
   loop {
-    if smallest.work() is some(answer) { return answer }
+    if smallest.work() is some(outcome) { return outcome }
   }
 }
 
 fn smallest_order(entries: Grid, laws: [(Goal, Str)]) -> Order? {
-  answer = answer_for(sheet_of(entries, laws))
-  expect answer.gaps.is_empty()
-  answer.example?.entries.order
+  outcome = outcome_for(sheet_of(entries, laws))
+  expect outcome.gaps == Gaps {}
+  outcome.example?.entries.order
 }
 
 test "the size that the table has now makes no difference" {
@@ -43,14 +43,14 @@ test "it tries no size that would lose an entry, or an element that a law names"
 
 test "a size that runs out of steps is noted, and the next is tried" {
   sheet = sheet_of(Grid.new(3), [(:to_obey, "(xy)(yz) = y"), (:to_break, "x = y")])
-  answer = answer_for(sheet, budget: 1)
-  expect answer.example is none and answer.gaps == Gaps { out_of_steps: [2, 3, 4, 5, 6, 7, 8] }
+  outcome = outcome_for(sheet, budget: 1)
+  expect outcome.example is none and outcome.gaps == Gaps { out_of_steps: [2, 3, 4, 5, 6, 7, 8] }
 }
 
 test "so is a size that's declined" {
   set_time_limit(120s)
   sheet = sheet_of(Grid.new(8), [(:to_obey, "(ab)(cd) = (fg)(hi)"), (:to_watch, "6 = 6")])
-  expect answer_for(sheet) == Answer { example: none, gaps: Gaps { declined: [7, 8] } }
+  expect outcome_for(sheet) == Outcome { example: none, gaps: Gaps { declined: [7, 8] } }
 }
 
 test "a table is confirmed only if it's full, has the entries and meets each goal" {
@@ -109,10 +109,10 @@ test "it stops at the first size at which the model has an example" (
   ])
 
   // This is plenty for the sizes that the model knows, and keeps the others quick.
-  answer = answer_for(sheet, seed, budget: 20_000_000)
-  expect (answer.gaps.out_of_steps + answer.gaps.declined).all(gap => gap > 3)
+  outcome = outcome_for(sheet, seed, budget: 20_000_000)
+  expect (outcome.gaps.out_of_steps + outcome.gaps.declined).all(gap => gap > 3)
   expected = [1, 2, 3].first_where(size => model_has_example(sheet, SmallOrder(size)))
-  example = answer.example else {
+  example = outcome.example else {
     expect expected is none
     return
   }

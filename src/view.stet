@@ -1,10 +1,11 @@
 // What the screen shows, and what each key does.
 import extra/term_ui as ui
 import extra/tui { Frame, Style }
-import ./app { App, Question, RunningSearch, SaveRequest }
+import ./app { App, Question, SaveRequest }
 import ./check { Verdict }
 import ./explain { Explanation }
 import ./grid { Cell, max_order }
+import ./searching { RunningSearch }
 import ./sheet { Goal }
 
 const cell_width = 3
