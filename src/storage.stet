@@ -2,7 +2,7 @@
 import io
 import ./analysis { Analysis }
 import ./document
-import ./latex
+import ./proofreading
 import ./sheet { Sheet }
 
 // `contents` is what the file held when this program last read or wrote it.
@@ -46,7 +46,7 @@ pub fn File.sheet(self) -> Sheet? { document.read(try @contents) }
 pub fn File.lacks_some_of(self, analysis: Analysis) -> Bool {
   if @contents is none { return false }
   found = io.read(@path) catch _ { return true }
-  not latex.has_all(found, analysis)
+  not proofreading.has_table_and_verdicts(found, analysis)
 }
 
 // The checksum shows a change from before the file was opened, but not another editor's save since.

@@ -1,7 +1,7 @@
 // A Session runs the view with no terminal.
 import ./document
 import ./grid { Element, Grid, Order }
-import ./latex
+import ./proofreading
 import ./samples
 import ./sheet { Sheet }
 
@@ -507,7 +507,7 @@ test "a screen of any size can be drawn" (columns: u8, rows: u8) {
 }
 
 fn Editor.has_unsaved_changes(self, file: Str) -> Bool {
-  @app.is_edited() or not latex.has_all(file, @app.analysis)
+  @app.is_edited() or not proofreading.has_table_and_verdicts(file, @app.analysis)
 }
 
 // Plays main's part in a save, and compares the file with what a save would write now.
