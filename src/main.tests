@@ -3,9 +3,10 @@ import sockets { FakeSignals }
 import system { FakeDisk, FakeEnv, FakeLog, FakeStdin, FakeStdout }
 import unix { FakeTerminal }
 import ./analysis { Analysis }
-import ./grid { Order }
+import ./grid { Grid, Order }
+import ./keys/driver { Driver }
 import ./samples { AnyLaw, long_law, sheet_of }
-import ./sheet { Goal }
+import ./sheet { Goal, Sheet }
 
 with Env = FakeEnv { vars: Map(), arguments: ["table.tex"] },
   Fs, Disk, FileInfo, FileControl = FakeDisk.new(),
@@ -44,27 +45,6 @@ test "it says so if there's no terminal" {
 
 // The tests from here on run main's view, but let no time pass. So a check goes only as
 // far as they take it.
-
-type Editor { state: State, session: ui.Session }
-
-fn Editor.open() -> Editor {
-  Editor { state: load("table.tex"), session: ui.Session.new((80, 24)) }
-}
-
-fn Editor.press(edit self, keys: Str) -> Text {
-  @session.send_keys(keys)
-  frame = @session.render((edit provider) => with ui.View = edit provider { show(edit @state) })
-
-  frame.text()
-}
-
-fn Editor.asks_at_q(edit self) -> Bool {
-  @session = ui.Session.new((80, 24))
-  asks = @press("q").contains("Save your changes")
-  expect @session.has_quit() != asks
-  @state.app.question = none
-  asks
-}
 
 fn has_more(shown: Analysis, saved: Analysis) -> Bool {
   for index in 0..shown.sheet.laws.size {
@@ -125,15 +105,15 @@ test "q asks exactly if the screen has an entry or a verdict that the file lacks
   for _ in 0..slices { saved.work() }
   var file = document.write(saved)
   io.save("table.tex", file)
-  var editor = Editor.open()
+  var editor = Driver.open()
   if addition is some(by_hand) { by_hand.apply(edit file) }
   io.save("table.tex", file)
-  if not is_added_while_open { editor = Editor.open() }
+  if not is_added_while_open { editor = Driver.open() }
 
   loop {
-    expect editor.asks_at_q() == has_more(editor.state.app.analysis, saved)
-    if editor.state.app.analysis.has_ended() { break }
-    for _ in 0..1 + slices { editor.state.app.continue_analysis() }
+    expect editor.asks_at_q() == has_more(editor.app().analysis, saved)
+    if editor.app().analysis.has_ended() { break }
+    for _ in 0..1 + slices { editor.app().continue_analysis() }
   }
 }
 
@@ -141,7 +121,7 @@ test "q asks if a row or a verdict has been taken out of the file, or the file h
   sheet = sheet_of(Grid.new(3), [(:to_obey, "xy = y"), (:to_watch, "xy = y"), (:to_break, "x = 0")])
   file = document.write(Analysis.new(sheet))
   io.save("table.tex", file)
-  var editor = Editor.open()
+  var editor = Driver.open()
   expect not editor.asks_at_q()
 
   is_commented_out = each(false, true)
@@ -151,7 +131,7 @@ test "q asks if a row or a verdict has been taken out of the file, or the file h
       "table.tex",
       before + (if is_commented_out { "% {line}" } else { "" }) + (after else ""),
     )
-    var reopened = Editor.open()
+    var reopened = Driver.open()
     expect editor.asks_at_q() and reopened.asks_at_q()
   }
 
@@ -162,7 +142,7 @@ test "q asks if a row or a verdict has been taken out of the file, or the file h
 test "a remark that sounds like an early save doesn't make q ask, even inside the table" {
   file = document.write(Analysis.new(sheet_of(Grid.new(2), [(:to_obey, "xy = y")])))
   io.save("table.tex", file.replace(`\hline`, `\hline This has not been fully checked.`))
-  var editor = Editor.open()
+  var editor = Driver.open()
   expect not editor.asks_at_q()
 }
 
@@ -177,7 +157,7 @@ fn has_her_line() -> Bool {
 }
 
 // Answers the question about overwriting, if it's due. Returns true if the save goes through.
-fn Editor.saves(edit self, keys: Str, overwriting: Reply) -> Bool {
+fn Driver.saves(edit self, keys: Str, overwriting: Reply) -> Bool {
   is_changed = has_her_line()
   expect @press(keys).contains("Overwrite it?") == is_changed and has_her_line() == is_changed
   if is_changed { _ = @press(overwriting.key) }
@@ -189,8 +169,7 @@ fn Editor.saves(edit self, keys: Str, overwriting: Reply) -> Bool {
 // The second round shows that nothing is left over from a quit that didn't go through.
 test "whatever she answers, it quits exactly if she pressed q and her work is saved or discarded" {
   set_time_limit(120s)
-  io.save("table.tex", document.write(Analysis.new(Sheet.new(Grid.new(3)))))
-  var editor = Editor.open()
+  var editor = Driver.open_saved(Analysis.new(Sheet.new(Grid.new(3))))
   for digit in 0..2 {
     _ = editor.press("{digit}")
     if each(false, true) {
@@ -202,7 +181,7 @@ test "whatever she answers, it quits exactly if she pressed q and her work is sa
     keys = each("s", "qy", "qn", "q\x1b")
     is_saved = keys is "s" | "qy" and editor.saves(keys, overwriting: each(Reply.all))
     if keys is "qn" | "q\x1b" { _ = editor.press(keys) }
-    expect (document.read(io.read("table.tex")) == editor.state.app.sheet()) == is_saved
+    expect (document.read(io.read("table.tex")) == editor.app().sheet()) == is_saved
     expect editor.session.has_quit() == (keys == "qn" or (keys == "qy" and is_saved))
     if editor.session.has_quit() { break }
   }
