@@ -1,73 +1,41 @@
-// A Session runs the view with no terminal.
+import system { FakeDisk }
 import ./document
 import ./grid { Element, Grid, Order }
-import ./proofreading
+import ./keys/driver {
+  Driver, backspace, delete, down, escape, left, page_down, page_up, reason_rows, right, up,
+}
 import ./samples
-import ./sheet { Sheet }
 
-const up = "\x1b[A"
-const down = "\x1b[B"
-const right = "\x1b[C"
-const left = "\x1b[D"
-const escape = "\x1b"
-const delete = "\x1b[3~"
-const backspace = "\x7f"
-const page_up = "\x1b[5~"
-const page_down = "\x1b[6~"
-
-type Editor { app: App, session: ui.Session }
-
-fn Editor.new() -> Editor {
-  Editor { app: App.new(Sheet.new(Grid.new(3))), session: ui.Session.new((80, 24)) }
-}
-
-fn Editor.screen(edit self) -> Text {
-  @session.render((edit provider) => with ui.View = edit provider { show(edit @app) }).text()
-}
-
-// Types the keys, and returns what's then on the screen.
-fn Editor.press(edit self, keys: Str) -> Text {
-  @session.send_keys(keys)
-  @screen()
-}
+with Fs, Disk, FileInfo, FileControl = FakeDisk.new()
 
 test "a digit fills the cell under the cursor, and x erases it" {
-  var editor = Editor.new()
+  var editor = Driver.open()
   expect editor.press("{down}{right}2").contains(" 1 │ .  2  . ")
   expect editor.press("x").contains(" 1 │ .  .  . ")
 }
 
 test "the cursor stops at the edges" {
-  var editor = Editor.new()
+  var editor = Driver.open()
   expect editor.press("{up}{left}1").contains(" 0 │ 1  .  . ")
   expect editor.press("{down.repeat(9)}{right.repeat(9)}0").contains(" 2 │ .  .  0 ")
 }
 
 test "a digit that isn't an element is refused, until the next key" {
-  var editor = Editor.new()
+  var editor = Driver.open()
   expect editor.press("3").contains("This table has no element 3.")
   expect not editor.press("2").contains("no element")
 }
 
 test "a table has one to eight elements, and the cursor stays inside it" {
-  var editor = Editor.new()
+  var editor = Driver.open()
   expect editor.press("+++++{down.repeat(7)}7").contains(" 7 │ 7  .  .  .  .  .  .  . ")
   expect editor.press("+").contains("A table has 1 to 8 elements.")
   expect editor.press("-------0").contains(" 0 │ 0  ")
   expect editor.press("-").contains("A table has 1 to 8 elements.")
 }
 
-fn Editor.rows(self) -> Text { @app.analysis.grid().rows().join(" ") }
-
-// The row of the list that shows this law, without its padding.
-fn Editor.law_row(edit self, law: Str) -> Text {
-  screen = @screen()
-  line = screen.lines().first_where(each => each.contains(law)) else return ""
-  (line.cut_text("││").1 else "").trim_suffix("│").words().list().join(" ")
-}
-
 test "an entry forces others, and erasing it takes them away" {
-  var editor = Editor.new()
+  var editor = Driver.open()
   expect editor.press("ax times y equals y times x\r{right}2").contains("1 forced, 7 to go.")
   expect editor.rows() == ".2. 2.. ..."
   _ = editor.press("x")
@@ -75,7 +43,7 @@ test "an entry forces others, and erasing it takes them away" {
 }
 
 test "Delete and Backspace erase an entry as x does" {
-  var editor = Editor.new()
+  var editor = Driver.open()
   _ = editor.press("axy = yx\r{right}2")
   expect editor.rows() == ".2. 2.. ..."
   _ = editor.press(each(delete, backspace))
@@ -83,9 +51,9 @@ test "Delete and Backspace erase an entry as x does" {
 }
 
 test "in the list of laws, Enter opens one, Escape leaves it as it was, and Delete removes it" {
-  var editor = Editor.new()
+  var editor = Driver.open()
   expect editor.press("axy = yx\r\t\r").contains("Law to obey")
-  expect editor.app.draft?.text == "x·y = y·x"
+  expect editor.app().draft?.text == "x·y = y·x"
   _ = editor.press("{backspace}y")
   expect not editor.press(escape).contains("Law to obey")
   expect editor.law_row("x·y") == "obey x·y = y·x undecided"
@@ -93,7 +61,7 @@ test "in the list of laws, Enter opens one, Escape leaves it as it was, and Dele
 }
 
 test "a deduction stays if something else still supports it" {
-  var editor = Editor.new()
+  var editor = Driver.open()
   _ = editor.press("axy=yx\r{right}2{down}{left}2x")
   expect editor.rows() == ".2. 2.. ..."
   expect editor.press("x").contains("1·0 is forced.")
@@ -101,13 +69,13 @@ test "a deduction stays if something else still supports it" {
 }
 
 test "typing over a forced entry breaks the law" {
-  var editor = Editor.new()
+  var editor = Driver.open()
   expect editor.press("axy=yx\r{right}2{down}{left}1").contains("Stuck: the table fails x·y = y·x.")
   expect editor.law_row("x·y") == "obey x·y = y·x fails"
 }
 
 test "erasing takes deductions away while the table is stuck too" {
-  var editor = Editor.new()
+  var editor = Driver.open()
   expect editor.press("axy=yx\r{right}2{right}1{down}0{down}{left}1").contains("Stuck")
   expect editor.rows() == ".21 2.0 11."
   expect editor.press("{up}{up}x").contains("Stuck")
@@ -117,7 +85,7 @@ test "erasing takes deductions away while the table is stuck too" {
 }
 
 test "a law's deductions go when it's edited, given another goal or removed" {
-  var editor = Editor.new()
+  var editor = Driver.open()
   _ = editor.press("axx=x\r")
   expect editor.rows() == "0.. .1. ..2" and editor.law_row("x·x") == "obey x·x = x holds"
   _ = editor.press("\te\x7f0\r")
@@ -127,70 +95,65 @@ test "a law's deductions go when it's edited, given another goal or removed" {
 }
 
 test "Tab chooses the goal of a new law" {
-  var editor = Editor.new()
+  var editor = Driver.open()
   _ = editor.press("axy=yx\t\r")
   expect editor.law_row("x·y") == "break x·y = y·x undecided"
 }
 
 test "a law that's refused stays open until it's mended or canceled" {
-  var editor = Editor.new()
+  var editor = Driver.open()
   expect editor.press("ax*y\r").contains("Expected = at the end.")
   expect editor.press("=5\r").contains("This table has no element 5.")
   expect not editor.press(escape).contains("Law to obey")
-  expect editor.app.sheet().laws.is_empty()
+  expect editor.app().sheet().laws.is_empty()
 }
 
 test "the table can't lose an element that a law names" {
-  var editor = Editor.new()
+  var editor = Driver.open()
   expect editor.press("a2x=x\r-").contains("A law names the element 2.")
-  expect editor.app.order() == 3
+  expect editor.app().order() == 3
 }
 
 test "a long check goes on between keys" {
-  var editor = Editor.new()
+  var editor = Driver.open()
   _ = editor.press("+++++axy=0\ra(ab)(cd)=fg\t\t\r")
   expect editor.law_row("a·b") == "watch (a·b)·(c·d) = f·g checking…"
-  for _ in 0..5 {
-    editor.session.advance(1ms)
-    _ = editor.screen()
-  }
-
+  for _ in 0..5 { _ = editor.tick() }
   expect editor.law_row("a·b") == "watch (a·b)·(c·d) = f·g holds"
 }
 
 test "a check that isn't over claims only what it has seen" {
-  var editor = Editor.new()
+  var editor = Driver.open()
   screen = editor.press("+++++axy=0\ra(ab)(cd)=fg\t\t\r\t")
-  checked = editor.app.analysis.checks[1].held_count.with_commas()
+  checked = editor.app().analysis.checks[1].held_count.with_commas()
   expect screen.contains("isn't broken by the first {checked} ") and not screen.contains("Finished")
   expect screen.contains("Going through the substitutions…")
-  editor.app.note_saved()
-  expect editor.screen().contains("Saved, but the checks hadn't finished.")
+  expect editor.press("s").contains("Saved, but the checks hadn't finished.")
   expect editor.press("a((ab)(cd))(fg)=h\t\t\r").contains(" so far):")
 }
 
 test "a forced entry shows its reason, and brackets the cells that it came from" {
-  var editor = Editor.new()
+  var editor = Driver.open()
   screen = editor.press("axy=yx\r{right}2{down}{left}")
   expect screen.contains("1·0 = 0·1 = 2, by x·y = y·x with x=0, y=1.")
   expect screen.contains(" 0 │ . [2] . ")
 }
 
 test "an entry that breaks a law shows where at once" {
-  var editor = Editor.new()
+  var editor = Driver.open()
   screen = editor.press("axy=yx\r{right}2{down}{left}1")
   expect screen.contains("x·y = y·x fails with x=0, y=1") and screen.contains("0·1 = 2 ≠ 1 = 1·0")
   expect screen.contains(" 0 │ . [2] . ") and screen.contains(" 1 │[1] .  . ")
 }
 
 test "a forced entry still shows its own reason while a law is broken" {
-  var editor = Editor.new()
+  var editor = Driver.open()
   screen = editor.press("axy=yx\r{right}2{right}1{down}{left}{left}1{down}")
   expect screen.contains("Stuck") and screen.contains("2·0 = 0·2 = 1, by")
 }
 
 test "the arrows go round a law's failures" {
-  var editor = Editor.new()
+  var editor = Driver.open()
   expect editor.press("axy=0\raxx=x\t\r\t").contains("fails with x=1 (failure 1 of 2)")
   expect editor.press(right).contains("fails with x=2 (failure 2 of 2)")
   expect editor.press(right).contains("fails with x=1 (failure 1 of 2)")
@@ -198,7 +161,7 @@ test "the arrows go round a law's failures" {
 }
 
 test "the arrows go round the first hundred failures, if a law has more" {
-  var editor = Editor.new()
+  var editor = Driver.open()
   first = "x·(y·z) = x fails with x=1, y=0, z=0 (failure 1 of 448):"
   expect editor.press("+++++axy = 0\rax(yz) = x\t\t\r\t").contains(first)
   expect editor.press(left).contains("x·(y·z) = x fails with x=2, y=4, z=3 (failure 100 of 448):")
@@ -206,15 +169,15 @@ test "the arrows go round the first hundred failures, if a law has more" {
 }
 
 // One column forces the rest of this group, by long chains. The cursor is left at 7·0.
-fn Editor.with_cyclic_group() -> Editor {
-  var editor = Editor.new()
+fn Driver.with_cyclic_group() -> Driver {
+  var editor = Driver.open()
   column = "12345670".chars.map(digit => "{digit}{down}").join("")
   _ = editor.press("+++++a(xy)z=x(yz)\r{column}")
   editor
 }
 
 test "a long chain scrolls, and the next one starts at its top" {
-  var editor = Editor.with_cyclic_group()
+  var editor = Driver.with_cyclic_group()
   expect not editor.press(right.repeat(7)).contains("You entered")
   expect editor.press(page_down.repeat(9)).contains("You entered")
   expect editor.press(left).contains("7·6 = ")
@@ -224,16 +187,15 @@ test "a long chain scrolls, and the next one starts at its top" {
 const watch_endless_failure = "a((ab)(cd))((fg)(hi))=j(k(l*7))\t\t\r\t"
 
 test "the reasons for a failure can be scrolled while the failures are being counted" {
-  var editor = Editor.with_cyclic_group()
+  var editor = Driver.with_cyclic_group()
   expect editor.press(watch_endless_failure).contains(" so far):")
   expect editor.press(page_down.repeat(9)).contains("You entered")
-  editor.session.advance(1ms)
-  expect editor.screen().contains("You entered")
+  expect editor.tick().contains("You entered")
   expect editor.press(right).contains("(failure 2 of ")
 }
 
 test "a page is no longer than a short window has room for" {
-  var editor = Editor.with_cyclic_group()
+  var editor = Driver.with_cyclic_group()
   editor.session.resize((80, 19))
   expect not editor.press(right.repeat(7)).contains("2·2 = 2·(1·0)")
   expect editor.press(page_down).contains("2·2 = 2·(1·0)")
@@ -241,14 +203,14 @@ test "a page is no longer than a short window has room for" {
 
 test "paging shows every reason, in any window that has a row for them, while work goes on" {
   set_time_limit(120s)
-  var editor = Editor.with_cyclic_group()
+  var editor = Driver.with_cyclic_group()
   editor.session.resize((200, each(17..=24)))
   is_about_law = each(false, true)
   _ = editor.press(if is_about_law { watch_endless_failure } else { right.repeat(7) })
   lines = if is_about_law {
-    editor.app.explain_law().lines
+    editor.app().explain_law().lines
   } else {
-    editor.app.explain_cell().lines
+    editor.app().explain_cell().lines
   }
 
   expect lines.size > 8
@@ -257,8 +219,7 @@ test "paging shows every reason, in any window that has a row for them, while wo
     var seen = editor.screen()
     for _ in lines {
       _ = editor.press(key)
-      editor.session.advance(1ms)
-      seen.add(editor.screen())
+      seen.add(editor.tick())
     }
 
     // The first line ends with a count that's still rising.
@@ -267,7 +228,7 @@ test "paging shows every reason, in any window that has a row for them, while wo
 }
 
 test "undo brings back what shrinking dropped, and redo drops it again" {
-  var editor = Editor.new()
+  var editor = Driver.open()
   _ = editor.press("axy=yx\r{right}2-")
   expect editor.rows() == ".. .."
   _ = editor.press("u")
@@ -277,13 +238,13 @@ test "undo brings back what shrinking dropped, and redo drops it again" {
 }
 
 test "a redo can be undone" {
-  var editor = Editor.new()
+  var editor = Driver.open()
   _ = editor.press("12uru")
   expect editor.rows() == "1.. ... ..."
 }
 
 test "a key that changes nothing isn't a step to undo, and an edit ends redo" {
-  var editor = Editor.new()
+  var editor = Driver.open()
   expect editor.press("x11uu").contains("nothing to undo")
   expect editor.press("2r").contains("nothing to redo")
   expect editor.rows() == "2.. ... ..."
@@ -297,18 +258,8 @@ const slow_search = "+++++a(xy)(yz)=y\rf"
 // From six elements up, this law takes several slices to deduce from, to check and to search with.
 const slow_law = "((ab)c)((df)g) = a(b(c(d(fg))))"
 
-// Lets the search and the analysis run to their ends.
-fn Editor.wait(edit self) -> Text {
-  while @app.search is not none or not @app.analysis.has_ended() {
-    @session.advance(1ms)
-    _ = @screen()
-  }
-
-  @screen()
-}
-
 test "the search finishes the table around her entries" {
-  var editor = Editor.new()
+  var editor = Driver.open()
   expect editor.press("{commutative_but_not_associative}{right}2f").contains("Finished.")
   expect editor.law_row("(x·y)·z") == "break (x·y)·z = x·(y·z) fails"
   expect editor.screen().contains("0·1 = 2 is your entry.")
@@ -317,7 +268,7 @@ test "the search finishes the table around her entries" {
 }
 
 test "what her laws force isn't put down to the search, even if it takes long to deduce" {
-  var editor = Editor.new()
+  var editor = Driver.open()
   _ = editor.press("++++a{slow_law}\raxx=x\r")
   expect editor.wait().contains("0·0 = 0, by x·x = x with x=0.")
   _ = editor.press("f")
@@ -326,14 +277,14 @@ test "what her laws force isn't put down to the search, even if it takes long to
 }
 
 test "what her laws force isn't argued from what the search chose" {
-  var editor = Editor.new()
+  var editor = Driver.open()
   expect editor.press("a(xy)z=x(yz)\raxx=0\r").contains("0·0 = 0, by x·x = 0 with x=0.")
   expect editor.press("f").contains("Finished.")
   expect editor.screen().contains("0·0 = 0, by x·x = 0 with x=0.")
 }
 
 test "asking again can give another table" {
-  var editor = Editor.new(), tables = Set<Text>()
+  var editor = Driver.open(), tables = Set<Text>()
   _ = editor.press("+++{commutative_but_not_associative}")
   for _ in 0..10 {
     _ = editor.press("f")
@@ -345,7 +296,7 @@ test "asking again can give another table" {
 }
 
 test "erasing her entry or a pick drops what the search chose" {
-  var editor = Editor.new()
+  var editor = Driver.open()
   _ = editor.press("{commutative_but_not_associative}{right}2fx")
   expect editor.rows() == "... ... ..."
   _ = editor.press("u{down}x")
@@ -353,7 +304,7 @@ test "erasing her entry or a pick drops what the search chose" {
 }
 
 test "growing the table drops what the search chose, and one undo brings it back" {
-  var editor = Editor.new()
+  var editor = Driver.open()
   expect editor.press("axy = yx\r{right}2f").contains("Finished.")
   full = editor.rows()
   expect editor.press("+").contains("1 forced, 14 to go.")
@@ -362,45 +313,36 @@ test "growing the table drops what the search chose, and one undo brings it back
 }
 
 test "a pick that she types over is hers, and a new search replaces only the others" {
-  var editor = Editor.new()
+  var editor = Driver.open()
   expect editor.press("f2axy=2\rf").contains("Finished.")
   expect editor.rows() == "222 222 222"
-    and editor.app.sheet().entries.rows() == ["2..", "...", "..."]
+    and editor.app().sheet().entries.rows() == ["2..", "...", "..."]
 }
 
 const about_choices = "The search's choices are in the table, and f searches again without them."
 
-// The rows between the reasons and the help.
-fn Editor.status(edit self) -> List<Text> {
-  screen = @screen()
-  rows = screen.lines()
-  border = rows.find_last_where(row => row.starts_with("╰")) else panic("there's no panel")
-  rows[border + 1..rows.size - 1].map(row => copy row.trim())
-}
-
 test "when she's stuck with the search's choices in the table, she's told of them" {
-  var editor = Editor.new()
+  var editor = Driver.open()
   expect editor.press("axy=yx\t\rf").contains("Finished.")
   found = editor.rows()
   _ = editor.press("\tgg")
   expect editor.rows() == found
   expect editor.status() == ["Stuck: the table fails x·y = y·x.", about_choices]
 
-  var reopened = Editor.new()
-  reopened.app = App.new(document.read(document.write(editor.app.analysis)))
+  var reopened = Driver.open_saved(editor.app().analysis)
   expect reopened.status() == editor.status()
   _ = reopened.press("f")
   expect reopened.status() == ["Finished. The table is full, and meets every goal."]
 }
 
 test "when she's stuck by her own entries, there's no word of the search" {
-  var editor = Editor.new()
+  var editor = Driver.open()
   expect not editor.press("axx=x\r1").contains("search")
   expect editor.status() == ["Stuck: the table fails x·x = x."]
 }
 
 test "each way of being stuck can be read at 80 columns, with the word on the search's choices" {
-  var editor = Editor.new(), side = "x*x"
+  var editor = Driver.open(), side = "x*x"
   for _ in 0..each(0, 20, 90) { side = "({side})*x" }
   shown = side.replace("*", "·")
 
@@ -421,7 +363,7 @@ test "each way of being stuck can be read at 80 columns, with the word on the se
 }
 
 test "a law that's too long for the screen pushes out neither that word nor the reasons" {
-  var editor = Editor.new(), side = "x"
+  var editor = Driver.open(), side = "x"
   for _ in 0..9 { side = "({side}*{side})" }
   screen = editor.press("+++++fa{side}=1\r")
   expect screen.contains("Stuck: the table fails") and screen.contains(about_choices)
@@ -429,32 +371,32 @@ test "a law that's too long for the screen pushes out neither that word nor the 
 }
 
 test "a search that finds nothing says why, and changes nothing" {
-  var editor = Editor.new()
+  var editor = Driver.open()
   expect editor.press(slow_search).contains("Searching")
   expect editor.wait().contains("No table of 8 elements has your entries and meets every goal.")
-  expect editor.app.sheet().entries == Grid.new(8)
+  expect editor.app().sheet().entries == Grid.new(8)
 
-  editor.app.begin_search(budget: 1)
+  editor.app().begin_search(budget: 1)
   expect editor.wait().contains("ran out of steps. A table may still exist")
   expect editor.screen().contains("again.")
 }
 
 test "a search that's declined doesn't say that there's no table" {
-  var editor = Editor.new()
+  var editor = Driver.open()
   screen = editor.press("+++++a(ab)(cd)=(fg)(hi)\rf")
   expect screen.contains("too many substitutions to search. A table may still exist.")
   expect editor.press("\t").contains("will be checked once the forced entries are in.")
 }
 
 test "Escape or an edit stops a search" {
-  var editor = Editor.new()
+  var editor = Driver.open()
   _ = editor.press(slow_search)
   expect not editor.press(each(escape, "1", "u")).contains("Searching")
   expect not editor.wait().contains("No table")
 }
 
 test "the help fits on one row of an ordinary terminal" {
-  var editor = Editor.new()
+  var editor = Driver.open()
   screen = editor.press(each("", "axy=yx\r\t"))
   help = screen.lines().last() else ""
   expect (help.starts_with("x erase") or help.starts_with("g goal")) and help.contains("q quit")
@@ -467,31 +409,38 @@ test "whatever keys are pressed, the table on the screen is forced by the entrie
   actions: List<Action>,
 ) {
   set_time_limit(120s)
-  var editor = Editor.new()
+  var editor = Driver.open()
   _ = editor.screen()
   for action in actions {
+    was_asked = editor.screen().contains("Save your changes")
     match action {
       :key(choice) => {
         events =
           editor.session.active_events().filter(event => event is not :key(:char('+' | 'm'), _))
         editor.session.send_event(events[choice % events.size])
       }
-      :add_law(law) => editor.session.send_keys("a{law.text(editor.app.order())}\r")
+      :add_law(law) => editor.session.send_keys("a{law.text(editor.app().order())}\r")
+    }
+
+    _ = editor.screen()
+    if editor.session.has_quit() {
+      expect was_asked or Driver.open().app().sheet() == editor.app().sheet()
+      editor.stay_open()
     }
 
     _ = editor.wait()
 
     // The check below is empty if there's no solution, but this one isn't.
-    present = editor.app.sheet()
+    present = editor.app().sheet()
     expect samples.model_supports(
       present.entries,
       present.laws_to(:to_obey),
-      editor.app.analysis.grid(),
+      editor.app().analysis.grid(),
     )
   }
 
-  sheet = editor.app.sheet()
-  shown = editor.app.analysis.grid()
+  sheet = editor.app().sheet()
+  shown = editor.app().analysis.grid()
   forced = shown.cells().filter(cell => shown.at(cell) != sheet.entries.at(cell))
   if forced.is_empty() { return }
   for solution in samples.model_solutions(sheet.entries, sheet.laws_to(:to_obey)) {
@@ -500,79 +449,65 @@ test "whatever keys are pressed, the table on the screen is forced by the entrie
 }
 
 test "a screen of any size can be drawn" (columns: u8, rows: u8) {
-  var editor = Editor.new()
+  var editor = Driver.open()
   editor.session.resize((Int(columns), Int(rows)))
   _ = editor.press("+++++{commutative_but_not_associative}f\t")
   _ = editor.press("e")
 }
 
-fn Editor.has_unsaved_changes(self, file: Str) -> Bool {
-  @app.is_edited() or not proofreading.has_table_and_verdicts(file, @app.analysis)
-}
-
-// Plays main's part in a save, and compares the file with what a save would write now.
-fn Editor.check_file(edit self, edit file: Text) {
-  present = document.write(@app.analysis)
-  if @app.save_request.take() is not none {
-    file = present
-    @app.note_saved()
-  }
-
-  if @screen().contains("Saved.") { expect file == present }
-  if file == present or @app.analysis.has_ended() {
-    expect @has_unsaved_changes(file) == (file != present)
-  }
+// Compares the file with what a save would write now.
+fn Driver.check_file(edit self) {
+  is_up_to_date = Fs.files.get("table.tex") == document.write(@app().analysis).bytes
+  if @screen().contains("Saved.") { expect is_up_to_date }
+  if is_up_to_date or @app().analysis.has_ended() { expect @asks_at_q() != is_up_to_date }
 }
 
 // Lets up to this many slices of work go by, and checks the file after each.
-fn Editor.watch_file(edit self, edit file: Text, slices: Int) {
-  @check_file(edit file)
+fn Driver.watch_file(edit self, slices: Int) {
+  @check_file()
   for _ in 0..slices {
-    if @app.search is none and @app.analysis.has_ended() { return }
-    @session.advance(1ms)
-    _ = @screen()
-    @check_file(edit file)
+    if not @is_working() { return }
+    _ = @tick()
+    @check_file()
   }
 }
 
 test "whenever she saves, the file is taken to be up to date only while it is" {
   set_time_limit(120s)
-  var editor = Editor.new(), file = ""
+  var editor = Driver.open()
   _ = editor.press("+++axy=yx\t\ra{slow_law}\r")
   _ = editor.wait()
 
   // She saves at once, partway through the work that a key starts, or after it.
   _ = editor.press(each("f", "1", "\tg"))
-  editor.watch_file(edit file, slices: each(0, 2, 1000))
+  editor.watch_file(slices: each(0, 2, 1000))
   _ = editor.press("s")
-  editor.watch_file(edit file, slices: 1000)
+  editor.watch_file(slices: 1000)
 
   // Coming back to the same sheet starts its checks again.
   _ = editor.press("ur")
-  editor.watch_file(edit file, slices: 1000)
+  editor.watch_file(slices: 1000)
 }
 
 test "an entry that's forced after a save is an unsaved change, before any verdict comes" {
-  var editor = Editor.new()
-  _ = editor.press("+++a{slow_law}\raxx=x\r")
-  file = document.write(editor.app.analysis)
-  editor.app.note_saved()
-  while editor.app.analysis.deduction.forced.is_empty() {
-    expect not editor.has_unsaved_changes(file)
-    editor.app.continue_analysis()
+  var editor = Driver.open()
+  _ = editor.press("+++a{slow_law}\raxx=x\rs")
+  while editor.app().analysis.deduction.forced.is_empty() {
+    expect not editor.asks_at_q()
+    _ = editor.tick()
   }
 
-  expect editor.app.analysis.checks.is_empty() and editor.has_unsaved_changes(file)
+  expect editor.app().analysis.checks.is_empty() and editor.asks_at_q()
 }
 
 type Columns = Int where 40 <= it <= 120
 type WordCount = Int where 1 <= it <= 40
 
 test "the whole of a notice is shown, however long it is" (columns: Columns, count: WordCount) {
-  var editor = Editor.new()
+  var editor = Driver.open()
   editor.session.resize((columns, 24))
   notice = List.filled_by(count, index => "word{index}").join(" ")
-  editor.app.notice = notice
+  editor.app().notice = notice
   expect editor.screen().words().list().join(" ").contains(notice)
 }
 
@@ -584,12 +519,12 @@ const cancellation = "aif xy = xz then y = z\raif yx = zx then y = z\r"
 fn prose(screen: Str) -> Text { screen.replace("│", " ").words().list().join(" ") }
 
 test "the prompt shows an example with if, even while she types" {
-  var editor = Editor.new()
+  var editor = Driver.open()
   expect editor.press(each("a", "axy", "axy=yx\r\te")).contains("if xy = xz then y = z")
 }
 
 test "cancellation forces the last entry of a row, until one of the others is erased" {
-  var editor = Editor.new()
+  var editor = Driver.open()
   _ = editor.press("aif xy = xz then y = z\r0")
   expect editor.rows() == "0.. ... ..."
 
@@ -605,7 +540,7 @@ test "cancellation forces the last entry of a row, until one of the others is er
 }
 
 test "a failure of cancellation is shown, saved and opened again" {
-  var editor = Editor.new()
+  var editor = Driver.open()
   _ = editor.press("aif xy = xz then y = z\t\t\r1")
   expect editor.law_row("if") == "watch if x·y = x·z then y = z undecided"
 
@@ -615,8 +550,7 @@ test "a failure of cancellation is shown, saved and opened again" {
   expect screen.contains(" 0 │[1] . [1]")
   expect editor.press(right).contains("fails with x=0, y=2, z=0 (failure 2 of 2):")
 
-  var reopened = Editor.new()
-  reopened.app = App.new(document.read(document.write(editor.app.analysis)))
+  var reopened = Driver.open_saved(editor.app().analysis)
   expect reopened.law_row("if") == "watch if x·y = x·z then y = z fails"
 }
 
@@ -628,7 +562,7 @@ fn is_latin_square(rows: [Text]) -> Bool {
 
 test "f finds loops that aren't associative, and groups that aren't commutative" {
   set_time_limit(120s)
-  var editor = Editor.new()
+  var editor = Driver.open()
   order = each(4..=8)
   (laws, has_table) = each(
     ("a0x = x\rax*0 = x\ra(xy)z = x(yz)\t\r", order >= 5),
@@ -639,7 +573,7 @@ test "f finds loops that aren't associative, and groups that aren't commutative"
   _ = editor.wait()
   if has_table {
     expect editor.status() == ["Finished. The table is full, and meets every goal."]
-    expect is_latin_square(editor.app.analysis.grid().rows())
+    expect is_latin_square(editor.app().analysis.grid().rows())
   } else {
     expect editor.status()
       == ["No table of {order} elements has your entries and meets every goal."]
@@ -647,19 +581,19 @@ test "f finds loops that aren't associative, and groups that aren't commutative"
 }
 
 test "an inequation can force a table into obeying it" {
-  var editor = Editor.new()
+  var editor = Driver.open()
   _ = editor.press("-axx != x\r")
   expect editor.rows() == "1. .0" and editor.law_row("≠") == "obey x·x ≠ x holds"
 }
 
 test "a law with two conditions forces an entry once one of them is true" {
-  var editor = Editor.new()
+  var editor = Driver.open()
   _ = editor.press("-aif xy = x and yx = y then x = y\r{right}0")
   expect editor.rows() == ".0 0."
 }
 
 test "a failure of a law with alternatives has working for both" {
-  var editor = Editor.new()
+  var editor = Driver.open()
   _ = editor.press("axy = x or xy = y\r")
   expect editor.rows() == "0.. .1. ..2"
 
@@ -671,7 +605,7 @@ test "a failure of a law with alternatives has working for both" {
 }
 
 test "the screen and the file say that a law's conditions are never met, only while that's so" {
-  var editor = Editor.new()
+  var editor = Driver.open()
   _ = editor.press("-aif xx = x then xy = y\t\t\r")
   for (keys, rows, verdict, is_vacuous) in [
     ("1", "1. ..", "undecided", false),
@@ -680,28 +614,28 @@ test "the screen and the file say that a law's conditions are never met, only wh
     ("{left}0", "1. 01", "holds", false),
   ] {
     expect editor.press("{keys}\t").contains("conditions are never met") == is_vacuous
-    expect document.write(editor.app.analysis).contains("conditions are never met") == is_vacuous
+    expect document.write(editor.app().analysis).contains("conditions are never met") == is_vacuous
     expect editor.rows() == rows and editor.law_row("if").ends_with(verdict)
     _ = editor.press("\t")
   }
 }
 
 test "a table is finished even if a law's conditions are never met" {
-  var editor = Editor.new()
+  var editor = Driver.open()
   screen = editor.press("axx != x\raif xx = x then xy = y\rf\t")
   expect screen.contains("Finished.") and screen.contains("conditions are never met")
 }
 
 test "an element that a condition names is special to the search, and can't be removed" {
-  var editor = Editor.new()
+  var editor = Driver.open()
   expect editor.press("aif x != 2 then xx != x\raxx != x\t\rf").contains("Finished.")
-  rows = editor.app.analysis.grid().rows()
+  rows = editor.app().analysis.grid().rows()
   expect rows[0][0] != '0' and rows[1][1] != '1' and rows[2][2] == '2'
-  expect editor.press("-").contains("A law names the element 2.") and editor.app.order() == 3
+  expect editor.press("-").contains("A law names the element 2.") and editor.app().order() == 3
 }
 
 test "a law that misuses the words is refused, and her text stays" {
-  var editor = Editor.new()
+  var editor = Driver.open()
   allowed = `A law is one or more statements joined by "or". Before them it may have "if", `
     + `conditions joined by "and", and "then".`
   (text, advice) = each(
@@ -713,14 +647,14 @@ test "a law that misuses the words is refused, and her text stays" {
   )
 
   expect prose(editor.press("a{text}\r")).contains(advice)
-  expect editor.app.draft?.text == text and editor.app.sheet().laws.is_empty()
+  expect editor.app().draft?.text == text and editor.app().sheet().laws.is_empty()
 
   _ = editor.press("\x15if = fi\r")  // Ctrl-U empties the input.
   expect editor.law_row("i·f") == "obey i·f = f·i undecided"
 }
 
 test "a law with conditions can be edited, undone and given another goal" {
-  var editor = Editor.new()
+  var editor = Driver.open()
   _ = editor.press("aif x != 0 then xx = 1\r\te\x7f2\r")
   expect editor.rows() == "... .2. ..2"
   _ = editor.press("u")
@@ -732,13 +666,10 @@ test "a law with conditions can be edited, undone and given another goal" {
 const scroll_bar = "┃"
 
 // Pages down to the end of the reasons, and returns each row that she saw, without its spaces.
-fn Editor.rows_of_reasons(edit self) -> Set<Text> {
+fn Driver.rows_of_reasons(edit self) -> Set<Text> {
   var seen = Set<Text>(), screen = @screen()
   loop {
-    rows = screen.lines()
-    top = rows.find_where(row => row.contains("Why")) else panic("there are no reasons")
-    bottom = rows.find_last_where(row => row.starts_with("╰")) else panic("there's no panel")
-    for row in rows[top + 1..bottom] {
+    for row in reason_rows(screen) {
       seen.add(row.replace("│", "").replace(scroll_bar, "").replace(" ", ""))
     }
 
@@ -762,15 +693,15 @@ fn is_made_of(line: Str, pieces: Set<Text>) -> Bool {
 
 test "the whole of a long law and of its working can be read at 80 columns" {
   set_time_limit(120s)
-  var editor = Editor.new(), side = "x*y"
+  var editor = Driver.open(), side = "x*y"
   for depth in 0..each(3, 40) { side = "({side})*{depth % 7}" }
   _ = editor.press("+++++axy=0\r")
   _ = editor.press("aif {side} = 0 and {side} != 1 then {side} = 2 or 3 = {side}\t\t\r\t")
   expect editor.law_row("if").ends_with(" fails")
 
   seen = editor.rows_of_reasons()
-  lines = editor.app.explain_law().lines
-  expect lines[0].contains(editor.app.sheet().laws[1].law.text()) and lines.size > 5
+  lines = editor.app().explain_law().lines
+  expect lines[0].contains(editor.app().sheet().laws[1].law.text()) and lines.size > 5
   expect lines.all(line => is_made_of(line.replace(" ", ""), seen))
 }
 
@@ -782,100 +713,90 @@ fn smallest_has(size: Str) -> Text {
   "The smallest table that has your entries and meets every goal has {size}."
 }
 
-// Presses the keys, and returns the status once the work is over, as if it weren't wrapped.
-fn Editor.answer(edit self, keys: Str) -> Text {
-  _ = @press(keys)
-  _ = @wait()
-  @status().join(" ")
-}
-
 test "m shrinks the table to the smallest example, and says so until the next key" {
-  var editor = Editor.new()
+  var editor = Driver.open()
   expect editor.answer("{commutative_but_not_associative}m") == smallest_has("2 elements")
-  expect editor.app.order() == 2
+  expect editor.app().order() == 2
   expect editor.answer(right) == "Finished. The table is full, and meets every goal."
 }
 
 test "m keeps her entry, though that takes a larger table" {
-  var editor = Editor.new()
+  var editor = Driver.open()
   expect editor.answer("{commutative_but_not_associative}0m") == smallest_has("3 elements")
   expect editor.screen().contains("0·0 = 0 is your entry.")
-  expect editor.app.order() == 3 and not editor.rows().has('.')
+  expect editor.app().order() == 3 and not editor.rows().has('.')
 }
 
 test "m grows the table to a loop of five, which can be undone, redone and saved" {
-  var editor = Editor.new()
+  var editor = Driver.open()
   _ = editor.press("{cancellation}a0x = x\rax*0 = x\ra(xy)z = x(yz)\t\r")
-  before = copy editor.app.sheet()
+  before = copy editor.app().sheet()
   expect editor.answer("m") == smallest_has("5 elements")
-  found = editor.app.analysis
+  found = editor.app().analysis
   expect found.grid().order == 5 and is_latin_square(found.grid().rows())
   for cell in found.grid().cells() {
-    if cell.row == 0 or cell.column == 0 { expect cell_look(editor.app, cell).1 == forced_style }
+    if cell.row == 0 or cell.column == 0 { expect cell_look(editor.app(), cell).1 == forced_style }
   }
 
   _ = editor.press("u")
-  expect editor.app.sheet() == before and before.entries.order == 3 and before.laws.size == 5
+  expect editor.app().sheet() == before and before.entries.order == 3 and before.laws.size == 5
   _ = editor.press("r")
-  expect editor.app.sheet() == found.sheet
+  expect editor.app().sheet() == found.sheet
 
-  var reopened = Editor.new()
-  reopened.app = App.new(document.read(document.write(editor.app.analysis)))
+  var reopened = Driver.open_saved(editor.app().analysis)
   expect reopened.wait() == editor.wait()
 }
 
 test "m works in the list of laws, and starts without what f chose" {
-  var editor = Editor.new()
+  var editor = Driver.open()
   expect editor.answer("+++++{cancellation}a(xy)z = x(yz)\raxy = yx\t\rf").starts_with("Finished.")
-  group_of_eight = copy editor.app.sheet()
+  group_of_eight = copy editor.app().sheet()
   expect editor.answer("\tm") == smallest_has("6 elements")
-  expect editor.app.order() == 6 and is_latin_square(editor.app.analysis.grid().rows())
+  expect editor.app().order() == 6 and is_latin_square(editor.app().analysis.grid().rows())
   _ = editor.press("u")
-  expect editor.app.sheet() == group_of_eight and editor.app.order() == 8
+  expect editor.app().sheet() == group_of_eight and editor.app().order() == 8
 }
 
 test "the smallest semigroup has one element, and a finite one has an idempotent" {
-  var editor = Editor.new()
+  var editor = Driver.open()
   expect editor.answer("a(xy)z = x(yz)\rm") == smallest_has("1 element") and editor.rows() == "0"
   expect editor.answer("axx != x\rm") == none_at_any_size and editor.rows() == "0"
 }
 
 test "when m finds nothing, there's nothing to save or to undo" {
-  var editor = Editor.new()
-  _ = editor.press("axy = x\ra(xy)z = x(yz)\t\r")
-  file = document.write(editor.app.analysis)
-  editor.app.note_saved()
+  var editor = Driver.open()
+  _ = editor.press("axy = x\ra(xy)z = x(yz)\t\rs")
   expect editor.answer("m") == none_at_any_size and editor.rows() == "000 111 222"
-  expect editor.app.sheet().laws.size == 2 and editor.app.order() == 3
+  expect editor.app().sheet().laws.size == 2 and editor.app().order() == 3
   _ = editor.press("u")
-  expect editor.app.sheet().laws.size == 1
+  expect editor.app().sheet().laws.size == 1
   _ = editor.press("r")
-  expect not editor.has_unsaved_changes(file)
+  expect not editor.asks_at_q()
 }
 
 test "an undo after m gives the table from before it, even if m found that very table" {
-  var editor = Editor.new()
+  var editor = Driver.open()
   _ = editor.answer("--axx = x\r")
-  before = copy editor.app.sheet()
-  expect editor.answer("m") == smallest_has("1 element") and editor.app.sheet() == before
+  before = copy editor.app().sheet()
+  expect editor.answer("m") == smallest_has("1 element") and editor.app().sheet() == before
   _ = editor.press("u")
-  expect editor.app.sheet() == before
+  expect editor.app().sheet() == before
 }
 
 // Central groupoids have 1, 4 or 9 elements, and this entry needs five. What f chose is still
 // there.
-fn Editor.without_example() -> Editor {
-  var editor = Editor.new()
+fn Driver.without_example() -> Driver {
+  var editor = Driver.open()
   _ = editor.answer("++4f")
   _ = editor.press("a(xy)(yz)=y\r")
   editor
 }
 
-fn Editor.in_long_search() -> Editor {
-  var editor = Editor.without_example()
+fn Driver.in_long_search() -> Driver {
+  var editor = Driver.without_example()
   expect editor.press("m").contains("Searching tables of 5 elements, with 0% of its steps used.")
   while not editor.screen().contains("Searching tables of 8 elements") {
-    expect editor.app.search is not none
+    expect editor.app().search is not none
     editor.session.advance(1ms)
   }
 
@@ -883,16 +804,18 @@ fn Editor.in_long_search() -> Editor {
 }
 
 test "keys work while m does, and the table stays as it was" {
-  var editor = Editor.in_long_search()
-  before = copy editor.app.sheet()
+  var editor = Driver.in_long_search()
+  before = copy editor.app().sheet()
   screen = editor.press(right)
   expect screen.contains("0·1 = ") and screen.contains("Escape stops it.")
   expect editor.answer("") == none_at_any_size + left_out("Your entries name", 4)
-  expect editor.app.sheet() == before and editor.app.order() == 5 and not before.picks.is_empty()
+  expect editor.app().sheet() == before
+    and editor.app().order() == 5
+    and not before.picks.is_empty()
 }
 
 test "Escape or an edit stops m, and all is as if it had never been pressed" {
-  var editor = Editor.in_long_search(), without = Editor.without_example()
+  var editor = Driver.in_long_search(), without = Driver.without_example()
   for keys in [each(escape, "1", "x", "+", "u", "axy=yx\r", "\tg", "f"), "u", "u", "r"] {
     _ = (editor.press(keys), without.press(keys))
     expect editor.wait() == without.wait()
@@ -900,15 +823,15 @@ test "Escape or an edit stops m, and all is as if it had never been pressed" {
 }
 
 test "m takes over from f" {
-  var editor = Editor.new()
+  var editor = Driver.open()
   expect editor.press(slow_search).contains("Searching")
   expect editor.answer("m") == smallest_has("1 element")
 }
 
 test "m doesn't say that there's no table if it ran out of steps, or declined a size" {
-  var editor = Editor.new()
+  var editor = Driver.open()
   _ = editor.press("++++a(xy)(yz)=y\r6")
-  editor.app.begin_smallest(budget: 1)
+  editor.app().begin_smallest(budget: 1)
   expect editor.answer("")
     == "The search ran out of steps at sizes 7, 8. "
       + "A table may still exist there, but at no other size up to 8."
@@ -922,7 +845,7 @@ test "m doesn't say that there's no table if it ran out of steps, or declined a 
 
 test "at 80 columns, m shows both the sizes that it declined and why it left out the others" {
   set_time_limit(120s)
-  var editor = Editor.new()
+  var editor = Driver.open()
   expect editor.answer("+++++a(ab)(cd) = (fg)(hi)\ra6 = 6\t\t\rm")
     == "These laws have too many substitutions to search at sizes 7, 8. "
       + "A table may still exist there, but at no other size up to 8. "
@@ -930,22 +853,22 @@ test "at 80 columns, m shows both the sizes that it declined and why it left out
 }
 
 test "m doesn't call a table the smallest if a smaller size ran out of steps" {
-  var editor = Editor.new()
+  var editor = Driver.open()
 
   // It takes more steps to rule out a Mendelsohn system of six points than to find one of seven.
   _ = editor.press("+++axx = x\ra(xy)x = y\ra5*5 = 5\r")
-  editor.app.begin_smallest(budget: 4_500)
+  editor.app().begin_smallest(budget: 4_500)
   expect editor.answer("")
     == "This table has 7 elements, but a smaller one may exist. "
       + "The search ran out of steps at size 6."
       + left_out("A law names", 5)
 
-  expect editor.answer(right).starts_with("Finished.") and editor.app.order() == 7
+  expect editor.answer(right).starts_with("Finished.") and editor.app().order() == 7
   expect editor.answer("m") == smallest_has("7 elements") + left_out("A law names", 5)
 }
 
 test "m keeps the elements that a watched law names, and blames it if nothing else needs them" {
-  var editor = Editor.new()
+  var editor = Driver.open()
   caveat = " A law that you watch names the element 2, so no table without it was tried."
   (keys, expected) = each(
     ("", smallest_has("3 elements") + caveat),
@@ -956,8 +879,8 @@ test "m keeps the elements that a watched law names, and blames it if nothing el
   )
 
   _ = editor.press("++axx = 2\t\t\r{keys}")
-  laws = copy editor.app.sheet().laws
-  expect editor.answer("m") == expected and editor.app.sheet().laws == laws
+  laws = copy editor.app().sheet().laws
+  expect editor.answer("m") == expected and editor.app().sheet().laws == laws
 }
 
 fn left_out(namer: Str, element: Int) -> Text {
@@ -965,7 +888,7 @@ fn left_out(namer: Str, element: Int) -> Text {
 }
 
 test "m says when her entry is what ruled out the smaller sizes, but not what f chose" {
-  var editor = Editor.new()
+  var editor = Driver.open()
   _ = editor.press("+++++{commutative_but_not_associative}")
   (keys, expected) = each(
     (
@@ -981,7 +904,7 @@ test "m says when her entry is what ruled out the smaller sizes, but not what f 
 }
 
 test "for that it names her entries before a law, and a law with a goal before one that she watches" {
-  var editor = Editor.new()
+  var editor = Driver.open()
   _ = editor.press("+++++{commutative_but_not_associative}")
   for (keys, namer) in [
     ("a4x = x\t\t\r", "A law that you watch names"),
@@ -1001,7 +924,7 @@ test "whatever m answers, it's all on the screen, and ends by saying what kept i
   has_few_steps: Bool,
 ) {
   set_time_limit(120s)
-  var editor = Editor.new(), typed = "", with_goals = "", watched = ""
+  var editor = Driver.open(), typed = "", with_goals = "", watched = ""
   _ = editor.press("+++++")
   if entry is some((row, column, value)) {
     _ = editor.press("{down.repeat(row)}{right.repeat(column)}{value}")
@@ -1014,9 +937,9 @@ test "whatever m answers, it's all on the screen, and ends by saying what kept i
     if goal is :to_watch { watched.add(law.text(order)) } else { with_goals.add(law.text(order)) }
   }
 
-  editor.app.begin_smallest(budget: if has_few_steps { 1 } else { 1_000_000 })
+  editor.app().begin_smallest(budget: if has_few_steps { 1 } else { 1_000_000 })
   answer = editor.answer("")
-  expect answer == editor.app.notice
+  expect answer == editor.app().notice
 
   greatest = greatest_digit(typed + with_goals + watched)
   namer = if greatest_digit(typed) == greatest {
@@ -1032,7 +955,7 @@ test "whatever m answers, it's all on the screen, and ends by saying what kept i
 }
 
 test "at 80 columns, the help names m and all the other keys" {
-  var editor = Editor.new()
+  var editor = Driver.open()
   (keys, own) = each(("", "x erase  + grow  - shrink"), ("axy=yx\r\t", "g goal  e edit  x remove"))
   screen = editor.press(keys)
   expect screen.lines().last() == "{own}  a law  f fill  m min  u undo  r redo  s save  q quit"[..]

@@ -62,10 +62,57 @@ pub fn Driver.wait(edit self) -> Text {
   @screen()
 }
 
+// Carries on after a quit, on a new screen.
+pub fn Driver.stay_open(edit self) { @session = ui.Session.new(usual_size) }
+
 // Says whether q would ask about saving now. It tries that on a copy, so nothing here changes.
 pub fn Driver.asks_at_q(self) -> Bool {
   var trial = Driver { editor: @editor, session: ui.Session.new(usual_size) }
   asks = trial.press("q").contains("Save your changes")
   expect trial.session.has_quit() != asks
   asks
+}
+
+// The table, as in "01. 1.. ...".
+pub fn Driver.rows(self) -> Text { @editor.app.analysis.grid().rows().join(" ") }
+
+// The row of the list that shows this law.
+pub fn Driver.law_row(edit self, law: Str) -> Text {
+  law_rows(@screen()).first_where(row => row.contains(law)) else ""
+}
+
+pub fn Driver.status(edit self) -> List<Text> { status_rows(@screen()) }
+
+// Presses the keys, and returns the status once the work is over, as if it weren't wrapped.
+pub fn Driver.answer(edit self, keys: Str) -> Text {
+  _ = @press(keys)
+  status_rows(@wait()).join(" ")
+}
+
+// The rows at which the panel of reasons opens and closes.
+fn borders_of_reasons(rows: [Str]) -> (Size, Size) {
+  top = rows.find_where(row => row.contains("Why")) else panic("there are no reasons")
+  bottom = rows.find_last_where(row => row.starts_with("╰")) else panic("there's no panel")
+  (top, bottom)
+}
+
+// The list of laws, without its padding.
+pub fn law_rows(screen: Str) -> List<Text> {
+  rows = screen.lines()
+  rows[1..borders_of_reasons(rows).0 - 1]
+    .map(row => (row.cut_text("││").1 else "").trim_suffix("│").words().list().join(" "))
+    .filter(row => not row.is_empty() and not row.starts_with("Press a"))
+}
+
+// Each row of the panel of reasons, even a blank one, without its sides.
+pub fn reason_rows(screen: Str) -> List<Text> {
+  rows = screen.lines()
+  (top, bottom) = borders_of_reasons(rows)
+  rows[top + 1..bottom].map(row => copy row.trim_prefix("│").trim_suffix("│").trim_end())
+}
+
+// The rows between the reasons and the help.
+pub fn status_rows(screen: Str) -> List<Text> {
+  rows = screen.lines()
+  rows[borders_of_reasons(rows).1 + 1..rows.size - 1].map(row => copy row.trim())
 }

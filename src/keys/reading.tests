@@ -1,15 +1,17 @@
 // Reads the screen and the saved file as she does, and has the referee check all that they say.
 // What she typed is kept here, apart from the program's state.
 import random
-import extra/term_ui as ui
+import system { FakeDisk }
 import extra/tui { Frame }
-import ./app { App }
-import ./document
-import ./grid { Element, Grid, Order, max_order }
-import ./paper { Forms, Formula, Law, Table, halves, number, read_law }
-import ./referee { Referee, TypedLaw }
-import ./sheet { Goal, Sheet }
-import ./view
+import ../analysis { Analysis }
+import ../document
+import ../grid { Element, Grid, Order, max_order }
+import ../paper { Forms, Formula, Law, Table, halves, number, read_law }
+import ../referee { Referee, TypedLaw }
+import ../sheet { Goal, Sheet }
+import ./driver { Driver, escape, law_rows, reason_rows, status_rows }
+
+with Fs, Disk, FileInfo, FileControl = FakeDisk.new()
 
 const screen_columns = 200
 
@@ -19,14 +21,9 @@ type Screen {
   magenta: Table,
   dead_ends: List<(Int, Int)> = [],
   bracketed: List<(Int, Int)> = [],
-  law_rows: List<Text> = [],
-  reasons: List<Text> = [],
+  law_rows: List<Text>,
+  reasons: List<Text>,
   status: List<Text>,
-}
-
-// The row that closes the reasons. The status is between that and the help.
-fn last_border(lines: [Str]) -> Size {
-  lines.find_last_where(line => line.starts_with("╰")) else panic("there's no panel")
 }
 
 fn read_screen(frame: Frame) -> Screen {
@@ -38,7 +35,9 @@ fn read_screen(frame: Frame) -> Screen {
     shown: empty,
     bold: empty,
     magenta: empty,
-    status: lines[last_border(lines) + 1..frame.rows - 1].map(line => copy line.trim()),
+    law_rows: law_rows(text),
+    reasons: unwrapped(reason_rows(text)),
+    status: status_rows(text),
   }
 
   for runs in frame.runs()[3..3 + headings.size] {
@@ -57,21 +56,13 @@ fn read_screen(frame: Frame) -> Screen {
     }
   }
 
-  why = lines.find_where(line => line.contains("Why")) else panic("there are no reasons")
-  for line in lines[1..why - 1] {
-    row = halves(line, "││").1.trim_suffix("│").words().list().join(" ")
-    if not row.is_empty() and not row.starts_with("Press a") { screen.law_rows.push(row) }
-  }
-
-  screen.reasons = unwrapped(lines[why + 1..last_border(lines)])
   screen
 }
 
 // Only a long list of entries is wider than this screen.
-fn unwrapped(rows: [Str]) -> List<Text> {
+fn unwrapped(rows: [Text]) -> List<Text> {
   var lines = List<Text>()
-  for row in rows {
-    line = row.trim_prefix("│").trim_suffix("│").trim_end()
+  for line in rows {
     if line.is_empty() { break }
     if lines.last() is some(last)
         and not last.starts_with(" ")
@@ -228,8 +219,7 @@ type Moves = List<Move> where it.size <= 12
 
 // Someone at the editor, with her own record of what she has typed.
 type User {
-  app: App,
-  session: ui.Session,
+  editor: Driver,
   rows: Int = 24,
   cursor: (Int, Int) = (0, 0),
   typed: Table,
@@ -237,48 +227,43 @@ type User {
   laws: List<TypedLaw> = [],
 }
 
-fn User.press(edit self, keys: Str) -> Frame {
-  @session.send_keys(keys)
-  @session.render((edit provider) => with ui.View = edit provider { view.show(edit @app) })
-}
-
 fn arrows(back: Str, forward: Str, distance: Int) -> Text {
-  "\x1b[{if distance < 0 { back } else { forward }}".repeat(distance.abs())
+  (if distance < 0 { back } else { forward }).repeat(distance.abs())
 }
 
 fn User.go_to(edit self, row: Int, column: Int) {
   goal = (row % @typed.order, column % @typed.order)
-  _ = @press(arrows("A", "B", goal.0 - @cursor.0) + arrows("D", "C", goal.1 - @cursor.1))
+  _ = @editor.press(
+    arrows(driver.up, driver.down, goal.0 - @cursor.0)
+      + arrows(driver.left, driver.right, goal.1 - @cursor.1)
+  )
   @cursor = goal
 }
 
 fn User.go_to_law(edit self, index: Int) {
-  _ = @press("\t" + arrows("A", "B", -@laws.size) + arrows("A", "B", index))
+  _ = @editor.press(
+    "\t" + arrows(driver.up, driver.down, -@laws.size) + arrows(driver.up, driver.down, index)
+  )
 }
 
 // She waits for the checks, and makes the window tall enough for all of the reasons.
 fn User.read(edit self) -> Screen {
-  while not @app.analysis.has_ended() {
-    @session.advance(1ms)
-    _ = @press("")
-  }
+  _ = @editor.wait()
 
   // This key only clears the answer to the last command.
-  frame = @press("z")
-  text = frame.text()
-  lines = text.lines()
-  if not lines[last_border(lines) - 1].replace("│", "").is_blank() {
+  frame = @editor.frame_after("z")
+  if reason_rows(frame.text()).last() != "" {
     @rows *= 2
-    @session.resize((screen_columns, @rows))
+    @editor.session.resize((screen_columns, @rows))
     return @read()
   }
 
   screen = read_screen(frame)
   judge = Referee { shown: screen.shown, typed: @typed, picked: screen.magenta, laws: @laws }
   judge.check_screen(screen)
-  file = document.write(@app.analysis)
+  file = document.write(@editor.app().analysis)
   judge.check_file(file)
-  expect document.read(file) == @app.sheet()
+  expect document.read(file) == @editor.app().sheet()
   screen
 }
 
@@ -286,29 +271,29 @@ fn User.make(edit self, move: Move, edit rng: random.Rng) {
   match move {
     :enter(row, column, value) => {
       @go_to(row, column)
-      _ = @press("{value % @typed.order}")
+      _ = @editor.press("{value % @typed.order}")
       @typed.products[@cursor] = value % @typed.order
     }
     :erase(row, column) => {
       @go_to(row, column)
-      _ = @press("x")
+      _ = @editor.press("x")
       _ = @typed.products.swap_remove(@cursor)
     }
     :look(row, column) => @go_to(row, column)
     :add_law(goal) => if @laws.size < 5 {
       law = paper.random_law(@forms, @typed.order, edit rng)
-      _ = @press("a{law.typed(edit rng)}{"\t".repeat(Int(goal))}\r")
+      _ = @editor.press("a{law.typed(edit rng)}{"\t".repeat(Int(goal))}\r")
       @laws.push(TypedLaw { goal: goal.title, law })
     }
     :retype_law(index) => if not @laws.is_empty() {
       @go_to_law(index % @laws.size)
       law = paper.random_law(@forms, @typed.order, edit rng)
-      _ = @press("e\x15{law.typed(edit rng)}\r\t")  // Ctrl-U empties the input.
+      _ = @editor.press("e\x15{law.typed(edit rng)}\r\t")  // Ctrl-U empties the input.
       @laws[index % @laws.size].law = law
     }
     :change_goal(index) => if not @laws.is_empty() {
       @go_to_law(index % @laws.size)
-      _ = @press("g\t")
+      _ = @editor.press("g\t")
       edit changed = @laws[index % @laws.size]
       changed.goal = match changed.goal {
         "obey" => "break"
@@ -319,31 +304,27 @@ fn User.make(edit self, move: Move, edit rng: random.Rng) {
     :remove_law(index) => if not @laws.is_empty() {
       @go_to_law(index % @laws.size)
       _ = @laws.remove(index % @laws.size)
-      _ = @press(if @laws.is_empty() { "x" } else { "x\t" })
+      _ = @editor.press(if @laws.is_empty() { "x" } else { "x\t" })
     }
     :look_at_law(index, failures_on) => if not @laws.is_empty() {
       @go_to_law(index % @laws.size)
-      _ = @press(arrows("D", "C", failures_on - 2))
+      _ = @editor.press(arrows(driver.left, driver.right, failures_on - 2))
       expect referee.subject_law(@read().reasons) == @laws[index % @laws.size].law
-      _ = @press("\t")
+      _ = @editor.press("\t")
     }
 
     // She doesn't wait for a search that takes more than a moment.
-    :search => _ = @press("f\x1b")
+    :search => _ = @editor.press("f{escape}")
     :smallest => @look_for_smallest()
   }
 }
 
 // She waits a slice or so for each size, and reads the size of the table off the screen.
 fn User.look_for_smallest(edit self) {
-  _ = @press("m")
-  for _ in 0..=max_order {
-    @session.advance(1ms)
-    _ = @press("")
-  }
-
-  said = read_screen(@press("")).status[0]
-  order = read_screen(@press("\x1b")).shown.order
+  _ = @editor.press("m")
+  for _ in 0..=max_order { _ = @editor.tick() }
+  said = @editor.status()[0]
+  order = read_screen(@editor.frame_after(escape)).shown.order
   if said.starts_with("The smallest") {
     expect said.contains(" has {order} element")
     @typed.order = order
@@ -355,15 +336,10 @@ fn User.look_for_smallest(edit self) {
 }
 
 fn User.new(order: Order, forms: Forms) -> User {
-  var user = User {
-    app: App.new(Sheet.new(Grid.new(order))),
-    session: ui.Session.new((screen_columns, 24)),
-    typed: Table { order },
-    forms,
-  }
-
-  _ = user.press("")
-  user
+  var editor = Driver.open_saved(Analysis.new(Sheet.new(Grid.new(order))))
+  editor.session.resize((screen_columns, 24))
+  _ = editor.screen()
+  User { editor, typed: Table { order }, forms }
 }
 
 fn check_session(order: Order, forms: Forms, seed: u64, moves: [Move]) {
