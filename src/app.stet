@@ -1,4 +1,5 @@
-// The state of the editor, and what the user can do to it. Nothing here knows about the screen.
+// What's being edited, and what the user can do to it. Nothing here knows about the screen or the
+// file.
 import ./analysis { Analysis }
 import ./explain { Explanation }
 import ./grid { Cell, Order, max_order }
@@ -11,18 +12,8 @@ import ./smallest { SmallestSearch }
 // A law that's being typed. `index` is where it will go in the list.
 pub data Draft { index: Size, goal: Goal, text: Text = "", problem: Text = "" }
 
-pub data SaveRequest { then_quits: Bool = false, overwrites: Bool = false }
-
-// The question about overwriting keeps the request that it held up.
-pub type Question = save_before_quitting | overwrite(SaveRequest)
-
 pub type App {
   pub readonly analysis: Analysis,
-  // The sheet as it was last opened or saved.
-  saved: Sheet,
-  pub question: Question? = none,
-  pub save_request: SaveRequest? = none,
-  pub wants_to_quit: Bool = false,
   past: List<Frozen<Sheet>> = [],
   future: List<Frozen<Sheet>> = [],
   pub readonly cursor: Cell = Cell { row: 0, column: 0 },
@@ -51,7 +42,7 @@ spec fn App.is_one_step_from(self, before: App) -> Bool {
   @past.last() is some(last) and last == before.analysis.sheet and @past == before.past + [last]
 }
 
-pub fn App.new(sheet: Sheet) -> App { App { analysis: Analysis.new(sheet), saved: sheet } }
+pub fn App.new(sheet: Sheet) -> App { App { analysis: Analysis.new(sheet) } }
 
 pub fn App.sheet(self) -> read Sheet { @analysis.sheet }
 
@@ -271,15 +262,4 @@ fn App.take_answer(edit self, answer: Answer, searched: Sheet) {
   }
 
   if answer.text(searched) is some(text) { @notice = text }
-}
-
-pub fn App.is_edited(self) -> Bool { @analysis.sheet != @saved }
-
-pub fn App.note_saved(edit self) {
-  @saved = @analysis.sheet
-  @notice = if @analysis.has_ended() {
-    "Saved."
-  } else {
-    "Saved, but the checks hadn't finished. Save again when they have."
-  }
 }

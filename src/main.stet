@@ -19,9 +19,6 @@ Options is cli.Cli { file as "FILE" }
 // How long the program has to finish after a signal such as SIGTERM.
 const time_to_stop = 5s
 
-const left_early =
-  "Saved, but the checks hadn't finished. Open the file and save again when they have."
-
 // Takes over the terminal, runs the view until it ends, and then puts the terminal back.
 fn run_on_screen(edit editor: Editor) -> ui.Ending {
   options = ui.Options { uses_mouse: false }
@@ -51,7 +48,7 @@ fn main() -> u8 {
     return io.report(1, "finish-table: can't use the terminal: {e}")
   }
 
-  if editor.has_left_early { Console.print(left_early) }
+  if editor.parting_warning is some(warning) { Console.print(warning) }
   if ending is :quit { return 0 }
 
   // She hasn't said whether to save, so the file is left alone, and her work is printed.

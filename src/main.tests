@@ -7,6 +7,7 @@ import ./grid { Grid, Order }
 import ./keys/driver { Driver }
 import ./samples { AnyLaw, long_law, sheet_of }
 import ./sheet { Goal, Sheet }
+import ./view { Reply }
 
 with Env = FakeEnv { vars: Map(), arguments: ["table.tex"] },
   Fs, Disk, FileInfo, FileControl = FakeDisk.new(),
@@ -146,10 +147,10 @@ test "a remark that sounds like an early save doesn't make q ask, even inside th
   expect not editor.asks_at_q()
 }
 
-table Reply | key: Str {
-  yes       | "y"
-  no        | "n"
-  cancel    | "\x1b"
+table Reply.key(self) -> Str {
+  :yes    => "y"
+  :no     => "n"
+  :cancel => "\x1b"
 }
 
 fn has_her_line() -> Bool {
@@ -160,7 +161,7 @@ fn has_her_line() -> Bool {
 fn Driver.saves(edit self, keys: Str, overwriting: Reply) -> Bool {
   is_changed = has_her_line()
   expect @press(keys).contains("Overwrite it?") == is_changed and has_her_line() == is_changed
-  if is_changed { _ = @press(overwriting.key) }
+  if is_changed { _ = @press(overwriting.key()) }
   is_saved = (overwriting is :yes or not is_changed) and Fs.free_bytes > 0
   expect has_her_line() == (is_changed and not is_saved)
   is_saved

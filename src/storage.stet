@@ -2,7 +2,6 @@
 import io
 import ./analysis { Analysis }
 import ./document
-import ./proofreading
 import ./sheet { Sheet }
 
 // `contents` is what the file held when this program last read or wrote it.
@@ -41,13 +40,10 @@ fn check_can_create(path: Path) {
 // Returns none if there's no file yet.
 pub fn File.sheet(self) -> Sheet? { document.read(try @contents) }
 
-// The file, as it is now, is without some entry or verdict. One that can't be read may be without
-// any of them, but a new table needs no file until she edits it.
-pub fn File.lacks_some_of(self, analysis: Analysis) -> Bool {
-  if @contents is none { return false }
-  found = io.read(@path) catch _ { return true }
-  not proofreading.has_table_and_verdicts(found, analysis)
-}
+// There was no such file at the start, and nothing has been saved since.
+pub fn File.is_new(self) -> Bool { @contents is none }
+
+pub fn File.read_again(self) -> List<u8> { io.read(@path) }
 
 // The checksum shows a change from before the file was opened, but not another editor's save since.
 fn File.is_own(self, found: [u8]) -> Bool { @contents == found and document.is_untouched(found) }

@@ -1,7 +1,7 @@
 // What the screen shows, and what each key does.
 import extra/term_ui as ui
 import extra/tui { Frame, Style }
-import ./app { App, Question, SaveRequest }
+import ./app { App }
 import ./check { Verdict }
 import ./explain { Explanation }
 import ./grid { Cell, max_order }
@@ -22,8 +22,16 @@ const typed_style = Style { bold: true }
 const picked_style = Style { color: :magenta, italic: true }
 const forced_style = Style { color: :cyan }
 
+// A question about saving, with the words that the help has for y and for n.
+pub data Prompt { text: Text, yes: Text, no: Text }
+
+pub type Reply = yes | no | cancel
+
+// The keys that only the caller can act on, since it has the file.
+pub type Request = save | quit | reply(Reply)
+
 // This runs again after every key or timer, so the state changes only inside handlers.
-pub fn show(edit app: App) {
+pub fn show(edit app: App, prompt: Prompt?) -> Request? {
   ui.intercept_keys(_ => {
     app.notice.clear()
     false
@@ -39,6 +47,8 @@ pub fn show(edit app: App) {
   why_panel(explanation)
   status_line(app)
 
+  var request: Request? = none
+
   // With these words, the help just fits on a row of 80 columns.
   if ui.is_pressed(:char('a'), help: "law") { app.begin_new_law() }
   if ui.is_pressed(:char('f'), help: "fill") { app.begin_search() }
@@ -46,14 +56,15 @@ pub fn show(edit app: App) {
   if app.search is not none and ui.is_pressed(:escape) { app.stop_search() }
   if ui.is_pressed(:char('u'), help: "undo") { app.undo() }
   if ui.is_pressed(:char('r'), help: "redo") { app.redo() }
-  if ui.is_pressed(:char('s'), help: "save") { app.save_request = SaveRequest {} }
-  if ui.is_pressed(:char('q'), help: "quit") { app.wants_to_quit = true }
+  if ui.is_pressed(:char('s'), help: "save") { request = :save }
+  if ui.is_pressed(:char('q'), help: "quit") { request = :quit }
   ui.key_help()
 
   law_dialog(edit app)
-  if app.question is some(question) { question_dialog(edit app, question) }
+  if prompt is some(asked) and prompt_dialog(asked) is some(reply) { request = :reply(reply) }
   if not app.analysis.has_ended() and ui.every("analysis", 1ms) { app.continue_analysis() }
   if app.search is not none and ui.every("search", 1ms) { app.continue_search() }
+  request
 }
 
 fn why_panel(explanation: Explanation) {
@@ -194,29 +205,16 @@ fn law_dialog(edit app: App) {
   if is_canceled { app.draft = none }
 }
 
-fn question_dialog(edit app: App, question: Question) {
+fn prompt_dialog(prompt: Prompt) -> Reply? {
+  var reply: Reply? = none
   ui.dialog("question", "Save", width: :fixed(70), () => {
-    match question {
-      :save_before_quitting => {
-        ui.text("Save your changes before quitting? (y or n)")
-        if ui.is_pressed(:char('y'), help: "save") {
-          (app.question, app.save_request) = (none, SaveRequest { then_quits: true })
-        }
-
-        if ui.is_pressed(:char('n'), help: "discard") { ui.quit() }
-      }
-      :overwrite(request) => {
-        ui.text("Something else has changed the file. Overwrite it? (y or n)")
-        if ui.is_pressed(:char('y'), help: "overwrite") {
-          (app.question, app.save_request) = (none, SaveRequest { ..request, overwrites: true })
-        }
-
-        if ui.is_pressed(:char('n'), help: "leave it") { app.question = none }
-      }
-    }
-
-    if ui.is_pressed(:escape, help: "cancel") { app.question = none }
+    ui.text("{prompt.text} (y or n)")
+    if ui.is_pressed(:char('y'), help: prompt.yes) { reply = :yes }
+    if ui.is_pressed(:char('n'), help: prompt.no) { reply = :no }
+    if ui.is_pressed(:escape, help: "cancel") { reply = :cancel }
   })
+
+  reply
 }
 
 fn status_line(app: App) {
