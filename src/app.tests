@@ -8,13 +8,13 @@ fn App.settle(edit self) {
 }
 
 type Depth = Int where 0 <= it <= 13
-type FewEntries = Int where 0 <= it <= 3
+type EntriesUpTo3 = Int where 0 <= it <= 3
 
 test "a search changes nothing about the cells that her entries force, or their reasons" (
   order: Order,
   laws: [AnyLaw; 2],
   depth: Depth,
-  entry_count: FewEntries,
+  entry_count: EntriesUpTo3,
   seed: u64,
 ) {
   set_time_limit(120s)
@@ -46,7 +46,7 @@ test "m keeps her laws and entries, and is one step to undo, or none if it finds
   order: Order,
   laws: [(Goal, AnyLaw); 2],
   numbers: List<u8>,
-  entry_count: FewEntries,
+  entry_count: EntriesUpTo3,
 ) {
   set_time_limit(120s)
   typed = samples.random_grid(order, numbers.first_items(3 * entry_count))

@@ -1,5 +1,5 @@
 import ./samples {
-  AnyLaw, associative, commutative, grid_of, law_of, left_cancellation, model_truths,
+  AnyLaw, OrderUpTo4, associative, commutative, grid_of, law_of, left_cancellation, model_truths,
 }
 
 fn checked(law: Law, grid: Grid) -> Check {
@@ -66,9 +66,7 @@ test "a law is vacuous only once every substitution has made a condition false" 
   expect not check.is_vacuous()
 }
 
-type SmallOrder = Int where 1 <= it <= 4
-
-test "it agrees with the model" (random: AnyLaw, order: SmallOrder, numbers: [u8; 16]) {
+test "it agrees with the model" (random: AnyLaw, order: OrderUpTo4, numbers: [u8; 16]) {
   law = law_of(random.text(order))
   grid = samples.random_grid(order, numbers)
   check = checked(law, grid)

@@ -1,5 +1,6 @@
 import ./samples {
-  AnyLaw, associative, commutative, deduced, grid_of, law_of, left_cancellation, right_cancellation,
+  AnyLaw, OrderUpTo3, associative, commutative, deduced, grid_of, law_of, left_cancellation,
+  right_cancellation,
 }
 
 fn filled(rows: Str, laws: [Str]) -> Text {
@@ -60,8 +61,6 @@ test "different values may be ruled out by different laws" {
   expect filled("0.. ... ...", ["x(xy) = y", "0*1 != 1"]) == "021 ... ..."
 }
 
-type SmallOrder = Int where 1 <= it <= 3
-
 // The model's rule: the values that can go in an empty cell without breaking anything new.
 fn harmless_values(grid: Grid, laws: [Law], cell: Cell) -> List<Element> {
   var harmless = List<Element>()
@@ -74,7 +73,7 @@ fn harmless_values(grid: Grid, laws: [Law], cell: Cell) -> List<Element> {
 
 test "it stops only when no empty cell has just one harmless value" (
   random: [AnyLaw; 2],
-  order: SmallOrder,
+  order: OrderUpTo3,
   numbers: [u8; 9],
   is_picked: [Bool; 9],
 ) {
@@ -91,7 +90,7 @@ test "it stops only when no empty cell has just one harmless value" (
 
 test "every way to finish the table has the forced entries" (
   random: [AnyLaw; 2],
-  order: SmallOrder,
+  order: OrderUpTo3,
   numbers: [u8; 9],
 ) {
   laws = random.map(law => law_of(law.text(order)))

@@ -1,4 +1,6 @@
-import ./samples { AnyLaw, associative, commutative, grid_of, left_cancellation, sheet_of }
+import ./samples {
+  AnyLaw, OrderUpTo4, associative, commutative, grid_of, left_cancellation, sheet_of,
+}
 
 fn written(rows: Str, laws: [(Goal, Str)]) -> Text {
   write(Analysis.new(sheet_of(grid_of(rows), laws)))
@@ -61,10 +63,8 @@ test "the file says when a law's conditions are never met" {
   expect written("1. 01", laws).contains("'' holds.\n")
 }
 
-type SmallOrder = Int where 1 <= it <= 4
-
 test "a sheet reads back as it was written" (
-  order: SmallOrder,
+  order: OrderUpTo4,
   typed: List<u8>,
   picked: List<u8>,
   laws: List<(Goal, AnyLaw)>,

@@ -2,7 +2,9 @@ import random
 import ./grid { Grid, Order }
 import ./paper { Table }
 import ./referee { Referee, TypedLaw }
-import ./samples { AnyLaw, associative, commutative, grid_of, left_cancellation, sheet_of }
+import ./samples {
+  AnyLaw, OrderUpTo4, associative, commutative, grid_of, left_cancellation, sheet_of,
+}
 import ./sheet { ChosenLaw, Goal, Sheet }
 
 fn obeying(rows: Str, text: Str) -> Analysis {
@@ -104,11 +106,9 @@ test "a law that holds says so if its conditions are never met" {
   expect verdict_on("1. 01", "if xx = x then xy = y") == [holds]
 }
 
-type SmallOrder = Int where 1 <= it <= 4
-
 test "the cells that a reason reads come before it, and are enough to force it" (
   random: [AnyLaw; 2],
-  order: SmallOrder,
+  order: OrderUpTo4,
   numbers: [u8; 16],
 ) {
   deduction = samples.deduced(
@@ -139,11 +139,11 @@ fn table_of(grid: Grid) -> Table {
   copied
 }
 
-type FewEntries = Int where 0 <= it <= 12
+type EntriesUpTo12 = Int where 0 <= it <= 12
 
 test "a referee accepts the reasons for every cell and law, whether or not there's a solution" (
   order: Order,
-  entry_count: FewEntries,
+  entry_count: EntriesUpTo12,
   last_goal: Goal,
   forms: paper.Forms,
   seed: u64,

@@ -10,6 +10,10 @@ pub const commutative = "xy = yx"
 pub const left_cancellation = "if xy = xz then y = z"
 pub const right_cancellation = "if yx = zx then y = z"
 
+// The model can try every table of up to three elements, and every substitution in one of four.
+pub type OrderUpTo3 = Int where 1 <= it <= 3
+pub type OrderUpTo4 = Int where 1 <= it <= 4
+
 pub fn law_of(text: Str) -> Law {
   law_parser.parse(text) catch e { panic("{e.message}") }
 }
@@ -177,6 +181,28 @@ pub fn model_solutions(entries: Grid, laws: [Law]) -> List<Grid> {
   }
 
   solutions
+}
+
+fn model_has_entries(grid: Grid, entries: Grid) -> Bool {
+  entries.cells().all(cell => entries.at(cell) is none or entries.at(cell) == grid.at(cell))
+}
+
+// The table is full, has the sheet's entries and meets each goal. It may be of another size.
+pub fn model_is_example(sheet: Sheet, grid: Grid) -> Bool {
+  grid.empty_cells().is_empty()
+    and model_has_entries(grid, sheet.entries)
+    and sheet.laws_to(:to_obey).all(law => model_failures(law, grid).is_empty())
+    and sheet.laws_to(:to_break).all(law => not model_failures(law, grid).is_empty())
+}
+
+// A table of this order counts only if it has each element that the entries or laws name.
+pub fn model_has_example(sheet: Sheet, order: Order) -> Bool {
+  digits =
+    sheet.laws.map(chosen => chosen.law.text()).join("").bytes.filter_map(c => c.to_digit(10))
+  entries = sheet.entries.resized(order)
+  digits.all(digit => digit < order)
+    and model_has_entries(entries, sheet.entries)
+    and model_solutions(entries, sheet.laws_to(:to_obey)).any(full => model_is_example(sheet, full))
 }
 
 // Writing the value in the empty cell would break something that isn't broken already.

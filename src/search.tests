@@ -1,8 +1,9 @@
 import random
 import ./grid { Cell, Element, Order, max_order }
 import ./samples {
-  AnyLaw, RandomLaw, associative, commutative, known_compound_laws, known_laws, left_cancellation,
-  model_failures, right_cancellation, sheet_of,
+  AnyLaw, OrderUpTo3, RandomLaw, associative, commutative, known_compound_laws, known_laws,
+  left_cancellation, model_failures, model_has_example, model_is_example, right_cancellation,
+  sheet_of,
 }
 import ./sheet { ChosenLaw, Goal }
 
@@ -12,14 +13,6 @@ fn searched(sheet: Sheet, seed: u64 = 0, budget: Int = usual_budget) -> Outcome 
     if search.outcome() is some(outcome) { return outcome }
     search.work()
   }
-}
-
-fn model_is_example(sheet: Sheet, grid: Grid) -> Bool {
-  grid.empty_cells().is_empty()
-    and grid.cells()
-      .all(cell => sheet.entries.at(cell) is none or sheet.entries.at(cell) == grid.at(cell))
-    and sheet.laws_to(:to_obey).all(law => model_failures(law, grid).is_empty())
-    and sheet.laws_to(:to_break).all(law => not model_failures(law, grid).is_empty())
 }
 
 fn has_example(sheet: Sheet, seed: u64 = 0) -> Bool {
@@ -86,11 +79,6 @@ test "a law that's searched by itself isn't declined once another gives it somet
 test "a law to break may have any number of variables" {
   sheet = sheet_of(Grid.new(8), [(:to_break, "((ab)(cd))((fg)(hi)) = j(k(lm))")])
   expect searched(sheet) is :found(_)
-}
-
-fn model_has_example(sheet: Sheet) -> Bool {
-  samples.model_solutions(sheet.entries, sheet.laws_to(:to_obey))
-    .any(grid => model_is_example(sheet, grid))
 }
 
 test "it agrees with the model on each pair of well-known laws" {
@@ -179,12 +167,10 @@ test "trying the laws one at a time takes none of the search's steps, and at mos
   expect 0 < search.scouts[0].past_work <= alone.board.work / 2
 }
 
-type SmallOrder = Int where 1 <= it <= 3
-
 test "it finds a table exactly when the model does" (
   obeyed: RandomLaw,
   others: [(Goal, RandomLaw); 2],
-  order: SmallOrder,
+  order: OrderUpTo3,
   numbers: List<u8>,
   seed: u64,
 ) {
@@ -194,7 +180,7 @@ test "it finds a table exactly when the model does" (
     (others[0].0, others[0].1.text(order)),
     (others[1].0, others[1].1.text(order)),
   ])
-  expect has_example(sheet, seed) == model_has_example(sheet)
+  expect has_example(sheet, seed) == model_has_example(sheet, order)
 }
 
 // Every way to choose two different elements.
@@ -373,7 +359,7 @@ test "it agrees with the model on a large table with three empty cells" (
   for cell in rng.sample(entries.cells(), 3) { entries.erase(cell) }
   sheet =
     sheet_of(entries, [(laws[0].0, laws[0].1.text(order)), (laws[1].0, laws[1].1.text(order))])
-  expect has_example(sheet, seed) == model_has_example(sheet)
+  expect has_example(sheet, seed) == model_has_example(sheet, order)
 }
 
 // The tests from here on have laws with conditions, alternatives and inequations.
@@ -466,7 +452,7 @@ test "it agrees with the model on laws of any form, in small tables and nearly f
     (others[0].0, others[0].1.text(order)),
     (others[1].0, others[1].1.text(order)),
   ])
-  expect has_example(sheet, seed) == model_has_example(sheet)
+  expect has_example(sheet, seed) == model_has_example(sheet, order)
 }
 
 // The tests from here on have laws that are about just a few of the cells.

@@ -1,6 +1,6 @@
 import ./samples {
-  AnyLaw, associative, commutative, grid_of, left_cancellation, model_failures, right_cancellation,
-  sheet_of,
+  AnyLaw, OrderUpTo3, associative, commutative, grid_of, left_cancellation, model_has_example,
+  model_is_example, right_cancellation, sheet_of,
 }
 import ./search { usual_budget }
 import ./sheet { Goal }
@@ -71,32 +71,10 @@ test "a law to break or to watch may have too many substitutions to go through" 
   expect smallest_order(Grid.new(8), laws) == 8
 }
 
-// The model can only try every table of up to three elements.
-type SmallOrder = Int where 1 <= it <= 3
-
-fn model_meets_goals(full: Grid, sheet: Sheet) -> Bool {
-  sheet.laws_to(:to_obey).all(law => model_failures(law, full).is_empty())
-    and sheet.laws_to(:to_break).all(law => not model_failures(law, full).is_empty())
-}
-
-fn has_entries(grid: Grid, entries: Grid) -> Bool {
-  entries.cells().all(cell => entries.at(cell) is none or entries.at(cell) == grid.at(cell))
-}
-
-fn model_has_example(sheet: Sheet, order: SmallOrder) -> Bool {
-  digits =
-    sheet.laws.map(chosen => chosen.law.text()).join("").bytes.filter_map(c => c.to_digit(10))
-  entries = sheet.entries.resized(order)
-  digits.all(digit => digit < order)
-    and has_entries(entries, sheet.entries)
-    and samples.model_solutions(entries, sheet.laws_to(:to_obey))
-      .any(full => model_meets_goals(full, sheet))
-}
-
 test "it stops at the first size at which the model has an example" (
   obeyed: AnyLaw,
   others: [(Goal, AnyLaw); 2],
-  named: SmallOrder,
+  named: OrderUpTo3,
   order: Order,
   numbers: List<u8>,
   seed: u64,
@@ -111,7 +89,7 @@ test "it stops at the first size at which the model has an example" (
   // This is plenty for the sizes that the model knows, and keeps the others quick.
   outcome = outcome_for(sheet, seed, budget: 20_000_000)
   expect (outcome.gaps.out_of_steps + outcome.gaps.declined).all(gap => gap > 3)
-  expected = [1, 2, 3].first_where(size => model_has_example(sheet, SmallOrder(size)))
+  expected = [1, 2, 3].first_where(size => model_has_example(sheet, Order(size)))
   example = outcome.example else {
     expect expected is none
     return
@@ -124,6 +102,5 @@ test "it stops at the first size at which the model has an example" (
   }
 
   full = samples.deduced(example.entries, example.laws_to(:to_obey)).grid
-  expect example.laws == sheet.laws and full.empty_cells().is_empty()
-  expect has_entries(full, sheet.entries) and model_meets_goals(full, sheet)
+  expect example.laws == sheet.laws and model_is_example(sheet, full)
 }
