@@ -1,136 +1,15 @@
+// What fits on the screen.
 import system { FakeDisk }
 import ./document
 import ./grid { Element, Grid, Order }
-import ./keys/driver {
-  Driver, backspace, delete, down, escape, left, page_down, page_up, reason_rows, right, up,
-}
 import ./samples
+import ./sheet { Goal }
+import ./keys/driver {
+  Driver, cancellation, commutative_but_not_associative, down, escape, is_latin_square, left,
+  page_down, page_up, reason_rows, right, slow_law, slow_search, up,
+}
 
 with Fs, Disk, FileInfo, FileControl = FakeDisk.new()
-
-test "a digit fills the cell under the cursor, and x erases it" {
-  var editor = Driver.open()
-  expect editor.press("{down}{right}2").contains(" 1 │ .  2  . ")
-  expect editor.press("x").contains(" 1 │ .  .  . ")
-}
-
-test "the cursor stops at the edges" {
-  var editor = Driver.open()
-  expect editor.press("{up}{left}1").contains(" 0 │ 1  .  . ")
-  expect editor.press("{down.repeat(9)}{right.repeat(9)}0").contains(" 2 │ .  .  0 ")
-}
-
-test "a digit that isn't an element is refused, until the next key" {
-  var editor = Driver.open()
-  expect editor.press("3").contains("This table has no element 3.")
-  expect not editor.press("2").contains("no element")
-}
-
-test "a table has one to eight elements, and the cursor stays inside it" {
-  var editor = Driver.open()
-  expect editor.press("+++++{down.repeat(7)}7").contains(" 7 │ 7  .  .  .  .  .  .  . ")
-  expect editor.press("+").contains("A table has 1 to 8 elements.")
-  expect editor.press("-------0").contains(" 0 │ 0  ")
-  expect editor.press("-").contains("A table has 1 to 8 elements.")
-}
-
-test "an entry forces others, and erasing it takes them away" {
-  var editor = Driver.open()
-  expect editor.press("ax times y equals y times x\r{right}2").contains("1 forced, 7 to go.")
-  expect editor.rows() == ".2. 2.. ..."
-  _ = editor.press("x")
-  expect editor.rows() == "... ... ..."
-}
-
-test "Delete and Backspace erase an entry as x does" {
-  var editor = Driver.open()
-  _ = editor.press("axy = yx\r{right}2")
-  expect editor.rows() == ".2. 2.. ..."
-  _ = editor.press(each(delete, backspace))
-  expect editor.rows() == "... ... ..."
-}
-
-test "in the list of laws, Enter opens one, Escape leaves it as it was, and Delete removes it" {
-  var editor = Driver.open()
-  expect editor.press("axy = yx\r\t\r").contains("Law to obey")
-  expect editor.app().draft?.text == "x·y = y·x"
-  _ = editor.press("{backspace}y")
-  expect not editor.press(escape).contains("Law to obey")
-  expect editor.law_row("x·y") == "obey x·y = y·x undecided"
-  expect editor.press(delete).contains("Press a to add a law")
-}
-
-test "a deduction stays if something else still supports it" {
-  var editor = Driver.open()
-  _ = editor.press("axy=yx\r{right}2{down}{left}2x")
-  expect editor.rows() == ".2. 2.. ..."
-  expect editor.press("x").contains("1·0 is forced.")
-  expect editor.rows() == ".2. 2.. ..."
-}
-
-test "typing over a forced entry breaks the law" {
-  var editor = Driver.open()
-  expect editor.press("axy=yx\r{right}2{down}{left}1").contains("Stuck: the table fails x·y = y·x.")
-  expect editor.law_row("x·y") == "obey x·y = y·x fails"
-}
-
-test "erasing takes deductions away while the table is stuck too" {
-  var editor = Driver.open()
-  expect editor.press("axy=yx\r{right}2{right}1{down}0{down}{left}1").contains("Stuck")
-  expect editor.rows() == ".21 2.0 11."
-  expect editor.press("{up}{up}x").contains("Stuck")
-  expect editor.rows() == "..1 ..0 11."
-  expect editor.press("{right}{down}x").contains("2 forced")
-  expect editor.rows() == "..1 ..1 11."
-}
-
-test "a law's deductions go when it's edited, given another goal or removed" {
-  var editor = Driver.open()
-  _ = editor.press("axx=x\r")
-  expect editor.rows() == "0.. .1. ..2" and editor.law_row("x·x") == "obey x·x = x holds"
-  _ = editor.press("\te\x7f0\r")
-  expect editor.rows() == "0.. .0. ..0"
-  _ = editor.press(each("g", "x"))
-  expect editor.rows() == "... ... ..."
-}
-
-test "Tab chooses the goal of a new law" {
-  var editor = Driver.open()
-  _ = editor.press("axy=yx\t\r")
-  expect editor.law_row("x·y") == "break x·y = y·x undecided"
-}
-
-test "a law that's refused stays open until it's mended or canceled" {
-  var editor = Driver.open()
-  expect editor.press("ax*y\r").contains("Expected = at the end.")
-  expect editor.press("=5\r").contains("This table has no element 5.")
-  expect not editor.press(escape).contains("Law to obey")
-  expect editor.app().sheet().laws.is_empty()
-}
-
-test "the table can't lose an element that a law names" {
-  var editor = Driver.open()
-  expect editor.press("a2x=x\r-").contains("A law names the element 2.")
-  expect editor.app().order() == 3
-}
-
-test "a long check goes on between keys" {
-  var editor = Driver.open()
-  _ = editor.press("+++++axy=0\ra(ab)(cd)=fg\t\t\r")
-  expect editor.law_row("a·b") == "watch (a·b)·(c·d) = f·g checking…"
-  for _ in 0..5 { _ = editor.tick() }
-  expect editor.law_row("a·b") == "watch (a·b)·(c·d) = f·g holds"
-}
-
-test "a check that isn't over claims only what it has seen" {
-  var editor = Driver.open()
-  screen = editor.press("+++++axy=0\ra(ab)(cd)=fg\t\t\r\t")
-  checked = editor.app().analysis.checks[1].held_count.with_commas()
-  expect screen.contains("isn't broken by the first {checked} ") and not screen.contains("Finished")
-  expect screen.contains("Going through the substitutions…")
-  expect editor.press("s").contains("Saved, but the checks hadn't finished.")
-  expect editor.press("a((ab)(cd))(fg)=h\t\t\r").contains(" so far):")
-}
 
 test "a forced entry shows its reason, and brackets the cells that it came from" {
   var editor = Driver.open()
@@ -226,37 +105,6 @@ test "paging shows every reason, in any window that has a row for them, while wo
     expect lines.all(line => seen.contains(line.cut_text(" of ").0))
   }
 }
-
-test "undo brings back what shrinking dropped, and redo drops it again" {
-  var editor = Driver.open()
-  _ = editor.press("axy=yx\r{right}2-")
-  expect editor.rows() == ".. .."
-  _ = editor.press("u")
-  expect editor.rows() == ".2. 2.. ..."
-  _ = editor.press("r")
-  expect editor.rows() == ".. .."
-}
-
-test "a redo can be undone" {
-  var editor = Driver.open()
-  _ = editor.press("12uru")
-  expect editor.rows() == "1.. ... ..."
-}
-
-test "a key that changes nothing isn't a step to undo, and an edit ends redo" {
-  var editor = Driver.open()
-  expect editor.press("x11uu").contains("nothing to undo")
-  expect editor.press("2r").contains("nothing to redo")
-  expect editor.rows() == "2.. ... ..."
-}
-
-const commutative_but_not_associative = "axy=yx\ra(xy)z=x(yz)\t\r"
-
-// Central groupoids of eight elements don't exist, which takes the search several slices to show.
-const slow_search = "+++++a(xy)(yz)=y\rf"
-
-// From six elements up, this law takes several slices to deduce from, to check and to search with.
-const slow_law = "((ab)c)((df)g) = a(b(c(d(fg))))"
 
 test "the search finishes the table around her entries" {
   var editor = Driver.open()
@@ -402,52 +250,6 @@ test "the help fits on one row of an ordinary terminal" {
   expect (help.starts_with("x erase") or help.starts_with("g goal")) and help.contains("q quit")
 }
 
-type Action = key(u8) | add_law(samples.AnyLaw)
-
-// Growing, by + or m, is left to the other tests, since the model can only finish small tables.
-test "whatever keys are pressed, the table on the screen is forced by the entries that are left" (
-  actions: List<Action>,
-) {
-  set_time_limit(120s)
-  var editor = Driver.open()
-  _ = editor.screen()
-  for action in actions {
-    was_asked = editor.screen().contains("Save your changes")
-    match action {
-      :key(choice) => {
-        events =
-          editor.session.active_events().filter(event => event is not :key(:char('+' | 'm'), _))
-        editor.session.send_event(events[choice % events.size])
-      }
-      :add_law(law) => editor.session.send_keys("a{law.text(editor.app().order())}\r")
-    }
-
-    _ = editor.screen()
-    if editor.session.has_quit() {
-      expect was_asked or Driver.open().app().sheet() == editor.app().sheet()
-      editor.stay_open()
-    }
-
-    _ = editor.wait()
-
-    // The check below is empty if there's no solution, but this one isn't.
-    present = editor.app().sheet()
-    expect samples.model_supports(
-      present.entries,
-      present.laws_to(:to_obey),
-      editor.app().analysis.grid(),
-    )
-  }
-
-  sheet = editor.app().sheet()
-  shown = editor.app().analysis.grid()
-  forced = shown.cells().filter(cell => shown.at(cell) != sheet.entries.at(cell))
-  if forced.is_empty() { return }
-  for solution in samples.model_solutions(sheet.entries, sheet.laws_to(:to_obey)) {
-    expect forced.all(cell => solution.at(cell) == shown.at(cell))
-  }
-}
-
 test "a screen of any size can be drawn" (columns: u8, rows: u8) {
   var editor = Driver.open()
   editor.session.resize((Int(columns), Int(rows)))
@@ -511,34 +313,6 @@ test "the whole of a notice is shown, however long it is" (columns: Columns, cou
   expect editor.screen().words().list().join(" ").contains(notice)
 }
 
-// The tests from here on have laws with conditions, alternatives and inequations.
-
-const cancellation = "aif xy = xz then y = z\raif yx = zx then y = z\r"
-
-// The screen's words, as if nothing were wrapped or boxed.
-fn prose(screen: Str) -> Text { screen.replace("│", " ").words().list().join(" ") }
-
-test "the prompt shows an example with if, even while she types" {
-  var editor = Driver.open()
-  expect editor.press(each("a", "axy", "axy=yx\r\te")).contains("if xy = xz then y = z")
-}
-
-test "cancellation forces the last entry of a row, until one of the others is erased" {
-  var editor = Driver.open()
-  _ = editor.press("aif xy = xz then y = z\r0")
-  expect editor.rows() == "0.. ... ..."
-
-  screen = editor.press("{right}1{right}")
-  expect editor.rows() == "012 ... ..."
-  expect screen.contains(`not 0, or "if x·y = x·z then y = z" fails with x=0, y=0, z=2:`)
-  expect screen.contains(`not 1, or "if x·y = x·z then y = z" fails with x=0, y=1, z=2:`)
-  expect screen.contains("You entered 0·0 = 0, 0·1 = 1.")
-  expect editor.law_row("if") == "obey if x·y = x·z then y = z undecided"
-
-  _ = editor.press("{left}x")
-  expect editor.rows() == "0.. ... ..."
-}
-
 test "a failure of cancellation is shown, saved and opened again" {
   var editor = Driver.open()
   _ = editor.press("aif xy = xz then y = z\t\t\r1")
@@ -552,12 +326,6 @@ test "a failure of cancellation is shown, saved and opened again" {
 
   var reopened = Driver.open_saved(editor.app().analysis)
   expect reopened.law_row("if") == "watch if x·y = x·z then y = z fails"
-}
-
-fn is_latin_square(rows: [Text]) -> Bool {
-  columns = List.filled_by(rows.size, column => rows.map(row => row[column]))
-  rows.all(row => not row.has('.') and Set.of(row.bytes).size == rows.size)
-    and columns.all(column => Set.of(column).size == rows.size)
 }
 
 test "f finds loops that aren't associative, and groups that aren't commutative" {
@@ -580,18 +348,6 @@ test "f finds loops that aren't associative, and groups that aren't commutative"
   }
 }
 
-test "an inequation can force a table into obeying it" {
-  var editor = Driver.open()
-  _ = editor.press("-axx != x\r")
-  expect editor.rows() == "1. .0" and editor.law_row("≠") == "obey x·x ≠ x holds"
-}
-
-test "a law with two conditions forces an entry once one of them is true" {
-  var editor = Driver.open()
-  _ = editor.press("-aif xy = x and yx = y then x = y\r{right}0")
-  expect editor.rows() == ".0 0."
-}
-
 test "a failure of a law with alternatives has working for both" {
   var editor = Driver.open()
   _ = editor.press("axy = x or xy = y\r")
@@ -604,63 +360,12 @@ test "a failure of a law with alternatives has working for both" {
   expect editor.status() == [`Stuck: the table fails "x·y = x or x·y = y".`]
 }
 
-test "the screen and the file say that a law's conditions are never met, only while that's so" {
-  var editor = Driver.open()
-  _ = editor.press("-aif xx = x then xy = y\t\t\r")
-  for (keys, rows, verdict, is_vacuous) in [
-    ("1", "1. ..", "undecided", false),
-    ("{down}{right}0", "1. .0", "holds", true),
-    ("1", "1. .1", "undecided", false),
-    ("{left}0", "1. 01", "holds", false),
-  ] {
-    expect editor.press("{keys}\t").contains("conditions are never met") == is_vacuous
-    expect document.write(editor.app().analysis).contains("conditions are never met") == is_vacuous
-    expect editor.rows() == rows and editor.law_row("if").ends_with(verdict)
-    _ = editor.press("\t")
-  }
-}
-
-test "a table is finished even if a law's conditions are never met" {
-  var editor = Driver.open()
-  screen = editor.press("axx != x\raif xx = x then xy = y\rf\t")
-  expect screen.contains("Finished.") and screen.contains("conditions are never met")
-}
-
 test "an element that a condition names is special to the search, and can't be removed" {
   var editor = Driver.open()
   expect editor.press("aif x != 2 then xx != x\raxx != x\t\rf").contains("Finished.")
   rows = editor.app().analysis.grid().rows()
   expect rows[0][0] != '0' and rows[1][1] != '1' and rows[2][2] == '2'
   expect editor.press("-").contains("A law names the element 2.") and editor.app().order() == 3
-}
-
-test "a law that misuses the words is refused, and her text stays" {
-  var editor = Driver.open()
-  allowed = `A law is one or more statements joined by "or". Before them it may have "if", `
-    + `conditions joined by "and", and "then".`
-  (text, advice) = each(
-    ("if xy = x", allowed[..]),
-    ("xy = yx and xx = x", allowed[..]),
-    ("if x = y or y = z then x = z", allowed[..]),
-    ("if xx = x then xy = y and yx = y", allowed[..]),
-    ("if ex = x then x = 0", "For an identity, write 0*x = x."),
-  )
-
-  expect prose(editor.press("a{text}\r")).contains(advice)
-  expect editor.app().draft?.text == text and editor.app().sheet().laws.is_empty()
-
-  _ = editor.press("\x15if = fi\r")  // Ctrl-U empties the input.
-  expect editor.law_row("i·f") == "obey i·f = f·i undecided"
-}
-
-test "a law with conditions can be edited, undone and given another goal" {
-  var editor = Driver.open()
-  _ = editor.press("aif x != 0 then xx = 1\r\te\x7f2\r")
-  expect editor.rows() == "... .2. ..2"
-  _ = editor.press("u")
-  expect editor.rows() == "... .1. ..1"
-  _ = editor.press("g")
-  expect editor.law_row("if") == "break if x ≠ 0 then x·x = 1 undecided"
 }
 
 const scroll_bar = "┃"
@@ -704,8 +409,6 @@ test "the whole of a long law and of its working can be read at 80 columns" {
   expect lines[0].contains(editor.app().sheet().laws[1].law.text()) and lines.size > 5
   expect lines.all(line => is_made_of(line.replace(" ", ""), seen))
 }
-
-// The tests from here on are about m, which looks for the smallest example.
 
 const none_at_any_size = "No table of up to 8 elements has your entries and meets every goal."
 

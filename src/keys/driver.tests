@@ -20,6 +20,16 @@ pub const backspace = "\x7f"
 pub const page_up = "\x1b[5~"
 pub const page_down = "\x1b[6~"
 
+// These keys add some laws that many tests use.
+pub const commutative_but_not_associative = "axy=yx\ra(xy)z=x(yz)\t\r"
+pub const cancellation = "aif xy = xz then y = z\raif yx = zx then y = z\r"
+
+// Central groupoids of eight elements don't exist, which takes the search several slices to show.
+pub const slow_search = "+++++a(xy)(yz)=y\rf"
+
+// From six elements up, this law takes several slices to deduce from, to check and to search with.
+pub const slow_law = "((ab)c)((df)g) = a(b(c(d(fg))))"
+
 const usual_size = (80, 24)
 
 pub type Driver { editor: Editor, pub session: ui.Session }
@@ -115,4 +125,10 @@ pub fn reason_rows(screen: Str) -> List<Text> {
 pub fn status_rows(screen: Str) -> List<Text> {
   rows = screen.lines()
   rows[borders_of_reasons(rows).1 + 1..rows.size - 1].map(row => copy row.trim())
+}
+
+pub fn is_latin_square(rows: [Text]) -> Bool {
+  columns = List.filled_by(rows.size, column => rows.map(row => row[column]))
+  rows.all(row => not row.has('.') and Set.of(row.bytes).size == rows.size)
+    and columns.all(column => Set.of(column).size == rows.size)
 }
