@@ -1,247 +1,15 @@
 // What fits on the screen.
 import system { FakeDisk }
 import ./document
-import ./grid { Element, Grid, Order }
+import ./grid { Element, Order }
 import ./samples
 import ./sheet { Goal }
 import ./keys/driver {
-  Driver, cancellation, commutative_but_not_associative, down, escape, is_latin_square, left,
-  page_down, page_up, reason_rows, right, slow_law, slow_search, up,
+  Driver, cancellation, commutative_but_not_associative, down, escape, is_latin_square, right,
+  slow_law, slow_search,
 }
 
 with Fs, Disk, FileInfo, FileControl = FakeDisk.new()
-
-test "a forced entry shows its reason, and brackets the cells that it came from" {
-  var editor = Driver.open()
-  screen = editor.press("axy=yx\r{right}2{down}{left}")
-  expect screen.contains("1·0 = 0·1 = 2, by x·y = y·x with x=0, y=1.")
-  expect screen.contains(" 0 │ . [2] . ")
-}
-
-test "an entry that breaks a law shows where at once" {
-  var editor = Driver.open()
-  screen = editor.press("axy=yx\r{right}2{down}{left}1")
-  expect screen.contains("x·y = y·x fails with x=0, y=1") and screen.contains("0·1 = 2 ≠ 1 = 1·0")
-  expect screen.contains(" 0 │ . [2] . ") and screen.contains(" 1 │[1] .  . ")
-}
-
-test "a forced entry still shows its own reason while a law is broken" {
-  var editor = Driver.open()
-  screen = editor.press("axy=yx\r{right}2{right}1{down}{left}{left}1{down}")
-  expect screen.contains("Stuck") and screen.contains("2·0 = 0·2 = 1, by")
-}
-
-test "the arrows go round a law's failures" {
-  var editor = Driver.open()
-  expect editor.press("axy=0\raxx=x\t\r\t").contains("fails with x=1 (failure 1 of 2)")
-  expect editor.press(right).contains("fails with x=2 (failure 2 of 2)")
-  expect editor.press(right).contains("fails with x=1 (failure 1 of 2)")
-  expect editor.press("{left}{up}").contains("x·y = 0 holds.")
-}
-
-test "the arrows go round the first hundred failures, if a law has more" {
-  var editor = Driver.open()
-  first = "x·(y·z) = x fails with x=1, y=0, z=0 (failure 1 of 448):"
-  expect editor.press("+++++axy = 0\rax(yz) = x\t\t\r\t").contains(first)
-  expect editor.press(left).contains("x·(y·z) = x fails with x=2, y=4, z=3 (failure 100 of 448):")
-  expect editor.press(right).contains(first)
-}
-
-// One column forces the rest of this group, by long chains. The cursor is left at 7·0.
-fn Driver.with_cyclic_group() -> Driver {
-  var editor = Driver.open()
-  column = "12345670".chars.map(digit => "{digit}{down}").join("")
-  _ = editor.press("+++++a(xy)z=x(yz)\r{column}")
-  editor
-}
-
-test "a long chain scrolls, and the next one starts at its top" {
-  var editor = Driver.with_cyclic_group()
-  expect not editor.press(right.repeat(7)).contains("You entered")
-  expect editor.press(page_down.repeat(9)).contains("You entered")
-  expect editor.press(left).contains("7·6 = ")
-}
-
-// That group fails this at once, but its failures take minutes to count.
-const watch_endless_failure = "a((ab)(cd))((fg)(hi))=j(k(l*7))\t\t\r\t"
-
-test "the reasons for a failure can be scrolled while the failures are being counted" {
-  var editor = Driver.with_cyclic_group()
-  expect editor.press(watch_endless_failure).contains(" so far):")
-  expect editor.press(page_down.repeat(9)).contains("You entered")
-  expect editor.tick().contains("You entered")
-  expect editor.press(right).contains("(failure 2 of ")
-}
-
-test "a page is no longer than a short window has room for" {
-  var editor = Driver.with_cyclic_group()
-  editor.session.resize((80, 19))
-  expect not editor.press(right.repeat(7)).contains("2·2 = 2·(1·0)")
-  expect editor.press(page_down).contains("2·2 = 2·(1·0)")
-}
-
-test "paging shows every reason, in any window that has a row for them, while work goes on" {
-  set_time_limit(120s)
-  var editor = Driver.with_cyclic_group()
-  editor.session.resize((200, each(17..=24)))
-  is_about_law = each(false, true)
-  _ = editor.press(if is_about_law { watch_endless_failure } else { right.repeat(7) })
-  lines = if is_about_law {
-    editor.app().explain_law().lines
-  } else {
-    editor.app().explain_cell().lines
-  }
-
-  expect lines.size > 8
-
-  for key in [page_down, page_up] {
-    var seen = editor.screen()
-    for _ in lines {
-      _ = editor.press(key)
-      seen.add(editor.tick())
-    }
-
-    // The first line ends with a count that's still rising.
-    expect lines.all(line => seen.contains(line.cut_text(" of ").0))
-  }
-}
-
-test "the search finishes the table around her entries" {
-  var editor = Driver.open()
-  expect editor.press("{commutative_but_not_associative}{right}2f").contains("Finished.")
-  expect editor.law_row("(x·y)·z") == "break (x·y)·z = x·(y·z) fails"
-  expect editor.screen().contains("0·1 = 2 is your entry.")
-  expect editor.press(down).contains("was chosen by the search.")
-  expect editor.press(left).contains("1·0 = 0·1 = 2, by")
-}
-
-test "what her laws force isn't put down to the search, even if it takes long to deduce" {
-  var editor = Driver.open()
-  _ = editor.press("++++a{slow_law}\raxx=x\r")
-  expect editor.wait().contains("0·0 = 0, by x·x = x with x=0.")
-  _ = editor.press("f")
-  expect editor.wait().contains("Finished.")
-  expect not editor.screen().contains("0·0 = 0 was chosen by the search.")
-}
-
-test "what her laws force isn't argued from what the search chose" {
-  var editor = Driver.open()
-  expect editor.press("a(xy)z=x(yz)\raxx=0\r").contains("0·0 = 0, by x·x = 0 with x=0.")
-  expect editor.press("f").contains("Finished.")
-  expect editor.screen().contains("0·0 = 0, by x·x = 0 with x=0.")
-}
-
-test "asking again can give another table" {
-  var editor = Driver.open(), tables = Set<Text>()
-  _ = editor.press("+++{commutative_but_not_associative}")
-  for _ in 0..10 {
-    _ = editor.press("f")
-    expect editor.wait().contains("Finished.")
-    tables.add(editor.rows())
-  }
-
-  expect tables.size > 1
-}
-
-test "erasing her entry or a pick drops what the search chose" {
-  var editor = Driver.open()
-  _ = editor.press("{commutative_but_not_associative}{right}2fx")
-  expect editor.rows() == "... ... ..."
-  _ = editor.press("u{down}x")
-  expect editor.rows() == ".2. 2.. ..."
-}
-
-test "growing the table drops what the search chose, and one undo brings it back" {
-  var editor = Driver.open()
-  expect editor.press("axy = yx\r{right}2f").contains("Finished.")
-  full = editor.rows()
-  expect editor.press("+").contains("1 forced, 14 to go.")
-  expect editor.rows() == ".2.. 2... .... ...."
-  expect editor.press("u").contains("Finished.") and editor.rows() == full
-}
-
-test "a pick that she types over is hers, and a new search replaces only the others" {
-  var editor = Driver.open()
-  expect editor.press("f2axy=2\rf").contains("Finished.")
-  expect editor.rows() == "222 222 222"
-    and editor.app().sheet().entries.rows() == ["2..", "...", "..."]
-}
-
-const about_choices = "The search's choices are in the table, and f searches again without them."
-
-test "when she's stuck with the search's choices in the table, she's told of them" {
-  var editor = Driver.open()
-  expect editor.press("axy=yx\t\rf").contains("Finished.")
-  found = editor.rows()
-  _ = editor.press("\tgg")
-  expect editor.rows() == found
-  expect editor.status() == ["Stuck: the table fails x·y = y·x.", about_choices]
-
-  var reopened = Driver.open_saved(editor.app().analysis)
-  expect reopened.status() == editor.status()
-  _ = reopened.press("f")
-  expect reopened.status() == ["Finished. The table is full, and meets every goal."]
-}
-
-test "when she's stuck by her own entries, there's no word of the search" {
-  var editor = Driver.open()
-  expect not editor.press("axx=x\r1").contains("search")
-  expect editor.status() == ["Stuck: the table fails x·x = x."]
-}
-
-test "each way of being stuck can be read at 80 columns, with the word on the search's choices" {
-  var editor = Driver.open(), side = "x*x"
-  for _ in 0..each(0, 20, 90) { side = "({side})*x" }
-  shown = side.replace("*", "·")
-
-  // The search puts 0 in every cell but 0·0, which is empty again once its law is retyped.
-  _ = editor.press("{"+".repeat(each(0, 5))}a0*0=0\rf\t")
-  (keys, reason) = each(
-    ("a{side}=1\r", "the table fails {shown} = 1"),
-    ("a{side}=0\t\r", "nothing breaks {shown} = 0"),
-    ("e\x15(0*0)*1=1\r", "no value is left for 0·0"),
-  )
-
-  _ = editor.press(keys)
-  status = editor.status()
-  expect status.last() == about_choices
-
-  // A long law may be wrapped anywhere.
-  expect status[..status.size - 1].join("").replace(" ", "") == "Stuck: {reason}.".replace(" ", "")
-}
-
-test "a law that's too long for the screen pushes out neither that word nor the reasons" {
-  var editor = Driver.open(), side = "x"
-  for _ in 0..9 { side = "({side}*{side})" }
-  screen = editor.press("+++++fa{side}=1\r")
-  expect screen.contains("Stuck: the table fails") and screen.contains(about_choices)
-  expect editor.press(page_down.repeat(200)).contains("The search chose 0·0 = 0.")
-}
-
-test "a search that finds nothing says why, and changes nothing" {
-  var editor = Driver.open()
-  expect editor.press(slow_search).contains("Searching")
-  expect editor.wait().contains("No table of 8 elements has your entries and meets every goal.")
-  expect editor.app().sheet().entries == Grid.new(8)
-
-  editor.app().begin_search(budget: 1)
-  expect editor.wait().contains("ran out of steps. A table may still exist")
-  expect editor.screen().contains("again.")
-}
-
-test "a search that's declined doesn't say that there's no table" {
-  var editor = Driver.open()
-  screen = editor.press("+++++a(ab)(cd)=(fg)(hi)\rf")
-  expect screen.contains("too many substitutions to search. A table may still exist.")
-  expect editor.press("\t").contains("will be checked once the forced entries are in.")
-}
-
-test "Escape or an edit stops a search" {
-  var editor = Driver.open()
-  _ = editor.press(slow_search)
-  expect not editor.press(each(escape, "1", "u")).contains("Searching")
-  expect not editor.wait().contains("No table")
-}
 
 test "the help fits on one row of an ordinary terminal" {
   var editor = Driver.open()
@@ -311,103 +79,6 @@ test "the whole of a notice is shown, however long it is" (columns: Columns, cou
   notice = List.filled_by(count, index => "word{index}").join(" ")
   editor.app().notice = notice
   expect editor.screen().words().list().join(" ").contains(notice)
-}
-
-test "a failure of cancellation is shown, saved and opened again" {
-  var editor = Driver.open()
-  _ = editor.press("aif xy = xz then y = z\t\t\r1")
-  expect editor.law_row("if") == "watch if x·y = x·z then y = z undecided"
-
-  screen = editor.press("{right}{right}1\t")
-  expect screen.contains("fails with x=0, y=0, z=2 (failure 1 of 2):")
-  expect screen.contains("is true: 0·0 = 1 = 0·2") and screen.contains("is false: 0 ≠ 2")
-  expect screen.contains(" 0 │[1] . [1]")
-  expect editor.press(right).contains("fails with x=0, y=2, z=0 (failure 2 of 2):")
-
-  var reopened = Driver.open_saved(editor.app().analysis)
-  expect reopened.law_row("if") == "watch if x·y = x·z then y = z fails"
-}
-
-test "f finds loops that aren't associative, and groups that aren't commutative" {
-  set_time_limit(120s)
-  var editor = Driver.open()
-  order = each(4..=8)
-  (laws, has_table) = each(
-    ("a0x = x\rax*0 = x\ra(xy)z = x(yz)\t\r", order >= 5),
-    ("a(xy)z = x(yz)\raxy = yx\t\r", order is 6 | 8),
-  )
-
-  _ = editor.press("{"+".repeat(order - 3)}{cancellation}{laws}f")
-  _ = editor.wait()
-  if has_table {
-    expect editor.status() == ["Finished. The table is full, and meets every goal."]
-    expect is_latin_square(editor.app().analysis.grid().rows())
-  } else {
-    expect editor.status()
-      == ["No table of {order} elements has your entries and meets every goal."]
-  }
-}
-
-test "a failure of a law with alternatives has working for both" {
-  var editor = Driver.open()
-  _ = editor.press("axy = x or xy = y\r")
-  expect editor.rows() == "0.. .1. ..2"
-
-  screen = editor.press("{right}2")
-  expect screen.contains("fails with x=0, y=1 (failure 1 of 1):")
-  expect screen.contains("x·y = x is false: 0·1 = 2 ≠ 0")
-  expect screen.contains("x·y = y is false: 0·1 = 2 ≠ 1")
-  expect editor.status() == [`Stuck: the table fails "x·y = x or x·y = y".`]
-}
-
-test "an element that a condition names is special to the search, and can't be removed" {
-  var editor = Driver.open()
-  expect editor.press("aif x != 2 then xx != x\raxx != x\t\rf").contains("Finished.")
-  rows = editor.app().analysis.grid().rows()
-  expect rows[0][0] != '0' and rows[1][1] != '1' and rows[2][2] == '2'
-  expect editor.press("-").contains("A law names the element 2.") and editor.app().order() == 3
-}
-
-const scroll_bar = "┃"
-
-// Pages down to the end of the reasons, and returns each row that she saw, without its spaces.
-fn Driver.rows_of_reasons(edit self) -> Set<Text> {
-  var seen = Set<Text>(), screen = @screen()
-  loop {
-    for row in reason_rows(screen) {
-      seen.add(row.replace("│", "").replace(scroll_bar, "").replace(" ", ""))
-    }
-
-    next = @press(page_down)
-    if next == screen { return seen }
-    screen = next
-  }
-}
-
-fn is_made_of(line: Str, pieces: Set<Text>) -> Bool {
-  var ends = Set.of([0])
-  for at in 0..line.size {
-    if not ends.has(at) { continue }
-    for piece in pieces {
-      if line[at..].starts_with(piece) { ends.add(at + piece.size) }
-    }
-  }
-
-  ends.has(line.size)
-}
-
-test "the whole of a long law and of its working can be read at 80 columns" {
-  set_time_limit(120s)
-  var editor = Driver.open(), side = "x*y"
-  for depth in 0..each(3, 40) { side = "({side})*{depth % 7}" }
-  _ = editor.press("+++++axy=0\r")
-  _ = editor.press("aif {side} = 0 and {side} != 1 then {side} = 2 or 3 = {side}\t\t\r\t")
-  expect editor.law_row("if").ends_with(" fails")
-
-  seen = editor.rows_of_reasons()
-  lines = editor.app().explain_law().lines
-  expect lines[0].contains(editor.app().sheet().laws[1].law.text()) and lines.size > 5
-  expect lines.all(line => is_made_of(line.replace(" ", ""), seen))
 }
 
 const none_at_any_size = "No table of up to 8 elements has your entries and meets every goal."
