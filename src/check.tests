@@ -66,7 +66,7 @@ test "a law is vacuous only once every substitution has made a condition false" 
   expect not check.is_vacuous()
 }
 
-test "it agrees with the model" (random: AnyLaw, order: OrderUpTo4, numbers: [u8; 16]) {
+test "a check agrees with the model" (random: AnyLaw, order: OrderUpTo4, numbers: [u8; 16]) {
   law = law_of(random.text(order))
   grid = samples.random_grid(order, numbers)
   check = checked(law, grid)

@@ -71,7 +71,7 @@ fn harmless_values(grid: Grid, laws: [Law], cell: Cell) -> List<Element> {
   harmless
 }
 
-test "it stops only when no empty cell has just one harmless value" (
+test "deduction stops only when no empty cell has just one harmless value" (
   random: [AnyLaw; 2],
   order: OrderUpTo3,
   numbers: [u8; 9],

@@ -57,7 +57,7 @@ test "letters and elements count wherever they are in a law" {
   expect parse(text).least_order() == 5
 }
 
-test "any other use of the words is refused, with what's allowed" {
+test "a joining word in the wrong place is refused, with what's allowed" {
   text = each(
     "if xy = x",
     "xy = yx and xx = x",
@@ -132,7 +132,7 @@ test "whatever is accepted reads back the same" (left: List<Token>, right: List<
   expect parse(law.text()) == law
 }
 
-test "no text makes it panic" (text: Text) { _ = read(text) }
+test "no text makes the parser panic" (text: Text) { _ = read(text) }
 
 test "a law is shown as the one that she meant, however she typed it" (
   forms: paper.Forms,

@@ -25,7 +25,7 @@ test "the size that the table has now makes no difference" {
   expect smallest_order(entries, [(:to_obey, associative), (:to_obey, "xx != x")]) is none
 }
 
-test "it goes as far as eight elements" {
+test "the sizes that are tried go up to eight" {
   // The first group of exponent 4 that isn't commutative.
   expect smallest_order(Grid.new(1), [
     (:to_obey, associative),
@@ -36,7 +36,7 @@ test "it goes as far as eight elements" {
   ]) == 8
 }
 
-test "it tries no size that would lose an entry, or an element that a law names" {
+test "no size is tried that would lose an entry, or an element that a law names" {
   expect smallest_order(grid_of("3.... ..... ..... ..... ....."), []) == 4
   expect smallest_order(Grid.new(8), [(each(Goal.all), "4x = x")]) == 5
 }
@@ -47,7 +47,7 @@ test "a size that runs out of steps is noted, and the next is tried" {
   expect outcome.example is none and outcome.gaps == Gaps { out_of_steps: [2, 3, 4, 5, 6, 7, 8] }
 }
 
-test "so is a size that's declined" {
+test "a size that's declined is noted, and the next is tried" {
   set_time_limit(120s)
   sheet = sheet_of(Grid.new(8), [(:to_obey, "(ab)(cd) = (fg)(hi)"), (:to_watch, "6 = 6")])
   expect outcome_for(sheet) == Outcome { example: none, gaps: Gaps { declined: [7, 8] } }
@@ -71,7 +71,7 @@ test "a law to break or to watch may have too many substitutions to go through" 
   expect smallest_order(Grid.new(8), laws) == 8
 }
 
-test "it stops at the first size at which the model has an example" (
+test "the smallest size is the first at which the model has an example" (
   obeyed: AnyLaw,
   others: [(Goal, AnyLaw); 2],
   named: OrderUpTo3,

@@ -169,7 +169,7 @@ test "each way of being stuck can be read at 80 columns, with the word on the se
   expect status[..status.size - 1].join("").replace(" ", "") == "Stuck: {reason}.".replace(" ", "")
 }
 
-test "a law that's too long for the screen pushes out neither that word nor the reasons" {
+test "a long law in the status pushes out neither the word on the search's choices nor the reasons" {
   var editor = Driver.open(), side = "x"
   for _ in 0..9 { side = "({side}*{side})" }
   screen = editor.press("+++++fa{side}=1\r")

@@ -27,7 +27,7 @@ test "a law that's refused stays open until it's mended or canceled" {
 // The screen's words, as if nothing were wrapped or boxed.
 fn prose(screen: Str) -> Text { screen.replace("│", " ").words().list().join(" ") }
 
-test "a law that misuses the words is refused, and her text stays" {
+test "a law that misuses its joining words is refused, and her text stays" {
   var editor = Driver.open()
   allowed = `A law is one or more statements joined by "or". Before them it may have "if", `
     + `conditions joined by "and", and "then".`

@@ -366,7 +366,7 @@ test "all that the screen and the file say is true, whatever she does" (
   check_session(order, forms, seed, [Move.add_law(:to_obey)] + moves)
 }
 
-test "and so it is through a session that uses every move, at every order" {
+test "all that the screen and the file say is true in a session with every move, at every order" {
   set_time_limit(120s)
   order = Order(each(1..=max_order))
   check_session(order, each(Forms.all), seed: u64(10 * order + each(0..2)), moves: [
