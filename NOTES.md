@@ -14,7 +14,7 @@ They hold for a law of any form.
 
 ## Other rules
 **Typing a law**
-- The letter e is refused, since it looks like an identity and would stand for every element. So is a digit straight after a factor, as in x2. Products nest at most 100 deep.
+- The letter e is refused, since it looks like an identity and would stand for every element. So is a digit straight after a factor, as in x2. Products nest at most 100 deep, and a law may name only elements that the table has.
 - Where `if` or `or` is a whole factor, as in `if = fi` or `x = or`, it's a product of two letters. Any other stray use of `if`, `and`, `then` or `or` is refused, with the form of a law. Like `times`, they need no spaces around them.
 
 **Entries**
